@@ -1,0 +1,38 @@
+// Places in the projector's field, and the distances and angles between them.
+
+// The range of an ILDA coordinate. x grows to the right, and y grows upward.
+pub type Coordinate = Int where -32768 <= it <= 32767
+
+pub data Position { x: Coordinate, y: Coordinate }
+
+// Every frame starts and ends here, so any frame can follow any other without a jump.
+pub const home = Position { x: 0, y: 0 }
+
+pub spec fn is_within(a: Position, b: Position, limit: Int) -> Bool {
+  opaque
+  (b.x - a.x) * (b.x - a.x) + (b.y - a.y) * (b.y - a.y) <= limit * limit
+}
+
+pub fn Position.distance_squared(self, other: Position) -> Int {
+  across = other.x - @x
+  up = other.y - @y
+  across * across + up * up
+}
+
+pub fn Position.distance(self, other: Position) -> F64 { F64(@distance_squared(other)).sqrt() }
+
+// The change of direction at `corner`, from 0 for straight on to 180 for straight back.
+pub fn turn_degrees(from: Position, corner: Position, to: Position) -> F64 {
+  (in_x, in_y) = (corner.x - from.x, corner.y - from.y)
+  (out_x, out_y) = (to.x - corner.x, to.y - corner.y)
+  F64((in_x * out_y - in_y * out_x).abs()).atan2(F64(in_x * out_x + in_y * out_y)).to_degrees()
+}
+
+expect home.distance(Position { x: -3, y: 4 }) == 5.0
+
+test "a turn is measured from straight on, to either side" {
+  west = Position { x: -10, y: 0 }
+  expect turn_degrees(west, home, Position { x: 7, y: 0 }) == 0.0
+  expect turn_degrees(west, home, Position { x: 0, y: each(-5, 5) }) == 90.0
+  expect turn_degrees(west, home, west) == 180.0
+}
