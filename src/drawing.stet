@@ -1,0 +1,16 @@
+// What a designer drew, in the projector's coordinates.
+import colors { Color }
+import ./geometry { Position }
+
+// A curve arrives here as many short lines. A single position is a dot.
+pub type Polyline = List<Position> where it.size > 0
+
+// One unbroken line of one color.
+pub data Stroke { name: Text, importance: Int, color: Color, line: Polyline }
+
+pub data Vertex { at: Position, color: Color }
+
+// Touching strokes, end to end, which the beam traces without going dark. Each edge has the color
+// of the vertex that it leads to. A joint keeps the ends of both strokes, so neighbors may
+// coincide.
+pub type Figure = List<Vertex> where it.size > 0

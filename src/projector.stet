@@ -1,0 +1,20 @@
+// What a projector can do, and how much its mirrors need to settle.
+import ./stepping { StepLimit }
+
+// An ILDA frame counts its points in 16 bits.
+pub type Budget = Int where 1 <= it <= 65535
+pub type Dwell = Int where 0 <= it <= 65535
+pub type Degrees = Int where 1 <= it <= 180
+
+pub const default_corner_angle = 50
+pub const default_dwell = 3
+
+pub data Projector {
+  budget: Budget,
+  max_step: StepLimit,
+  corner_angle: Degrees = default_corner_angle,
+  corner_dwell: Dwell = default_dwell,  // lit repeats at a sharp corner, and at a figure's end
+  jump_dwell: Dwell = default_dwell,    // dark repeats before the beam comes on
+}
+
+pub fn Projector.is_sharp(self, turn_degrees: F64) -> Bool { turn_degrees >= F64(@corner_angle) }

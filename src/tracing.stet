@@ -1,0 +1,154 @@
+// Turns figures into the points that a projector follows. Only this module can make a Frame.
+import colors { Color }
+import ./drawing { Figure }
+import ./geometry { Position, home, is_within }
+import ./projector { Dwell, Projector }
+import ./stepping { StepLimit, is_on_line }
+
+// `beam` is the color on the way to this point, or none for dark.
+pub data Point { at: Position, beam: Color? }
+
+pub const at_rest = Point { at: home, beam: none }
+
+pub type Frame { pub readonly points: List<Point>, pub readonly projector: Projector }
+  claim 1 <= @points.size <= @projector.budget
+  claim has_short_steps(@points, @projector.max_step)
+  claim @points[0] == at_rest and @points[@points.size - 1] == at_rest
+
+pub spec fn has_short_steps(points: [Point], limit: Int) -> Bool {
+  every i in 1..points.size { is_within(points[i - 1].at, points[i].at, limit) }
+}
+
+// Whether every lit move is part of one edge of one figure.
+pub spec fn is_lit_only_along(points: [Point], figures: [Figure]) -> Bool {
+  every i in 1..points.size {
+    if points[i].beam is not none { is_along(points[i - 1].at, points[i].at, figures) }
+  }
+}
+
+pub spec fn is_along(a: Position, b: Position, figures: [Figure]) -> Bool {
+  opaque
+  any figure in figures {
+    any end in 0..figure.size { is_on_edge(a, figure, end) and is_on_edge(b, figure, end) }
+  }
+}
+
+// The edge that ends at the first vertex is just that vertex.
+pub spec fn is_on_edge(at: Position, figure: Figure, end: Int) -> Bool {
+  0 <= end < figure.size and is_on_line(at, figure[max(end - 1, 0)].at, figure[end].at)
+}
+
+// The limit also holds from one frame to the next, and when a frame repeats.
+pub proof fn any_frame_can_follow(first: Frame, second: Frame) {
+  require first.projector == second.projector
+  claim has_short_steps(first.points + second.points, first.projector.max_step)
+}
+
+// Traces the figures in the order given. Returns none if that takes more points than the budget.
+pub fn trace(figures: [Figure], projector: Projector) -> Frame? {
+  claim if result is some(frame) {
+    frame.projector == projector and is_lit_only_along(frame.points, figures)
+  }
+
+  claim if figures.is_empty() { result is not none }
+
+  var points: List<Point> = [at_rest]
+  if figures.is_empty() { return Frame { points, projector } }
+
+  for index in 0..figures.size {
+    invariant is_sound(points, figures, projector.max_step)
+
+    if not trace_figure(edit points, figures, index, projector) { return none }
+  }
+
+  move(edit points, at_rest, 0, projector.max_step)
+  if points.size > projector.budget { return none }
+  Frame { points, projector }
+}
+
+// Spends the rest of the budget at rest, so that every frame takes the same time to trace.
+pub fn Frame.pad(edit self) {
+  claim @points.size == @projector.budget and @projector == old @projector
+  claim (old @points).is_prefix_of(@points)
+  claim every i in old @points.size..@points.size { @points[i] == at_rest }
+
+  @points.grow_to(@projector.budget, at_rest)
+}
+
+// What holds of a frame's points while they're being traced.
+spec fn is_sound(points: [Point], figures: [Figure], limit: Int) -> Bool {
+  points.size > 0
+    and points[0] == at_rest
+    and has_short_steps(points, limit)
+    and is_lit_only_along(points, figures)
+}
+
+// Returns false as soon as the budget is overspent.
+fn trace_figure(
+  edit points: List<Point>,
+  figures: [Figure],
+  index: Size,
+  projector: Projector,
+) -> Bool {
+  require index < figures.size
+  proved require is_sound(points, figures, projector.max_step)
+  claim is_sound(points, figures, projector.max_step)
+
+  figure = figures[index]
+  var here = figure[0].at
+  move(edit points, Point { at: here, beam: none }, projector.jump_dwell, projector.max_step)
+  for end, vertex in figure {
+    invariant is_sound(points, figures, projector.max_step)
+    invariant here == figure[max(end - 1, 0)].at and points[points.size - 1].at == here
+
+    if end > 0 and vertex.at == here { continue }
+    target = Point { at: vertex.at, beam: vertex.color }
+    spec start = points.size
+    move(edit points, target, dwell_at(figure, end, projector), projector.max_step)
+    prove every i in start..points.size { is_along(points[i - 1].at, points[i].at, figures) } by {
+      edge_is_along(points[i - 1].at, points[i].at, figures, index, end)
+    }
+
+    if points.size > projector.budget { return false }
+    here = vertex.at
+  }
+
+  // The beam goes off before the mirrors leave, so the jump is dark even on a projector that keeps
+  // a point's color until it reaches the next.
+  move(edit points, Point { at: here, beam: none }, 0, projector.max_step)
+  true
+}
+
+fn dwell_at(figure: Figure, index: Size, projector: Projector) -> Dwell {
+  corner = figure[index].at
+  next =
+    figure[index..].first_where(vertex => vertex.at != corner) else return projector.corner_dwell
+  if index == 0 { return 0 }  // The mirrors have just settled here in the dark.
+
+  turn = geometry.turn_degrees(figure[index - 1].at, corner, next.at)
+  if projector.is_sharp(turn) { projector.corner_dwell } else { 0 }
+}
+
+// Goes straight to the target with the target's beam, and then repeats it `dwell` times.
+fn move(edit points: List<Point>, target: Point, dwell: Dwell, limit: StepLimit) {
+  require points.size > 0
+  claim points.size > old points.size and (old points).is_prefix_of(points)
+  claim points[points.size - 1] == target
+  claim every i in old points.size..points.size {
+    points[i].beam == target.beam and is_within(points[i - 1].at, points[i].at, limit)
+  }
+
+  claim every i in old points.size - 1..points.size {
+    is_on_line(points[i].at, (old points)[old points.size - 1].at, target.at)
+  }
+
+  positions = stepping.steps(points[points.size - 1].at, target.at, limit)
+  points.append(positions[1..].map(at => Point { at, beam: target.beam }))
+  points.grow_by(dwell, target)
+}
+
+proof fn edge_is_along(a: Position, b: Position, figures: [Figure], index: Size, end: Int) {
+  require index < figures.size
+  require is_on_edge(a, figures[index], end), is_on_edge(b, figures[index], end)
+  claim is_along(a, b, figures)
+}
