@@ -1,0 +1,112 @@
+// Finds the nearest end among the lines that haven't been used yet.
+import ./geometry { Position }
+
+// One end of a line, which is numbered by its place in the list given to `Ends.of`.
+pub data End { line: Size, is_last: Bool }
+
+// A k-d tree. The node in the middle of a range of `nodes` is the root of that range's subtree.
+pub type Ends { nodes: List<Node>, is_used: List<Bool> }
+
+type Node {
+  end: End,
+  at: Position,
+  bounds: Bounds,          // of the whole subtree
+  is_spent: Bool = false,  // set when a search finds that the whole subtree is used
+}
+
+type Bounds { low: Position, high: Position }
+type Nearest { end: End? = none, distance_squared: Int = Int.max_value() }
+
+// Takes each line's first and last positions.
+pub fn Ends.of(lines: [(Position, Position)]) -> Ends {
+  var nodes = List<Node>()
+  for line, (first, last) in lines {
+    for (at, is_last) in [(first, false), (last, true)] {
+      nodes.push(Node { end: End { line, is_last }, at, bounds: Bounds { low: at, high: at } })
+    }
+  }
+
+  arrange(edit nodes)
+  Ends { nodes, is_used: List.filled(lines.size, false) }
+}
+
+pub fn Ends.has(self, line: Size) -> Bool { not @is_used[line] }
+
+pub fn Ends.remove(edit self, line: Size) { @is_used[line] = true }
+
+pub fn Ends.nearest(edit self, to: Position) -> End? {
+  var nearest = Nearest {}
+  search(edit @nodes, @is_used, to, edit nearest)
+  nearest.end
+}
+
+fn arrange(edit nodes: [Node]) {
+  if nodes.size < 2 { return }
+  var bounds = nodes[0].bounds
+  for node in nodes { bounds.include(node.at) }
+
+  is_wide = bounds.high.x - bounds.low.x >= bounds.high.y - bounds.low.y
+  nodes.sort_by_int(node => if is_wide { node.at.x } else { node.at.y })
+  middle = nodes.size / 2
+  nodes[middle].bounds = bounds
+  arrange(edit nodes[..middle])
+  arrange(edit nodes[middle + 1..])
+}
+
+fn search(edit nodes: [Node], is_used: [Bool], to: Position, edit nearest: Nearest) {
+  if least_distance_squared(nodes, to) >= nearest.distance_squared { return }
+  middle = nodes.size / 2
+  end = nodes[middle].end
+  distance_squared = to.distance_squared(nodes[middle].at)
+  if not is_used[end.line] and distance_squared < nearest.distance_squared {
+    nearest = Nearest { end, distance_squared }
+  }
+
+  // What's found in the nearer half often rules out the other.
+  if least_distance_squared(nodes[..middle], to)
+      <= least_distance_squared(nodes[middle + 1..], to) {
+    search(edit nodes[..middle], is_used, to, edit nearest)
+    search(edit nodes[middle + 1..], is_used, to, edit nearest)
+  } else {
+    search(edit nodes[middle + 1..], is_used, to, edit nearest)
+    search(edit nodes[..middle], is_used, to, edit nearest)
+  }
+
+  nodes[middle].is_spent =
+    is_used[end.line] and is_spent(nodes[..middle]) and is_spent(nodes[middle + 1..])
+}
+
+fn is_spent(nodes: [Node]) -> Bool { nodes.is_empty() or nodes[nodes.size / 2].is_spent }
+
+// No unused end in the subtree is nearer than this.
+fn least_distance_squared(nodes: [Node], to: Position) -> Int {
+  if is_spent(nodes) { return Int.max_value() }
+  Bounds { low, high } = nodes[nodes.size / 2].bounds
+  to.distance_squared(Position { x: to.x.clamp(low.x, high.x), y: to.y.clamp(low.y, high.y) })
+}
+
+fn Bounds.include(edit self, at: Position) {
+  @low = Position { x: min(@low.x, at.x), y: min(@low.y, at.y) }
+  @high = Position { x: max(@high.x, at.x), y: max(@high.y, at.y) }
+}
+
+test "it finds as near an end as trying them all does" (
+  lines: List<(Position, Position)>,
+  start: Position,
+) {
+  var ends = Ends.of(lines), unused = List.filled_by(lines.size, line => line), here = start
+  while ends.nearest(here) is some(end) {
+    (first, last) = lines[end.line]
+    distances = unused.map(
+      line => min(here.distance_squared(lines[line].0), here.distance_squared(lines[line].1))
+    )
+    expect unused.has(end.line)
+    expect here.distance_squared(if end.is_last { last } else { first }) == distances.min()
+
+    ends.remove(end.line)
+    unused.retain(line => line != end.line)
+    here = if end.is_last { first } else { last }
+  }
+
+  expect unused.is_empty()
+}
