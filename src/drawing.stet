@@ -8,6 +8,9 @@ pub type Polyline = List<Position> where it.size > 0
 // One unbroken line of one color.
 pub data Stroke { name: Text, importance: Int, color: Color, line: Polyline }
 
+pub fn Stroke.first(self) -> Position { @line[0] }
+pub fn Stroke.last(self) -> Position { @line[@line.size - 1] }
+
 pub data Vertex { at: Position, color: Color }
 
 // Touching strokes, end to end, which the beam traces without going dark. Each edge has the color

@@ -1,6 +1,6 @@
 // Builders that the tests share.
 import colors { Color }
-import ./drawing { Figure, Vertex }
+import ./drawing { Figure, Stroke, Vertex }
 import ./geometry { Position }
 
 pub const red = colors.rgb(255, 0, 0)
@@ -10,4 +10,31 @@ pub fn positions(pairs: [(Int, Int)]) -> List<Position> { pairs.map(((x, y)) => 
 
 pub fn figure(pairs: [(Int, Int)], color: Color = red) -> Figure {
   positions(pairs).map(at => Vertex { at, color })
+}
+
+pub fn stroke(
+  pairs: [(Int, Int)],
+  name: Str = "",
+  importance: Int = 0,
+  color: Color = red,
+) -> Stroke {
+  Stroke { name, importance, color, line: positions(pairs) }
+}
+
+// A stroke to generate. Its grid is so coarse that ends often touch and ranks often tie.
+pub data Sketch { cells: Cells, importance: Few }
+pub type Cells = List<(Few, Few)> where 1 <= it.size <= 4
+pub type Few = Int where -2 <= it <= 2
+
+// Names each stroke by its place in the list, and gives it a color of its own.
+pub fn strokes_of(sketches: [Sketch]) -> List<Stroke> {
+  List.filled_by(sketches.size, index => {
+    pairs = sketches[index].cells.map(((x, y)) => (x * 1000, y * 1000))
+    stroke(
+      pairs,
+      "{index}",
+      sketches[index].importance,
+      colors.rgb(255, u8(index / 256), u8(index % 256)),
+    )
+  })
 }

@@ -1,0 +1,34 @@
+import ./samples { Sketch, blue, figure, stroke, strokes_of }
+
+test "strokes are joined at both ends, and reversed where that's needed" {
+  strokes = [
+    stroke([(1, 0), (2, 0)]),
+    stroke([(3, 0), (2, 0)], color: blue),
+    stroke([(1, 0), (0, 0)]),
+  ]
+  expect join(strokes, 0)
+    == [figure([(0, 0), (1, 0), (1, 0), (2, 0)]) + figure([(2, 0), (3, 0)], blue)]
+}
+
+test "ends touch up to the gap, and no farther" {
+  strokes = [stroke([(-90, 0), (0, 0)]), stroke([(3, 4), (90, 0)])]
+  expect join(strokes, 5).size == 1
+  expect join(strokes, 4).size == 2
+}
+
+test "strokes that only cross aren't joined" {
+  expect join([stroke([(-9, 0), (0, 0), (9, 0)]), stroke([(0, -9), (0, 0), (0, 9)])], 1).size == 2
+}
+
+test "every stroke is in exactly one chain" (sketches: List<Sketch>) {
+  links = chains(strokes_of(sketches), each(0, 1000)).flat_map(chain => chain)
+  expect links.map(link => Int(link.stroke)).sorted()
+    == List.filled_by(sketches.size, index => index)
+}
+
+test "no two figures are left with ends that touch" (sketches: List<Sketch>) {
+  tips = join(strokes_of(sketches), 0).map(found => [found[0].at, found[found.size - 1].at])
+  for index, own in tips {
+    for others in tips[..index] { expect not own.any(tip => others.has(tip)) }
+  }
+}
