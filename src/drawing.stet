@@ -17,3 +17,7 @@ pub data Vertex { at: Position, color: Color }
 // of the vertex that it leads to. A joint keeps the ends of both strokes, so neighbors may
 // coincide.
 pub type Figure = List<Vertex> where it.size > 0
+
+pub spec fn is_part_of(part: Figure, whole: Figure) -> Bool {
+  every vertex in part { whole.has(vertex) }
+}

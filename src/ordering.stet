@@ -1,0 +1,108 @@
+// Chooses the order and direction of figures, to shorten the dark travel from home and back.
+import ./drawing { Figure, is_part_of }
+import ./ends { Ends }
+import ./geometry { Position, home }
+
+// These keep the time spent improving a tour in proportion to its size.
+const max_passes = 8
+const longest_reversal = 64
+
+type Visit {
+  figure: Size,
+  entry: Position,
+  exit: Position,
+  is_reversed: Bool = false,
+  seam: Size = 0,  // the vertex at which a closed figure is entered and left
+}
+
+pub fn order(figures: [Figure]) -> List<Figure> {
+  claim result.size == figures.size
+  claim every ordered in result {
+    any figure in figures { is_part_of(ordered, figure) }
+  }
+
+  var tour = nearest_first(figures)
+  for _ in 0..max_passes {
+    has_moved_seams = move_seams(edit tour, figures)
+    has_reversed_runs = reverse_runs(edit tour)
+    if not has_moved_seams and not has_reversed_runs { break }
+  }
+
+  tour.map(visit => visit.arrange(figures[visit.figure]))
+}
+
+fn nearest_first(figures: [Figure]) -> List<Visit> {
+  claim result.size == figures.size
+
+  tips = figures.map(figure => (figure[0].at, figure[figure.size - 1].at))
+  var free = Ends.of(tips), tour = List<Visit>()
+  for place in 0..figures.size {
+    end = free.nearest(exit_before(tour, place)) else panic("a figure is left for each place")
+    free.remove(end.line)
+    (entry, exit) = tips[end.line]
+    var visit = Visit { figure: end.line, entry, exit }
+    if end.is_last and entry != exit { visit.turn_around() }
+    tour.push(visit)
+  }
+
+  tour
+}
+
+// Enters each closed figure where the detour is least. Returns whether anything changed.
+fn move_seams(edit tour: [Visit], figures: [Figure]) -> Bool {
+  var has_changed = false
+  for place in 0..tour.size {
+    (before, after) = (exit_before(tour, place), entry_after(tour, place))
+    edit visit = tour[place]
+    if visit.entry != visit.exit { continue }
+    for seam, vertex in figures[visit.figure] {
+      current = before.distance(visit.entry) + visit.exit.distance(after)
+      if is_shorter(before.distance(vertex.at) + vertex.at.distance(after), current) {
+        visit = Visit { ..visit, seam, entry: vertex.at, exit: vertex.at }
+        has_changed = true
+      }
+    }
+  }
+
+  has_changed
+}
+
+// One pass of 2-opt, which traces a run of figures backward wherever that shortens the jumps at its
+// two ends. Returns whether anything changed.
+fn reverse_runs(edit tour: [Visit]) -> Bool {
+  var has_changed = false
+  for first in 0..tour.size {
+    for last in first..min(first + longest_reversal, tour.size) {
+      (before, after) = (exit_before(tour, first), entry_after(tour, last))
+      (entry, exit) = (tour[first].entry, tour[last].exit)
+      current = before.distance(entry) + exit.distance(after)
+      if is_shorter(before.distance(exit) + entry.distance(after), current) {
+        tour[first..last + 1].reverse()
+        for edit visit in tour[first..last + 1] { visit.turn_around() }
+        has_changed = true
+      }
+    }
+  }
+
+  has_changed
+}
+
+// Ignores a gain that may be only rounding.
+fn is_shorter(proposed: F64, current: F64) -> Bool { proposed < current - 0.001 }
+
+fn exit_before(tour: [Visit], place: Int) -> Position { tour.get(place - 1)?.exit else home }
+fn entry_after(tour: [Visit], place: Int) -> Position { tour.get(place + 1)?.entry else home }
+
+fn Visit.turn_around(edit self) {
+  swap(edit @entry, edit @exit)
+  @is_reversed = not @is_reversed
+}
+
+fn Visit.arrange(self, figure: Figure) -> Figure {
+  claim is_part_of(result, figure)
+
+  var vertices = copy figure[@seam..]
+  if @seam > 0 { vertices.extend(figure[..@seam + 1]) }
+  if @is_reversed { vertices.reverse() }
+  vertices
+}
