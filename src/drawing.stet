@@ -10,6 +10,7 @@ pub data Stroke { name: Text, importance: Int, color: Color, line: Polyline }
 
 pub fn Stroke.first(self) -> Position { @line[0] }
 pub fn Stroke.last(self) -> Position { @line[@line.size - 1] }
+pub fn Stroke.is_dot(self) -> Bool { @line.all(at => at == @line[0]) }
 
 pub data Vertex { at: Position, color: Color }
 

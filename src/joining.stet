@@ -53,14 +53,24 @@ pub fn join(strokes: [Stroke], gap: Gap) -> List<Figure> {
   chains(strokes, gap).map(chain => figure_of(chain, strokes))
 }
 
-// Puts each stroke in one chain. Ends of different chains never touch.
+// Puts each stroke in one chain. A dot stays alone, since it would vanish inside a line. Otherwise,
+// ends of different chains never touch.
 pub fn chains(strokes: [Stroke], gap: Gap) -> List<Chain> {
   claim every chain in result { is_unbroken(chain, strokes, gap) }
   claim result.size <= strokes.size
 
   var free = Ends.of(strokes.map(stroke => (stroke.first(), stroke.last())))
+  for index, stroke in strokes {
+    if stroke.is_dot() { free.remove(index) }
+  }
+
   var found = List<Chain>()
   for stroke in 0..strokes.size {
+    if strokes[stroke].is_dot() {
+      found.push([Link { stroke, is_reversed: false }])
+      continue
+    }
+
     if not free.has(stroke) { continue }
     free.remove(stroke)
 

@@ -26,8 +26,14 @@ test "every stroke is in exactly one chain" (sketches: List<Sketch>) {
     == List.filled_by(sketches.size, index => index)
 }
 
-test "no two figures are left with ends that touch" (sketches: List<Sketch>) {
-  tips = join(strokes_of(sketches), 0).map(found => [found[0].at, found[found.size - 1].at])
+test "a dot at the end of a line isn't swallowed by it" {
+  expect join([stroke([(0, 0), (9, 0)]), stroke([(9, 0)], color: blue)], 0)
+    == [figure([(0, 0), (9, 0)]), figure([(9, 0)], blue)]
+}
+
+test "no two figures but dots are left with ends that touch" (sketches: List<Sketch>) {
+  lines = join(strokes_of(sketches), 0).filter(found => found.any(next => next.at != found[0].at))
+  tips = lines.map(found => [found[0].at, found[found.size - 1].at])
   for index, own in tips {
     for others in tips[..index] { expect not own.any(tip => others.has(tip)) }
   }
