@@ -19,6 +19,15 @@ pub data Vertex { at: Position, color: Color }
 // coincide.
 pub type Figure = List<Vertex> where it.size > 0
 
+// The turn at a vertex, in degrees. It's none at either end, and at a repeat of the vertex before.
+pub fn turn_at(vertices: [Vertex], index: Size) -> F64? {
+  from = try vertices.get(index - 1)
+  corner = vertices[index].at
+  if from.at == corner { return none }
+  to = try vertices[index..].first_where(vertex => vertex.at != corner)
+  geometry.turn_degrees(from.at, corner, to.at)
+}
+
 pub spec fn is_part_of(part: Figure, whole: Figure) -> Bool {
   every vertex in part { whole.has(vertex) }
 }

@@ -21,6 +21,18 @@ pub fn Position.distance_squared(self, other: Position) -> Int {
 
 pub fn Position.distance(self, other: Position) -> F64 { F64(@distance_squared(other)).sqrt() }
 
+// The line stops at its two ends.
+pub fn Position.distance_squared_to_line(self, from: Position, to: Position) -> F64 {
+  (across, up) = (to.x - from.x, to.y - from.y)
+  along = (@x - from.x) * across + (@y - from.y) * up
+  length_squared = from.distance_squared(to)
+  if along <= 0 { return F64(@distance_squared(from)) }
+  if along >= length_squared { return F64(@distance_squared(to)) }
+
+  aside = F64((@y - from.y) * across - (@x - from.x) * up)
+  aside * aside / F64(length_squared)
+}
+
 // The change of direction at `corner`, from 0 for straight on to 180 for straight back.
 pub fn turn_degrees(from: Position, corner: Position, to: Position) -> F64 {
   (in_x, in_y) = (corner.x - from.x, corner.y - from.y)
@@ -29,6 +41,12 @@ pub fn turn_degrees(from: Position, corner: Position, to: Position) -> F64 {
 }
 
 expect home.distance(Position { x: -3, y: 4 }) == 5.0
+
+test "the distance to a line is to its side, or else to its nearer end" {
+  east = Position { x: 10, y: 0 }
+  expect Position { x: 6, y: -4 }.distance_squared_to_line(home, east) == 16.0
+  expect Position { x: each(-3, 13), y: 4 }.distance_squared_to_line(home, east) == 25.0
+}
 
 test "a turn is measured from straight on, to either side" {
   west = Position { x: -10, y: 0 }

@@ -1,5 +1,6 @@
 // Builders that the tests share.
 import colors { Color }
+import math { tau }
 import ./drawing { Figure, Stroke, Vertex }
 import ./geometry { Position }
 
@@ -7,6 +8,16 @@ pub const red = colors.rgb(255, 0, 0)
 pub const blue = colors.rgb(0, 0, 255)
 
 pub fn positions(pairs: [(Int, Int)]) -> List<Position> { pairs.map(((x, y)) => Position { x, y }) }
+
+// A closed polygon of 360 sides, around the middle of the field.
+pub fn circle(radius: F64) -> List<(Int, Int)> {
+  List.filled_by(361, degree => {
+    angle = tau * F64(degree) / 360.0
+    (rounded(radius * angle.cos()), rounded(radius * angle.sin()))
+  })
+}
+
+fn rounded(number: F64) -> Int { number.round().to_int() else panic("a sample is small") }
 
 pub fn figure(pairs: [(Int, Int)], color: Color = red) -> Figure {
   positions(pairs).map(at => Vertex { at, color })

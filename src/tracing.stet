@@ -119,14 +119,11 @@ fn trace_figure(
   true
 }
 
+// A figure's start needs no dwell, since the mirrors have just settled there in the dark.
 fn dwell_at(figure: Figure, index: Size, projector: Projector) -> Dwell {
-  corner = figure[index].at
-  next =
-    figure[index..].first_where(vertex => vertex.at != corner) else return projector.corner_dwell
-  if index == 0 { return 0 }  // The mirrors have just settled here in the dark.
-
-  turn = geometry.turn_degrees(figure[index - 1].at, corner, next.at)
-  if projector.is_sharp(turn) { projector.corner_dwell } else { 0 }
+  is_end = figure[index..].all(vertex => vertex.at == figure[index].at)
+  is_corner = drawing.turn_at(figure, index) is some(turn) and projector.is_sharp(turn)
+  if is_end or is_corner { projector.corner_dwell } else { 0 }
 }
 
 // Goes straight to the target with the target's beam, and then repeats it `dwell` times.

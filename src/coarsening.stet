@@ -1,0 +1,84 @@
+// Saves points by replacing runs of a figure's short edges with chords.
+import ./drawing { Figure, Vertex, is_part_of }
+import ./geometry { Position }
+import ./projector { Projector }
+
+// The farthest that a chord may pass from a vertex that it skips.
+pub type Tolerance = Int where 1 <= it <= 65535
+
+// Across an arc of 45 degrees, the arc bulges by a tenth of the chord. Cutting deeper would turn a
+// small circle into a square, and spend what was saved on dwelling at its corners.
+const max_bulge = 0.1
+
+// Once a chord's points are this close to a full step apart, a longer chord would lose shape and
+// save next to nothing.
+const full_step_share = 0.95
+
+// A chord may always stray by `fine`, and by `coarse` if it keeps the curve's shape.
+pub data Detail { fine: Tolerance, coarse: Tolerance } where fine <= coarse
+
+// Returns the figure without the vertices that can be spared, and how far it strays from those.
+pub fn coarsen(figure: Figure, detail: Detail, projector: Projector) -> (Figure, F64) {
+  claim is_part_of(result.0, figure)
+
+  var kept: List<Vertex> = [figure[0]], start = 0, worst = 0.0
+  while start < figure.size - 1 {
+    end = start + chord_end(figure[start..], detail, projector)
+    worst = max(worst, straying(figure[start..end + 1]))
+    kept.push(figure[end])
+    start = end
+  }
+
+  (kept, worst)
+}
+
+// Returns the index of the vertex to go to from the first.
+fn chord_end(ahead: [Vertex], detail: Detail, projector: Projector) -> Int {
+  // Looking ahead in growing strides keeps the work in proportion to the vertices passed.
+  var best = 1, end = 1
+  while end < ahead.size - 1 and not has_full_steps(ahead[0].at, ahead[best].at, projector) {
+    end = min(end + 1 + end / 16, ahead.size - 1)
+    run = ahead[..end + 1]
+    distance = straying(run)
+    if distance > F64(detail.coarse) or not has_one_color(run) { break }
+    if keeps_shape(run, distance, detail) { best = end }
+  }
+
+  if best == ahead.size - 1 { return best }
+
+  // A chord that only just cuts a corner should stop at the corner.
+  corner = last_corner(ahead, best, projector) else return best
+  to_corner = ahead[..corner + 1]
+  if keeps_shape(to_corner, straying(to_corner), detail) { corner } else { best }
+}
+
+fn has_full_steps(from: Position, to: Position, projector: Projector) -> Bool {
+  steps = from.distance(to) / F64(projector.max_step)
+  steps > full_step_share * steps.ceil()
+}
+
+fn has_one_color(run: [Vertex]) -> Bool { run[1..].all(vertex => vertex.color == run[1].color) }
+
+fn keeps_shape(run: [Vertex], distance: F64, detail: Detail) -> Bool {
+  length = run[0].at.distance(run[run.size - 1].at)
+  distance <= (max_bulge * length).clamp(F64(detail.fine), F64(detail.coarse))
+}
+
+fn last_corner(ahead: [Vertex], up_to: Int, projector: Projector) -> Int? {
+  for index in reverse 1..up_to + 1 {
+    if drawing.turn_at(ahead, index) is some(turn) and projector.is_sharp(turn) { return index }
+  }
+
+  none
+}
+
+// How far the run's vertices are from the chord between its ends.
+fn straying(run: [Vertex]) -> F64 {
+  (from, to) = (run[0].at, run[run.size - 1].at)
+  var worst = 0.0
+  for vertex in run[1..run.size - 1] {
+    worst = max(worst, vertex.at.distance_squared_to_line(from, to))
+  }
+
+  worst.sqrt()
+}

@@ -1,0 +1,53 @@
+import ./samples { blue, circle, figure }
+
+const unhurried = Projector { budget: 1000, max_step: 100_000 }
+
+fn coarsened(line: Figure, coarse: Tolerance, projector: Projector = unhurried) -> Figure {
+  coarsen(line, Detail { fine: 2, coarse }, projector).0
+}
+
+test "a wider tolerance leaves a circle fewer sides, but never fewer than eight" {
+  sides = [16, 64, 256, 60_000].map(coarse => coarsened(figure(circle(10000.0)), coarse).size - 1)
+  expect sides == [60, 30, 15, 9]  // The look-ahead strides from 44 degrees to 47.
+}
+
+test "a curve keeps its shape where the step limit needs the points anyway" {
+  slow = Projector { ..unhurried, max_step: 1050 }
+  (line, distance) = coarsen(figure(circle(10000.0)), Detail { fine: 2, coarse: 500 }, slow)
+  expect line.size == 61 and distance < 16.0
+}
+
+test "a straight run becomes one edge, and its corner stays where it was" {
+  expect coarsened(figure([(0, 0), (400, 0), (900, 0), (900, 10), (900, 20), (900, 900)]), 50)
+    == figure([(0, 0), (900, 0), (900, 900)])
+}
+
+test "a line that doubles back keeps its tip" {
+  there_and_back = figure([(0, 0), (900, 0), (100, 0)])
+  expect coarsened(there_and_back, 50) == there_and_back
+}
+
+test "a change of color stays where it was" {
+  expect coarsened(figure([(0, 0), (5, 0)]) + figure([(5, 0), (9, 0)], blue), 50)
+    == figure([(0, 0), (5, 0)]) + figure([(9, 0)], blue)
+}
+
+test "a shaky hand is smoothed" {
+  shaky = figure(List.filled_by(101, i => (i * 30, i % 2 * 30)))
+  expect coarsened(shaky, 64) == figure([(0, 0), (3000, 0)])
+}
+
+test "no vertex is left farther off than reported, or than the tolerance" (
+  pairs: List<(i8, i8)>,
+  extra: u8,
+) {
+  line = figure([(0, 0)] + pairs.map(((x, y)) => (Int(x) * 8, Int(y))))
+  (coarse, reported) = coarsen(line, Detail { fine: 2, coarse: 2 + Int(extra) }, unhurried)
+  expect reported <= F64(2 + Int(extra))
+  expect coarse.first() == line.first() and coarse.last() == line.last()
+  for vertex in line {
+    expect any i in 0..coarse.size {
+      vertex.at.distance_squared_to_line(coarse[max(i - 1, 0)].at, coarse[i].at).sqrt() <= reported
+    }
+  }
+}
