@@ -41,7 +41,8 @@ fn chord_end(ahead: [Vertex], detail: Detail, projector: Projector) -> Int {
     run = ahead[..end + 1]
     distance = straying(run)
     if distance > F64(detail.coarse) or not has_one_color(run) { break }
-    if keeps_shape(run, distance, detail) { best = end }
+    is_better = saves_points(ahead[0].at, ahead[end].at, ahead[best].at, projector)
+    if is_better and keeps_shape(run, distance, detail) { best = end }
   }
 
   if best == ahead.size - 1 { return best }
@@ -52,9 +53,20 @@ fn chord_end(ahead: [Vertex], detail: Detail, projector: Projector) -> Int {
   if keeps_shape(to_corner, straying(to_corner), detail) { corner } else { best }
 }
 
+fn length_in_steps(from: Position, to: Position, projector: Projector) -> F64 {
+  from.distance(to) / F64(projector.max_step)
+}
+
 fn has_full_steps(from: Position, to: Position, projector: Projector) -> Bool {
-  steps = from.distance(to) / F64(projector.max_step)
+  steps = length_in_steps(from, to, projector)
   steps > full_step_share * steps.ceil()
+}
+
+// A chord that's a little over a step long takes two points, so a shorter one may be cheaper.
+fn saves_points(from: Position, farther: Position, nearer: Position, projector: Projector) -> Bool {
+  long = length_in_steps(from, farther, projector)
+  short = length_in_steps(from, nearer, projector)
+  long.ceil() <= short.ceil() or long * short.ceil() >= short * long.ceil()
 }
 
 fn has_one_color(run: [Vertex]) -> Bool { run[1..].all(vertex => vertex.color == run[1].color) }

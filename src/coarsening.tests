@@ -17,6 +17,11 @@ test "a curve keeps its shape where the step limit needs the points anyway" {
   expect line.size == 61 and distance < 16.0
 }
 
+test "a chord isn't stretched to just over a step" {
+  line = coarsened(figure(circle(1000.0)), 64, Projector { ..unhurried, max_step: 700 })
+  expect every i in 1..line.size { line[i - 1].at.distance(line[i].at) <= 700.0 }
+}
+
 test "a straight run becomes one edge, and its corner stays where it was" {
   expect coarsened(figure([(0, 0), (400, 0), (900, 0), (900, 10), (900, 20), (900, 900)]), 50)
     == figure([(0, 0), (900, 0), (900, 900)])

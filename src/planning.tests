@@ -1,0 +1,44 @@
+import ./samples { Sketch, circle, stroke, strokes_of }
+import ./projector { Budget }
+
+pub fn with_budget(budget: Budget) -> Settings {
+  Settings {
+    projector: Projector { budget, max_step: 700 },
+    gap: 0,
+    detail: Detail { fine: 4, coarse: 100 },
+  }
+}
+
+test "curves are coarsened only as far as the budget demands" {
+  ring = [stroke(circle(1000.0))]
+  expect plan(ring, with_budget(100)) is some(Plan { coarsened_by: none, .. })
+  expect plan(ring, with_budget(45))?.coarsened_by is some(moved) and 4.0 < moved <= 8.0
+  expect plan(ring, with_budget(25))?.coarsened_by is some(far) and 32.0 < far <= 64.0
+  expect plan(ring, with_budget(18)) is none
+}
+
+// Each sketch has its own color, so a lit point says which stroke it should be on.
+test "all of each stroke is lit in its color, and nothing else is" (sketches: List<Sketch>) {
+  strokes = strokes_of(sketches)
+  found = plan(strokes, with_budget(65535)) else panic("sketches are small")
+  points = found.frame.points
+  for drawn in strokes {
+    edges = List.filled_by(drawn.line.size, i => (drawn.line[max(i - 1, 0)], drawn.line[i]))
+    var moves = List<(Position, Position)>()
+    for i, point in points {
+      if point.beam == drawn.color { moves.push((points[i - 1].at, point.at)) }
+    }
+
+    expect covers(moves, edges) and covers(edges, moves)
+  }
+}
+
+// Whether the ends and the middle of each of `others` are within rounding of one of `lines`.
+fn covers(lines: [(Position, Position)], others: [(Position, Position)]) -> Bool {
+  others.all(((a, b)) => {
+    middle = Position { x: (a.x + b.x) / 2, y: (a.y + b.y) / 2 }
+    [a, middle, b].all(
+      at => lines.any(((from, to)) => at.distance_squared_to_line(from, to) <= 4.0)
+    )
+  })
+}
