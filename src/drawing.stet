@@ -12,6 +12,12 @@ pub fn Stroke.first(self) -> Position { @line[0] }
 pub fn Stroke.last(self) -> Position { @line[@line.size - 1] }
 pub fn Stroke.is_dot(self) -> Bool { @line.all(at => at == @line[0]) }
 
+pub fn Stroke.length(self) -> F64 {
+  var total = 0.0
+  for i in 1..@line.size { total += @line[i - 1].distance(@line[i]) }
+  total
+}
+
 pub data Vertex { at: Position, color: Color }
 
 // Touching strokes, end to end, which the beam traces without going dark. Each edge has the color

@@ -1,0 +1,26 @@
+import ./samples { stroke }
+
+fn ranked(strokes: [Stroke]) -> Text { minor_first(strokes, 0).map(next => next.name).join(" ") }
+
+test "importance counts before length" {
+  expect ranked([
+    stroke([(0, 1)], "dot", 1),
+    stroke([(0, 2), (900, 2)], "long"),
+    stroke([(0, 3), (90, 3)], "short"),
+    stroke([(0, 4), (9000, 4)], "backdrop", -1),
+  ]) == "backdrop short long dot"
+}
+
+test "like figures go in the order they were drawn" {
+  expect ranked([stroke([(0, 0), (each(899, 901), 0)], "a"), stroke([(0, 9), (900, 9)], "b")])
+    == "a b"
+}
+
+test "touching strokes count as one figure, and go from one end" {
+  expect ranked([
+    stroke([(100, 0), (200, 0)], "middle"),
+    stroke([(0, 0), (100, 0)], "left"),
+    stroke([(200, 0), (300, 0)], "right"),
+    stroke([(0, 9), (200, 9)], "lone"),
+  ]) == "lone left middle right"
+}
