@@ -1,13 +1,4 @@
-import ./samples { Sketch, circle, stroke, strokes_of }
-import ./projector { Budget }
-
-pub fn with_budget(budget: Budget) -> Settings {
-  Settings {
-    projector: Projector { budget, max_step: 700 },
-    gap: 0,
-    detail: Detail { fine: 4, coarse: 100 },
-  }
-}
+import ./samples { Sketch, circle, stroke, strokes_of, with_budget }
 
 test "curves are coarsened only as far as the budget demands" {
   ring = [stroke(circle(1000.0))]

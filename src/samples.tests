@@ -1,11 +1,22 @@
 // Builders that the tests share.
 import colors { Color }
 import math { tau }
+import ./coarsening { Detail }
 import ./drawing { Figure, Stroke, Vertex }
 import ./geometry { Position }
+import ./planning { Settings }
+import ./projector { Budget, Projector }
 
 pub const red = colors.rgb(255, 0, 0)
 pub const blue = colors.rgb(0, 0, 255)
+
+pub fn with_budget(budget: Budget) -> Settings {
+  Settings {
+    projector: Projector { budget, max_step: 700 },
+    gap: 0,
+    detail: Detail { fine: 4, coarse: 100 },
+  }
+}
 
 pub fn positions(pairs: [(Int, Int)]) -> List<Position> { pairs.map(((x, y)) => Position { x, y }) }
 

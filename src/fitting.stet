@@ -1,0 +1,53 @@
+// Fits a drawing into a frame, dropping minor strokes if coarsening isn't enough.
+import ./drawing { Stroke }
+import ./planning { Plan, Settings, is_dark_between, plan }
+import ./ranking
+
+// `dropped` has the most minor stroke first.
+pub data Fit { plan: Plan, kept: List<Stroke>, dropped: List<Stroke> }
+
+pub fn fit(strokes: [Stroke], settings: Settings) -> Fit {
+  // With Frame's own claims, this gives the budget and the step limit.
+  claim result.plan.frame.projector == settings.projector
+
+  // A dropped stroke no longer connects its neighbors.
+  claim is_dark_between(result.plan.frame.points, result.kept, settings.gap)
+
+  // Each stroke is either kept or listed, and none outlasts a more important one.
+  claim is_permutation(result.dropped + result.kept, strokes)
+  claim every gone in result.dropped {
+    every stays in result.kept { gone.importance <= stays.importance }
+  }
+
+  // Nothing is dropped from a drawing that fits once it's coarsened.
+  claim if plan(strokes, settings) is not none { result.dropped.is_empty() }
+
+  if plan(strokes, settings) is some(whole) {
+    return Fit { plan: whole, kept: strokes, dropped: [] }
+  }
+
+  ranked = ranking.minor_first(strokes, settings.gap)
+  (count, rest) = drop_enough(ranked, settings)
+  Fit { plan: rest, kept: ranked[count..], dropped: ranked[..count] }
+}
+
+// Bisects for a number of strokes to drop that's enough, where one fewer isn't. Returns it, and the
+// plan for the rest.
+fn drop_enough(ranked: [Stroke], settings: Settings) -> (Size, Plan) {
+  claim result.0 <= ranked.size and result.1.frame.projector == settings.projector
+  claim is_dark_between(result.1.frame.points, ranked[result.0..], settings.gap)
+
+  var too_few = 0, enough = ranked.size
+  var best = plan(ranked[enough..], settings) else panic("an empty frame fits any budget")
+  while too_few + 1 < enough {
+    count = (too_few + enough) / 2
+    if plan(ranked[count..], settings) is some(rest) {
+      enough = count
+      best = rest
+    } else {
+      too_few = count
+    }
+  }
+
+  (enough, best)
+}

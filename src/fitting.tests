@@ -1,0 +1,57 @@
+import ./projector { Budget }
+import ./samples { Sketch, circle, stroke, strokes_of, with_budget }
+
+fn dropped(strokes: [Stroke], budget: Budget) -> Text {
+  fit(strokes, with_budget(budget)).dropped.map(gone => gone.name).join(" ")
+}
+
+fn ring_and_tick() -> List<Stroke> {
+  [stroke(circle(1000.0), "ring", 1), stroke([(9000, 0), (9500, 0)], "tick")]
+}
+
+test "a curve is coarsened before a minor stroke is dropped" {
+  fitted = fit(ring_and_tick(), with_budget(65))
+  expect fitted.dropped.is_empty() and fitted.plan.coarsened_by is not none
+}
+
+test "the points that a dropped stroke frees go back to the curves" {
+  expect dropped(ring_and_tick(), 45) == "tick"
+  expect fit(ring_and_tick(), with_budget(45)).plan.coarsened_by is some(moved) and moved <= 8.0
+}
+
+test "a major stroke that can never fit takes the minor ones with it" {
+  strokes = [stroke([(-30000, 0), (30000, 0)], "horizon", 1), stroke([(0, 9)], "dot")]
+  expect dropped(strokes, 50) == "dot horizon"
+  expect fit(strokes, with_budget(50)).plan.frame.points.size == 1
+}
+
+test "the beam goes dark where a dropped stroke had joined two others" {
+  strokes = [
+    stroke([(-500, 0), (-100, 0)], "left", 1),
+    stroke([(-100, 0), (0, 30000), (100, 0)], "spike"),
+    stroke([(100, 0), (500, 0)], "right", 1),
+  ]
+
+  points = fit(strokes, with_budget(40)).plan.frame.points
+  expect dropped(strokes, 40) == "spike"
+  expect every i in 1..points.size {
+    points[i].beam is none or points[i - 1].at.x * points[i].at.x > 0
+  }
+}
+
+test "the strokes that aren't lit are the ones listed, and the last had to go" (
+  sketches: List<Sketch>,
+  spare: u8,
+) {
+  (strokes, settings) = (strokes_of(sketches), with_budget(1 + Int(spare)))
+  fitted = fit(strokes, settings)
+  for drawn in strokes {
+    expect fitted.dropped.has(drawn)
+      != fitted.plan.frame.points.any(point => point.beam == drawn.color)
+  }
+
+  if fitted.dropped.last() is some(last) {
+    with_last = if fitted.dropped.size == 1 { strokes } else { [last] + fitted.kept }
+    expect plan(with_last, settings) is none
+  }
+}
