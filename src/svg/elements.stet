@@ -1,0 +1,121 @@
+// Reads as much of XML as a drawing needs: elements, their attributes and their lines. Entities are
+// left as they're written.
+import scan { LineIndex, Scanner }
+
+pub data Element {
+  name: Text,
+  line: Int,
+  attributes: Map<Text, Text> = Map(),
+  children: List<Element> = [],
+  has_text: Bool = false,
+}
+
+// Why a file can't be used.
+pub data Problem { line: Int, message: Text }
+
+const blanks = ascii_set(" \t\r\n")
+const name_enders = ascii_set(" \t\r\n<>/=\"'")
+const declaration_marks = ascii_set("[>")
+
+// Returns the root element.
+pub fn parse(text: Str) -> Element {
+  parse_document(text) catch failure {
+    match failure {
+      scan.ParseError(error) => fail Problem { line: error.line, message: error.message }
+      TooDeep(_) => fail Problem { line: 1, message: "the elements are nested too deeply" }
+    }
+  }
+}
+
+pub fn Element.problem(self, message: Str) -> Problem {
+  Problem { line: @line, message: "<{@name}>: {message}" }
+}
+
+fn parse_document(text: Str) -> Element {
+  var input = scan.new(text)
+  _ = input.eat("\u{feff}")
+  if skip_to_tag(edit input) { fail input.error_at(0, "this isn't an SVG file") }
+  root = parse_element(edit input, LineIndex.new(text))
+  if skip_to_tag(edit input) or not input.is_at_end() {
+    fail input.error("expected the end of the file")
+  }
+
+  root
+}
+
+fn parse_element(edit input: Scanner, lines: LineIndex) -> Element {
+  max_depth 1000  // This only keeps the stack from overflowing.
+
+  line = lines.line_at(input.offset())
+  if not input.eat("<") { fail input.error("expected an element") }
+  var element = Element {
+    name: parse_name(edit input),
+    line,
+    attributes: parse_attributes(edit input),
+  }
+
+  if input.eat("/>") { return element }
+  input.expect_token(">")
+
+  loop {
+    if skip_to_tag(edit input) { element.has_text = true }
+    if input.is_at_end() or input.rest.starts_with("</") { break }
+    element.children.push(parse_element(edit input, lines))
+  }
+
+  if not (input.eat("</{element.name}") and input.eat_token(">")) {
+    fail input.error("expected </{element.name}>")
+  }
+
+  element
+}
+
+fn parse_attributes(edit input: Scanner) -> Map<Text, Text> {
+  var attributes = Map<Text, Text>()
+  while input.skip_to_token() is some(next) and next is not '/' | '>' {
+    name = parse_name(edit input)
+    if attributes.has(name) { fail input.error("{name} is given twice") }
+    input.expect_token("=")
+    input.skip_while(blanks)
+    quote = if input.rest.starts_with("'") { "'" } else { "\"" }
+    if not input.eat(quote) { fail input.error("expected a value in quotes") }
+    attributes[name] = read_through(edit input, quote)
+  }
+
+  attributes
+}
+
+fn parse_name(edit input: Scanner) -> Text {
+  name = input.eat_until_one_of(name_enders)
+  if name.is_empty() { fail input.error("expected a name") }
+  name
+}
+
+// Passes over text, comments and declarations. Returns whether there was any text.
+fn skip_to_tag(edit input: Scanner) -> Bool {
+  var has_text = false
+  loop {
+    if not input.eat_until('<').is_blank() { has_text = true }
+    if input.eat("<![CDATA[") {
+      if not read_through(edit input, "]]>").is_blank() { has_text = true }
+    } else if input.eat("<!--") {
+      _ = read_through(edit input, "-->")
+    } else if input.eat("<?") {
+      _ = read_through(edit input, "?>")
+    } else if input.eat("<!") {
+      _ = input.eat_until_one_of(declaration_marks)
+      if input.eat("[") { _ = read_through(edit input, "]") }
+      _ = read_through(edit input, ">")
+    } else {
+      return has_text
+    }
+  }
+}
+
+// Returns what comes before `end`, and consumes both.
+fn read_through(edit input: Scanner, end: Str) -> Text {
+  start = input.offset()
+  passed: Text = input.eat_until_text(end)
+  if not input.eat(end) { fail input.error_at(start, "the closing {end} is missing") }
+  passed
+}
