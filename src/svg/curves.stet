@@ -17,6 +17,9 @@ pub fn quadratic(from: Vector, control: Vector, to: Vector) -> Cubic {
   Cubic { from, first: from.mix(control, 2.0 / 3.0), second: to.mix(control, 2.0 / 3.0), to }
 }
 
+// The curve stays inside the polygon around these.
+pub fn Cubic.controls(self) -> [Vector; 4] { [@from, @first, @second, @to] }
+
 pub fn Cubic.transformed(self, map: Transform) -> Cubic {
   Cubic {
     from: map.apply(@from),
