@@ -65,7 +65,8 @@ pub fn Arc.curves(self, from: Vector) -> Subpath {
 // The arc that `spoke`'s tip sweeps as it turns about `center`. Each curve covers at most 45
 // degrees, which is true to 5 parts in a million.
 pub fn around(center: Vector, spoke: Vector, radians: F64) -> Subpath {
-  count = (radians.abs() / (pi / 4.0)).ceil().to_int_clamped(1, 8)
+  eighths = radians.abs() / (pi / 4.0) - 1e-6  // Rounding shouldn't cost an extra curve.
+  count = eighths.ceil().to_int_clamped(1, 8)
   step = radians / F64(count)
   handle = 4.0 / 3.0 * (step / 4.0).tan()
   List.filled_by(count, index => {

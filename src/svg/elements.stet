@@ -27,6 +27,8 @@ pub fn parse(text: Str) -> Element {
   }
 }
 
+pub fn Element.attribute(self, name: Str) -> Str? { @attributes.get(name)?.trim() }
+
 pub fn Element.problem(self, message: Str) -> Problem {
   Problem { line: @line, message: "<{@name}>: {message}" }
 }
