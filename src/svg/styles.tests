@@ -1,0 +1,39 @@
+// The style of an element with the attributes `inner`, in a group with the attributes `outer`.
+fn nested(outer: Str, inner: Str) -> Style? {
+  group = try Style {}.of_child(elements.parse("<g {outer}/>"))
+  group.of_child(elements.parse("<path {inner}/>"))
+}
+
+fn beam(outer: Str, inner: Str) -> Color? { (try nested(outer, inner)).beam() }
+
+expect beam("", "") is none and beam("stroke='red'", "stroke='none'") is none
+expect beam("stroke='red'", each("", "stroke='inherit'")) == colors.rgb(255, 0, 0)
+expect beam("stroke='currentColor' color='red'", "color='#00F'") == colors.rgb(0, 0, 255)
+
+expect beam("", "style='fill:none; /* ; */ stroke : lime !important;' stroke='red'")
+  == colors.rgb(0, 255, 0)
+
+expect beam("", "stroke='url(#fade)'") fails Invalid { .. }
+
+test "opacities multiply, but a stroke's own replaces its group's" {
+  expect beam(
+    "opacity='.5' stroke-opacity='0'",
+    "stroke='#c80000' opacity='50%' stroke-opacity='.5'",
+  ) == colors.rgb(25, 0, 0)
+}
+
+expect nested("style='display:none' mask='url(#m)'", "display='inline'") is none
+expect nested("visibility='hidden'", "")?.is_visible == false
+expect nested("visibility='hidden'", "visibility='visible'")?.is_visible == true
+
+expect nested("data-importance='3'", "")?.importance == 3
+expect nested("data-importance='3'", "data-importance='-1'")?.importance == -1
+expect nested("", "data-importance='high'") fails Invalid { .. }
+
+test "what would hide or move a line is refused" {
+  expect nested(
+    "",
+    each("clip-path='url(#c)'", "stroke-dasharray='4 2'", "style='transform:scale(2)'"),
+  ) fails Invalid { .. }
+  expect nested("transform='scale(2)'", "style='stroke-dasharray:none'") is not none
+}
