@@ -2,6 +2,18 @@
 import colors { Color }
 import ./geometry { Position }
 
+pub data Drawing { strokes: List<Stroke> = [], omissions: List<Omission> = [] }
+
+// Something in a drawing that can't be traced with any budget.
+pub data Omission { name: Text, reason: Reason }
+
+pub table Reason | words: Str {
+  no_stroke      | "it has no stroke"
+  black          | "its stroke is black or transparent"
+  no_length      | "it has no length, and no round or square cap"
+  not_a_shape    | "it has to be converted to paths"
+}
+
 // A curve arrives here as many short lines. A single position is a dot.
 pub type Polyline = List<Position> where it.size > 0
 

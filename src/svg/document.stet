@@ -1,0 +1,132 @@
+// Reads an SVG file as one frame's drawing.
+import colors
+import vectors { vec2 }
+import ../drawing { Drawing, Omission, Reason, Stroke }
+import ./elements { Element }
+import ./flattening
+import ./shapes { Shape }
+import ./styles { Style }
+import ./transforms { Transform, Vector, scaling, translation }
+import ./values { Invalid }
+
+const field_reach = 32767.0
+
+// The page is centered in the field, and its longer side fills it.
+type Page { size: Vector, reach: Vector, to_field: Transform }
+
+// What an element passes on to its children.
+type Context { style: Style, to_field: Transform }
+
+type Role = group | untraceable | ignored
+
+// For an element that isn't a shape. Definitions, metadata and editors' own elements are ignored.
+table role_of(name: Str) -> Role {
+  "g" or "a"                               => :group
+  "text" or "flowRoot" or "image" or "use" => :untraceable
+  "svg" or "switch" or "foreignObject"     => :untraceable
+  else                                     => :ignored
+}
+
+pub fn read(text: Str) -> Drawing {
+  root = elements.parse(text)
+  if root.name != "svg" { fail root.problem("this isn't an SVG file") }
+  refuse_indirect_changes(root)
+
+  page = page_of(root) catch invalid { fail root.problem(invalid.message) }
+  var found = Drawing {}
+  if Context { style: Style {}, to_field: page.to_field }.inside(root) is some(context) {
+    add_children(edit found, root, context, page)
+  }
+
+  found
+}
+
+// These can hide or move any shape from anywhere in the file.
+fn refuse_indirect_changes(element: Element) {
+  if element.name == "style" and element.has_text {
+    fail element.problem("style sheets aren't supported, so export with presentation attributes")
+  }
+
+  if element.name is "script" | "set" or element.name.starts_with("animate") {
+    fail element.problem("animation inside a file isn't supported, so export a file for each frame")
+  }
+
+  for child in element.children { refuse_indirect_changes(child) }
+}
+
+fn page_of(root: Element) -> Page {
+  [left, top, width, height] = view_box(root)
+    else fail Invalid { message: "a viewBox has four numbers" }
+  size = vec2(width, height)
+  scale = 2.0 * field_reach / max(width, height)
+  if not (width > 0.0 and height > 0.0 and 0.0 < scale < F64.infinity()) {
+    fail Invalid { message: "the page's size is out of range" }
+  }
+
+  // SVG's y grows downward, and a projector's upward.
+  to_field = scaling(scale, -scale).after(translation(-left - width / 2.0, -top - height / 2.0))
+  Page { size, reach: size * (scale / 2.0), to_field }
+}
+
+fn view_box(root: Element) -> List<F64> {
+  if root.attribute("viewBox") is some(numbers) { return values.numbers(numbers) }
+  (some(width), some(height)) = (root.attribute("width"), root.attribute("height"))
+    else fail Invalid { message: "it needs a viewBox, or a width and a height" }
+  [0.0, 0.0, values.length(width, none), values.length(height, none)]
+}
+
+fn Context.inside(self, element: Element) -> Context? {
+  style = try (@style.of_child(element) catch invalid { fail element.problem(invalid.message) })
+  own = transforms.parse(element.attribute("transform") else "") catch invalid {
+    fail element.problem(invalid.message)
+  }
+
+  Context { style, to_field: @to_field.after(own) }
+}
+
+fn add_children(edit found: Drawing, parent: Element, outer: Context, page: Page) {
+  for element in parent.children {
+    (shape, role) = (Shape.from_name(element.name), role_of(element.name))
+    if shape is none and role is :ignored { continue }
+    context = outer.inside(element) else continue
+    if role is :group {
+      add_children(edit found, element, context, page)
+    } else if not context.style.is_visible {
+      continue
+    } else if shape is some(kind) {
+      add_shape(edit found, kind, element, context, page) catch invalid {
+        fail element.problem(invalid.message)
+      }
+    } else {
+      omit(edit found, name_of(element), :not_a_shape)
+    }
+  }
+}
+
+fn add_shape(edit found: Drawing, shape: Shape, element: Element, context: Context, page: Page) {
+  style = context.style
+  color = style.beam() else return omit(edit found, name_of(element), :no_stroke)
+  if color == colors.rgb(0, 0, 0) { return omit(edit found, name_of(element), :black) }
+
+  lines = shapes.outline(shape, element, page.size).flat_map(subpath => {
+    flattening.flatten(subpath.map(curve => curve.transformed(context.to_field)), page.reach)
+  })
+
+  for index, line in lines {
+    name = if lines.size > 1 { "part {index + 1} of {name_of(element)}" } else { name_of(element) }
+    if line.size > 1 or style.shows_dots {
+      found.strokes.push(Stroke { name, importance: style.importance, color, line })
+    } else {
+      omit(edit found, name, :no_length)
+    }
+  }
+}
+
+fn omit(edit found: Drawing, name: Str, reason: Reason) {
+  found.omissions.push(Omission { name, reason })
+}
+
+fn name_of(element: Element) -> Text {
+  id = element.attribute("id") else return "{element.name} on line {element.line}"
+  "{element.name} #{id} on line {element.line}"
+}

@@ -1,0 +1,64 @@
+import ../samples { positions, stroke }
+import ./elements { Problem }
+
+// One unit of this page is one of the field's.
+fn on_page(body: Str) -> Drawing {
+  read("<svg viewBox='-32767 -32767 65534 65534' stroke='red'>{body}</svg>")
+}
+
+test "groups pass on their transform, color and importance" {
+  found = on_page("""
+    <g transform="translate(100 0)" data-importance="2">
+      <path id="tail" transform="scale(2)" d="M0 0 L5 5 M7 0 H9"/>
+    </g>
+    <line x2="3"/>
+    """)
+
+  expect found == Drawing {
+    strokes: [
+      stroke([(100, 0), (110, -10)], "part 1 of path #tail on line 2", 2),
+      stroke([(114, 0), (118, 0)], "part 2 of path #tail on line 2", 2),
+      stroke([(0, 0), (3, 0)], "line on line 4"),
+    ],
+  }
+}
+
+test "the page's longer side fills the field, and nothing is drawn past its shorter one" {
+  size = each("viewBox='0,0,70,10'", "width='70px' height='10'")
+  found = read("<svg {size}><path stroke='red' d='M0 0 H70 V99'/></svg>")
+  expect found.strokes[0].line == positions([(-32767, 4681), (32767, 4681), (32767, -4681)])
+}
+
+test "what the designer can't see isn't drawn or listed" {
+  expect on_page(
+    each(
+      "<defs><line x2='3'/></defs><style/>",
+      "<g display='none'><line x2='3'/><text/></g>",
+      "<line x2='3' visibility='hidden'/>",
+      "<line x1='40000' x2='50000'/>",
+    )
+  ) == Drawing {}
+}
+
+test "what can't be traced is listed" {
+  found = on_page("<use/><line x2='3' stroke='none'/><line x2='3' stroke='#000'/><line/>")
+  expect found.strokes.is_empty()
+  expect found.omissions.map(left => left.reason) == [:not_a_shape, :no_stroke, :black, :no_length]
+}
+
+expect on_page("<line stroke-linecap='round'/>").strokes == [stroke([(0, 0)], "line on line 1")]
+
+test "a problem names its element and line" {
+  expect on_page("<g>\n<circle r='-1'/></g>") fails Problem {
+    line: 2,
+    message: "<circle>: r is negative",
+  }
+}
+
+expect on_page(each("<defs><style>a</style></defs>", "<line><animate/></line>")) fails Problem {
+  ..,
+}
+
+expect read(
+  each("<html/>", "<svg/>", "<svg viewBox='0 0 0 5'/>", "<svg width='1e308in' height='1'/>")
+) fails Problem { .. }
