@@ -7,7 +7,7 @@ import io
 import printf
 import system
 import ./fitting
-import ./ilda
+import ./formats { Format }
 import ./options { Options }
 import ./planning { Settings }
 import ./sacrifices
@@ -37,21 +37,22 @@ fn convert(file: cli.File, settings: Settings, pads: Bool) -> Converted {
 }
 
 // Saves every frame or none. Returns the list of sacrifices.
-fn save_show(given: Options) -> List<Text> {
+fn save_show(given: Options, format: Format) -> List<Text> {
   (settings, pads, count) = (given.settings(), not given.no_padding, given.frames.size)
   var report = List<Text>(), index = 0, intact = 0
   io.save_or_print(given.out.path(), add => {
+    add(format.opening())
     for batch in given.frames.chunks(batch_size) {
       for converted in cores.map(batch, file => convert(file, settings, pads)) {
         title = "frame {index + 1} ({given.frames[index].text()})"
-        add(ilda.section(converted.frame, u16(index), u16(count)))
+        add(format.section(converted.frame, u16(index), u16(count), title, converted.losses))
         for loss in converted.losses { report.push("{title}: {loss}") }
         if converted.losses.is_empty() { intact += 1 }
         index += 1
       }
     }
 
-    add(ilda.ending(u16(count)))
+    add(format.ending(u16(count)))
   })
 
   report.push(
@@ -61,11 +62,13 @@ fn save_show(given: Options) -> List<Text> {
 }
 
 fn run(given: Options) {
+  format = Format.of_file(given.out.text())
+    else fail cli.invalid("laserize", "--out has to end in .ild, .csv or .html")
   if given.frames.any(file => io.is_same_file(file.path(), given.out.path())) {
     fail cli.invalid("laserize", "--out is one of the frames")
   }
 
-  for line in save_show(given) { Console.print(printf.replace_control_chars(line)) }
+  for line in save_show(given, format) { Console.print(printf.replace_control_chars(line)) }
 }
 
 fn main() -> u8 {

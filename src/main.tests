@@ -49,6 +49,34 @@ test "without padding, a frame has only the points that it needs" with scenarios
   })
 }
 
+test "a CSV file has a row for each point" with scenarios {
+  with_tool(() => {
+    quick = "--budget 7 --max-step 700 --corner-dwell 0 --jump-dwell 0"
+    expect run_command("tick.svg {quick} -o show.csv").exit_code == 0
+    expect read_file("show.csv") == """
+      frame,x,y,lit,red,green,blue
+      1,0,0,0,0,0,0
+      1,0,0,0,0,0,0
+      1,0,0,1,255,0,0
+      1,655,0,1,255,0,0
+      1,655,0,0,0,0,0
+      1,0,0,0,0,0,0
+      1,0,0,0,0,0,0
+
+      """
+  })
+}
+
+test "a preview shows each frame with its sacrifices" with scenarios {
+  with_tool(() => {
+    expect run_command("tick.svg busy.svg {limits} -o show.html").exit_code == 0
+    page = read_file("show.html") else panic("it was saved")
+    expect page.count("<svg") == 2 and page.contains("M0,0 0,0 655,0 655,0")
+    expect page.contains("frame 1 (tick.svg): 5 lit and 115 dark<ul></ul>")
+    expect page.contains("<li>dropped part 1 of polyline #far")
+  })
+}
+
 test "a frame that can't be read leaves the old show alone" with scenarios {
   with_tool(() => {
     expect run_command("tick.svg bad.svg {limits} -o old.ild")
@@ -66,6 +94,7 @@ test "a wrong command line is refused" with scenarios {
       ("tick.svg --budget 9 -o a.ild", "--max-step"),
       ("tick.svg --budget 65536 --max-step 9 -o a.ild", "--budget"),
       ("tick.svg {limits} --tolerance 600 -o a.ild", "--tolerance is above --max-tolerance"),
+      ("{limits} -o tick.svg busy.svg", "--out has to end in .ild, .csv or .html"),
       ("old.ild {limits} -o old.ild", "--out is one of the frames"),
     ] {
       result = run_command(arguments)

@@ -11,12 +11,12 @@ import ./stepping { StepLimit }
 // what was sacrificed to fit them. Distances are in ILDA units, of which the field is 65,536 wide.
 pub data Options {
   frames: Frames,
-  out: cli.File,                   // where to save the frames
-  budget: Budget,                  // points in each frame
-  max_step: StepLimit,             // the farthest that consecutive points may be apart
-  tolerance: Tolerance = 16,       // how far a curve may stray when there's room
+  out: cli.File,  // where to save the frames: NAME.ild, NAME.csv, or NAME.html to preview
+  budget: Budget,  // points in each frame
+  max_step: StepLimit,  // the farthest that consecutive points may be apart
+  tolerance: Tolerance = 16,  // how far a curve may stray when there's room
   max_tolerance: Tolerance = 512,  // how far it may stray before strokes are dropped
-  join_gap: Gap = 16,              // ends that are this near are joined
+  join_gap: Gap = 16,  // ends that are this near are joined
   // the least turn that's sharp, in degrees
   corner_angle: Degrees = projector.default_corner_angle,
   corner_dwell: Dwell = projector.default_dwell,  // lit repeats at a sharp corner or a line's end
