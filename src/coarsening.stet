@@ -14,6 +14,10 @@ const max_bulge = 0.1
 // save next to nothing.
 const full_step_share = 0.95
 
+// How many vertices to look at, beyond twice the best chord so far, for a better one. With no
+// bound, each vertex of a tight scribble would search all the rest.
+const patience = 64
+
 // A chord may always stray by `fine`, and by `coarse` if it keeps the curve's shape.
 pub data Detail { fine: Tolerance, coarse: Tolerance } where fine <= coarse
 
@@ -38,6 +42,8 @@ fn chord_end(ahead: [Vertex], detail: Detail, projector: Projector) -> Int {
   var best = 1, end = 1
   while end < ahead.size - 1 and not has_full_steps(ahead[0].at, ahead[best].at, projector) {
     end = min(end + 1 + end / 16, ahead.size - 1)
+    if end > 2 * best + patience { break }
+
     run = ahead[..end + 1]
     distance = straying(run)
     if distance > F64(detail.coarse) or not has_one_color(run) { break }

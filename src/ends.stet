@@ -34,8 +34,9 @@ pub fn Ends.has(self, line: Size) -> Bool { not @is_used[line] }
 
 pub fn Ends.remove(edit self, line: Size) { @is_used[line] = true }
 
-pub fn Ends.nearest(edit self, to: Position) -> End? {
+pub fn Ends.nearest(edit self, to: Position, within: Int? = none) -> End? {
   var nearest = Nearest {}
+  if within is some(limit) { nearest.distance_squared = limit * limit + 1 }
   search(edit @nodes, @is_used, to, edit nearest)
   nearest.end
 }

@@ -90,7 +90,9 @@ fn extended(take chain: Chain, strokes: [Stroke], gap: Gap, edit free: Ends) -> 
     invariant is_unbroken(chain, strokes, gap)
 
     tip = chain[chain.size - 1].flipped().start(strokes)
-    end = free.nearest(tip) else return chain
+
+    // The search isn't proved, so it only proposes an end.
+    end = free.nearest(tip, within: gap) else return chain
     next = Link { stroke: end.line, is_reversed: end.is_last }
     if not touches(tip, next.start(strokes), gap) { return chain }
     free.remove(next.stroke)

@@ -1,0 +1,30 @@
+#!/usr/bin/env python3
+"""Runs the longest show, and drawings whose time could grow with the square of their size."""
+import math
+import os
+import random
+import subprocess
+
+
+def convert(shapes, budget, frames=1):
+    with open("a", "w") as file:
+        file.write(f'<svg viewBox="0 0 1000 1000" stroke="red">{"".join(shapes)}</svg>')
+    limits = ["--budget", str(budget), "--max-step", "1000"]
+    command = [os.environ["PROGRAM"], *["a"] * frames, *limits, "-o", "show.ild"]
+    subprocess.run(command, check=True, stdout=subprocess.DEVNULL, timeout=60)
+    assert os.path.getsize("show.ild") == frames * (32 + 8 * budget) + 32
+
+
+def somewhere(width):
+    return f"{random.uniform(0, width)},{random.uniform(0, width)} "
+
+
+random.seed(1)
+many = range(100_000)
+scattered = [f'<path d="M{somewhere(1000)} l3 2"/>' for _ in many]
+rays = [f'<path d="M500 500 l{400 * math.cos(i)} {400 * math.sin(i)}"/>' for i in many]
+scribble = [f'<polyline points="{"".join(somewhere(5) for _ in many)}"/>']
+
+for drawing in [scattered, rays, scribble]:
+    convert(drawing, budget=65535)
+convert(['<path d="M500 500 h9"/>'], budget=20, frames=65535)
