@@ -50,8 +50,9 @@ fn parse_element(edit input: Scanner, lines: LineIndex) -> Element {
 
   line = lines.line_at(input.offset())
   if not input.eat("<") { fail input.error("expected an element") }
+  tag = parse_name(edit input)
   var element = Element {
-    name: parse_name(edit input),
+    name: tag.trim_prefix("svg:"),
     line,
     attributes: parse_attributes(edit input),
   }
@@ -65,9 +66,7 @@ fn parse_element(edit input: Scanner, lines: LineIndex) -> Element {
     element.children.push(parse_element(edit input, lines))
   }
 
-  if not (input.eat("</{element.name}") and input.eat_token(">")) {
-    fail input.error("expected </{element.name}>")
-  }
+  if not (input.eat("</{tag}") and input.eat_token(">")) { fail input.error("expected </{tag}>") }
 
   element
 }
@@ -102,6 +101,8 @@ fn skip_to_tag(edit input: Scanner) -> Bool {
       if not read_through(edit input, "]]>").is_blank() { has_text = true }
     } else if input.eat("<!--") {
       _ = read_through(edit input, "-->")
+    } else if input.eat("<?xml-stylesheet") {
+      fail input.error("style sheets aren't supported")
     } else if input.eat("<?") {
       _ = read_through(edit input, "?>")
     } else if input.eat("<!") {

@@ -14,6 +14,13 @@ test "elements are read with their attributes and lines, and the rest is passed 
   ) == ["g 4 1 false", "style 5 0 true"]
 }
 
+expect parse("<svg><svg:g></svg:g></svg>").children[0].name == "g"
+
+expect parse("<?xml-stylesheet href='a.css'?><svg/>") fails Problem {
+  line: 1,
+  message: "style sheets aren't supported",
+}
+
 expect parse("") fails Problem { line: 1, message: "expected an element" }
 expect parse("GIF89a") fails Problem { line: 1, message: "this isn't an SVG file" }
 expect parse("<svg>\n<g></svg>") fails Problem { line: 2, message: "expected </g>" }

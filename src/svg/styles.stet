@@ -7,7 +7,7 @@ import ./values { Invalid }
 // Ignoring one of these would put light where the drawing has none.
 const refused_properties: List<Text> = [
   "clip-path", "mask", "stroke-dasharray", "transform", "transform-origin", "transform-box",
-  "translate", "rotate", "scale", "offset-path",
+  "translate", "rotate", "scale", "offset-path", "d",
 ]
 
 pub data Style {

@@ -33,7 +33,12 @@ expect nested("", "data-importance='high'") fails Invalid { .. }
 test "what would hide or move a line is refused" {
   expect nested(
     "",
-    each("clip-path='url(#c)'", "stroke-dasharray='4 2'", "style='transform:scale(2)'"),
+    each(
+      "clip-path='url(#c)'",
+      "stroke-dasharray='4 2'",
+      "style='d:path()'",
+      "style='transform:scale(2)'",
+    ),
   ) fails Invalid { .. }
   expect nested("transform='scale(2)'", "style='stroke-dasharray:none'") is not none
 }
