@@ -13,3 +13,17 @@
 4. A stroke is dropped only after every less important stroke in its frame has gone.
 5. A frame that fits loses nothing, and curves are coarsened before any stroke is dropped.
 6. Every stroke is either drawn or in the list of sacrifices.
+
+## Other rules
+- A stroke is one unbroken stretch of a shape. Each subpath is its own, and so is each piece that the page's edge cuts off. The list calls those "part 2 of" the shape.
+- What's hidden or off the page isn't a stroke, and isn't listed.
+- Strokes are connected if their ends are within `--join-gap`, whatever their colors, and the beam stays lit across that gap. Strokes that only cross, or meet in a T, aren't joined.
+- A line of no length is a dot if it has a round or square cap, and is otherwise left out. A dot is never joined.
+- Touching strokes of equal importance count as one figure, and are dropped from one end of it. Lengths are compared by powers of two, and then the earlier in the file goes first, so that like figures don't flicker in turn.
+- The tolerance doubles, for the whole frame, until the frame fits. After strokes are dropped, it starts again from the finest.
+- Beyond `--tolerance`, a curve is never cut by more than a tenth of the chord, so a circle keeps about eight sides.
+- The number of strokes to drop is found by bisection. Dropping a stroke can cost points, by adding a jump, so a smaller number may occasionally have fitted too.
+- A point's color is the beam's on the way to it. Each jump has a dark point at both of its ends.
+- Opacity dims a color. Fills, stroke widths, markers and filters are ignored, so a filled shape doesn't hide the lines behind it.
+- A nested `svg`, a `switch` and a `foreignObject` are left out and listed, as text is.
+- A show has at most 65,535 frames, and a frame 65,535 points, which are ILDA's limits.
