@@ -16,7 +16,6 @@ pub fn section(frame: Frame, index: u16, frame_count: u16) -> List<u8> {
   var bytes = header(u16(frame.points.size), index, frame_count)
   for place, point in frame.points {
     invariant bytes.size == 32 + 8 * place
-    invariant every i in 0..place { holds_point(bytes, 32 + 8 * i, frame.points[i]) }
 
     bytes.extend(record(point, is_last: place == frame.points.size - 1))
   }

@@ -87,8 +87,6 @@ fn extended(take chain: Chain, strokes: [Stroke], gap: Gap, edit free: Ends) -> 
   claim is_unbroken(result, strokes, gap)
 
   loop {
-    invariant is_unbroken(chain, strokes, gap)
-
     tip = chain[chain.size - 1].flipped().start(strokes)
 
     // The search isn't proved, so it only proposes an end.

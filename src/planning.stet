@@ -42,6 +42,8 @@ pub fn plan(strokes: [Stroke], settings: Settings) -> Plan? {
     detail = Detail { fine, coarse: tolerance }
     coarsened = figures.map(figure => coarsening.coarsen(figure, detail, settings.projector))
     outlines = coarsened.map(((outline, _)) => outline)
+
+    // Ordering and coarsening only pick among a figure's vertices, so it stays connected.
     prove every outline in outlines { is_connected(outline, strokes, settings.gap) }
 
     if tracing.trace(outlines, settings.projector) is some(frame) {

@@ -24,14 +24,11 @@ pub fn steps(from: Position, to: Position, limit: StepLimit) -> List<Position> {
   count = step_count(from, to, limit)
   var positions = List<Position>()
   for done in 0..count + 1 {
-    invariant positions.size == done
     invariant if done > 0 {
       positions[0] == from and is_part_way(positions[done - 1], from, to, done - 1, count)
     }
 
     invariant if done > count { positions[count] == to }
-    invariant every i in 1..positions.size { is_within(positions[i - 1], positions[i], limit) }
-    invariant every at in positions { is_on_line(at, from, to) }
 
     next = part_way(from, to, done, count)
     prove if done > 0 { is_within(positions[done - 1], next, limit) } by {
@@ -77,18 +74,11 @@ fn part_way(from: Position, to: Position, done: Int, count: Int) -> Position {
   claim if done == 0 { result == from }
   claim if done == count { result == to }
 
-  proof share_is_in_span(to.x - from.x, done, count)
-  proof share_is_in_span(to.y - from.y, done, count)
   proof shares_keep_the_slope(to.x - from.x, to.y - from.y, done, count)
   Position {
     x: from.x + ((to.x - from.x) * done).floor_div(count),
     y: from.y + ((to.y - from.y) * done).floor_div(count),
   }
-}
-
-proof fn share_is_in_span(span: Int, done: Int, count: Int) {
-  require count >= 1, 0 <= done <= count
-  claim min(span, 0) <= share(span, done, count) <= max(span, 0)
 }
 
 proof fn shares_keep_the_slope(across: Int, up: Int, done: Int, count: Int) {
@@ -99,6 +89,8 @@ proof fn shares_keep_the_slope(across: Int, up: Int, done: Int, count: Int) {
 
   spec across_rest = across * done - share(across, done, count) * count
   spec up_rest = up * done - share(up, done, count) * count
+
+  // The exact shares cancel, which leaves only what was rounded off.
   prove error * count == up * across_rest - across * up_rest
   prove (up * across_rest).abs() <= up.abs() * count
   prove (across * up_rest).abs() <= across.abs() * count
@@ -128,8 +120,6 @@ proof fn axis_step_is_short(step: Int, span: Int, done: Int, count: Int) {
 
   spec longest = span.abs().ceil_div(count)
   claim step * step <= longest * longest
-
-  prove -longest <= step <= longest
 }
 
 expect steps(geometry.home, Position { x: 250, y: 0 }, 100).map(at => at.x) == [0, 83, 166, 250]

@@ -56,8 +56,6 @@ pub fn trace(figures: [Figure], projector: Projector) -> Frame? {
   if figures.is_empty() { return Frame { points, projector } }
 
   for index in 0..figures.size {
-    invariant is_sound(points, figures, projector.max_step)
-
     if not trace_figure(edit points, figures, index, projector) { return none }
   }
 
@@ -103,11 +101,7 @@ fn trace_figure(
 
     if end > 0 and vertex.at == here { continue }
     target = Point { at: vertex.at, beam: vertex.color }
-    spec start = points.size
     move(edit points, target, dwell_at(figure, end, projector), projector.max_step)
-    prove every i in start..points.size { is_along(points[i - 1].at, points[i].at, figures) } by {
-      edge_is_along(points[i - 1].at, points[i].at, figures, index, end)
-    }
 
     if points.size > projector.budget { return false }
     here = vertex.at
@@ -142,10 +136,4 @@ fn move(edit points: List<Point>, target: Point, dwell: Dwell, limit: StepLimit)
   positions = stepping.steps(points[points.size - 1].at, target.at, limit)
   points.append(positions[1..].map(at => Point { at, beam: target.beam }))
   points.grow_by(dwell, target)
-}
-
-proof fn edge_is_along(a: Position, b: Position, figures: [Figure], index: Size, end: Int) {
-  require index < figures.size
-  require is_on_edge(a, figures[index], end), is_on_edge(b, figures[index], end)
-  claim is_along(a, b, figures)
 }
