@@ -26,7 +26,7 @@ pub fn fit(strokes: [Stroke], settings: Settings) -> Fit {
     return Fit { plan: whole, kept: strokes, dropped: [] }
   }
 
-  ranked = ranking.minor_first(strokes, settings.gap)
+  ranked = ranking.minor_first(strokes, settings.gap).map(index => strokes[index])
   (count, rest) = drop_enough(ranked, settings)
   Fit { plan: rest, kept: ranked[count..], dropped: ranked[..count] }
 }

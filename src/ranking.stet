@@ -8,16 +8,24 @@ data TieBreak { size_class: Int = 0, figure: Int = 0, place_in_figure: Int = 0 }
 
 TieBreak is Ordered
 
-// Returns the strokes in the order in which they'd be dropped.
-pub fn minor_first(strokes: [Stroke], gap: Gap) -> List<Stroke> {
-  claim is_permutation(result, strokes)
-  claim every later in 0..result.size {
-    every earlier in 0..later { result[earlier].importance <= result[later].importance }
-  }
+// Whether `ranked` has each stroke's index once, with the less important first.
+pub spec fn is_ranking(ranked: [Int], strokes: [Stroke]) -> Bool {
+  is_permutation(ranked, range_list(0, strokes.size))
+    and (every index in ranked { 0 <= index < strokes.size })
+    and every later in 0..ranked.size {
+      every earlier in 0..later {
+        strokes[ranked[earlier]].importance <= strokes[ranked[later]].importance
+      }
+    }
+}
+
+// Returns the strokes' indexes, in the order in which they'd be dropped.
+pub fn minor_first(strokes: [Stroke], gap: Gap) -> List<Int> {
+  claim is_ranking(result, strokes)
 
   ties = tie_breaks(strokes, gap)
-  pairs = List.filled_by(strokes.size, index => (strokes[index], ties[index]))
-  pairs.sorted_by(((stroke, tie)) => (stroke.importance, tie)).map(((stroke, _)) => stroke)
+  indexes = List.filled_by(strokes.size, index => index)
+  indexes.sorted_by(index => (strokes[index].importance, ties[index]))
 }
 
 fn tie_breaks(strokes: [Stroke], gap: Gap) -> List<TieBreak> {

@@ -1,6 +1,8 @@
 import ./samples { stroke }
 
-fn ranked(strokes: [Stroke]) -> Text { minor_first(strokes, 0).map(next => next.name).join(" ") }
+fn ranked(strokes: [Stroke]) -> Text {
+  minor_first(strokes, 0).map(index => strokes[index].name).join(" ")
+}
 
 test "importance counts before length" {
   expect ranked([
