@@ -1,6 +1,7 @@
 // These tests run the real main on a simulated machine.
 import server/scenarios {
   CommandResult, check_all_or_nothing, check_concurrent, read_file, read_file_bytes, run_command,
+  write_file,
 }
 
 const tick = "<svg viewBox='0 0 100 100'><path stroke='red' d='M50 50 h1'/></svg>"
@@ -109,4 +110,94 @@ test "whatever fails, the show is the old one or the new one" with scenarios {
 
 test "two runs that save the same show don't mix their frames" with scenarios {
   with_tool(() => check_concurrent("tick.svg {limits} -o old.ild", "busy.svg {limits} -o old.ild"))
+}
+
+const spark = "<path id='spark' d='M5 5h5'/>"
+
+const cube_edges = "M30 40h30 M60 40v30 M60 70h-30 M30 70v-30 M40 30h30 M70 30v30 M70 60h-30 "
+  + "M40 60v-30 M30 40l10-10 M60 40l10-10 M60 70l10-10 M30 70l10-10"
+
+fn path(id: Str, importance: Int, edges: Str) -> Text {
+  "<path id='{id}' data-importance='{importance}' d='{edges}'/>"
+}
+
+// Each side of each cell is a stroke, and the level ones come first.
+fn grid_edges(cells: Int) -> Text {
+  var level = "", upright = ""
+  for line in 0..=cells {
+    for cell in 0..cells {
+      level.add("M{30 + 10 * cell} {30 + 10 * line}h10 ")
+      upright.add("M{30 + 10 * line} {30 + 10 * cell}v10 ")
+    }
+  }
+
+  level + upright
+}
+
+// The shapes have a line each, from line 2 on.
+fn write_frame(name: Str, shapes: [Text]) {
+  write_file(name, "<svg viewBox='0 0 100 100' stroke='red'>\n{shapes.join("\n")}\n</svg>")
+}
+
+// Returns what's printed and what's saved for one frame.
+fn converted(shapes: [Text], budget: Int) -> (Text, List<u8>) {
+  write_frame("a.svg", shapes)
+  result = run_command("a.svg --budget {budget} --max-step 1500 -o show.ild")
+  expect result.exit_code == 0
+  (result.stdout, read_file_bytes("show.ild") else panic("it was saved"))
+}
+
+test "a wireframe that fits loses no edge to a spark" with scenarios {
+  with_tool(() => {
+    for (edges, budget) in [(cube_edges, 230), (grid_edges(2), 110), (grid_edges(4), 340)] {
+      wireframe = path("wireframe", 1, edges)
+      (report, alone) = converted([wireframe], budget)
+      expect report == "1 frame, 0 with sacrifices\n"
+
+      (losses, show) = converted([wireframe, spark], budget)
+      expect losses == """
+        frame 1 (a.svg): dropped path #spark on line 3, of importance 0
+        1 frame, 1 with sacrifices
+
+        """
+      expect show == alone
+    }
+  })
+}
+
+test "a cube loses no edge to a spark that's as important" with scenarios {
+  with_tool(() => {
+    expect converted([spark, path("cube", 0, cube_edges)], 229).0 == """
+      frame 1 (a.svg): dropped path #spark on line 2, of importance 0
+      1 frame, 1 with sacrifices
+
+      """
+  })
+}
+
+test "a cube loses no edge when two lower importances have to go" with scenarios {
+  with_tool(() => {
+    stage = [path("horizon", 1, "M5 90h90"), path("cube", 2, cube_edges), spark]
+    expect converted(stage, 240).0 == """
+      frame 1 (a.svg): dropped path #spark on line 4, of importance 0
+      frame 1 (a.svg): dropped path #horizon on line 2, of importance 1
+      1 frame, 1 with sacrifices
+
+      """
+  })
+}
+
+test "only the frame with the spark has a sacrifice" with scenarios {
+  with_tool(() => {
+    floor = path("floor", 1, grid_edges(4))
+    write_frame("1.svg", [floor])
+    write_frame("2.svg", [floor, spark])
+    expect run_command("1.svg 2.svg --budget 340 --max-step 1500 -o show.ild") == CommandResult {
+      stdout: """
+        frame 2 (2.svg): dropped path #spark on line 3, of importance 0
+        2 frames, 1 with sacrifices
+
+        """,
+    }
+  })
 }
