@@ -6,6 +6,11 @@ import ./ranking
 // `dropped` has the most minor stroke first.
 pub data Fit { plan: Plan, kept: List<Stroke>, dropped: List<Stroke> }
 
+// What's left of a drawing when the designer deletes the strokes at these indexes.
+spec fn without(strokes: [Stroke], deleted: [Int]) -> [Stroke] {
+  range_list(0, strokes.size).filter(index => not deleted.has(index)).map(index => strokes[index])
+}
+
 pub fn fit(strokes: [Stroke], settings: Settings) -> Fit {
   // With Frame's own claims, this gives the budget and the step limit.
   claim result.plan.frame.projector == settings.projector
@@ -21,6 +26,15 @@ pub fn fit(strokes: [Stroke], settings: Settings) -> Fit {
 
   // Nothing is dropped from a drawing that fits once it's coarsened.
   claim if plan(strokes, settings) is not none { result.dropped.is_empty() }
+
+  // Deleting the listed strokes by hand gives the same frame, and sparing the last gives none.
+  spec listed = ranking.minor_first(strokes, settings.gap)[..result.dropped.size]
+  claim result.dropped == listed.map(index => strokes[index])
+  claim result.kept == without(strokes, listed)
+  claim plan(result.kept, settings) is some(by_hand) and identical(by_hand, result.plan)
+  claim if listed.size > 0 {
+    plan(without(strokes, listed[..listed.size - 1]), settings) is none
+  }
 
   if plan(strokes, settings) is some(whole) {
     return Fit { plan: whole, kept: strokes, dropped: [] }

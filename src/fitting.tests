@@ -39,19 +39,36 @@ test "the beam goes dark where a dropped stroke had joined two others" {
   }
 }
 
-test "the strokes that aren't lit are the ones listed, and the last had to go" (
-  sketches: List<Sketch>,
-  spare: u8,
-) {
+test "the strokes that aren't lit are the ones listed" (sketches: List<Sketch>, spare: u8) {
   (strokes, settings) = (strokes_of(sketches), with_budget(1 + Int(spare)))
   fitted = fit(strokes, settings)
   for drawn in strokes {
     expect fitted.dropped.has(drawn)
       != fitted.plan.frame.points.any(point => point.beam == drawn.color)
   }
+}
 
-  if fitted.dropped.last() is some(last) {
-    with_last = if fitted.dropped.size == 1 { strokes } else { [last] + fitted.kept }
-    expect plan(with_last, settings) is none
+fn points_needed(strokes: [Stroke]) -> Budget {
+  found = plan(strokes, with_budget(65535)) else panic("sketches are small")
+  found.frame.points.size
+}
+
+test "deleting the listed strokes gives the same frame, and the last had to go" (
+  sketches: List<Sketch>,
+  spare: u8,
+) {
+  strokes = strokes_of(sketches)
+
+  // A budget that's only just too small keeps many strokes, which can be joined in many ways.
+  for budget in [1 + Int(spare), max(points_needed(strokes) - Int(spare), 1)] {
+    settings = with_budget(budget)
+    fitted = fit(strokes, settings)
+    by_hand = fit(strokes.filter(drawn => not fitted.dropped.has(drawn)), settings)
+    expect by_hand.dropped.is_empty() and by_hand.plan == fitted.plan
+
+    if fitted.dropped.last() is some(last) {
+      with_last = strokes.filter(drawn => drawn == last or not fitted.dropped.has(drawn))
+      expect plan(with_last, settings) is none
+    }
   }
 }
