@@ -13,6 +13,8 @@
 4. A stroke is dropped only after every less important stroke in its frame has gone.
 5. A frame that fits loses nothing, and curves are coarsened before any stroke is dropped.
 6. Every stroke is either drawn or in the list of sacrifices.
+7. A frame that drops strokes has exactly the points that the drawing gives with those strokes deleted.
+8. With all of them deleted but the last one listed, the drawing still doesn't fit.
 
 ## Other rules
 - A stroke is one unbroken stretch of a shape. Each subpath is its own, and so is each piece that the page's edge cuts off. The list calls those "part 2 of" the shape.

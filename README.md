@@ -45,6 +45,8 @@ Proved, for any strokes and settings:
 - The beam is dark between unconnected strokes. Every lit move is, to within rounding, on a straight
   line between two vertices of one kept stroke, or of a chain of kept strokes whose ends touch.
 - Each stroke is either kept or dropped, and no kept stroke is less important than a dropped one.
+- A frame that drops strokes has exactly the points that you'd get by deleting those strokes
+  yourself. If you delete all but the last one listed, the drawing still doesn't fit.
 - A frame's ILDA records hold exactly its positions, and which of them are dark.
 
 Only tested:
@@ -52,6 +54,5 @@ Only tested:
 - That every kept stroke is drawn, in its color and within the tolerance, with its corners repeated.
 - That touching strokes do get joined, and that ordering shortens dark travel. It isn't always the
   shortest possible.
-- That a frame which fits loses nothing, that coarsening comes before dropping, and that the last
-  stroke dropped had to go.
+- That a frame which fits loses nothing, and that coarsening comes before dropping.
 - The list of sacrifices, ILDA headers and colors, CSV, the preview's markup, and saving the file.

@@ -1,9 +1,11 @@
 // Fits a drawing into a frame, dropping minor strokes if coarsening isn't enough.
 import ./drawing { Stroke }
 import ./planning { Plan, Settings, is_dark_between, plan }
-import ./ranking
+import ./ranking { is_ranking }
 
-// `dropped` has the most minor stroke first.
+part proofs/fitting
+
+// `kept` is in the drawing's order, and `dropped` has the most minor stroke first.
 pub data Fit { plan: Plan, kept: List<Stroke>, dropped: List<Stroke> }
 
 // What's left of a drawing when the designer deletes the strokes at these indexes.
@@ -40,22 +42,43 @@ pub fn fit(strokes: [Stroke], settings: Settings) -> Fit {
     return Fit { plan: whole, kept: strokes, dropped: [] }
   }
 
-  ranked = ranking.minor_first(strokes, settings.gap).map(index => strokes[index])
-  (count, rest) = drop_enough(ranked, settings)
-  Fit { plan: rest, kept: ranked[count..], dropped: ranked[..count] }
+  ranked = ranking.minor_first(strokes, settings.gap)
+  (count, rest) = drop_enough(strokes, ranked, settings)
+  dropped = ranked[..count].map(index => strokes[index])
+  Fit { plan: rest, kept: left_after(strokes, ranked, count), dropped }
+}
+
+// The strokes that are left once the first `count` of `ranked` have gone. They have to stay in the
+// drawing's order, which decides how they're joined, and so how many points they take.
+fn left_after(strokes: [Stroke], ranked: [Int], count: Size) -> List<Stroke> {
+  proved require is_ranking(ranked, strokes), count <= ranked.size
+  claim result == without(strokes, ranked[..count])
+  claim is_permutation(ranked[..count].map(index => strokes[index]) + result, strokes)
+
+  indexes = ranked[count..].sorted()
+  proof sorted_rest_is_what_is_left(strokes, ranked, count, indexes)
+  indexes.map(index => strokes[index])
 }
 
 // Bisects for a number of strokes to drop that's enough, where one fewer isn't. Returns it, and the
 // plan for the rest.
-fn drop_enough(ranked: [Stroke], settings: Settings) -> (Size, Plan) {
-  claim result.0 <= ranked.size and result.1.frame.projector == settings.projector
-  claim is_dark_between(result.1.frame.points, ranked[result.0..], settings.gap)
+fn drop_enough(strokes: [Stroke], ranked: [Int], settings: Settings) -> (Size, Plan) {
+  proved require is_ranking(ranked, strokes), plan(strokes, settings) is none
+  claim 0 < result.0 <= ranked.size
+  claim identical(plan(without(strokes, ranked[..result.0]), settings), some(result.1))
+  claim plan(without(strokes, ranked[..result.0 - 1]), settings) is none
 
   var too_few = 0, enough = ranked.size
-  var best = plan(ranked[enough..], settings) else panic("an empty frame fits any budget")
+  var best =
+    plan(left_after(strokes, ranked, enough), settings) else panic("an empty frame fits any budget")
+  prove without(strokes, ranked[..0]) == strokes
   while too_few + 1 < enough {
+    invariant 0 <= too_few < enough <= ranked.size
+    invariant identical(plan(without(strokes, ranked[..enough]), settings), some(best))
+    invariant plan(without(strokes, ranked[..too_few]), settings) is none
+
     count = (too_few + enough) / 2
-    if plan(ranked[count..], settings) is some(rest) {
+    if plan(left_after(strokes, ranked, count), settings) is some(rest) {
       enough = count
       best = rest
     } else {
