@@ -39,6 +39,19 @@ test "the beam goes dark where a dropped stroke had joined two others" {
   }
 }
 
+// A straight line in short pieces. It's cheap to draw whole, and each gap in it costs a jump.
+fn rail(importances: [Int]) -> List<Stroke> {
+  List.filled_by(importances.size, index => {
+    stroke([(100 * index, 0), (100 * index + 100, 0)], "piece-{index}", importances[index])
+  })
+}
+
+test "a line that fits whole, but not with gaps, loses nothing to a spark" {
+  line = rail([2, 1, 2, 1, 2, 1, 2])
+  expect dropped(line, 15) == ""
+  expect dropped(line + [stroke([(0, 900)], "spark")], 15) == "spark"
+}
+
 test "the strokes that aren't lit are the ones listed" (sketches: List<Sketch>, spare: u8) {
   (strokes, settings) = (strokes_of(sketches), with_budget(1 + Int(spare)))
   fitted = fit(strokes, settings)
