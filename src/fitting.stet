@@ -38,6 +38,13 @@ pub fn fit(strokes: [Stroke], settings: Settings) -> Fit {
     plan(without(strokes, listed[..listed.size - 1]), settings) is none
   }
 
+  // Strokes that fit by themselves are never dropped because of less important ones.
+  claim every least in ranking.importances(strokes).last_items(20) {
+    if plan(strokes.filter(stroke => stroke.importance >= least), settings) is not none {
+      every gone in result.dropped { gone.importance < least }
+    }
+  }
+
   if plan(strokes, settings) is some(whole) {
     return Fit { plan: whole, kept: strokes, dropped: [] }
   }

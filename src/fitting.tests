@@ -1,5 +1,5 @@
 import ./projector { Budget }
-import ./samples { Sketch, circle, stroke, strokes_of, with_budget }
+import ./samples { Few, Sketch, circle, stroke, strokes_of, with_budget }
 
 fn dropped(strokes: [Stroke], budget: Budget) -> Text {
   fit(strokes, with_budget(budget)).dropped.map(gone => gone.name).join(" ")
@@ -84,4 +84,15 @@ test "deleting the listed strokes gives the same frame, and the last had to go" 
       expect plan(with_last, settings) is none
     }
   }
+}
+
+test "strokes that fit by themselves lose nothing to less important ones" (
+  sketches: List<Sketch>,
+  pieces: List<Few>,
+  least: Few,
+) {
+  strokes = strokes_of(sketches) + rail(pieces.map(importance => Int(importance)))
+  major = strokes.filter(drawn => drawn.importance >= least)
+  fitted = fit(strokes, with_budget(points_needed(major)))
+  expect fitted.dropped.all(gone => gone.importance < least)
 }

@@ -49,3 +49,15 @@ fn tie_breaks(strokes: [Stroke], gap: Gap) -> List<TieBreak> {
 fn size_class_of(length: F64) -> Int {
   (length + 1.0).log2().to_int() else panic("a length is finite")
 }
+
+// Returns each importance that a stroke has, once, from the lowest up.
+pub fn importances(strokes: [Stroke]) -> List<Int> {
+  claim every i in 1..result.size { result[i - 1] < result[i] }
+  claim every importance: Int {
+    result.has(importance) == strokes.any(stroke => stroke.importance == importance)
+  }
+
+  var found = strokes.map(stroke => stroke.importance).sorted()
+  found.dedup()
+  found
+}
