@@ -1,10 +1,7 @@
 # Notes
 
 ## Open questions
-- SPEC.md names no formats. We read one SVG file for each frame, and write ILDA, which laser software reads.
-- SPEC.md doesn't say what makes a stroke minor. The designer numbers strokes with `data-importance`, and among equals the shortest figure goes first.
-- Is "a fixed number of points per frame" exact, or a ceiling? We fill each frame to its budget with dark points, so that all frames last as long. `--no-padding` makes it a ceiling.
-- If the most important stroke can't fit even alone, rule 4 empties the frame, though lesser strokes would have fitted. We follow the rule, and say so in the list of sacrifices.
+None.
 
 ## Rules that must always hold
 1. No frame has more points than its budget.
@@ -15,6 +12,7 @@
 6. Every stroke is either drawn or in the list of sacrifices.
 7. A frame that drops strokes has exactly the points that the drawing gives with those strokes deleted.
 8. With all of them deleted but the last one listed, the drawing still doesn't fit.
+9. If the strokes of some importance and above fit by themselves, adding less important strokes never gets one of them dropped. This holds for a frame's 20 highest importances.
 
 ## Other rules
 - A stroke is one unbroken stretch of a shape. Each subpath is its own, and so is each piece that the page's edge cuts off. The list calls those "part 2 of" the shape.
@@ -24,7 +22,7 @@
 - Touching strokes of equal importance count as one figure, and are dropped from one end of it. Lengths are compared by powers of two, and then the earlier in the file goes first, so that like figures don't flicker in turn.
 - The tolerance doubles, for the whole frame, until the frame fits. After strokes are dropped, it starts again from the finest.
 - Beyond `--tolerance`, a curve is never cut by more than a tenth of the chord, so a circle keeps about eight sides.
-- The number of strokes to drop is found by bisection. Dropping a stroke can cost points, by adding a jump, so a smaller number may occasionally have fitted too.
+- If the most important stroke can't fit even alone, the frame is dark, though lesser strokes would have fitted. The list of sacrifices says so.
 - A point's color is the beam's on the way to it. Each jump has a dark point at both of its ends.
 - Opacity dims a color. Fills, stroke widths, markers and filters are ignored, so a filled shape doesn't hide the lines behind it.
 - A nested `svg`, a `switch` and a `foreignObject` are left out and listed, as text is.

@@ -17,6 +17,7 @@ Build it with `stet build`, which writes tmp/main.
 
 - Frames play in the order given, so number a long series as 001.svg, 002.svg and so on.
 - `--budget` is the points in each frame. 30,000 points a second at 30 frames a second allow 1,000.
+  A frame that needs fewer is filled up with dark points, unless you give `--no-padding`.
 - `--max-step` is the projector's limit on the distance between consecutive points, in ILDA units.
   The field is 65,536 units wide, and the page's longer side fills it.
 - `-o` saves an `.ild` file (ILDA format 5), a `.csv` file with a row for each point, or an `.html`
@@ -31,6 +32,11 @@ with 2 for a wrong option or a file that it can't read or write. It never saves 
 It traces the `stroke` of paths and basic shapes, through groups and transforms. To protect a shape
 or a group, give it a whole number as in `data-importance="2"`. Higher is more important, and the
 default is 0. Among equals, shorter figures are dropped first.
+
+If the strokes of some importance and above fit by themselves, less important ones never get one of
+them dropped. In a frame with more than 20 different importances, that's promised only for the 20
+highest. Below those, and among equally important strokes, fewer drops may sometimes have fitted
+too, since dropping a stroke can cost points by adding a jump.
 
 Text, images, clones, black strokes and shapes with only a fill are left out and listed. Style
 sheets, clip paths, masks, dashes, gradient strokes and animation inside a file are refused, since
@@ -47,6 +53,8 @@ Proved, for any strokes and settings:
 - Each stroke is either kept or dropped, and no kept stroke is less important than a dropped one.
 - A frame that drops strokes has exactly the points that you'd get by deleting those strokes
   yourself. If you delete all but the last one listed, the drawing still doesn't fit.
+- For each of a frame's 20 highest importances, if the strokes of that importance and above fit by
+  themselves, none of them is dropped.
 - A frame's ILDA records hold exactly its positions, and which of them are dark.
 
 Only tested:

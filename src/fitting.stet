@@ -5,6 +5,9 @@ import ./ranking { is_ranking }
 
 part proofs/fitting
 
+// Each importance that's tried takes a plan of its own, and every stroke may have a different one.
+const max_importances_tried = 20
+
 // `kept` is in the drawing's order, and `dropped` has the most minor stroke first.
 pub data Fit { plan: Plan, kept: List<Stroke>, dropped: List<Stroke> }
 
@@ -50,9 +53,10 @@ pub fn fit(strokes: [Stroke], settings: Settings) -> Fit {
   }
 
   ranked = ranking.minor_first(strokes, settings.gap)
-  (count, rest) = drop_enough(strokes, ranked, settings)
-  dropped = ranked[..count].map(index => strokes[index])
-  Fit { plan: rest, kept: left_after(strokes, ranked, count), dropped }
+  rough = drop_importances(strokes, ranked, settings)
+  Search { enough, rest, .. } = bisect(rough, strokes, ranked, settings)
+  dropped = ranked[..enough].map(index => strokes[index])
+  Fit { plan: rest, kept: left_after(strokes, ranked, enough), dropped }
 }
 
 // The strokes that are left once the first `count` of `ranked` have gone. They have to stay in the
@@ -67,31 +71,87 @@ fn left_after(strokes: [Stroke], ranked: [Int], count: Size) -> List<Stroke> {
   indexes.map(index => strokes[index])
 }
 
-// Bisects for a number of strokes to drop that's enough, where one fewer isn't. Returns it, and the
-// plan for the rest.
-fn drop_enough(strokes: [Stroke], ranked: [Int], settings: Settings) -> (Size, Plan) {
+// Two numbers of strokes to drop, and the plan for what's left after the larger.
+type Search { too_few: Size, enough: Size, rest: Plan }
+
+spec fn is_sound(search: Search, strokes: [Stroke], ranked: [Int], settings: Settings) -> Bool {
+  search.too_few < search.enough <= ranked.size
+    and plan(without(strokes, ranked[..search.too_few]), settings) is none
+    and identical(plan(without(strokes, ranked[..search.enough]), settings), some(search.rest))
+}
+
+// Drops one whole importance after another, until the rest fits. Bisection could pass over a
+// drawing that fits, since a figure with gaps can take more points than the whole one.
+fn drop_importances(strokes: [Stroke], ranked: [Int], settings: Settings) -> Search {
   proved require is_ranking(ranked, strokes), plan(strokes, settings) is none
-  claim 0 < result.0 <= ranked.size
-  claim identical(plan(without(strokes, ranked[..result.0]), settings), some(result.1))
-  claim plan(without(strokes, ranked[..result.0 - 1]), settings) is none
-
-  var too_few = 0, enough = ranked.size
-  var best =
-    plan(left_after(strokes, ranked, enough), settings) else panic("an empty frame fits any budget")
-  prove without(strokes, ranked[..0]) == strokes
-  while too_few + 1 < enough {
-    invariant 0 <= too_few < enough <= ranked.size
-    invariant identical(plan(without(strokes, ranked[..enough]), settings), some(best))
-    invariant plan(without(strokes, ranked[..too_few]), settings) is none
-
-    count = (too_few + enough) / 2
-    if plan(left_after(strokes, ranked, count), settings) is some(rest) {
-      enough = count
-      best = rest
-    } else {
-      too_few = count
+  claim is_sound(result, strokes, ranked, settings)
+  claim every least in ranking.importances(strokes).last_items(max_importances_tried) {
+    if plan(strokes.filter(stroke => stroke.importance >= least), settings) is not none {
+      every index in ranked[..result.enough] { strokes[index].importance < least }
     }
   }
 
-  (enough, best)
+  importances = ranking.importances(strokes)
+  highest = importances.last_items(max_importances_tried)
+  var too_few = 0
+  prove without(strokes, ranked[..0]) == strokes
+  for tried, least in highest {
+    invariant plan(without(strokes, ranked[..too_few]), settings) is none
+    invariant every later in highest[tried..] {
+      every index in ranked[..too_few] { strokes[index].importance < later }
+    }
+
+    invariant every lower in highest[..tried] {
+      plan(strokes.filter(stroke => stroke.importance >= lower), settings) is none
+    }
+
+    count = count_below(strokes, ranked, least)
+    if count == 0 { continue }  // The whole drawing has been tried already.
+    if plan(left_after(strokes, ranked, count), settings) is some(rest) {
+      return Search { too_few, enough: count, rest }
+    }
+
+    too_few = count
+  }
+
+  empty = plan(left_after(strokes, ranked, ranked.size), settings)
+    else panic("an empty frame fits any budget")
+  Search { too_few, enough: ranked.size, rest: empty }
+}
+
+// Narrows the search to a number of strokes to drop that's enough, where one fewer isn't.
+fn bisect(start: Search, strokes: [Stroke], ranked: [Int], settings: Settings) -> Search {
+  proved require is_ranking(ranked, strokes), is_sound(start, strokes, ranked, settings)
+  claim is_sound(result, strokes, ranked, settings)
+  claim result.too_few + 1 == result.enough and result.enough <= start.enough
+
+  var search = start
+  while search.too_few + 1 < search.enough {
+    invariant is_sound(search, strokes, ranked, settings) and search.enough <= start.enough
+
+    count = (search.too_few + search.enough) / 2
+    if plan(left_after(strokes, ranked, count), settings) is some(rest) {
+      search.enough = count
+      search.rest = rest
+    } else {
+      search.too_few = count
+    }
+  }
+
+  search
+}
+
+// How many of the strokes are less important than `least`.
+fn count_below(strokes: [Stroke], ranked: [Int], least: Int) -> Size {
+  proved require is_ranking(ranked, strokes)
+  claim result <= ranked.size
+  claim every place in 0..ranked.size {
+    (place < result) == (strokes[ranked[place]].importance < least)
+  }
+
+  claim without(strokes, ranked[..result]) == strokes.filter(stroke => stroke.importance >= least)
+
+  count = ranked.partition_point(index => strokes[index].importance < least)
+  proof deleting_all_below(strokes, ranked[..count], least, strokes.size)
+  count
 }

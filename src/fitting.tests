@@ -52,6 +52,12 @@ test "a line that fits whole, but not with gaps, loses nothing to a spark" {
   expect dropped(line + [stroke([(0, 900)], "spark")], 15) == "spark"
 }
 
+test "a line of 20 importances is kept whole, however many lesser ones there are" {
+  line = rail(List.filled_by(40, index => 1 + index * 7 % 20))
+  sparks = List.filled_by(each(1, 30), index => stroke([(index, 9000)], "spark", -index))
+  expect fit(sparks + line, with_budget(points_needed(line))).kept == line
+}
+
 test "the strokes that aren't lit are the ones listed" (sketches: List<Sketch>, spare: u8) {
   (strokes, settings) = (strokes_of(sketches), with_budget(1 + Int(spare)))
   fitted = fit(strokes, settings)

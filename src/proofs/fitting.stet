@@ -25,3 +25,16 @@ proof fn sorted_rest_is_what_is_left(strokes: [Stroke], ranked: [Int], count: In
   permutation_map(ranked[..count] + rest, all, index => strokes[index])
   prove all.map(index => strokes[index]) == strokes
 }
+
+// This is by induction on `end`, the number of strokes that have been looked at.
+proof fn deleting_all_below(strokes: [Stroke], deleted: [Int], least: Int, end: Int) {
+  require 0 <= end <= strokes.size
+  require every index in 0..strokes.size {
+    deleted.has(index) == (strokes[index].importance < least)
+  }
+
+  claim range_list(0, end).filter(index => not deleted.has(index)).map(index => strokes[index])
+    == strokes[..end].filter(stroke => stroke.importance >= least)
+
+  if end > 0 { deleting_all_below(strokes, deleted, least, end - 1) }
+}
