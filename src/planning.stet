@@ -33,7 +33,11 @@ pub fn plan(strokes: [Stroke], settings: Settings) -> Plan? {
   claim if result is some(found) { is_dark_between(found.frame.points, strokes, settings.gap) }
   claim if strokes.is_empty() { result is not none }
 
-  figures = ordering.order(joining.join(strokes, settings.gap))
+  // A large drawing is planned many times, so one that can't fit is given up on early.
+  joined = joining.join(strokes, settings.gap)
+  if joined.size > tracing.max_figures(settings.projector) { return none }
+
+  figures = ordering.order(joined)
   prove every figure in figures { is_connected(figure, strokes, settings.gap) }
 
   Detail { fine, coarse } = settings.detail

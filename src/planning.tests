@@ -8,6 +8,16 @@ test "curves are coarsened only as far as the budget demands" {
   expect plan(ring, with_budget(18)) is none
 }
 
+test "a drawing isn't given up on if it only just fits" (sketches: List<Sketch>) {
+  (strokes, dwell) = (strokes_of(sketches), each(0, 2))
+  roomy = Projector { budget: 65535, max_step: 100_000, corner_dwell: 0, jump_dwell: dwell }
+  var settings = Settings { ..with_budget(65535), projector: roomy }
+  found = plan(strokes, settings) else panic("sketches are small")
+
+  settings.projector.budget = found.frame.points.size
+  expect plan(strokes, settings)?.frame.points == found.frame.points
+}
+
 // Each sketch has its own color, so a lit point says which stroke it should be on.
 test "all of each stroke is lit in its color, and nothing else is" (sketches: List<Sketch>) {
   strokes = strokes_of(sketches)

@@ -44,6 +44,9 @@ pub proof fn any_frame_can_follow(first: Frame, second: Frame) {
   claim has_short_steps(first.points + second.points, first.projector.max_step)
 }
 
+// A figure takes at least a dark point and its repeats, a lit point, and another dark one.
+pub fn max_figures(projector: Projector) -> Int { projector.budget / (projector.jump_dwell + 3) }
+
 // Traces the figures in the order given. Returns none if that takes more points than the budget.
 pub fn trace(figures: [Figure], projector: Projector) -> Frame? {
   claim if result is some(frame) {
@@ -51,11 +54,14 @@ pub fn trace(figures: [Figure], projector: Projector) -> Frame? {
   }
 
   claim if figures.is_empty() { result is not none }
+  claim if figures.size > max_figures(projector) { result is none }
 
   var points: List<Point> = [at_rest]
   if figures.is_empty() { return Frame { points, projector } }
 
   for index in 0..figures.size {
+    invariant points.size > index * (projector.jump_dwell + 3)
+
     if not trace_figure(edit points, figures, index, projector) { return none }
   }
 
@@ -91,6 +97,7 @@ fn trace_figure(
   require index < figures.size
   proved require is_sound(points, figures, projector.max_step)
   claim is_sound(points, figures, projector.max_step)
+  claim if result { points.size >= old points.size + projector.jump_dwell + 3 }
 
   figure = figures[index]
   var here = figure[0].at
@@ -98,6 +105,7 @@ fn trace_figure(
   for end, vertex in figure {
     invariant is_sound(points, figures, projector.max_step)
     invariant here == figure[max(end - 1, 0)].at and points[points.size - 1].at == here
+    invariant points.size > old points.size + projector.jump_dwell + min(end, 1)
 
     if end > 0 and vertex.at == here { continue }
     target = Point { at: vertex.at, beam: vertex.color }

@@ -27,4 +27,11 @@ scribble = [f'<polyline points="{"".join(somewhere(5) for _ in many)}"/>']
 
 for drawing in [scattered, rays, scribble]:
     convert(drawing, budget=65535)
+
+# With a stroke of each lower importance, nearly all of a drawing is planned 21 times.
+sparks = [f'<path data-importance="-{i}" d="M{somewhere(1000)} h5"/>' for i in range(1, 21)]
+curves = [f'<path d="M{somewhere(900)} c30 0 50 20 50 50"/>' for _ in many]
+convert(curves + sparks, budget=65535)
+
+convert([f'<g data-importance="{i}">{scattered[i]}</g>' for i in many], budget=65535)
 convert(['<path d="M500 500 h9"/>'], budget=20, frames=65535)
