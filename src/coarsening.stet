@@ -21,13 +21,41 @@ const patience = 64
 // A chord may always stray by `fine`, and by `coarse` if it keeps the curve's shape.
 pub data Detail { fine: Tolerance, coarse: Tolerance } where fine <= coarse
 
+// Returns each figure's outline, and the farthest that any strays. Returns none if they'd have more
+// chords than the budget has points.
+pub fn coarsen_all(
+  figures: [Figure],
+  detail: Detail,
+  projector: Projector,
+) -> (List<Figure>, F64)? {
+  claim if result is some((outlines, _)) {
+    outlines.size == figures.size
+      and every i in 0..figures.size { is_part_of(outlines[i], figures[i]) }
+  }
+
+  claim if figures.is_empty() { result is not none }
+
+  var found = List<Figure>(), worst = 0.0, room: Int = projector.budget
+  for figure in figures {
+    (outline, distance) = try coarsen(figure, detail, projector, edit room)
+    found.push(outline)
+    worst = max(worst, distance)
+  }
+
+  (found, worst)
+}
+
 // Returns the figure without the vertices that can be spared, and how far it strays from those.
-pub fn coarsen(figure: Figure, detail: Detail, projector: Projector) -> (Figure, F64) {
-  claim is_part_of(result.0, figure)
+// Each chord of any length takes a point from `room`. Returns none as soon as that's overspent.
+fn coarsen(figure: Figure, detail: Detail, projector: Projector, edit room: Int) -> (Figure, F64)? {
+  claim if result is some((outline, _)) { is_part_of(outline, figure) }
 
   var kept: List<Vertex> = [figure[0]], start = 0, worst = 0.0
   while start < figure.size - 1 {
     end = start + chord_end(figure[start..], detail, projector)
+    if figure[end].at != figure[start].at { room -= 1 }
+    if room < 0 { return none }
+
     worst = max(worst, straying(figure[start..end + 1]))
     kept.push(figure[end])
     start = end

@@ -1,9 +1,22 @@
 import ./samples { blue, circle, figure }
 
-const unhurried = Projector { budget: 1000, max_step: 100_000 }
+const unhurried = Projector { budget: 65535, max_step: 100_000 }
+
+fn measured(line: Figure, coarse: Tolerance, projector: Projector = unhurried) -> (Figure, F64) {
+  (outlines, distance) =
+    coarsen_all([line], Detail { fine: 2, coarse }, projector) else panic("a sample is small")
+  (outlines[0], distance)
+}
 
 fn coarsened(line: Figure, coarse: Tolerance, projector: Projector = unhurried) -> Figure {
-  coarsen(line, Detail { fine: 2, coarse }, projector).0
+  measured(line, coarse, projector).0
+}
+
+test "it gives up at more chords than points, and a joint isn't a chord" {
+  corner: Figure = figure([(0, 0), (700, 0)]) + figure([(700, 0), (700, 700)], blue)
+  (figures, detail) = ([corner, figure([(9, 9), (9, 9)]), corner], Detail { fine: 2, coarse: 2 })
+  expect coarsen_all(figures, detail, Projector { budget: 4, max_step: 700 }) is not none
+  expect coarsen_all(figures, detail, Projector { budget: 3, max_step: 700 }) is none
 }
 
 test "a wider tolerance leaves a circle fewer sides, but never fewer than eight" {
@@ -13,7 +26,7 @@ test "a wider tolerance leaves a circle fewer sides, but never fewer than eight"
 
 test "a curve keeps its shape where the step limit needs the points anyway" {
   slow = Projector { ..unhurried, max_step: 1050 }
-  (line, distance) = coarsen(figure(circle(10000.0)), Detail { fine: 2, coarse: 500 }, slow)
+  (line, distance) = measured(figure(circle(10000.0)), 500, slow)
   expect line.size == 61 and distance < 16.0
 }
 
@@ -47,7 +60,7 @@ test "no vertex is left farther off than reported, or than the tolerance" (
   extra: u8,
 ) {
   line = figure([(0, 0)] + pairs.map(((x, y)) => (Int(x) * 8, Int(y))))
-  (coarse, reported) = coarsen(line, Detail { fine: 2, coarse: 2 + Int(extra) }, unhurried)
+  (coarse, reported) = measured(line, 2 + Int(extra))
   expect reported <= F64(2 + Int(extra))
   expect coarse.first() == line.first() and coarse.last() == line.last()
   for vertex in line {

@@ -44,13 +44,11 @@ pub fn plan(strokes: [Stroke], settings: Settings) -> Plan? {
   var tolerance = fine
   loop {
     detail = Detail { fine, coarse: tolerance }
-    coarsened = figures.map(figure => coarsening.coarsen(figure, detail, settings.projector))
-    outlines = coarsened.map(((outline, _)) => outline)
+    if coarsening.coarsen_all(figures, detail, settings.projector) is some((outlines, moved))
+        and tracing.trace(outlines, settings.projector) is some(frame) {
+      // Ordering and coarsening only pick among a figure's vertices, so it stays connected.
+      prove every outline in outlines { is_connected(outline, strokes, settings.gap) }
 
-    // Ordering and coarsening only pick among a figure's vertices, so it stays connected.
-    prove every outline in outlines { is_connected(outline, strokes, settings.gap) }
-
-    if tracing.trace(outlines, settings.projector) is some(frame) {
       prove every i in 1..frame.points.size {
         if frame.points[i].beam is not none {
           may_be_lit(frame.points[i - 1].at, frame.points[i].at, strokes, settings.gap)
@@ -59,7 +57,6 @@ pub fn plan(strokes: [Stroke], settings: Settings) -> Plan? {
         edge_may_be_lit(frame.points[i - 1].at, frame.points[i].at, outlines, strokes, settings.gap)
       }
 
-      moved = coarsened.map(((_, distance)) => distance).max()
       return Plan { frame, coarsened_by: if tolerance > fine { moved } else { none } }
     }
 

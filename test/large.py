@@ -31,7 +31,9 @@ for drawing in [scattered, rays, scribble]:
 # With a stroke of each lower importance, nearly all of a drawing is planned 21 times.
 sparks = [f'<path data-importance="-{i}" d="M{somewhere(1000)} h5"/>' for i in range(1, 21)]
 curves = [f'<path d="M{somewhere(900)} c30 0 50 20 50 50"/>' for _ in many]
-convert(curves + sparks, budget=65535)
+arcs = "".join(f"Q{somewhere(1000)}{somewhere(1000)}" for _ in range(20_000))
+for drawing in [curves, [f'<path d="M500 500 {arcs}"/>']]:
+    convert(drawing + sparks, budget=65535)
 
 convert([f'<g data-importance="{i}">{scattered[i]}</g>' for i in many], budget=65535)
 convert(['<path d="M500 500 h9"/>'], budget=20, frames=65535)
