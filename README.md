@@ -62,5 +62,6 @@ Only tested:
 - That every kept stroke is drawn, in its color and within the tolerance, with its corners repeated.
 - That touching strokes do get joined, and that ordering shortens dark travel. It isn't always the
   shortest possible.
-- That a frame which fits loses nothing, and that coarsening comes before dropping.
+- That a frame which fits loses nothing, and that coarsening comes before dropping. Above, a
+  drawing "fits" if laserize finds a way to draw all of it, and that search is only tested.
 - The list of sacrifices, ILDA headers and colors, CSV, the preview's markup, and saving the file.

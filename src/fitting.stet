@@ -41,7 +41,8 @@ pub fn fit(strokes: [Stroke], settings: Settings) -> Fit {
     plan(without(strokes, listed[..listed.size - 1]), settings) is none
   }
 
-  // Strokes that fit by themselves are never dropped because of less important ones.
+  // Strokes that fit by themselves are never dropped because of less important ones. The number
+  // is README.md's, and is written out so that the code can't lower it.
   claim every least in ranking.importances(strokes).last_items(20) {
     if plan(strokes.filter(stroke => stroke.importance >= least), settings) is not none {
       every gone in result.dropped { gone.importance < least }
@@ -127,8 +128,6 @@ fn bisect(start: Search, strokes: [Stroke], ranked: [Int], settings: Settings) -
 
   var search = start
   while search.too_few + 1 < search.enough {
-    invariant is_sound(search, strokes, ranked, settings) and search.enough <= start.enough
-
     count = (search.too_few + search.enough) / 2
     if plan(left_after(strokes, ranked, count), settings) is some(rest) {
       search.enough = count

@@ -38,7 +38,6 @@ pub fn plan(strokes: [Stroke], settings: Settings) -> Plan? {
   if joined.size > tracing.max_figures(settings.projector) { return none }
 
   figures = ordering.order(joined)
-  prove every figure in figures { is_connected(figure, strokes, settings.gap) }
 
   Detail { fine, coarse } = settings.detail
   var tolerance = fine

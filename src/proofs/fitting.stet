@@ -1,6 +1,7 @@
 // Lemmas about deleting strokes from a drawing.
 part of fitting
 
+// Sorting the indexes that remain gives the same drawing as deleting the others.
 proof fn sorted_rest_is_what_is_left(strokes: [Stroke], ranked: [Int], count: Int, rest: [Int]) {
   require is_ranking(ranked, strokes), 0 <= count <= ranked.size
   require is_permutation(rest, ranked[count..]), rest.sorted((a, b) => a < b)
@@ -12,21 +13,17 @@ proof fn sorted_rest_is_what_is_left(strokes: [Stroke], ranked: [Int], count: In
 
   all = range_list(0, strokes.size)
   left = all.filter(index => not ranked[..count].has(index))
-  permutation_distinct(ranked, all, index => index)
-  permutation_filter(ranked, all, index => not ranked[..count].has(index))
   filter_join(ranked[..count], ranked[count..], index => not ranked[..count].has(index))
-  filter_none(ranked[..count], index => not ranked[..count].has(index))
   filter_all(ranked[count..], index => not ranked[..count].has(index))
-  prove ranked[..count] + ranked[count..] == ranked
   prove is_permutation(ranked[count..], left)
-  prove is_permutation(rest, left)
   permutation_sorted(rest, left, (a, b) => a < b)
   prove is_permutation(ranked[..count] + rest, all)
   permutation_map(ranked[..count] + rest, all, index => strokes[index])
   prove all.map(index => strokes[index]) == strokes
 }
 
-// This is by induction on `end`, the number of strokes that have been looked at.
+// Deleting the strokes below an importance leaves those of that importance and above. The proof is
+// by induction on `end`, the number of strokes that have been looked at.
 proof fn deleting_all_below(strokes: [Stroke], deleted: [Int], least: Int, end: Int) {
   require 0 <= end <= strokes.size
   require every index in 0..strokes.size {
