@@ -1,4 +1,5 @@
 // Saves points by replacing runs of a figure's short edges with chords.
+import colors { Color }
 import ./drawing { Figure, Vertex, is_part_of }
 import ./geometry { Position }
 import ./projector { Projector }
@@ -52,16 +53,25 @@ fn coarsen(figure: Figure, detail: Detail, projector: Projector, edit room: Int)
 
   var kept: List<Vertex> = [figure[0]], start = 0, worst = 0.0
   while start < figure.size - 1 {
-    end = start + chord_end(figure[start..], detail, projector)
-    if figure[end].at != figure[start].at { room -= 1 }
-    if room < 0 { return none }
+    end = start + next_stop(figure[start..], kept[kept.size - 1].color, detail, projector)
+    if figure[end].at != figure[start].at {
+      room -= 1
+      if room < 0 { return none }
+      kept.push(figure[end])
+    }
 
     worst = max(worst, straying(figure[start..end + 1]))
-    kept.push(figure[end])
     start = end
   }
 
   (kept, worst)
+}
+
+// A chord of no length isn't traced, so it can only stand for a tiny loop if the beam is there
+// already in the loop's color. Otherwise the loop would never be lit.
+fn next_stop(ahead: [Vertex], beam: Color, detail: Detail, projector: Projector) -> Int {
+  end = chord_end(ahead, detail, projector)
+  if ahead[end].at == ahead[0].at and ahead[end].color != beam { 1 } else { end }
 }
 
 // Returns the index of the vertex to go to from the first.

@@ -1,5 +1,8 @@
+import colors { Color }
+import ./doodles { Doodles, Rig }
+import ./geometry { Position }
 import ./projector { Budget }
-import ./samples { Few, Sketch, circle, stroke, strokes_of, with_budget }
+import ./samples { Few, Sketch, blue, circle, stroke, strokes_of, with_budget }
 
 fn dropped(strokes: [Stroke], budget: Budget) -> Text {
   fit(strokes, with_budget(budget)).dropped.map(gone => gone.name).join(" ")
@@ -37,6 +40,12 @@ test "the beam goes dark where a dropped stroke had joined two others" {
   expect every i in 1..points.size {
     points[i].beam is none or points[i - 1].at.x * points[i].at.x > 0
   }
+}
+
+test "a tiny loop at the end of a line of another color is lit" {
+  bead = stroke([(900, 0), (902, 2), (903, 0), (900, 0)], color: blue)
+  fitted = fit([stroke([(0, 0), (900, 0)]), bead], with_budget(100))
+  expect fitted.dropped.is_empty() and fitted.plan.frame.points.any(point => point.beam == blue)
 }
 
 // A straight line in short pieces. It's cheap to draw whole, and each gap in it costs a jump.
@@ -101,4 +110,63 @@ test "strokes that fit by themselves lose nothing to less important ones" (
   major = strokes.filter(drawn => drawn.importance >= least)
   fitted = fit(strokes, with_budget(points_needed(major)))
   expect fitted.dropped.all(gone => gone.importance < least)
+}
+
+type Line { from: Position, to: Position, color: Color }
+
+fn edges_of(drawn: Stroke) -> List<Line> {
+  List.filled_by(drawn.line.size, i => {
+    Line { from: drawn.line[max(i - 1, 0)], to: drawn.line[i], color: drawn.color }
+  })
+}
+
+fn lit_moves(fitted: Fit) -> List<Line> {
+  points = fitted.plan.frame.points
+  var moves = List<Line>()
+  for i, point in points {
+    if point.beam is some(color) {
+      moves.push(Line { from: points[i - 1].at, to: point.at, color })
+    }
+  }
+
+  moves
+}
+
+// The lines from each end of a stroke to the ends that it touches, in its color.
+fn bridges(strokes: [Stroke], gap: Int) -> List<Line> {
+  ends = strokes.flat_map(drawn => [(drawn.first(), drawn.color), (drawn.last(), drawn.color)])
+  ends
+    .flat_map(((from, color)) => ends.map(((to, _)) => Line { from, to, color }))
+    .filter(line => line.from.distance(line.to) <= F64(gap))
+}
+
+// Whether the ends and the middle of each of `others` are within `reach` of a line of its color.
+fn covers(lines: [Line], others: [Line], reach: F64) -> Bool {
+  others.all(other => {
+    middle = Position { x: (other.from.x + other.to.x) / 2, y: (other.from.y + other.to.y) / 2 }
+    [other.from, middle, other.to].all(at => lines.any(line => {
+      line.color == other.color and at.distance_squared_to_line(line.from, line.to).sqrt() <= reach
+    }))
+  })
+}
+
+test "kept doodles are lit in their colors, as closely as is reported, and nothing else is" (
+  drawing: Doodles,
+  rig: Rig,
+) {
+  strokes = doodles.strokes_of(drawing, rig.gap, color_count: each(1, 2, 256))
+  var settings = rig.settings()
+
+  // Each budget is a little too small for the frame before, which coarsens and then drops.
+  for _ in 0..4 {
+    fitted = fit(strokes, settings)
+    (edges, moves) = (fitted.kept.flat_map(drawn => edges_of(drawn)), lit_moves(fitted))
+    straying = fitted.plan.coarsened_by else F64(settings.detail.fine)
+    expect straying <= F64(settings.detail.coarse)
+
+    // A point and the middle of a line are each rounded, along both axes.
+    expect covers(moves, edges, straying + 2.2)
+    expect covers(edges + bridges(fitted.kept, rig.gap), moves, straying + 2.2)
+    settings.projector.budget = max(fitted.plan.frame.points.size * 19 / 20, 1)
+  }
 }

@@ -28,7 +28,7 @@ pub fn circle(radius: F64) -> List<(Int, Int)> {
   })
 }
 
-fn rounded(number: F64) -> Int { number.round().to_int() else panic("a sample is small") }
+pub fn rounded(number: F64) -> Int { number.round().to_int() else panic("a sample is small") }
 
 pub fn figure(pairs: [(Int, Int)], color: Color = red) -> Figure {
   positions(pairs).map(at => Vertex { at, color })
