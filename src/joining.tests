@@ -1,3 +1,4 @@
+import ./doodles { Doodles, Heading, Rig, Start }
 import ./samples { Sketch, blue, figure, stroke, strokes_of }
 
 test "strokes are joined at both ends, and reversed where that's needed" {
@@ -36,5 +37,30 @@ test "no two figures but dots are left with ends that touch" (sketches: List<Ske
   tips = lines.map(found => [found[0].at, found[found.size - 1].at])
   for index, own in tips {
     for others in tips[..index] { expect not own.any(tip => others.has(tip)) }
+  }
+}
+
+test "ends that only just meet are joined, and those that only just miss aren't" (
+  heading: Heading,
+  wide: u8,
+) {
+  gap = each(Int(wide), 30 * Int(wide))
+  for (start, figures) in [(Start.just_meeting(heading), 1), (:just_missing(heading), 2)] {
+    at = start.from(geometry.home, gap)
+    var (west, east) = (stroke([(-30000, 0), (0, 0)]), stroke([(at.x, at.y), (30000, 0)]))
+    if each(false, true) { west.line.reverse() }
+    if each(false, true) { east.line.reverse() }
+    expect join([west, east], gap).size == figures
+  }
+}
+
+test "no two figures of doodles are left with ends within the gap" (drawing: Doodles, rig: Rig) {
+  figures = join(doodles.strokes_of(drawing, rig.gap), rig.gap)
+  lines = figures.filter(found => found.any(next => next.at != found[0].at))
+  tips = lines.map(found => [found[0].at, found[found.size - 1].at])
+  for index, own in tips {
+    for other in tips[..index].flat_map(pair => copy pair[..]) {
+      expect own.all(tip => tip.distance(other) > F64(rig.gap))
+    }
   }
 }

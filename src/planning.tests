@@ -1,3 +1,4 @@
+import ./doodles { Doodles, Rig }
 import ./samples { Sketch, circle, stroke, strokes_of, with_budget }
 
 test "curves are coarsened only as far as the budget demands" {
@@ -42,4 +43,51 @@ fn covers(lines: [(Position, Position)], others: [(Position, Position)]) -> Bool
       at => lines.any(((from, to)) => at.distance_squared_to_line(from, to) <= 4.0)
     )
   })
+}
+
+// Traces the strokes at each tolerance in turn, with a budget that nothing is given up on for.
+fn frames_by_tolerance(strokes: [Stroke], roomy: Settings) -> List<List<Point>> {
+  Detail { fine, coarse } = roomy.detail
+  figures = ordering.order(joining.join(strokes, roomy.gap))
+  doubled = List.filled_by(16, times => Int(fine) << times).filter(tolerance => tolerance < coarse)
+  (doubled + [Int(coarse)]).map(tolerance => {
+    detail = Detail { fine, coarse: tolerance }
+    (outlines, _) =
+      coarsening.coarsen_all(figures, detail, roomy.projector) else panic("doodles are small")
+    tracing.trace(outlines, roomy.projector)?.points else panic("doodles are small")
+  })
+}
+
+test "curves get the finest tolerance that fits, even if it only just does" (
+  drawing: Doodles,
+  rig: Rig,
+) {
+  strokes = doodles.strokes_of(drawing, rig.gap, color_count: each(1, 256))
+  var settings = rig.settings()
+  frames = frames_by_tolerance(strokes, settings)
+  for budget in Set.of(frames.flat_map(points => [points.size, max(points.size - 1, 1)])) {
+    settings.projector.budget = budget
+    found = plan(strokes, settings)
+    finest = frames.find_where(points => points.size <= budget)
+    expect found?.frame.points == finest.map(index => frames[index])
+    expect (found?.coarsened_by is not none) == (finest is some(index) and index > 0)
+  }
+}
+
+test "a curve that takes little but a point for each chord isn't given up on" (extra: u8) {
+  ring = [stroke(circle(20.0 * F64(extra) + 500.0))]
+  var settings = Rig {
+    gap: 0,
+    fine: 0,
+    leeway: 200,
+    max_step: :unlimited,
+    corner_angle: 180,
+    corner_dwell: 0,
+    jump_dwell: 0,
+  }.settings()
+
+  for points in frames_by_tolerance(ring, settings) {
+    settings.projector.budget = points.size
+    expect plan(ring, settings) is not none
+  }
 }
