@@ -23,6 +23,7 @@ None.
 - The tolerance doubles, for the whole frame, until the frame fits. After strokes are dropped, it starts again from the finest.
 - Beyond `--tolerance`, a curve is never cut by more than a tenth of the chord, so a circle keeps about eight sides.
 - If the most important stroke can't fit even alone, the frame is dark, though lesser strokes would have fitted. The list of sacrifices says so.
+- A corner is a turn of at least `--corner-angle` in the beam's path, after coarsening. If an edge no longer than `--join-gap` lies between two longer ones, the turn across it counts too.
 - A point's color is the beam's on the way to it. Each jump has a dark point at both of its ends.
 - Opacity dims a color. Fills, stroke widths, markers and filters are ignored, so a filled shape doesn't hide the lines behind it.
 - A nested `svg`, a `switch` and a `foreignObject` are left out and listed, as text is.

@@ -35,8 +35,13 @@ pub fn Position.distance_squared_to_line(self, from: Position, to: Position) -> 
 
 // The change of direction at `corner`, from 0 for straight on to 180 for straight back.
 pub fn turn_degrees(from: Position, corner: Position, to: Position) -> F64 {
-  (in_x, in_y) = (corner.x - from.x, corner.y - from.y)
-  (out_x, out_y) = (to.x - corner.x, to.y - corner.y)
+  turn_across(from, corner, corner, to)
+}
+
+// The change of direction from a line that ends at `near` to one that starts at `far`.
+pub fn turn_across(from: Position, near: Position, far: Position, to: Position) -> F64 {
+  (in_x, in_y) = (near.x - from.x, near.y - from.y)
+  (out_x, out_y) = (to.x - far.x, to.y - far.y)
   F64((in_x * out_y - in_y * out_x).abs()).atan2(F64(in_x * out_x + in_y * out_y)).to_degrees()
 }
 

@@ -44,7 +44,7 @@ pub fn plan(strokes: [Stroke], settings: Settings) -> Plan? {
   loop {
     detail = Detail { fine, coarse: tolerance }
     if coarsening.coarsen_all(figures, detail, settings.projector) is some((outlines, moved))
-        and tracing.trace(outlines, settings.projector) is some(frame) {
+        and tracing.trace(outlines, settings.projector, settings.gap) is some(frame) {
       // Ordering and coarsening only pick among a figure's vertices, so it stays connected.
       prove every outline in outlines { is_connected(outline, strokes, settings.gap) }
 

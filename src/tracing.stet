@@ -2,6 +2,7 @@
 import colors { Color }
 import ./drawing { Figure }
 import ./geometry { Position, home, is_within }
+import ./joining { Gap }
 import ./projector { Dwell, Projector }
 import ./stepping { StepLimit, is_on_line }
 
@@ -48,7 +49,7 @@ pub proof fn any_frame_can_follow(first: Frame, second: Frame) {
 pub fn max_figures(projector: Projector) -> Int { projector.budget / (projector.jump_dwell + 3) }
 
 // Traces the figures in the order given. Returns none if that takes more points than the budget.
-pub fn trace(figures: [Figure], projector: Projector) -> Frame? {
+pub fn trace(figures: [Figure], projector: Projector, gap: Gap) -> Frame? {
   claim if result is some(frame) {
     frame.projector == projector and is_lit_only_along(frame.points, figures)
   }
@@ -62,7 +63,7 @@ pub fn trace(figures: [Figure], projector: Projector) -> Frame? {
   for index in 0..figures.size {
     invariant points.size > index * (projector.jump_dwell + 3)
 
-    if not trace_figure(edit points, figures, index, projector) { return none }
+    if not trace_figure(edit points, figures, index, projector, gap) { return none }
   }
 
   move(edit points, at_rest, 0, projector.max_step)
@@ -93,6 +94,7 @@ fn trace_figure(
   figures: [Figure],
   index: Size,
   projector: Projector,
+  gap: Gap,
 ) -> Bool {
   require index < figures.size
   proved require is_sound(points, figures, projector.max_step)
@@ -109,7 +111,7 @@ fn trace_figure(
 
     if end > 0 and vertex.at == here { continue }
     target = Point { at: vertex.at, beam: vertex.color }
-    move(edit points, target, dwell_at(figure, end, projector), projector.max_step)
+    move(edit points, target, dwell_at(figure, end, projector, gap), projector.max_step)
 
     if points.size > projector.budget { return false }
     here = vertex.at
@@ -122,10 +124,23 @@ fn trace_figure(
 }
 
 // A figure's start needs no dwell, since the mirrors have just settled there in the dark.
-fn dwell_at(figure: Figure, index: Size, projector: Projector) -> Dwell {
+fn dwell_at(figure: Figure, index: Size, projector: Projector, gap: Gap) -> Dwell {
   is_end = figure[index..].all(vertex => vertex.at == figure[index].at)
   is_corner = drawing.turn_at(figure, index) is some(turn) and projector.is_sharp(turn)
-  if is_end or is_corner { projector.corner_dwell } else { 0 }
+  dwells = is_end or is_corner or ends_split_corner(figure, index, projector, gap)
+  if dwells { projector.corner_dwell } else { 0 }
+}
+
+// A gap between two strokes can split a sharp corner into two gentle turns. The edges on both sides
+// have to be longer than a gap, or a tight curve would count as a corner at every vertex.
+fn ends_split_corner(figure: Figure, index: Size, projector: Projector, gap: Gap) -> Bool {
+  if index < 2 or index >= figure.size - 1 { return false }
+  (from, near) = (figure[index - 2].at, figure[index - 1].at)
+  (far, to) = (figure[index].at, figure[index + 1].at)
+  shorter_side = min(from.distance_squared(near), far.distance_squared(to))
+  near.distance_squared(far) <= gap * gap < shorter_side
+    and not projector.is_sharp(geometry.turn_degrees(from, near, far))
+    and projector.is_sharp(geometry.turn_across(from, near, far, to))
 }
 
 // Goes straight to the target with the target's beam, and then repeats it `dwell` times.

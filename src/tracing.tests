@@ -3,8 +3,8 @@ import ./samples { blue, figure, red }
 const small = Projector { budget: 100, max_step: 10, corner_dwell: 2, jump_dwell: 1 }
 
 // Writes a dark point in parentheses, and marks a blue one.
-fn traced(figures: [Figure], projector: Projector = small) -> Text {
-  frame = trace(figures, projector) else return "over budget"
+fn traced(figures: [Figure], projector: Projector = small, gap: Gap = 0) -> Text {
+  frame = trace(figures, projector, gap) else return "over budget"
   words = frame.points.map(point => {
     at = "{point.at.x},{point.at.y}"
     if point.beam is none { "({at})" } else if point.beam == red { at } else { "{at}b" }
@@ -23,6 +23,24 @@ test "a line is reached in the dark, and the mirrors settle before it's lit" {
 test "a sharp corner is repeated, and a gentle one isn't" {
   expect traced([figure([(0, 0), (5, 0), (10, 1), (10, 9)])])
     .contains(" 0,0 5,0 10,1 10,1 10,1 10,9")
+}
+
+test "a turn of exactly the corner angle is sharp" {
+  bend = [figure([(0, 0), (5, 0), (9, 4)])]
+  expect traced(bend, Projector { ..small, corner_angle: 45 }).contains(" 0,0 5,0 5,0 5,0 9,4 ")
+  expect traced(bend, Projector { ..small, corner_angle: 46 }).contains(" 0,0 5,0 9,4 ")
+}
+
+test "a corner that a gap splits into two gentle turns is repeated, once" {
+  split = [figure([(0, 0), (9, 0), (12, 3), (12, 12)])]
+  expect traced(split, gap: 5).contains(" 0,0 9,0 12,3 12,3 12,3 12,12 ")
+  expect traced(split, gap: 4).contains(" 0,0 9,0 12,3 12,12 ")
+  expect traced([figure([(0, 0), (9, 0), (10, 3), (10, 12)])], gap: 5)
+    .contains(" 0,0 9,0 9,0 9,0 10,3 10,12 ")
+}
+
+test "a curve whose edges are all shorter than a gap has no corners" {
+  expect traced([figure([(0, 0), (4, 0), (7, 3), (7, 7)])], gap: 5).contains(" 0,0 4,0 7,3 7,7 ")
 }
 
 test "a joint stays lit, changes color, and counts as one corner" {
