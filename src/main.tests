@@ -201,3 +201,34 @@ test "only the frame with the spark has a sacrifice" with scenarios {
     }
   })
 }
+
+// Returns x for each point from the first lit one to the last, with a dark one's in parentheses.
+fn traced_across(edges: Str, options: Str) -> Text {
+  write_file(
+    "a.svg",
+    "<svg viewBox='-32767 -32767 65534 65534'><path stroke='red' d='{edges}'/></svg>",
+  )
+  expect run_command("a.svg --budget 99 --max-step 9000 {options} -o a.csv").exit_code == 0
+  saved = read_file("a.csv") else panic("it was saved")
+  rows = saved.lines()[1..].map(row => row.split(',').list())
+  first = rows.find_where(row => row[3] == "1") else panic("it fits")
+  last = rows.find_last_where(row => row[3] == "1") else panic("it fits")
+  rows[first..last + 1].map(row => if row[3] == "1" { "{row[1]}" } else { "({row[1]})" }).join(" ")
+}
+
+test "each setting on the command line reaches the points" with scenarios {
+  with_tool(() => {
+    dashes = "M0 0h100 M130 0h100"
+    expect traced_across(dashes, "--join-gap 30 --corner-dwell 0") == "0 230"
+    expect traced_across(dashes, "--join-gap 29 --corner-dwell 1 --jump-dwell 2")
+      == "0 100 100 (100) (130) (130) (130) 130 230 230"
+
+    roof = "M0 0 l100 100 h100"
+    expect traced_across(roof, "--corner-angle 45 --corner-dwell 1") == "0 100 100 200 200"
+    expect traced_across(roof, "--corner-angle 46 --corner-dwell 1") == "0 100 200 200"
+
+    bump = "M0 0 l500 20 l500 -20"
+    expect traced_across(bump, "--tolerance 19 --corner-dwell 0") == "0 500 1000"
+    expect traced_across(bump, "--tolerance 20 --corner-dwell 0") == "0 1000"
+  })
+}
