@@ -49,3 +49,47 @@ pub fn turn_at(vertices: [Vertex], index: Size) -> F64? {
 pub spec fn is_part_of(part: Figure, whole: Figure) -> Bool {
   every vertex in part { whole.has(vertex) }
 }
+
+// Whether two vertices are neighbors, in either order.
+pub spec fn has_edge(figure: [Vertex], a: Vertex, b: Vertex) -> Bool {
+  opaque
+  any i in 1..figure.size {
+    (figure[i - 1] == a and figure[i] == b) or (figure[i - 1] == b and figure[i] == a)
+  }
+}
+
+pub spec fn vertex_of(stroke: Stroke, index: Int) -> Vertex {
+  Vertex { at: stroke.line.get(index) else stroke.line[0], color: stroke.color }
+}
+
+// Whether the figure has each of the stroke's edges, in its color. A dot has to be all of it.
+pub spec fn holds_stroke(figure: [Vertex], stroke: Stroke) -> Bool {
+  opaque
+  if stroke.is_dot() {
+    every vertex in figure { vertex == vertex_of(stroke, 0) }
+  } else {
+    every i in 1..stroke.line.size {
+      has_edge(figure, vertex_of(stroke, i - 1), vertex_of(stroke, i))
+    }
+  }
+}
+
+pub proof fn neighbors_make_an_edge(figure: [Vertex], end: Int, a: Vertex, b: Vertex) {
+  require 1 <= end < figure.size
+  require (figure[end - 1] == a and figure[end] == b) or (figure[end - 1] == b and figure[end] == a)
+  claim has_edge(figure, a, b)
+}
+
+pub proof fn joining_keeps_edges(first: [Vertex], second: [Vertex], a: Vertex, b: Vertex) {
+  require has_edge(first, a, b) or has_edge(second, a, b)
+  claim has_edge(first + second, a, b)
+
+  prove every i in 1..first.size {
+    (first + second)[i - 1] == first[i - 1] and (first + second)[i] == first[i]
+  }
+
+  prove every i in 1..second.size {
+    (first + second)[first.size + i - 1] == second[i - 1]
+      and (first + second)[first.size + i] == second[i]
+  }
+}

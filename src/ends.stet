@@ -5,7 +5,7 @@ import ./geometry { Position }
 pub data End { line: Size, is_last: Bool }
 
 // A k-d tree. The node in the middle of a range of `nodes` is the root of that range's subtree.
-pub type Ends { nodes: List<Node>, is_used: List<Bool> }
+pub type Ends { nodes: List<Node>, pub readonly is_used: List<Bool> }
 
 type Node {
   end: End,
@@ -19,6 +19,8 @@ type Nearest { end: End? = none, distance_squared: Int = Int.max_value() }
 
 // Takes each line's first and last positions.
 pub fn Ends.of(lines: [(Position, Position)]) -> Ends {
+  claim result.is_used.size == lines.size and every is_used in result.is_used { not is_used }
+
   var nodes = List<Node>()
   for line, (first, last) in lines {
     for (at, is_last) in [(first, false), (last, true)] {
@@ -35,10 +37,17 @@ pub fn Ends.has(self, line: Size) -> Bool { not @is_used[line] }
 pub fn Ends.remove(edit self, line: Size) { @is_used[line] = true }
 
 pub fn Ends.nearest(edit self, to: Position, within: Int? = none) -> End? {
+  claim @is_used == old @is_used
+  claim if result is some(end) { is_free(end, @is_used) }
+
   var nearest = Nearest {}
   if within is some(limit) { nearest.distance_squared = limit * limit + 1 }
   search(edit @nodes, @is_used, to, edit nearest)
   nearest.end
+}
+
+pub spec fn is_free(end: End, is_used: [Bool]) -> Bool {
+  end.line < is_used.size and not is_used[end.line]
 }
 
 fn arrange(edit nodes: [Node]) {
@@ -55,6 +64,8 @@ fn arrange(edit nodes: [Node]) {
 }
 
 fn search(edit nodes: [Node], is_used: [Bool], to: Position, edit nearest: Nearest) {
+  claim if nearest.end != old nearest.end { nearest.end is some(end) and is_free(end, is_used) }
+
   if least_distance_squared(nodes, to) >= nearest.distance_squared { return }
   middle = nodes.size / 2
   end = nodes[middle].end

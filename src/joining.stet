@@ -1,7 +1,9 @@
 // Joins strokes whose ends touch, so that the beam can stay lit from one to the next.
-import ./drawing { Figure, Stroke, Vertex }
+import ./drawing { Figure, Stroke, Vertex, has_edge, holds_stroke, vertex_of }
 import ./ends { Ends }
 import ./geometry { Position, is_within }
+
+part proofs/joining
 
 // Two ends touch if they're at most this far apart.
 pub type Gap = Int where 0 <= it <= 65535
@@ -45,12 +47,71 @@ pub spec fn is_connected(figure: Figure, strokes: [Stroke], gap: Int) -> Bool {
   }
 }
 
+// Whether the path only goes along the strokes' own edges, and across gaps between ends that touch.
+pub spec fn follows_strokes(path: [Vertex], strokes: [Stroke], gap: Int) -> Bool {
+  (every vertex in path { is_vertex(vertex.at, strokes) })
+    and every i in 1..path.size { is_hop(path[i - 1].at, path[i].at, strokes, gap) }
+}
+
+pub spec fn is_hop(a: Position, b: Position, strokes: [Stroke], gap: Int) -> Bool {
+  opaque
+  a == b
+    or is_edge(a, b, strokes)
+    or is_edge(b, a, strokes)
+    or (is_end(a, strokes) and is_end(b, strokes) and is_within(a, b, gap))
+}
+
+pub spec fn is_vertex(at: Position, strokes: [Stroke]) -> Bool {
+  opaque
+  any stroke in strokes { stroke.line.has(at) }
+}
+
+pub spec fn is_edge(from: Position, to: Position, strokes: [Stroke]) -> Bool {
+  opaque
+  any stroke in strokes {
+    any i in 1..stroke.line.size { stroke.line[i - 1] == from and stroke.line[i] == to }
+  }
+}
+
+pub spec fn is_end(at: Position, strokes: [Stroke]) -> Bool {
+  opaque
+  any stroke in strokes { at == end_of(stroke, false) or at == end_of(stroke, true) }
+}
+
+// How many times a chain traces the stroke at this index.
+pub spec fn times_in(chain: [Link], stroke: Int) -> Int {
+  chain.count(link => link.stroke == stroke)
+}
+
+pub spec fn has_no_dot(chain: [Link], strokes: [Stroke]) -> Bool {
+  opaque
+  every i in 0..strokes.size {
+    if strokes[i].is_dot() { times_in(chain, i) == 0 }
+  }
+}
+
 // Returns a figure for each chain.
 pub fn join(strokes: [Stroke], gap: Gap) -> List<Figure> {
   claim every figure in result { is_connected(figure, strokes, gap) }
   claim result.size <= strokes.size
+  claim every figure in result { follows_strokes(figure, strokes, gap) }
+  claim every stroke in strokes {
+    any figure in result { holds_stroke(figure, stroke) }
+  }
 
-  chains(strokes, gap).map(chain => figure_of(chain, strokes))
+  found = chains(strokes, gap)
+  figures = found.map(chain => figure_of(chain, strokes))
+  prove every i in 0..found.size { follows_strokes(figures[i], strokes, gap) } by {
+    unbroken_chain_follows_strokes(found[i], strokes, gap)
+  }
+
+  prove every index in 0..strokes.size {
+    any figure in figures { holds_stroke(figure, strokes[index]) }
+  } by {
+    some_chain_holds(found, strokes, index)
+  }
+
+  figures
 }
 
 // Puts each stroke in one chain. A dot stays alone, since it would vanish inside a line. Otherwise,
@@ -58,14 +119,31 @@ pub fn join(strokes: [Stroke], gap: Gap) -> List<Figure> {
 pub fn chains(strokes: [Stroke], gap: Gap) -> List<Chain> {
   claim every chain in result { is_unbroken(chain, strokes, gap) }
   claim result.size <= strokes.size
+  claim every index in 0..strokes.size { result.sum(chain => times_in(chain, index)) == 1 }
+  claim every chain in result { chain.size == 1 or has_no_dot(chain, strokes) }
 
   var free = Ends.of(strokes.map(stroke => (stroke.first(), stroke.last())))
   for index, stroke in strokes {
+    invariant free.is_used.size == strokes.size
+    invariant every i in 0..strokes.size { free.is_used[i] == (i < index and strokes[i].is_dot()) }
+
     if stroke.is_dot() { free.remove(index) }
   }
 
   var found = List<Chain>()
   for stroke in 0..strokes.size {
+    invariant free.is_used.size == strokes.size
+    invariant every i in 0..strokes.size {
+      if i < stroke or strokes[i].is_dot() { free.is_used[i] }
+    }
+
+    invariant every i in 0..strokes.size {
+      found.sum(chain => times_in(chain, i))
+        == Int(if strokes[i].is_dot() { i < stroke } else { free.is_used[i] })
+    }
+
+    invariant every chain in found { chain.size == 1 or has_no_dot(chain, strokes) }
+
     if strokes[stroke].is_dot() {
       found.push([Link { stroke, is_reversed: false }])
       continue
@@ -76,7 +154,9 @@ pub fn chains(strokes: [Stroke], gap: Gap) -> List<Chain> {
 
     // It grows backward first, so that this stroke ends up running the way it was drawn.
     backward = extended([Link { stroke, is_reversed: true }], strokes, gap, edit free)
-    found.push(extended(turned_around(backward), strokes, gap, edit free))
+    chain = extended(turned_around(backward), strokes, gap, edit free)
+    prove has_no_dot(chain, strokes)
+    found.push(chain)
   }
 
   found
@@ -85,6 +165,14 @@ pub fn chains(strokes: [Stroke], gap: Gap) -> List<Chain> {
 fn extended(take chain: Chain, strokes: [Stroke], gap: Gap, edit free: Ends) -> Chain {
   proved require is_unbroken(chain, strokes, gap)
   claim is_unbroken(result, strokes, gap)
+
+  // It gains the strokes that it uses up, once each.
+  claim free.is_used.size == old free.is_used.size
+  claim every i in 0..free.is_used.size {
+    (free.is_used[i] or not (old free.is_used)[i])
+      and times_in(result, i) - times_in(old chain, i)
+        == Int(free.is_used[i]) - Int((old free.is_used)[i])
+  }
 
   loop {
     tip = chain[chain.size - 1].flipped().start(strokes)
@@ -104,7 +192,11 @@ fn touches(a: Position, b: Position, gap: Gap) -> Bool {
   a.distance_squared(b) <= gap * gap
 }
 
-fn turned_around(chain: Chain) -> Chain { chain.reversed().map(link => link.flipped()) }
+fn turned_around(chain: Chain) -> Chain {
+  claim every stroke: Int { times_in(result, stroke) == times_in(chain, stroke) }
+
+  chain.reversed().map(link => link.flipped())
+}
 
 fn Link.flipped(self) -> Link { Link { stroke: @stroke, is_reversed: not @is_reversed } }
 
@@ -114,9 +206,12 @@ fn Link.start(self, strokes: [Stroke]) -> Position {
 
 fn figure_of(chain: Chain, strokes: [Stroke]) -> Figure {
   claim every vertex in result { visits(chain, strokes, vertex.at) }
+  claim result == vertices_of(chain, strokes)
 
   var vertices = List<Vertex>()
-  for link in chain {
+  for place, link in chain {
+    invariant vertices == vertices_of(chain[..place], strokes)
+
     stroke = strokes[link.stroke]
     var part = stroke.line.map(at => Vertex { at, color: stroke.color })
     if link.is_reversed { part.reverse() }
