@@ -58,6 +58,18 @@ pub spec fn has_edge(figure: [Vertex], a: Vertex, b: Vertex) -> Bool {
   }
 }
 
+// Whether `whole` has each of the vertices of `part`, and each of its edges that has a length.
+pub spec fn lies_on(part: Figure, whole: Figure) -> Bool {
+  is_part_of(part, whole) and every i in 1..part.size {
+    part[i - 1].at == part[i].at or has_edge(whole, part[i - 1], part[i])
+  }
+}
+
+pub spec fn is_same_shape(a: Figure, b: Figure) -> Bool {
+  opaque
+  lies_on(a, b) and lies_on(b, a)
+}
+
 pub spec fn vertex_of(stroke: Stroke, index: Int) -> Vertex {
   Vertex { at: stroke.line.get(index) else stroke.line[0], color: stroke.color }
 }
@@ -69,7 +81,8 @@ pub spec fn holds_stroke(figure: [Vertex], stroke: Stroke) -> Bool {
     every vertex in figure { vertex == vertex_of(stroke, 0) }
   } else {
     every i in 1..stroke.line.size {
-      has_edge(figure, vertex_of(stroke, i - 1), vertex_of(stroke, i))
+      stroke.line[i - 1] == stroke.line[i]
+        or has_edge(figure, vertex_of(stroke, i - 1), vertex_of(stroke, i))
     }
   }
 }

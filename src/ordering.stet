@@ -1,7 +1,9 @@
 // Chooses the order and direction of figures, to shorten the dark travel from home and back.
-import ./drawing { Figure, is_part_of }
+import ./drawing { Figure, Vertex, has_edge, is_part_of, is_same_shape, lies_on }
 import ./ends { Ends }
 import ./geometry { Position, home }
+
+part proofs/ordering
 
 // These keep the time spent improving a tour in proportion to its size.
 const max_passes = 8
@@ -15,28 +17,64 @@ type Visit {
   seam: Size = 0,  // the vertex at which a closed figure is entered and left
 }
 
+// Whether the tour visits each figure once, and only moves the seam of a closed one.
+spec fn is_tour_of(tour: [Visit], figures: [Figure]) -> Bool {
+  tour.size == figures.size
+    and tour.all_distinct(visit => visit.figure)
+    and every visit in tour { is_visit_of(visit, figures) }
+}
+
+spec fn is_visit_of(visit: Visit, figures: [Figure]) -> Bool {
+  visit.figure < figures.size
+    and (is_closed(figures[visit.figure]) or (visit.seam == 0 and visit.entry != visit.exit))
+}
+
+spec fn is_closed(figure: Figure) -> Bool { figure[0].at == figure[figure.size - 1].at }
+
 pub fn order(figures: [Figure]) -> List<Figure> {
   claim result.size == figures.size
   claim every ordered in result {
     any figure in figures { is_part_of(ordered, figure) }
   }
 
+  // No figure is lost, and none gains or loses an edge.
+  claim every figure in figures {
+    any ordered in result { is_same_shape(ordered, figure) }
+  }
+
+  claim every ordered in result {
+    any figure in figures { is_same_shape(ordered, figure) }
+  }
+
   var tour = nearest_first(figures)
   for _ in 0..max_passes {
+    invariant is_tour_of(tour, figures)
+
     has_moved_seams = move_seams(edit tour, figures)
     has_reversed_runs = reverse_runs(edit tour)
     if not has_moved_seams and not has_reversed_runs { break }
   }
 
-  tour.map(visit => visit.arrange(figures[visit.figure]))
+  arranged = tour.map(visit => visit.arrange(figures[visit.figure]))
+  prove every place in 0..tour.size { is_same_shape(arranged[place], figures[tour[place].figure]) }
+  proof pigeonhole_in_range(tour, visit => visit.figure, 0, figures.size)
+  prove every index in 0..figures.size {
+    any visit in tour { visit.figure == index }
+  }
+
+  arranged
 }
 
 fn nearest_first(figures: [Figure]) -> List<Visit> {
-  claim result.size == figures.size
+  claim is_tour_of(result, figures)
 
   tips = figures.map(figure => (figure[0].at, figure[figure.size - 1].at))
   var free = Ends.of(tips), tour = List<Visit>()
   for place in 0..figures.size {
+    invariant tour.size == place and free.is_used.size == figures.size
+    invariant every visit in tour { is_visit_of(visit, figures) and free.is_used[visit.figure] }
+    invariant tour.all_distinct(visit => visit.figure)
+
     end = free.nearest(exit_before(tour, place)) else panic("a figure is left for each place")
     free.remove(end.line)
     (entry, exit) = tips[end.line]
@@ -50,8 +88,15 @@ fn nearest_first(figures: [Figure]) -> List<Visit> {
 
 // Enters each closed figure where the detour is least. Returns whether anything changed.
 fn move_seams(edit tour: [Visit], figures: [Figure]) -> Bool {
+  proved require is_tour_of(tour, figures)
+  claim is_tour_of(tour, figures)
+
   var has_changed = false
   for place in 0..tour.size {
+    invariant every i in 0..tour.size {
+      tour[i].figure == (old tour)[i].figure and is_visit_of(tour[i], figures)
+    }
+
     (before, after) = (exit_before(tour, place), entry_after(tour, place))
     edit visit = tour[place]
     if visit.entry != visit.exit { continue }
@@ -70,6 +115,10 @@ fn move_seams(edit tour: [Visit], figures: [Figure]) -> Bool {
 // One pass of 2-opt, which traces a run of figures backward wherever that shortens the jumps at its
 // two ends. Returns whether anything changed.
 fn reverse_runs(edit tour: [Visit]) -> Bool {
+  claim every figures: List<Figure> {
+    if is_tour_of(old tour, figures) { is_tour_of(tour, figures) }
+  }
+
   var has_changed = false
   for first in 0..tour.size {
     for last in first..min(first + longest_reversal, tour.size) {
@@ -77,14 +126,29 @@ fn reverse_runs(edit tour: [Visit]) -> Bool {
       (entry, exit) = (tour[first].entry, tour[last].exit)
       current = before.distance(entry) + exit.distance(after)
       if is_shorter(before.distance(exit) + entry.distance(after), current) {
-        tour[first..last + 1].reverse()
-        for edit visit in tour[first..last + 1] { visit.turn_around() }
+        reverse_run(edit tour, first, last)
         has_changed = true
       }
     }
   }
 
   has_changed
+}
+
+fn reverse_run(edit tour: [Visit], first: Size, last: Size) {
+  claim every figures: List<Figure> {
+    if is_tour_of(old tour, figures) { is_tour_of(tour, figures) }
+  }
+
+  tour[first..last + 1].reverse()
+  for edit visit in tour[first..last + 1] { visit.turn_around() }
+  prove every i in 0..tour.size {
+    if first <= i <= last {
+      is_turned(tour[i], (old tour)[first + last - i])
+    } else {
+      tour[i] == (old tour)[i]
+    }
+  }
 }
 
 // Ignores a gain that may be only rounding.
@@ -100,9 +164,21 @@ fn Visit.turn_around(edit self) {
 
 fn Visit.arrange(self, figure: Figure) -> Figure {
   claim is_part_of(result, figure)
+  claim if @seam == 0 or is_closed(figure) { is_same_shape(result, figure) }
 
   var vertices = copy figure[@seam..]
   if @seam > 0 { vertices.extend(figure[..@seam + 1]) }
+  spec forward = vertices
   if @is_reversed { vertices.reverse() }
+  prove if @seam == 0 or is_closed(figure) { is_same_shape(vertices, figure) } by {
+    if @seam > 0 {
+      moving_the_seam_keeps_the_shape(figure, @seam, forward)
+    } else {
+      is_its_own_shape(figure)
+    }
+
+    if @is_reversed { reversing_keeps_the_shape(figure, forward, vertices) }
+  }
+
   vertices
 }
