@@ -6,6 +6,8 @@ import ./joining { Gap }
 import ./projector { Dwell, Projector }
 import ./stepping { StepLimit, is_on_line }
 
+part proofs/tracing
+
 // `beam` is the color on the way to this point, or none for dark.
 pub data Point { at: Position, beam: Color? }
 
@@ -39,6 +41,42 @@ pub spec fn is_on_edge(at: Position, figure: Figure, end: Int) -> Bool {
   0 <= end < figure.size and is_on_line(at, figure[max(end - 1, 0)].at, figure[end].at)
 }
 
+// Whether the beam goes all the way from one position to the other, straight and in this color.
+pub spec fn lights(points: [Point], from: Position, to: Position, color: Color) -> Bool {
+  opaque
+  any first in 0..points.size {
+    any last in first + 1..points.size { is_lit_run(points, first, last, from, to, color) }
+  }
+}
+
+pub spec fn is_lit_run(
+  points: [Point],
+  first: Int,
+  last: Int,
+  from: Position,
+  to: Position,
+  color: Color,
+) -> Bool {
+  0 <= first < last < points.size
+    and points[first].at == from
+    and points[last].at == to
+    and every i in first + 1..last + 1 {
+      points[i].beam == color and is_on_line(points[i].at, from, to)
+    }
+}
+
+// Whether the figure's first vertex is lit, and each of its edges that has a length.
+pub spec fn draws(points: [Point], figure: Figure) -> Bool {
+  opaque
+  every end in 0..figure.size { draws_edge(points, figure, end) }
+}
+
+pub spec fn draws_edge(points: [Point], figure: Figure, end: Int) -> Bool {
+  0 <= end < figure.size
+    and ((end > 0 and figure[end - 1].at == figure[end].at)
+      or lights(points, figure[max(end - 1, 0)].at, figure[end].at, figure[end].color))
+}
+
 // The limit also holds from one frame to the next, and when a frame repeats.
 pub proof fn any_frame_can_follow(first: Frame, second: Frame) {
   require first.projector == second.projector
@@ -54,6 +92,10 @@ pub fn trace(figures: [Figure], projector: Projector, gap: Gap) -> Frame? {
     frame.projector == projector and is_lit_only_along(frame.points, figures)
   }
 
+  claim if result is some(frame) {
+    every figure in figures { draws(frame.points, figure) }
+  }
+
   claim if figures.is_empty() { result is not none }
   claim if figures.size > max_figures(projector) { result is none }
 
@@ -62,11 +104,16 @@ pub fn trace(figures: [Figure], projector: Projector, gap: Gap) -> Frame? {
 
   for index in 0..figures.size {
     invariant points.size > index * (projector.jump_dwell + 3)
+    invariant every figure in figures[..index] { draws(points, figure) }
 
+    spec before = points
     if not trace_figure(edit points, figures, index, projector, gap) { return none }
+    proof figures_stay_drawn(before, points, figures[..index])
   }
 
+  spec before = points
   move(edit points, at_rest, 0, projector.max_step)
+  proof figures_stay_drawn(before, points, figures)
   if points.size > projector.budget { return none }
   Frame { points, projector }
 }
@@ -100,6 +147,8 @@ fn trace_figure(
   proved require is_sound(points, figures, projector.max_step)
   claim is_sound(points, figures, projector.max_step)
   claim if result { points.size >= old points.size + projector.jump_dwell + 3 }
+  claim (old points).is_prefix_of(points)
+  claim if result { draws(points, figures[index]) }
 
   figure = figures[index]
   var here = figure[0].at
@@ -108,10 +157,16 @@ fn trace_figure(
     invariant is_sound(points, figures, projector.max_step)
     invariant here == figure[max(end - 1, 0)].at and points[points.size - 1].at == here
     invariant points.size > old points.size + projector.jump_dwell + min(end, 1)
+    invariant (old points).is_prefix_of(points)
+    invariant every done in 0..end { draws_edge(points, figure, done) }
 
     if end > 0 and vertex.at == here { continue }
     target = Point { at: vertex.at, beam: vertex.color }
+    spec before = points
     move(edit points, target, dwell_at(figure, end, projector, gap), projector.max_step)
+    proof edges_stay_drawn(before, points, figure, end)
+    prove is_lit_run(points, before.size - 1, points.size - 1, here, vertex.at, vertex.color)
+    proof run_is_lit(points, before.size - 1, points.size - 1, here, vertex.at, vertex.color)
 
     if points.size > projector.budget { return false }
     here = vertex.at
@@ -119,7 +174,9 @@ fn trace_figure(
 
   // The beam goes off before the mirrors leave, so the jump is dark even on a projector that keeps
   // a point's color until it reaches the next.
+  spec before = points
   move(edit points, Point { at: here, beam: none }, 0, projector.max_step)
+  proof edges_stay_drawn(before, points, figure, figure.size)
   true
 }
 

@@ -1,0 +1,48 @@
+// Lemmas that what's been lit stays lit as points are added.
+part of tracing
+
+proof fn run_is_lit(
+  points: [Point],
+  first: Int,
+  last: Int,
+  from: Position,
+  to: Position,
+  color: Color,
+) {
+  require is_lit_run(points, first, last, from, to, color)
+  claim lights(points, from, to, color)
+}
+
+pub proof fn stays_lit(
+  before: [Point],
+  after: [Point],
+  from: Position,
+  to: Position,
+  color: Color,
+) {
+  require before.is_prefix_of(after)
+  claim if lights(before, from, to, color) { lights(after, from, to, color) }
+
+  prove every first in 0..before.size {
+    every last in first + 1..before.size {
+      if is_lit_run(before, first, last, from, to, color) { lights(after, from, to, color) }
+    }
+  } by {
+    run_is_lit(after, first, last, from, to, color)
+  }
+}
+
+proof fn edges_stay_drawn(before: [Point], after: [Point], figure: Figure, count: Int) {
+  require before.is_prefix_of(after), every end in 0..count { draws_edge(before, figure, end) }
+  claim every end in 0..count { draws_edge(after, figure, end) } by {
+    prove draws_edge(before, figure, end)
+    stays_lit(before, after, figure[max(end - 1, 0)].at, figure[end].at, figure[end].color)
+  }
+}
+
+proof fn figures_stay_drawn(before: [Point], after: [Point], figures: [Figure]) {
+  require before.is_prefix_of(after), every figure in figures { draws(before, figure) }
+  claim every figure in figures { draws(after, figure) } by {
+    edges_stay_drawn(before, after, figure, figure.size)
+  }
+}
