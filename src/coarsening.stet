@@ -1,8 +1,10 @@
 // Saves points by replacing runs of a figure's short edges with chords.
 import colors { Color }
 import ./drawing { Figure, Vertex, is_part_of }
-import ./geometry { Position }
+import ./geometry { Position, is_near, is_within }
 import ./projector { Projector }
+
+part proofs/coarsening
 
 // The farthest that a chord may pass from a vertex that it skips.
 pub type Tolerance = Int where 1 <= it <= 65535
@@ -22,6 +24,59 @@ const patience = 64
 // A chord may always stray by `fine`, and by `coarse` if it keeps the curve's shape.
 pub data Detail { fine: Tolerance, coarse: Tolerance } where fine <= coarse
 
+// Whether each of the outline's chords keeps within `limit` of a run of the figure, and each of the
+// figure's edges is within `limit` of a chord of its color.
+pub spec fn is_outline_of(outline: Figure, figure: Figure, limit: Int) -> Bool {
+  opaque
+  outlines_up_to(outline, figure, figure.size - 1, limit)
+}
+
+pub spec fn outlines_up_to(outline: [Vertex], figure: Figure, last: Int, limit: Int) -> Bool {
+  outline.size > 0
+    and last < figure.size
+    and outline[0] == figure[0]
+    and (every i in 1..outline.size {
+      outline[i - 1].at != outline[i].at
+        and is_chord_of(outline[i - 1].at, outline[i].at, figure, limit)
+    })
+    and every i in 1..last + 1 {
+      figure[i - 1].at == figure[i].at or stands_for(outline, figure[i - 1].at, figure[i], limit)
+    }
+}
+
+pub spec fn is_chord_of(from: Position, to: Position, figure: Figure, limit: Int) -> Bool {
+  opaque
+  any start in 0..figure.size {
+    any end in start..figure.size { hugs(figure[start..end + 1], from, to, limit) }
+  }
+}
+
+// Whether the run goes from one position to the other, and keeps near the line between them.
+pub spec fn hugs(run: [Vertex], from: Position, to: Position, limit: Int) -> Bool {
+  run.size > 0
+    and run[0].at == from
+    and run[run.size - 1].at == to
+    and every vertex in run { is_near(vertex.at, from, to, limit) }
+}
+
+pub spec fn stands_for(outline: [Vertex], from: Position, to: Vertex, limit: Int) -> Bool {
+  opaque
+  any end in 0..outline.size { is_beside_chord(outline, end, from, to, limit) }
+}
+
+pub spec fn is_beside_chord(
+  outline: [Vertex],
+  end: Int,
+  from: Position,
+  to: Vertex,
+  limit: Int,
+) -> Bool {
+  0 <= end < outline.size
+    and outline[end].color == to.color
+    and is_near(from, outline[max(end - 1, 0)].at, outline[end].at, limit)
+    and is_near(to.at, outline[max(end - 1, 0)].at, outline[end].at, limit)
+}
+
 // Returns each figure's outline, and the farthest that any strays. Returns none if they'd have more
 // chords than the budget has points.
 pub fn coarsen_all(
@@ -34,10 +89,25 @@ pub fn coarsen_all(
       and every i in 0..figures.size { is_part_of(outlines[i], figures[i]) }
   }
 
+  claim if result is some((outlines, distance)) {
+    0.0 <= distance <= F64(detail.coarse) and every limit: Tolerance {
+      if distance <= F64(limit) {
+        every i in 0..figures.size { is_outline_of(outlines[i], figures[i], limit) }
+      }
+    }
+  }
+
   claim if figures.is_empty() { result is not none }
 
   var found = List<Figure>(), worst = 0.0, room: Int = projector.budget
-  for figure in figures {
+  for done, figure in figures {
+    invariant found.size == done and 0.0 <= worst <= F64(detail.coarse)
+    invariant every limit: Tolerance {
+      if worst <= F64(limit) {
+        every i in 0..done { is_outline_of(found[i], figures[i], limit) }
+      }
+    }
+
     (outline, distance) = try coarsen(figure, detail, projector, edit room)
     found.push(outline)
     worst = max(worst, distance)
@@ -50,9 +120,21 @@ pub fn coarsen_all(
 // Each chord of any length takes a point from `room`. Returns none as soon as that's overspent.
 fn coarsen(figure: Figure, detail: Detail, projector: Projector, edit room: Int) -> (Figure, F64)? {
   claim if result is some((outline, _)) { is_part_of(outline, figure) }
+  claim if result is some((outline, distance)) {
+    0.0 <= distance <= F64(detail.coarse) and every limit: Tolerance {
+      if distance <= F64(limit) { is_outline_of(outline, figure, limit) }
+    }
+  }
 
   var kept: List<Vertex> = [figure[0]], start = 0, worst = 0.0
   while start < figure.size - 1 {
+    invariant 0 <= start < figure.size and 0.0 <= worst <= F64(detail.coarse)
+    invariant kept.size > 0 and kept[kept.size - 1].at == figure[start].at
+    invariant every limit: Tolerance {
+      if worst <= F64(limit) { outlines_up_to(kept, figure, start, limit) }
+    }
+
+    spec before = kept
     end = start + next_stop(figure[start..], kept[kept.size - 1].color, detail, projector)
     if figure[end].at != figure[start].at {
       room -= 1
@@ -61,6 +143,13 @@ fn coarsen(figure: Figure, detail: Detail, projector: Projector, edit room: Int)
     }
 
     worst = max(worst, straying(figure[start..end + 1]))
+    prove figure[start..][..end - start + 1] == figure[start..end + 1]
+    prove every limit: Tolerance {
+      if worst <= F64(limit) { outlines_up_to(kept, figure, end, limit) }
+    } by {
+      chord_extends_outline(before, kept, figure, start, end, limit)
+    }
+
     start = end
   }
 
@@ -70,15 +159,30 @@ fn coarsen(figure: Figure, detail: Detail, projector: Projector, edit room: Int)
 // A chord of no length isn't traced, so it can only stand for a tiny loop if the beam is there
 // already in the loop's color. Otherwise the loop would never be lit.
 fn next_stop(ahead: [Vertex], beam: Color, detail: Detail, projector: Projector) -> Int {
+  proved require ahead.size >= 2
+  claim is_fair_chord(ahead, result, detail)
+  claim result == 1 or ahead[result].at != ahead[0].at or ahead[result].color == beam
+
   end = chord_end(ahead, detail, projector)
   if ahead[end].at == ahead[0].at and ahead[end].color != beam { 1 } else { end }
 }
 
+spec fn is_fair_chord(ahead: [Vertex], end: Int, detail: Detail) -> Bool {
+  1 <= end < ahead.size
+    and (every i in 1..end + 1 { ahead[i].color == ahead[1].color })
+    and (end == 1 or straying(ahead[..end + 1]) <= F64(detail.coarse))
+}
+
 // Returns the index of the vertex to go to from the first.
 fn chord_end(ahead: [Vertex], detail: Detail, projector: Projector) -> Int {
+  proved require ahead.size >= 2
+  claim is_fair_chord(ahead, result, detail)
+
   // Looking ahead in growing strides keeps the work in proportion to the vertices passed.
   var best = 1, end = 1
   while end < ahead.size - 1 and not has_full_steps(ahead[0].at, ahead[best].at, projector) {
+    invariant is_fair_chord(ahead, best, detail) and best <= end < ahead.size
+
     end = min(end + 1 + end / 16, ahead.size - 1)
     if end > 2 * best + patience { break }
 
@@ -130,10 +234,30 @@ fn last_corner(ahead: [Vertex], up_to: Int, projector: Projector) -> Int? {
 
 // How far the run's vertices are from the chord between its ends.
 fn straying(run: [Vertex]) -> F64 {
+  require run.size >= 2
+  claim result >= 0.0 and (run.size > 2 or result == 0.0)
+  claim every limit: Tolerance {
+    if result <= F64(limit) { hugs(run, run[0].at, run[run.size - 1].at, limit) }
+  }
+
   (from, to) = (run[0].at, run[run.size - 1].at)
   var worst = 0.0
-  for vertex in run[1..run.size - 1] {
-    worst = max(worst, vertex.at.distance_squared_to_line(from, to))
+  for index in 1..run.size - 1 {
+    invariant 0.0 <= worst <= 1e21 and (index > 1 or worst == 0.0)
+    invariant every limit: Tolerance {
+      if worst <= F64(limit * limit) + 0.25 {
+        every i in 1..index { is_near(run[i].at, from, to, limit) }
+      }
+    }
+
+    worst = max(worst, run[index].at.distance_squared_to_line(from, to))
+  }
+
+  prove every limit: Tolerance {
+    if worst.sqrt() <= F64(limit) { hugs(run, from, to, limit) }
+  } by {
+    root_bounds_its_square(worst, limit)
+    prove is_near(from, from, to, limit) and is_near(to, from, to, limit)
   }
 
   worst.sqrt()

@@ -13,6 +13,19 @@ pub spec fn is_within(a: Position, b: Position, limit: Int) -> Bool {
   (b.x - a.x) * (b.x - a.x) + (b.y - a.y) * (b.y - a.y) <= limit * limit
 }
 
+// Whether `at` is within `limit` of the line between two positions, give or take the rounding of
+// its squared distance.
+pub spec fn is_near(at: Position, from: Position, to: Position, limit: Int) -> Bool {
+  opaque
+  (across, up) = (to.x - from.x, to.y - from.y)
+  along = (at.x - from.x) * across + (at.y - from.y) * up
+  aside = (at.y - from.y) * across - (at.x - from.x) * up
+  length_squared = across * across + up * up
+  is_within(at, from, limit)
+    or is_within(at, to, limit)
+    or (0 < along < length_squared and aside * aside < (limit * limit + 1) * length_squared)
+}
+
 pub fn Position.distance_squared(self, other: Position) -> Int {
   across = other.x - @x
   up = other.y - @y
@@ -23,14 +36,33 @@ pub fn Position.distance(self, other: Position) -> F64 { F64(@distance_squared(o
 
 // The line stops at its two ends.
 pub fn Position.distance_squared_to_line(self, from: Position, to: Position) -> F64 {
+  claim 0.0 <= result <= 1e21
+  claim every limit in 1..65536 {
+    if result <= F64(limit * limit) + 0.25 { is_near(self, from, to, limit) }
+  }
+
   (across, up) = (to.x - from.x, to.y - from.y)
   along = (@x - from.x) * across + (@y - from.y) * up
   length_squared = from.distance_squared(to)
   if along <= 0 { return F64(@distance_squared(from)) }
   if along >= length_squared { return F64(@distance_squared(to)) }
 
-  aside = F64((@y - from.y) * across - (@x - from.x) * up)
-  aside * aside / F64(length_squared)
+  aside = (@y - from.y) * across - (@x - from.x) * up
+  distance_squared = F64(aside) * F64(aside) / F64(length_squared)
+  prove every limit in 1..65536 {
+    if distance_squared <= F64(limit * limit) + 0.25 { is_near(self, from, to, limit) }
+  } by {
+    rounding_hides_little(aside, length_squared, limit * limit)
+  }
+
+  distance_squared
+}
+
+proof fn rounding_hides_little(aside: Int, length_squared: Int, bound: Int) {
+  require aside.abs() <= 10_000_000_000, 1 <= length_squared <= 10_000_000_000
+  require 0 <= bound <= 5_000_000_000
+  require F64(aside) * F64(aside) / F64(length_squared) <= F64(bound) + 0.25
+  claim aside * aside < (bound + 1) * length_squared
 }
 
 // The change of direction at `corner`, from 0 for straight on to 180 for straight back.
