@@ -1,6 +1,6 @@
 // Fits a drawing into a frame, dropping minor strokes if coarsening isn't enough.
 import ./drawing { Stroke }
-import ./planning { Plan, Settings, is_dark_between, plan }
+import ./planning { Plan, Settings, is_dark_between, is_faithful, plan }
 import ./ranking { is_ranking }
 
 part proofs/fitting
@@ -22,6 +22,9 @@ pub fn fit(strokes: [Stroke], settings: Settings) -> Fit {
 
   // A dropped stroke no longer connects its neighbors.
   claim is_dark_between(result.plan.frame.points, result.kept, settings.gap)
+
+  // Every kept stroke is drawn, and the beam is lit nowhere else.
+  claim is_faithful(result.plan, result.kept, settings)
 
   // Each stroke is either kept or listed, and none outlasts a more important one.
   claim is_permutation(result.dropped + result.kept, strokes)

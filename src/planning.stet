@@ -1,12 +1,15 @@
 // Draws all of a set of strokes, as finely as the budget allows.
-import ./coarsening { Detail }
-import ./drawing { Figure, Stroke }
-import ./geometry { Position }
-import ./joining { Gap, are_connected, is_connected }
+import colors { Color }
+import ./coarsening { Detail, Tolerance, hugs, is_outline_of }
+import ./drawing { Figure, Stroke, Vertex, holds_stroke, is_same_shape, vertex_of }
+import ./geometry { Position, is_near }
+import ./joining { Gap, are_connected, follows_strokes, is_connected }
 import ./ordering
 import ./projector { Projector }
 import ./stepping { is_on_line }
-import ./tracing { Frame, Point, is_along }
+import ./tracing { Frame, Point, draws, is_along, is_lit_only_along, lights }
+
+part proofs/planning
 
 pub data Settings { projector: Projector, gap: Gap, detail: Detail }
 
@@ -27,10 +30,61 @@ pub spec fn may_be_lit(a: Position, b: Position, strokes: [Stroke], gap: Int) ->
   }
 }
 
+// Whether the frame shows all of the strokes and nothing else, as closely as it says that it does.
+pub spec fn is_faithful(found: Plan, strokes: [Stroke], settings: Settings) -> Bool {
+  opaque
+  straying = found.coarsened_by else F64(settings.detail.fine)
+  straying <= F64(settings.detail.coarse) and every limit: Tolerance {
+    if straying <= F64(limit) {
+      keeps_to(found.frame.points, strokes, settings.gap, limit)
+        and every stroke in strokes { is_drawn(stroke, found.frame.points, limit) }
+    }
+  }
+}
+
+// Whether every lit move keeps within `limit` of the strokes, or of a gap between touching ends.
+pub spec fn keeps_to(points: [Point], strokes: [Stroke], gap: Int, limit: Int) -> Bool {
+  every i in 1..points.size {
+    if points[i].beam is not none {
+      is_on_chord(points[i - 1].at, points[i].at, strokes, gap, limit)
+    }
+  }
+}
+
+// A line across the mouth of a U isn't such a chord, since the path between its ends strays from
+// it.
+pub spec fn is_on_chord(a: Position, b: Position, strokes: [Stroke], gap: Int, limit: Int) -> Bool {
+  opaque
+  any path: Figure, from: Position, to: Position {
+    follows_strokes(path, strokes, gap)
+      and hugs(path, from, to, limit)
+      and is_on_line(a, from, to)
+      and is_on_line(b, from, to)
+  }
+}
+
+pub spec fn is_drawn(stroke: Stroke, points: [Point], limit: Int) -> Bool {
+  opaque
+  line = stroke.line
+  if stroke.is_dot() { return shows(points, line[0], line[0], stroke.color, limit) }
+  every i in 1..line.size {
+    line[i - 1] == line[i] or shows(points, line[i - 1], line[i], stroke.color, limit)
+  }
+}
+
+// Whether both positions, and so all between them, are near one line that's lit in this color.
+pub spec fn shows(points: [Point], a: Position, b: Position, color: Color, limit: Int) -> Bool {
+  opaque
+  any from: Position, to: Position {
+    lights(points, from, to, color) and is_near(a, from, to, limit) and is_near(b, from, to, limit)
+  }
+}
+
 // Doubles the tolerance until the strokes fit. Returns none if they don't at the coarsest.
 pub fn plan(strokes: [Stroke], settings: Settings) -> Plan? {
   claim if result is some(found) { found.frame.projector == settings.projector }
   claim if result is some(found) { is_dark_between(found.frame.points, strokes, settings.gap) }
+  claim if result is some(found) { is_faithful(found, strokes, settings) }
   claim if strokes.is_empty() { result is not none }
 
   // A large drawing is planned many times, so one that can't fit is given up on early.
@@ -38,6 +92,9 @@ pub fn plan(strokes: [Stroke], settings: Settings) -> Plan? {
   if joined.size > tracing.max_figures(settings.projector) { return none }
 
   figures = ordering.order(joined)
+  prove are_figures_of(figures, strokes, settings.gap) by {
+    ordering_keeps_the_strokes(joined, figures, strokes, settings.gap)
+  }
 
   Detail { fine, coarse } = settings.detail
   var tolerance = fine
@@ -56,15 +113,20 @@ pub fn plan(strokes: [Stroke], settings: Settings) -> Plan? {
         edge_may_be_lit(frame.points[i - 1].at, frame.points[i].at, outlines, strokes, settings.gap)
       }
 
+      prove every limit: Tolerance {
+        if moved <= F64(limit) {
+          keeps_to(frame.points, strokes, settings.gap, limit)
+            and every stroke in strokes { is_drawn(stroke, frame.points, limit) }
+        }
+      } by {
+        lit_moves_keep_to_strokes(frame.points, outlines, figures, strokes, settings.gap, limit)
+        every_stroke_is_drawn(frame.points, outlines, figures, strokes, settings.gap, limit)
+      }
+
       return Plan { frame, coarsened_by: if tolerance > fine { moved } else { none } }
     }
 
     if tolerance == coarse { return none }
     tolerance = min(2 * tolerance, coarse)
   }
-}
-
-proof fn edge_may_be_lit(a: Position, b: Position, figures: [Figure], strokes: [Stroke], gap: Int) {
-  require is_along(a, b, figures), every figure in figures { is_connected(figure, strokes, gap) }
-  claim may_be_lit(a, b, strokes, gap)
 }

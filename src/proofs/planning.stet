@@ -1,0 +1,248 @@
+// Lemmas that carry each stroke through ordering, coarsening and tracing.
+part of planning
+
+proof fn edge_may_be_lit(a: Position, b: Position, figures: [Figure], strokes: [Stroke], gap: Int) {
+  require is_along(a, b, figures), every figure in figures { is_connected(figure, strokes, gap) }
+  claim may_be_lit(a, b, strokes, gap)
+}
+
+// Whether the figures have all of the strokes, and add only gaps between ends that touch.
+spec fn are_figures_of(figures: [Figure], strokes: [Stroke], gap: Int) -> Bool {
+  opaque
+  (every figure in figures { follows_strokes(figure, strokes, gap) }) and every stroke in strokes {
+    any figure in figures { holds_stroke(figure, stroke) }
+  }
+}
+
+spec fn are_outlines_of(outlines: [Figure], figures: [Figure], limit: Int) -> Bool {
+  outlines.size == figures.size
+    and every i in 0..figures.size { is_outline_of(outlines[i], figures[i], limit) }
+}
+
+proof fn ordering_keeps_the_strokes(
+  joined: [Figure],
+  ordered: [Figure],
+  strokes: [Stroke],
+  gap: Int,
+) {
+  require every figure in joined { follows_strokes(figure, strokes, gap) }
+  require every stroke in strokes {
+    any figure in joined { holds_stroke(figure, stroke) }
+  }
+
+  require every figure in joined {
+    any turned in ordered { is_same_shape(turned, figure) }
+  }
+
+  require every turned in ordered {
+    any figure in joined { is_same_shape(turned, figure) }
+  }
+
+  claim are_figures_of(ordered, strokes, gap)
+
+  prove every turned in ordered { follows_strokes(turned, strokes, gap) } by {
+    if joined.first_where(figure => is_same_shape(turned, figure)) is some(figure) {
+      same_shape_follows_strokes(turned, figure, strokes, gap)
+    }
+  }
+
+  prove every stroke in strokes {
+    any turned in ordered { holds_stroke(turned, stroke) }
+  } by {
+    if joined.first_where(figure => holds_stroke(figure, stroke)) is some(figure) {
+      if ordered.first_where(turned => is_same_shape(turned, figure)) is some(turned) {
+        same_shape_holds_stroke(turned, figure, stroke)
+      }
+    }
+  }
+}
+
+proof fn same_shape_follows_strokes(turned: Figure, figure: Figure, strokes: [Stroke], gap: Int) {
+  require is_same_shape(turned, figure), follows_strokes(figure, strokes, gap)
+  claim follows_strokes(turned, strokes, gap)
+
+  prove drawing.lies_on(turned, figure)
+  prove every i in 1..turned.size {
+    joining.is_hop(turned[i - 1].at, turned[i].at, strokes, gap)
+  } by {
+    if turned[i - 1].at != turned[i].at {
+      edge_is_a_hop(figure, turned[i - 1], turned[i], strokes, gap)
+    }
+  }
+}
+
+proof fn edge_is_a_hop(figure: Figure, a: Vertex, b: Vertex, strokes: [Stroke], gap: Int) {
+  require drawing.has_edge(figure, a, b), follows_strokes(figure, strokes, gap)
+  claim joining.is_hop(a.at, b.at, strokes, gap)
+
+  prove joining.is_hop(a.at, b.at, strokes, gap) or joining.is_hop(b.at, a.at, strokes, gap)
+  prove geometry.is_within(a.at, b.at, gap) == geometry.is_within(b.at, a.at, gap)
+}
+
+proof fn same_shape_holds_stroke(turned: Figure, figure: Figure, stroke: Stroke) {
+  require is_same_shape(turned, figure), holds_stroke(figure, stroke)
+  claim holds_stroke(turned, stroke)
+
+  prove drawing.lies_on(turned, figure) and drawing.lies_on(figure, turned)
+  prove every i in 1..stroke.line.size {
+    if stroke.line[i - 1] != stroke.line[i] {
+      drawing.has_edge(turned, vertex_of(stroke, i - 1), vertex_of(stroke, i))
+    }
+  } by {
+    edge_is_in_whole(figure, turned, vertex_of(stroke, i - 1), vertex_of(stroke, i))
+  }
+}
+
+proof fn edge_is_in_whole(part: Figure, whole: Figure, a: Vertex, b: Vertex) {
+  require drawing.lies_on(part, whole), drawing.has_edge(part, a, b), a.at != b.at
+  claim drawing.has_edge(whole, a, b)
+
+  prove drawing.has_edge(whole, a, b) or drawing.has_edge(whole, b, a)
+}
+
+proof fn lit_moves_keep_to_strokes(
+  points: [Point],
+  outlines: [Figure],
+  figures: [Figure],
+  strokes: [Stroke],
+  gap: Int,
+  limit: Tolerance,
+) {
+  require is_lit_only_along(points, outlines), are_outlines_of(outlines, figures, limit)
+  require are_figures_of(figures, strokes, gap)
+  claim keeps_to(points, strokes, gap, limit)
+
+  prove every i in 1..points.size {
+    if points[i].beam is not none {
+      is_on_chord(points[i - 1].at, points[i].at, strokes, gap, limit)
+    }
+  } by {
+    spec (a, b) = (points[i - 1].at, points[i].at)
+    prove every place in 0..outlines.size {
+      every end in 0..outlines[place].size {
+        if tracing.is_on_edge(a, outlines[place], end)
+            and tracing.is_on_edge(b, outlines[place], end) {
+          is_on_chord(a, b, strokes, gap, limit)
+        }
+      }
+    } by {
+      edge_is_a_chord(a, b, outlines[place], end, figures[place], strokes, gap, limit)
+    }
+  }
+}
+
+proof fn edge_is_a_chord(
+  a: Position,
+  b: Position,
+  outline: Figure,
+  end: Int,
+  figure: Figure,
+  strokes: [Stroke],
+  gap: Int,
+  limit: Tolerance,
+) {
+  require tracing.is_on_edge(a, outline, end), tracing.is_on_edge(b, outline, end)
+  require is_outline_of(outline, figure, limit), follows_strokes(figure, strokes, gap)
+  claim is_on_chord(a, b, strokes, gap, limit)
+
+  spec (from, to) = (outline[max(end - 1, 0)].at, outline[end].at)
+  if end == 0 {
+    prove is_near(from, from, to, limit)
+    run_makes_a_chord(a, b, figure[..1], from, to, strokes, gap, limit)
+  } else {
+    prove coarsening.is_chord_of(from, to, figure, limit)
+    prove every first in 0..figure.size {
+      every last in first..figure.size {
+        if hugs(figure[first..last + 1], from, to, limit) { is_on_chord(a, b, strokes, gap, limit) }
+      }
+    } by {
+      run_makes_a_chord(a, b, figure[first..last + 1], from, to, strokes, gap, limit)
+    }
+  }
+}
+
+proof fn run_makes_a_chord(
+  a: Position,
+  b: Position,
+  run: Figure,
+  from: Position,
+  to: Position,
+  strokes: [Stroke],
+  gap: Int,
+  limit: Int,
+) {
+  require follows_strokes(run, strokes, gap), hugs(run, from, to, limit)
+  require is_on_line(a, from, to), is_on_line(b, from, to)
+  claim is_on_chord(a, b, strokes, gap, limit)
+}
+
+proof fn every_stroke_is_drawn(
+  points: [Point],
+  outlines: [Figure],
+  figures: [Figure],
+  strokes: [Stroke],
+  gap: Int,
+  limit: Tolerance,
+) {
+  require every outline in outlines { draws(points, outline) }
+  require are_outlines_of(outlines, figures, limit), are_figures_of(figures, strokes, gap)
+  claim every stroke in strokes { is_drawn(stroke, points, limit) } by {
+    if figures.find_where(figure => holds_stroke(figure, stroke)) is some(place) {
+      held_stroke_is_drawn(points, outlines[place], figures[place], stroke, limit)
+    }
+  }
+}
+
+proof fn held_stroke_is_drawn(
+  points: [Point],
+  outline: Figure,
+  figure: Figure,
+  stroke: Stroke,
+  limit: Tolerance,
+) {
+  require draws(points, outline),
+    is_outline_of(outline, figure, limit),
+    holds_stroke(figure, stroke)
+  claim is_drawn(stroke, points, limit)
+
+  if stroke.is_dot() {
+    spec at = stroke.line[0]
+    prove outline[0] == vertex_of(stroke, 0) and tracing.draws_edge(points, outline, 0)
+    prove lights(points, at, at, stroke.color) and is_near(at, at, at, limit)
+    prove shows(points, at, at, stroke.color, limit)
+  } else {
+    prove every i in 1..stroke.line.size {
+      if stroke.line[i - 1] != stroke.line[i] {
+        shows(points, stroke.line[i - 1], stroke.line[i], stroke.color, limit)
+      }
+    } by {
+      edge_is_shown(points, outline, figure, vertex_of(stroke, i - 1), vertex_of(stroke, i), limit)
+    }
+  }
+}
+
+proof fn edge_is_shown(
+  points: [Point],
+  outline: Figure,
+  figure: Figure,
+  a: Vertex,
+  b: Vertex,
+  limit: Int,
+) {
+  require draws(points, outline), is_outline_of(outline, figure, limit)
+  require drawing.has_edge(figure, a, b), a.at != b.at, a.color == b.color
+  claim shows(points, a.at, b.at, a.color, limit)
+
+  prove coarsening.outlines_up_to(outline, figure, figure.size - 1, limit)
+  prove coarsening.stands_for(outline, a.at, b, limit)
+    or coarsening.stands_for(outline, b.at, a, limit)
+  prove any end in 0..outline.size { coarsening.is_beside_chord(outline, end, a.at, b, limit) }
+  prove every end in 0..outline.size {
+    if coarsening.is_beside_chord(outline, end, a.at, b, limit) {
+      shows(points, a.at, b.at, a.color, limit)
+    }
+  } by {
+    prove tracing.draws_edge(points, outline, end)
+    prove lights(points, outline[max(end - 1, 0)].at, outline[end].at, a.color)
+  }
+}
