@@ -18,6 +18,7 @@ pub spec fn is_on_line(at: Position, from: Position, to: Position) -> Bool {
 // Returns the positions that the move passes through, including both of its ends.
 pub fn steps(from: Position, to: Position, limit: StepLimit) -> List<Position> {
   claim result.size >= 2 and result[0] == from and result[result.size - 1] == to
+  claim result.size == step_count(from, to, limit) + 1
   claim every i in 1..result.size { is_within(result[i - 1], result[i], limit) }
   claim every at in result { is_on_line(at, from, to) }
 
@@ -41,11 +42,19 @@ pub fn steps(from: Position, to: Position, limit: StepLimit) -> List<Position> {
   positions
 }
 
-fn step_count(from: Position, to: Position, limit: StepLimit) -> Int {
+pub fn step_count(from: Position, to: Position, limit: StepLimit) -> Int {
+  claim never panics
+  claim terminates
+  claim if from == to { result == 1 }
   claim result >= 1 and longest_step_squared(from, to, result) <= limit * limit
 
   var count = max(from.distance_squared(to).isqrt().ceil_div(limit), 1)
-  while longest_step_squared(from, to, count) > limit * limit { count += 1 }
+  while longest_step_squared(from, to, count) > limit * limit {
+    decreases 65535 - count
+
+    count += 1
+  }
+
   count
 }
 

@@ -4,7 +4,7 @@ import ./drawing { Figure }
 import ./geometry { Position, home, is_within }
 import ./joining { Gap }
 import ./projector { Dwell, Projector }
-import ./stepping { StepLimit, is_on_line }
+import ./stepping { StepLimit, is_on_line, step_count }
 
 part proofs/tracing
 
@@ -83,6 +83,34 @@ pub proof fn any_frame_can_follow(first: Frame, second: Frame) {
   claim has_short_steps(first.points + second.points, first.projector.max_step)
 }
 
+// The points that it takes to leave home, trace the figures in this order, and return.
+pub spec fn points_needed(figures: [Figure], projector: Projector, gap: Gap) -> Int {
+  if figures.is_empty() { return 1 }
+  points_through(figures, projector, gap) + step_count(exit_of(figures), home, projector.max_step)
+}
+
+pub spec fn exit_of(figures: [Figure]) -> Position {
+  last = figures.last() else return home
+  last[last.size - 1].at
+}
+
+// Each figure takes a jump, a dwell, its edges, and a point to turn the beam off.
+pub spec fn points_through(figures: [Figure], projector: Projector, gap: Gap) -> Int {
+  last = figures.last() else return 1
+  earlier = figures[..figures.size - 1]
+  jump = step_count(exit_of(earlier), last[0].at, projector.max_step) + projector.jump_dwell
+  points_through(earlier, projector, gap) + jump + lit_points(last, last.size, projector, gap) + 1
+}
+
+// The points that it takes to light the first `count` vertices.
+pub spec fn lit_points(figure: Figure, count: Int, projector: Projector, gap: Gap) -> Int {
+  if count < 1 or count > figure.size { return 0 }
+  (from, to) = (figure[max(count - 2, 0)].at, figure[count - 1].at)
+  earlier = lit_points(figure, count - 1, projector, gap)
+  if count > 1 and from == to { return earlier }
+  earlier + step_count(from, to, projector.max_step) + dwell_at(figure, count - 1, projector, gap)
+}
+
 // A figure takes at least a dark point and its repeats, a lit point, and another dark one.
 pub fn max_figures(projector: Projector) -> Int { projector.budget / (projector.jump_dwell + 3) }
 
@@ -96,6 +124,8 @@ pub fn trace(figures: [Figure], projector: Projector, gap: Gap) -> Frame? {
     every figure in figures { draws(frame.points, figure) }
   }
 
+  claim (result is none) == (points_needed(figures, projector, gap) > projector.budget)
+  claim if result is some(frame) { frame.points.size == points_needed(figures, projector, gap) }
   claim if figures.is_empty() { result is not none }
   claim if figures.size > max_figures(projector) { result is none }
 
@@ -105,8 +135,12 @@ pub fn trace(figures: [Figure], projector: Projector, gap: Gap) -> Frame? {
   for index in 0..figures.size {
     invariant points.size > index * (projector.jump_dwell + 3)
     invariant every figure in figures[..index] { draws(points, figure) }
+    invariant points.size == points_through(figures[..index], projector, gap)
+    invariant points[points.size - 1].at == exit_of(figures[..index])
 
     spec before = points
+    proof more_figures_take_more(figures, index + 1, projector, gap)
+    prove figures[..index + 1][..index] == figures[..index]
     if not trace_figure(edit points, figures, index, projector, gap) { return none }
     proof figures_stay_drawn(before, points, figures[..index])
   }
@@ -150,6 +184,15 @@ fn trace_figure(
   claim (old points).is_prefix_of(points)
   claim if result { draws(points, figures[index]) }
 
+  spec exit = (old points)[old points.size - 1].at
+  spec jump = step_count(exit, figures[index][0].at, projector.max_step)
+  spec settled = old points.size + jump + projector.jump_dwell
+  spec needed = settled + lit_points(figures[index], figures[index].size, projector, gap) + 1
+  claim if result { points.size == needed } else { needed > projector.budget }
+  claim if result {
+    points[points.size - 1].at == figures[index][figures[index].size - 1].at
+  }
+
   figure = figures[index]
   var here = figure[0].at
   move(edit points, Point { at: here, beam: none }, projector.jump_dwell, projector.max_step)
@@ -159,6 +202,7 @@ fn trace_figure(
     invariant points.size > old points.size + projector.jump_dwell + min(end, 1)
     invariant (old points).is_prefix_of(points)
     invariant every done in 0..end { draws_edge(points, figure, done) }
+    invariant points.size == settled + lit_points(figure, end, projector, gap)
 
     if end > 0 and vertex.at == here { continue }
     target = Point { at: vertex.at, beam: vertex.color }
@@ -168,6 +212,7 @@ fn trace_figure(
     prove is_lit_run(points, before.size - 1, points.size - 1, here, vertex.at, vertex.color)
     proof run_is_lit(points, before.size - 1, points.size - 1, here, vertex.at, vertex.color)
 
+    proof more_vertices_take_more(figure, end + 1, figure.size, projector, gap)
     if points.size > projector.budget { return false }
     here = vertex.at
   }
@@ -182,6 +227,9 @@ fn trace_figure(
 
 // A figure's start needs no dwell, since the mirrors have just settled there in the dark.
 fn dwell_at(figure: Figure, index: Size, projector: Projector, gap: Gap) -> Dwell {
+  require index < figure.size
+  claim never panics
+
   is_end = figure[index..].all(vertex => vertex.at == figure[index].at)
   is_corner = drawing.turn_at(figure, index) is some(turn) and projector.is_sharp(turn)
   dwells = is_end or is_corner or ends_split_corner(figure, index, projector, gap)
@@ -205,6 +253,8 @@ fn move(edit points: List<Point>, target: Point, dwell: Dwell, limit: StepLimit)
   require points.size > 0
   claim points.size > old points.size and (old points).is_prefix_of(points)
   claim points[points.size - 1] == target
+  claim points.size
+    == old points.size + step_count((old points)[old points.size - 1].at, target.at, limit) + dwell
   claim every i in old points.size..points.size {
     points[i].beam == target.beam and is_within(points[i - 1].at, points[i].at, limit)
   }

@@ -46,3 +46,30 @@ proof fn figures_stay_drawn(before: [Point], after: [Point], figures: [Figure]) 
     edges_stay_drawn(before, after, figure, figure.size)
   }
 }
+
+proof fn more_vertices_take_more(
+  figure: Figure,
+  fewer: Int,
+  more: Int,
+  projector: Projector,
+  gap: Gap,
+) {
+  require 0 <= fewer <= more <= figure.size
+  claim lit_points(figure, fewer, projector, gap) <= lit_points(figure, more, projector, gap)
+
+  if fewer < more {
+    more_vertices_take_more(figure, fewer, more - 1, projector, gap)
+  }
+}
+
+proof fn more_figures_take_more(figures: [Figure], count: Int, projector: Projector, gap: Gap) {
+  require 0 <= count <= figures.size
+  claim points_through(figures[..count], projector, gap) <= points_through(figures, projector, gap)
+
+  if count < figures.size {
+    spec last = figures[figures.size - 1]
+    more_figures_take_more(figures[..figures.size - 1], count, projector, gap)
+    more_vertices_take_more(last, 0, last.size, projector, gap)
+    prove figures[..figures.size - 1][..count] == figures[..count]
+  }
+}
