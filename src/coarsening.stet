@@ -1,6 +1,6 @@
 // Saves points by replacing runs of a figure's short edges with chords.
 import colors { Color }
-import ./drawing { Figure, Vertex, is_part_of }
+import ./drawing { Figure, Vertex, has_no_repeats, is_part_of }
 import ./geometry { Position, is_near, is_within }
 import ./projector { Projector }
 
@@ -77,6 +77,36 @@ pub spec fn is_beside_chord(
     and is_near(to.at, outline[max(end - 1, 0)].at, outline[end].at, limit)
 }
 
+// The outline that a figure gets when there's no budget to give up at.
+pub spec fn outline_of(figure: Figure, detail: Detail, projector: Projector) -> Figure {
+  claim has_no_repeats(result)
+
+  [figure[0]] + stops_after(figure, 0, figure[0].color, detail, projector)
+}
+
+pub spec fn stops_after(
+  figure: Figure,
+  start: Int,
+  beam: Color,
+  detail: Detail,
+  projector: Projector,
+) -> [Vertex] {
+  decreases figure.size - start
+  claim result.size <= max(figure.size - 1 - start, 0)
+  claim if 0 <= start < figure.size { has_no_repeats([figure[start]] + result) }
+
+  if start < 0 or start >= figure.size - 1 { return [] }
+  end = start + next_stop(figure[start..], beam, detail, projector)
+  if figure[end].at == figure[start].at { return stops_after(figure, end, beam, detail, projector) }
+  [figure[end]] + stops_after(figure, end, figure[end].color, detail, projector)
+}
+
+pub spec fn outlines_of(figures: [Figure], detail: Detail, projector: Projector) -> [Figure] {
+  figures.map(figure => outline_of(figure, detail, projector))
+}
+
+pub spec fn chord_count(outlines: [Figure]) -> Int { outlines.sum(outline => outline.size - 1) }
+
 // Returns each figure's outline, and the farthest that any strays. Returns none if they'd have more
 // chords than the budget has points.
 pub fn coarsen_all(
@@ -97,6 +127,9 @@ pub fn coarsen_all(
     }
   }
 
+  spec unhurried = outlines_of(figures, detail, projector)
+  claim (result is none) == (chord_count(unhurried) > projector.budget)
+  claim if result is some((outlines, _)) { outlines == unhurried }
   claim if figures.is_empty() { result is not none }
 
   var found = List<Figure>(), worst = 0.0, room: Int = projector.budget
@@ -106,6 +139,15 @@ pub fn coarsen_all(
       if worst <= F64(limit) {
         every i in 0..done { is_outline_of(found[i], figures[i], limit) }
       }
+    }
+
+    invariant found == unhurried[..done]
+      and room == projector.budget - chord_count(found)
+      and room >= 0
+
+    prove chord_count(unhurried) >= chord_count(found) + unhurried[done].size - 1 by {
+      prove unhurried == found + [unhurried[done]] + unhurried[done + 1..]
+      prove chord_count(unhurried[done + 1..]) >= 0
     }
 
     (outline, distance) = try coarsen(figure, detail, projector, edit room)
@@ -119,6 +161,14 @@ pub fn coarsen_all(
 // Returns the figure without the vertices that can be spared, and how far it strays from those.
 // Each chord of any length takes a point from `room`. Returns none as soon as that's overspent.
 fn coarsen(figure: Figure, detail: Detail, projector: Projector, edit room: Int) -> (Figure, F64)? {
+  proved require room >= 0
+
+  spec unhurried = outline_of(figure, detail, projector)
+  claim (result is none) == (unhurried.size - 1 > old room)
+  claim if result is some((outline, _)) {
+    outline == unhurried and room == old room - (outline.size - 1)
+  }
+
   claim if result is some((outline, _)) { is_part_of(outline, figure) }
   claim if result is some((outline, distance)) {
     0.0 <= distance <= F64(detail.coarse) and every limit: Tolerance {
@@ -130,6 +180,9 @@ fn coarsen(figure: Figure, detail: Detail, projector: Projector, edit room: Int)
   while start < figure.size - 1 {
     invariant 0 <= start < figure.size and 0.0 <= worst <= F64(detail.coarse)
     invariant kept.size > 0 and kept[kept.size - 1].at == figure[start].at
+    invariant kept + stops_after(figure, start, kept[kept.size - 1].color, detail, projector)
+      == unhurried
+    invariant room == old room - (kept.size - 1) and room >= 0
     invariant every limit: Tolerance {
       if worst <= F64(limit) { outlines_up_to(kept, figure, start, limit) }
     }
@@ -160,6 +213,8 @@ fn coarsen(figure: Figure, detail: Detail, projector: Projector, edit room: Int)
 // already in the loop's color. Otherwise the loop would never be lit.
 fn next_stop(ahead: [Vertex], beam: Color, detail: Detail, projector: Projector) -> Int {
   proved require ahead.size >= 2
+  claim never panics
+  claim terminates
   claim is_fair_chord(ahead, result, detail)
   claim result == 1 or ahead[result].at != ahead[0].at or ahead[result].color == beam
 

@@ -50,6 +50,10 @@ pub spec fn is_part_of(part: Figure, whole: Figure) -> Bool {
   every vertex in part { whole.has(vertex) }
 }
 
+pub spec fn has_no_repeats(figure: [Vertex]) -> Bool {
+  every i in 1..figure.size { figure[i - 1].at != figure[i].at }
+}
+
 // Whether two vertices are neighbors, in either order.
 pub spec fn has_edge(figure: [Vertex], a: Vertex, b: Vertex) -> Bool {
   opaque

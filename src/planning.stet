@@ -1,13 +1,13 @@
 // Draws all of a set of strokes, as finely as the budget allows.
 import colors { Color }
-import ./coarsening { Detail, Tolerance, hugs, is_outline_of }
+import ./coarsening { Detail, Tolerance, hugs, is_outline_of, outlines_of }
 import ./drawing { Figure, Stroke, Vertex, holds_stroke, is_same_shape, vertex_of }
 import ./geometry { Position, is_near }
 import ./joining { Gap, are_connected, follows_strokes, is_connected }
 import ./ordering
 import ./projector { Projector }
 import ./stepping { is_on_line }
-import ./tracing { Frame, Point, draws, is_along, is_lit_only_along, lights }
+import ./tracing { Frame, Point, draws, is_along, is_lit_only_along, lights, points_needed }
 
 part proofs/planning
 
@@ -80,53 +80,112 @@ pub spec fn shows(points: [Point], a: Position, b: Position, color: Color, limit
   }
 }
 
+// `finest`, twice that and so on, and last `coarsest`.
+pub spec fn tolerances(finest: Tolerance, coarsest: Tolerance) -> [Tolerance] {
+  decreases coarsest - finest
+
+  if finest >= coarsest { return [coarsest] }
+  [finest] + tolerances(min(2 * finest, coarsest), coarsest)
+}
+
+// The points that the figures take at one tolerance, counted to the end whatever the budget.
+pub spec fn points_at(tolerance: Tolerance, figures: [Figure], settings: Settings) -> Int {
+  opaque
+  detail = Detail { fine: settings.detail.fine, coarse: max(tolerance, settings.detail.fine) }
+  points_needed(outlines_of(figures, detail, settings.projector), settings.projector, settings.gap)
+}
+
+pub spec fn fits_at(tolerance: Tolerance, figures: [Figure], settings: Settings) -> Bool {
+  points_at(tolerance, figures, settings) <= settings.projector.budget
+}
+
+pub spec fn is_finest_plan(outcome: Plan?, figures: [Figure], settings: Settings) -> Bool {
+  Detail { fine, coarse } = settings.detail
+  finest = tolerances(fine, coarse).first_where(tried => fits_at(tried, figures, settings))
+    else return outcome is none
+  outcome is some(found)
+    and found.frame.points.size == points_at(finest, figures, settings)
+    and (found.coarsened_by is none) == (finest == fine)
+}
+
 // Doubles the tolerance until the strokes fit. Returns none if they don't at the coarsest.
 pub fn plan(strokes: [Stroke], settings: Settings) -> Plan? {
   claim if result is some(found) { found.frame.projector == settings.projector }
   claim if result is some(found) { is_dark_between(found.frame.points, strokes, settings.gap) }
   claim if result is some(found) { is_faithful(found, strokes, settings) }
+
+  // It takes the finest tolerance at which the points fit, and gives up only if there's none.
+  claim if ordering.order(joining.join(strokes, settings.gap)) returns tour {
+    is_finest_plan(result, tour, settings)
+  }
+
   claim if strokes.is_empty() { result is not none }
 
   // A large drawing is planned many times, so one that can't fit is given up on early.
   joined = joining.join(strokes, settings.gap)
-  if joined.size > tracing.max_figures(settings.projector) { return none }
+  if joined.size > tracing.max_figures(settings.projector) {
+    prove every figures: List<Figure>, tried: Tolerance {
+      if figures.size == joined.size { not fits_at(tried, figures, settings) }
+    } by {
+      too_many_never_fit(tried, figures, settings)
+    }
+
+    return none
+  }
 
   figures = ordering.order(joined)
-  prove are_figures_of(figures, strokes, settings.gap) by {
-    ordering_keeps_the_strokes(joined, figures, strokes, settings.gap)
-  }
+  proof ordering_keeps_the_strokes(joined, figures, strokes, settings.gap)
 
   Detail { fine, coarse } = settings.detail
   var tolerance = fine
   loop {
-    detail = Detail { fine, coarse: tolerance }
-    if coarsening.coarsen_all(figures, detail, settings.projector) is some((outlines, moved))
-        and tracing.trace(outlines, settings.projector, settings.gap) is some(frame) {
-      // Ordering and coarsening only pick among a figure's vertices, so it stays connected.
-      prove every outline in outlines { is_connected(outline, strokes, settings.gap) }
+    invariant fine <= tolerance <= coarse
+    invariant tolerances(fine, coarse).first_where(tried => fits_at(tried, figures, settings))
+      == tolerances(tolerance, coarse).first_where(tried => fits_at(tried, figures, settings))
 
-      prove every i in 1..frame.points.size {
-        if frame.points[i].beam is not none {
-          may_be_lit(frame.points[i - 1].at, frame.points[i].at, strokes, settings.gap)
-        }
-      } by {
-        edge_may_be_lit(frame.points[i - 1].at, frame.points[i].at, outlines, strokes, settings.gap)
-      }
-
-      prove every limit: Tolerance {
-        if moved <= F64(limit) {
-          keeps_to(frame.points, strokes, settings.gap, limit)
-            and every stroke in strokes { is_drawn(stroke, frame.points, limit) }
-        }
-      } by {
-        lit_moves_keep_to_strokes(frame.points, outlines, figures, strokes, settings.gap, limit)
-        every_stroke_is_drawn(frame.points, outlines, figures, strokes, settings.gap, limit)
-      }
-
-      return Plan { frame, coarsened_by: if tolerance > fine { moved } else { none } }
-    }
-
+    if plan_at(tolerance, figures, settings) is some(found) { return found }
     if tolerance == coarse { return none }
     tolerance = min(2 * tolerance, coarse)
   }
+}
+
+fn plan_at(tolerance: Tolerance, figures: [Figure], settings: Settings) -> Plan? {
+  proved require settings.detail.fine <= tolerance <= settings.detail.coarse
+  claim (result is not none) == fits_at(tolerance, figures, settings)
+  claim if result is some(found) {
+    found.frame.projector == settings.projector
+      and found.frame.points.size == points_at(tolerance, figures, settings)
+      and (found.coarsened_by is none) == (tolerance == settings.detail.fine)
+  }
+
+  claim every strokes: List<Stroke> {
+    if result is some(found) and are_figures_of(figures, strokes, settings.gap) {
+      is_dark_between(found.frame.points, strokes, settings.gap)
+        and is_faithful(found, strokes, settings)
+    }
+  }
+
+  detail = Detail { fine: settings.detail.fine, coarse: tolerance }
+  proof too_many_never_fit(tolerance, figures, settings)
+  (outlines, moved) = try coarsening.coarsen_all(figures, detail, settings.projector)
+  frame = try tracing.trace(outlines, settings.projector, settings.gap)
+  prove every strokes: List<Stroke> {
+    if are_figures_of(figures, strokes, settings.gap) {
+      is_dark_between(frame.points, strokes, settings.gap)
+    }
+  } by {
+    only_connected_places_are_lit(frame.points, outlines, figures, strokes, settings.gap)
+  }
+
+  prove every strokes: List<Stroke>, limit: Tolerance {
+    if are_figures_of(figures, strokes, settings.gap) and moved <= F64(limit) {
+      keeps_to(frame.points, strokes, settings.gap, limit)
+        and every stroke in strokes { is_drawn(stroke, frame.points, limit) }
+    }
+  } by {
+    lit_moves_keep_to_strokes(frame.points, outlines, figures, strokes, settings.gap, limit)
+    every_stroke_is_drawn(frame.points, outlines, figures, strokes, settings.gap, limit)
+  }
+
+  Plan { frame, coarsened_by: if tolerance > detail.fine { moved } else { none } }
 }

@@ -9,9 +9,12 @@ proof fn edge_may_be_lit(a: Position, b: Position, figures: [Figure], strokes: [
 // Whether the figures have all of the strokes, and add only gaps between ends that touch.
 spec fn are_figures_of(figures: [Figure], strokes: [Stroke], gap: Int) -> Bool {
   opaque
-  (every figure in figures { follows_strokes(figure, strokes, gap) }) and every stroke in strokes {
-    any figure in figures { holds_stroke(figure, stroke) }
-  }
+  (every figure in figures {
+    follows_strokes(figure, strokes, gap) and is_connected(figure, strokes, gap)
+  })
+    and every stroke in strokes {
+      any figure in figures { holds_stroke(figure, stroke) }
+    }
 }
 
 spec fn are_outlines_of(outlines: [Figure], figures: [Figure], limit: Int) -> Bool {
@@ -25,7 +28,10 @@ proof fn ordering_keeps_the_strokes(
   strokes: [Stroke],
   gap: Int,
 ) {
-  require every figure in joined { follows_strokes(figure, strokes, gap) }
+  require every figure in joined {
+    follows_strokes(figure, strokes, gap) and is_connected(figure, strokes, gap)
+  }
+
   require every stroke in strokes {
     any figure in joined { holds_stroke(figure, stroke) }
   }
@@ -40,9 +46,12 @@ proof fn ordering_keeps_the_strokes(
 
   claim are_figures_of(ordered, strokes, gap)
 
-  prove every turned in ordered { follows_strokes(turned, strokes, gap) } by {
+  prove every turned in ordered {
+    follows_strokes(turned, strokes, gap) and is_connected(turned, strokes, gap)
+  } by {
     if joined.first_where(figure => is_same_shape(turned, figure)) is some(figure) {
       same_shape_follows_strokes(turned, figure, strokes, gap)
+      part_stays_connected(turned, figure, strokes, gap)
     }
   }
 
@@ -54,6 +63,35 @@ proof fn ordering_keeps_the_strokes(
         same_shape_holds_stroke(turned, figure, stroke)
       }
     }
+  }
+}
+
+// Ordering and coarsening only pick among a figure's vertices, so it stays connected.
+proof fn part_stays_connected(part: Figure, whole: Figure, strokes: [Stroke], gap: Int) {
+  require drawing.is_part_of(part, whole), is_connected(whole, strokes, gap)
+  claim is_connected(part, strokes, gap)
+}
+
+proof fn only_connected_places_are_lit(
+  points: [Point],
+  outlines: [Figure],
+  figures: [Figure],
+  strokes: [Stroke],
+  gap: Int,
+) {
+  require is_lit_only_along(points, outlines), are_figures_of(figures, strokes, gap)
+  require outlines.size == figures.size
+  require every i in 0..figures.size { drawing.is_part_of(outlines[i], figures[i]) }
+  claim is_dark_between(points, strokes, gap)
+
+  prove every i in 0..outlines.size { is_connected(outlines[i], strokes, gap) } by {
+    part_stays_connected(outlines[i], figures[i], strokes, gap)
+  }
+
+  prove every i in 1..points.size {
+    if points[i].beam is not none { may_be_lit(points[i - 1].at, points[i].at, strokes, gap) }
+  } by {
+    edge_may_be_lit(points[i - 1].at, points[i].at, outlines, strokes, gap)
   }
 }
 
@@ -245,4 +283,19 @@ proof fn edge_is_shown(
     prove tracing.draws_edge(points, outline, end)
     prove lights(points, outline[max(end - 1, 0)].at, outline[end].at, a.color)
   }
+}
+
+// Both of the shortcuts by which a plan gives up early are safe.
+proof fn too_many_never_fit(tolerance: Tolerance, figures: [Figure], settings: Settings) {
+  spec projector = settings.projector
+  spec detail = Detail { fine: settings.detail.fine, coarse: max(tolerance, settings.detail.fine) }
+  spec outlines = outlines_of(figures, detail, projector)
+  claim if figures.size > tracing.max_figures(projector)
+      or coarsening.chord_count(outlines) > projector.budget {
+    points_at(tolerance, figures, settings) > projector.budget
+  }
+
+  tracing.each_figure_and_edge_takes_points(outlines, projector, settings.gap)
+  prove points_needed(outlines, projector, settings.gap)
+    >= tracing.points_through(outlines, projector, settings.gap)
 }

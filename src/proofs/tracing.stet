@@ -73,3 +73,23 @@ proof fn more_figures_take_more(figures: [Figure], count: Int, projector: Projec
     prove figures[..figures.size - 1][..count] == figures[..count]
   }
 }
+
+pub proof fn each_figure_and_edge_takes_points(figures: [Figure], projector: Projector, gap: Gap) {
+  require every figure in figures { drawing.has_no_repeats(figure) }
+
+  spec points = points_through(figures, projector, gap)
+  claim points > figures.size * (projector.jump_dwell + 3)
+  claim points > figures.sum(figure => figure.size - 1)
+
+  if figures.last() is some(last) {
+    each_figure_and_edge_takes_points(figures[..figures.size - 1], projector, gap)
+    each_vertex_takes_a_point(last, last.size, projector, gap)
+  }
+}
+
+proof fn each_vertex_takes_a_point(figure: Figure, count: Int, projector: Projector, gap: Gap) {
+  require 0 <= count <= figure.size, drawing.has_no_repeats(figure)
+  claim lit_points(figure, count, projector, gap) >= count
+
+  if count > 0 { each_vertex_takes_a_point(figure, count - 1, projector, gap) }
+}
