@@ -11,6 +11,7 @@ const blanking_bit: u8 = 0x40
 // `index` counts from 0.
 pub fn section(frame: Frame, index: u16, frame_count: u16) -> List<u8> {
   claim result.size == 32 + 8 * frame.points.size
+  claim 256 * Int(result[24]) + result[25] == frame.points.size
   claim every i, point in frame.points { holds_point(result, 32 + 8 * i, point) }
 
   var bytes = header(u16(frame.points.size), index, frame_count)
@@ -26,12 +27,16 @@ pub fn section(frame: Frame, index: u16, frame_count: u16) -> List<u8> {
 // A file ends with a section that has no points.
 pub fn ending(frame_count: u16) -> List<u8> { header(0, 0, frame_count) }
 
-// Whether a reader finds the point's position and blanking in the record at `start`.
+// Whether a reader finds the point's position, blanking and color in the record at `start`.
 pub spec fn holds_point(bytes: [u8], start: Int, point: Point) -> Bool {
   0 <= start <= bytes.size - 8
     and signed(bytes[start], bytes[start + 1]) == point.at.x
     and signed(bytes[start + 2], bytes[start + 3]) == point.at.y
     and (Int(bytes[start + 4]) / 64 % 2 == 1) == (point.beam is none)
+    and [bytes[start + 7], bytes[start + 6], bytes[start + 5]] == match point.beam {
+      some(color) => [color.red(), color.green(), color.blue()]
+      none => [0, 0, 0]
+    }
 }
 
 pub spec fn signed(high: u8, low: u8) -> Int {
@@ -39,7 +44,7 @@ pub spec fn signed(high: u8, low: u8) -> Int {
 }
 
 fn header(point_count: u16, index: u16, frame_count: u16) -> List<u8> {
-  claim result.size == 32
+  claim result.size == 32 and 256 * Int(result[24]) + result[25] == point_count
 
   var bytes = copy "ILDA".bytes
   bytes.extend([0, 0, 0, format_code])

@@ -1,17 +1,18 @@
 // Words what each frame gave up.
-import ./drawing { Omission }
+import ./drawing { Omission, Stroke }
 import ./fitting { Fit }
 
 // Returns a line for each sacrifice.
 pub fn list(omissions: [Omission], fitted: Fit) -> List<Text> {
-  var lines = omissions.map(omission => "left out {omission.name}: {omission.reason.words}")
-  for stroke in fitted.dropped {
-    lines.push("dropped {stroke.name}, of importance {stroke.importance}")
-  }
+  claim every stroke in fitted.dropped { result.has(dropped_line(stroke)) }
+  claim if fitted.plan.coarsened_by is some(distance) { result.has(coarsened_line(distance)) }
+  claim result.is_empty()
+    == (omissions.is_empty() and fitted.dropped.is_empty() and fitted.plan.coarsened_by is none)
 
-  if fitted.plan.coarsened_by is some(distance) {
-    lines.push("coarsened curves by up to {distance.ceil()} units")
-  }
+  var lines = omissions.map(omission => "left out {omission.name}: {omission.reason.words}")
+  for stroke in fitted.dropped { lines.push(dropped_line(stroke)) }
+
+  if fitted.plan.coarsened_by is some(distance) { lines.push(coarsened_line(distance)) }
 
   if fitted.kept.is_empty() and not lines.is_empty() {
     lines.push("nothing is left, so the frame is dark")
@@ -19,3 +20,9 @@ pub fn list(omissions: [Omission], fitted: Fit) -> List<Text> {
 
   lines
 }
+
+fn dropped_line(stroke: Stroke) -> Text {
+  "dropped {stroke.name}, of importance {stroke.importance}"
+}
+
+fn coarsened_line(distance: F64) -> Text { "coarsened curves by up to {distance.ceil()} units" }
