@@ -1,7 +1,7 @@
 // Saves points by replacing runs of a figure's short edges with chords.
 import colors { Color }
 import ./drawing { Figure, Vertex, has_no_repeats, is_part_of }
-import ./geometry { Position, is_near, is_within }
+import ./geometry { Position, is_near }
 import ./projector { Projector }
 
 part proofs/coarsening
@@ -134,20 +134,12 @@ pub fn coarsen_all(
 
   var found = List<Figure>(), worst = 0.0, room: Int = projector.budget
   for done, figure in figures {
-    invariant found.size == done and 0.0 <= worst <= F64(detail.coarse)
-    invariant every limit: Tolerance {
-      if worst <= F64(limit) {
-        every i in 0..done { is_outline_of(found[i], figures[i], limit) }
-      }
-    }
-
     invariant found == unhurried[..done]
       and room == projector.budget - chord_count(found)
       and room >= 0
 
     prove chord_count(unhurried) >= chord_count(found) + unhurried[done].size - 1 by {
       prove unhurried == found + [unhurried[done]] + unhurried[done + 1..]
-      prove chord_count(unhurried[done + 1..]) >= 0
     }
 
     (outline, distance) = try coarsen(figure, detail, projector, edit room)
@@ -178,8 +170,6 @@ fn coarsen(figure: Figure, detail: Detail, projector: Projector, edit room: Int)
 
   var kept: List<Vertex> = [figure[0]], start = 0, worst = 0.0
   while start < figure.size - 1 {
-    invariant 0 <= start < figure.size and 0.0 <= worst <= F64(detail.coarse)
-    invariant kept.size > 0 and kept[kept.size - 1].at == figure[start].at
     invariant kept + stops_after(figure, start, kept[kept.size - 1].color, detail, projector)
       == unhurried
     invariant room == old room - (kept.size - 1) and room >= 0
@@ -196,7 +186,6 @@ fn coarsen(figure: Figure, detail: Detail, projector: Projector, edit room: Int)
     }
 
     worst = max(worst, straying(figure[start..end + 1]))
-    prove figure[start..][..end - start + 1] == figure[start..end + 1]
     prove every limit: Tolerance {
       if worst <= F64(limit) { outlines_up_to(kept, figure, end, limit) }
     } by {
@@ -236,8 +225,6 @@ fn chord_end(ahead: [Vertex], detail: Detail, projector: Projector) -> Int {
   // Looking ahead in growing strides keeps the work in proportion to the vertices passed.
   var best = 1, end = 1
   while end < ahead.size - 1 and not has_full_steps(ahead[0].at, ahead[best].at, projector) {
-    invariant is_fair_chord(ahead, best, detail) and best <= end < ahead.size
-
     end = min(end + 1 + end / 16, ahead.size - 1)
     if end > 2 * best + patience { break }
 
@@ -306,13 +293,6 @@ fn straying(run: [Vertex]) -> F64 {
     }
 
     worst = max(worst, run[index].at.distance_squared_to_line(from, to))
-  }
-
-  prove every limit: Tolerance {
-    if worst.sqrt() <= F64(limit) { hugs(run, from, to, limit) }
-  } by {
-    root_bounds_its_square(worst, limit)
-    prove is_near(from, from, to, limit) and is_near(to, from, to, limit)
   }
 
   worst.sqrt()

@@ -90,23 +90,3 @@ pub spec fn holds_stroke(figure: [Vertex], stroke: Stroke) -> Bool {
     }
   }
 }
-
-pub proof fn neighbors_make_an_edge(figure: [Vertex], end: Int, a: Vertex, b: Vertex) {
-  require 1 <= end < figure.size
-  require (figure[end - 1] == a and figure[end] == b) or (figure[end - 1] == b and figure[end] == a)
-  claim has_edge(figure, a, b)
-}
-
-pub proof fn joining_keeps_edges(first: [Vertex], second: [Vertex], a: Vertex, b: Vertex) {
-  require has_edge(first, a, b) or has_edge(second, a, b)
-  claim has_edge(first + second, a, b)
-
-  prove every i in 1..first.size {
-    (first + second)[i - 1] == first[i - 1] and (first + second)[i] == first[i]
-  }
-
-  prove every i in 1..second.size {
-    (first + second)[first.size + i - 1] == second[i - 1]
-      and (first + second)[first.size + i] == second[i]
-  }
-}

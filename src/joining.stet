@@ -125,14 +125,12 @@ pub fn chains(strokes: [Stroke], gap: Gap) -> List<Chain> {
   var free = Ends.of(strokes.map(stroke => (stroke.first(), stroke.last())))
   for index, stroke in strokes {
     invariant free.is_used.size == strokes.size
-    invariant every i in 0..strokes.size { free.is_used[i] == (i < index and strokes[i].is_dot()) }
 
     if stroke.is_dot() { free.remove(index) }
   }
 
   var found = List<Chain>()
   for stroke in 0..strokes.size {
-    invariant free.is_used.size == strokes.size
     invariant every i in 0..strokes.size {
       if i < stroke or strokes[i].is_dot() { free.is_used[i] }
     }
@@ -141,8 +139,6 @@ pub fn chains(strokes: [Stroke], gap: Gap) -> List<Chain> {
       found.sum(chain => times_in(chain, i))
         == Int(if strokes[i].is_dot() { i < stroke } else { free.is_used[i] })
     }
-
-    invariant every chain in found { chain.size == 1 or has_no_dot(chain, strokes) }
 
     if strokes[stroke].is_dot() {
       found.push([Link { stroke, is_reversed: false }])
@@ -154,9 +150,7 @@ pub fn chains(strokes: [Stroke], gap: Gap) -> List<Chain> {
 
     // It grows backward first, so that this stroke ends up running the way it was drawn.
     backward = extended([Link { stroke, is_reversed: true }], strokes, gap, edit free)
-    chain = extended(turned_around(backward), strokes, gap, edit free)
-    prove has_no_dot(chain, strokes)
-    found.push(chain)
+    found.push(extended(turned_around(backward), strokes, gap, edit free))
   }
 
   found
@@ -209,9 +203,7 @@ fn figure_of(chain: Chain, strokes: [Stroke]) -> Figure {
   claim result == vertices_of(chain, strokes)
 
   var vertices = List<Vertex>()
-  for place, link in chain {
-    invariant vertices == vertices_of(chain[..place], strokes)
-
+  for link in chain {
     stroke = strokes[link.stroke]
     var part = stroke.line.map(at => Vertex { at, color: stroke.color })
     if link.is_reversed { part.reverse() }

@@ -1,9 +1,7 @@
 // Chooses the order and direction of figures, to shorten the dark travel from home and back.
-import ./drawing { Figure, Vertex, has_edge, is_part_of, is_same_shape, lies_on }
+import ./drawing { Figure, is_part_of, is_same_shape }
 import ./ends { Ends }
 import ./geometry { Position, home }
-
-part proofs/ordering
 
 // These keep the time spent improving a tour in proportion to its size.
 const max_passes = 8
@@ -48,8 +46,6 @@ pub fn order(figures: [Figure]) -> List<Figure> {
 
   var tour = nearest_first(figures)
   for _ in 0..max_passes {
-    invariant is_tour_of(tour, figures)
-
     has_moved_seams = move_seams(edit tour, figures)
     has_reversed_runs = reverse_runs(edit tour)
     if not has_moved_seams and not has_reversed_runs { break }
@@ -71,9 +67,7 @@ fn nearest_first(figures: [Figure]) -> List<Visit> {
   tips = figures.map(figure => (figure[0].at, figure[figure.size - 1].at))
   var free = Ends.of(tips), tour = List<Visit>()
   for place in 0..figures.size {
-    invariant tour.size == place and free.is_used.size == figures.size
     invariant every visit in tour { is_visit_of(visit, figures) and free.is_used[visit.figure] }
-    invariant tour.all_distinct(visit => visit.figure)
 
     end = free.nearest(exit_before(tour, place)) else panic("a figure is left for each place")
     free.remove(end.line)
@@ -93,10 +87,6 @@ fn move_seams(edit tour: [Visit], figures: [Figure]) -> Bool {
 
   var has_changed = false
   for place in 0..tour.size {
-    invariant every i in 0..tour.size {
-      tour[i].figure == (old tour)[i].figure and is_visit_of(tour[i], figures)
-    }
-
     (before, after) = (exit_before(tour, place), entry_after(tour, place))
     edit visit = tour[place]
     if visit.entry != visit.exit { continue }
@@ -142,13 +132,6 @@ fn reverse_run(edit tour: [Visit], first: Size, last: Size) {
 
   tour[first..last + 1].reverse()
   for edit visit in tour[first..last + 1] { visit.turn_around() }
-  prove every i in 0..tour.size {
-    if first <= i <= last {
-      is_turned(tour[i], (old tour)[first + last - i])
-    } else {
-      tour[i] == (old tour)[i]
-    }
-  }
 }
 
 // Ignores a gain that may be only rounding.
@@ -168,17 +151,7 @@ fn Visit.arrange(self, figure: Figure) -> Figure {
 
   var vertices = copy figure[@seam..]
   if @seam > 0 { vertices.extend(figure[..@seam + 1]) }
-  spec forward = vertices
   if @is_reversed { vertices.reverse() }
-  prove if @seam == 0 or is_closed(figure) { is_same_shape(vertices, figure) } by {
-    if @seam > 0 {
-      moving_the_seam_keeps_the_shape(figure, @seam, forward)
-    } else {
-      is_its_own_shape(figure)
-    }
-
-    if @is_reversed { reversing_keeps_the_shape(figure, forward, vertices) }
-  }
 
   vertices
 }

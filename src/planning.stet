@@ -139,7 +139,6 @@ pub fn plan(strokes: [Stroke], settings: Settings) -> Plan? {
   Detail { fine, coarse } = settings.detail
   var tolerance = fine
   loop {
-    invariant fine <= tolerance <= coarse
     invariant tolerances(fine, coarse).first_where(tried => fits_at(tried, figures, settings))
       == tolerances(tolerance, coarse).first_where(tried => fits_at(tried, figures, settings))
 

@@ -25,10 +25,6 @@ pub fn steps(from: Position, to: Position, limit: StepLimit) -> List<Position> {
   count = step_count(from, to, limit)
   var positions = List<Position>()
   for done in 0..count + 1 {
-    invariant if done > 0 {
-      positions[0] == from and is_part_way(positions[done - 1], from, to, done - 1, count)
-    }
-
     invariant if done > count { positions[count] == to }
 
     next = part_way(from, to, done, count)

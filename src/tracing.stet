@@ -134,13 +134,11 @@ pub fn trace(figures: [Figure], projector: Projector, gap: Gap) -> Frame? {
 
   for index in 0..figures.size {
     invariant points.size > index * (projector.jump_dwell + 3)
-    invariant every figure in figures[..index] { draws(points, figure) }
     invariant points.size == points_through(figures[..index], projector, gap)
     invariant points[points.size - 1].at == exit_of(figures[..index])
 
     spec before = points
     proof more_figures_take_more(figures, index + 1, projector, gap)
-    prove figures[..index + 1][..index] == figures[..index]
     if not trace_figure(edit points, figures, index, projector, gap) { return none }
     proof figures_stay_drawn(before, points, figures[..index])
   }

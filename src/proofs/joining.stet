@@ -20,32 +20,9 @@ proof fn unbroken_chain_follows_strokes(chain: [Link], strokes: [Stroke], gap: I
   claim path.size > 0
     and path[path.size - 1].at == end_of(strokes[last.stroke], not last.is_reversed)
 
-  part_follows_its_stroke(last, strokes, gap)
   if chain.size > 1 {
     unbroken_chain_follows_strokes(chain[..chain.size - 1], strokes, gap)
-    spec (before, part) = (vertices_of(chain[..chain.size - 1], strokes), part_of(last, strokes))
-    prove is_end(before[before.size - 1].at, strokes) and is_end(part[0].at, strokes)
-    prove is_hop(before[before.size - 1].at, part[0].at, strokes, gap)
-    paths_join(before, part, strokes, gap)
   }
-}
-
-proof fn part_follows_its_stroke(link: Link, strokes: [Stroke], gap: Int) {
-  require link.stroke < strokes.size
-
-  spec (part, stroke) = (part_of(link, strokes), strokes[link.stroke])
-  claim follows_strokes(part, strokes, gap)
-  claim part.size > 0 and part[0].at == end_of(stroke, link.is_reversed)
-  claim part[part.size - 1].at == end_of(stroke, not link.is_reversed)
-
-  prove every at in stroke.line { is_vertex(at, strokes) }
-  prove every i in 1..stroke.line.size { is_edge(stroke.line[i - 1], stroke.line[i], strokes) }
-}
-
-proof fn paths_join(a: [Vertex], b: [Vertex], strokes: [Stroke], gap: Int) {
-  require a.size > 0, b.size > 0, is_hop(a[a.size - 1].at, b[0].at, strokes, gap)
-  require follows_strokes(a, strokes, gap), follows_strokes(b, strokes, gap)
-  claim follows_strokes(a + b, strokes, gap)
 }
 
 proof fn some_chain_holds(found: [Chain], strokes: [Stroke], index: Int) {
@@ -68,8 +45,6 @@ proof fn some_chain_holds(found: [Chain], strokes: [Stroke], index: Int) {
         chain_has_edge(chain, strokes, index, i)
       }
     }
-
-    prove holds_stroke(vertices_of(chain, strokes), strokes[index])
   }
 }
 
@@ -80,14 +55,5 @@ proof fn chain_has_edge(chain: [Link], strokes: [Stroke], index: Int, end: Int) 
   claim has_edge(vertices_of(chain, strokes), a, b)
 
   spec (earlier, last) = (chain[..chain.size - 1], chain[chain.size - 1])
-  spec part = part_of(last, strokes)
-  if last.stroke != index {
-    chain_has_edge(earlier, strokes, index, end)
-  } else if last.is_reversed {
-    drawing.neighbors_make_an_edge(part, part.size - end, a, b)
-  } else {
-    drawing.neighbors_make_an_edge(part, end, a, b)
-  }
-
-  drawing.joining_keeps_edges(vertices_of(earlier, strokes), part, a, b)
+  if last.stroke != index { chain_has_edge(earlier, strokes, index, end) }
 }

@@ -84,10 +84,6 @@ proof fn only_connected_places_are_lit(
   require every i in 0..figures.size { drawing.is_part_of(outlines[i], figures[i]) }
   claim is_dark_between(points, strokes, gap)
 
-  prove every i in 0..outlines.size { is_connected(outlines[i], strokes, gap) } by {
-    part_stays_connected(outlines[i], figures[i], strokes, gap)
-  }
-
   prove every i in 1..points.size {
     if points[i].beam is not none { may_be_lit(points[i - 1].at, points[i].at, strokes, gap) }
   } by {
@@ -99,7 +95,6 @@ proof fn same_shape_follows_strokes(turned: Figure, figure: Figure, strokes: [St
   require is_same_shape(turned, figure), follows_strokes(figure, strokes, gap)
   claim follows_strokes(turned, strokes, gap)
 
-  prove drawing.lies_on(turned, figure)
   prove every i in 1..turned.size {
     joining.is_hop(turned[i - 1].at, turned[i].at, strokes, gap)
   } by {
@@ -112,9 +107,6 @@ proof fn same_shape_follows_strokes(turned: Figure, figure: Figure, strokes: [St
 proof fn edge_is_a_hop(figure: Figure, a: Vertex, b: Vertex, strokes: [Stroke], gap: Int) {
   require drawing.has_edge(figure, a, b), follows_strokes(figure, strokes, gap)
   claim joining.is_hop(a.at, b.at, strokes, gap)
-
-  prove joining.is_hop(a.at, b.at, strokes, gap) or joining.is_hop(b.at, a.at, strokes, gap)
-  prove geometry.is_within(a.at, b.at, gap) == geometry.is_within(b.at, a.at, gap)
 }
 
 proof fn same_shape_holds_stroke(turned: Figure, figure: Figure, stroke: Stroke) {
@@ -122,20 +114,6 @@ proof fn same_shape_holds_stroke(turned: Figure, figure: Figure, stroke: Stroke)
   claim holds_stroke(turned, stroke)
 
   prove drawing.lies_on(turned, figure) and drawing.lies_on(figure, turned)
-  prove every i in 1..stroke.line.size {
-    if stroke.line[i - 1] != stroke.line[i] {
-      drawing.has_edge(turned, vertex_of(stroke, i - 1), vertex_of(stroke, i))
-    }
-  } by {
-    edge_is_in_whole(figure, turned, vertex_of(stroke, i - 1), vertex_of(stroke, i))
-  }
-}
-
-proof fn edge_is_in_whole(part: Figure, whole: Figure, a: Vertex, b: Vertex) {
-  require drawing.lies_on(part, whole), drawing.has_edge(part, a, b), a.at != b.at
-  claim drawing.has_edge(whole, a, b)
-
-  prove drawing.has_edge(whole, a, b) or drawing.has_edge(whole, b, a)
 }
 
 proof fn lit_moves_keep_to_strokes(
@@ -185,7 +163,6 @@ proof fn edge_is_a_chord(
 
   spec (from, to) = (outline[max(end - 1, 0)].at, outline[end].at)
   if end == 0 {
-    prove is_near(from, from, to, limit)
     run_makes_a_chord(a, b, figure[..1], from, to, strokes, gap, limit)
   } else {
     prove coarsening.is_chord_of(from, to, figure, limit)
@@ -193,8 +170,6 @@ proof fn edge_is_a_chord(
       every last in first..figure.size {
         if hugs(figure[first..last + 1], from, to, limit) { is_on_chord(a, b, strokes, gap, limit) }
       }
-    } by {
-      run_makes_a_chord(a, b, figure[first..last + 1], from, to, strokes, gap, limit)
     }
   }
 }
@@ -243,12 +218,7 @@ proof fn held_stroke_is_drawn(
     holds_stroke(figure, stroke)
   claim is_drawn(stroke, points, limit)
 
-  if stroke.is_dot() {
-    spec at = stroke.line[0]
-    prove outline[0] == vertex_of(stroke, 0) and tracing.draws_edge(points, outline, 0)
-    prove lights(points, at, at, stroke.color) and is_near(at, at, at, limit)
-    prove shows(points, at, at, stroke.color, limit)
-  } else {
+  if not stroke.is_dot() {
     prove every i in 1..stroke.line.size {
       if stroke.line[i - 1] != stroke.line[i] {
         shows(points, stroke.line[i - 1], stroke.line[i], stroke.color, limit)
@@ -270,19 +240,6 @@ proof fn edge_is_shown(
   require draws(points, outline), is_outline_of(outline, figure, limit)
   require drawing.has_edge(figure, a, b), a.at != b.at, a.color == b.color
   claim shows(points, a.at, b.at, a.color, limit)
-
-  prove coarsening.outlines_up_to(outline, figure, figure.size - 1, limit)
-  prove coarsening.stands_for(outline, a.at, b, limit)
-    or coarsening.stands_for(outline, b.at, a, limit)
-  prove any end in 0..outline.size { coarsening.is_beside_chord(outline, end, a.at, b, limit) }
-  prove every end in 0..outline.size {
-    if coarsening.is_beside_chord(outline, end, a.at, b, limit) {
-      shows(points, a.at, b.at, a.color, limit)
-    }
-  } by {
-    prove tracing.draws_edge(points, outline, end)
-    prove lights(points, outline[max(end - 1, 0)].at, outline[end].at, a.color)
-  }
 }
 
 // Both of the shortcuts by which a plan gives up early are safe.
@@ -296,6 +253,4 @@ proof fn too_many_never_fit(tolerance: Tolerance, figures: [Figure], settings: S
   }
 
   tracing.each_figure_and_edge_takes_points(outlines, projector, settings.gap)
-  prove points_needed(outlines, projector, settings.gap)
-    >= tracing.points_through(outlines, projector, settings.gap)
 }

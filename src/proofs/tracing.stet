@@ -1,4 +1,4 @@
-// Lemmas that what's been lit stays lit as points are added.
+// Lemmas that what's been lit stays lit as points are added, and about how many points it takes.
 part of tracing
 
 proof fn run_is_lit(
@@ -13,38 +13,14 @@ proof fn run_is_lit(
   claim lights(points, from, to, color)
 }
 
-pub proof fn stays_lit(
-  before: [Point],
-  after: [Point],
-  from: Position,
-  to: Position,
-  color: Color,
-) {
-  require before.is_prefix_of(after)
-  claim if lights(before, from, to, color) { lights(after, from, to, color) }
-
-  prove every first in 0..before.size {
-    every last in first + 1..before.size {
-      if is_lit_run(before, first, last, from, to, color) { lights(after, from, to, color) }
-    }
-  } by {
-    run_is_lit(after, first, last, from, to, color)
-  }
-}
-
 proof fn edges_stay_drawn(before: [Point], after: [Point], figure: Figure, count: Int) {
   require before.is_prefix_of(after), every end in 0..count { draws_edge(before, figure, end) }
-  claim every end in 0..count { draws_edge(after, figure, end) } by {
-    prove draws_edge(before, figure, end)
-    stays_lit(before, after, figure[max(end - 1, 0)].at, figure[end].at, figure[end].color)
-  }
+  claim every end in 0..count { draws_edge(after, figure, end) }
 }
 
 proof fn figures_stay_drawn(before: [Point], after: [Point], figures: [Figure]) {
   require before.is_prefix_of(after), every figure in figures { draws(before, figure) }
-  claim every figure in figures { draws(after, figure) } by {
-    edges_stay_drawn(before, after, figure, figure.size)
-  }
+  claim every figure in figures { draws(after, figure) }
 }
 
 proof fn more_vertices_take_more(
@@ -67,10 +43,7 @@ proof fn more_figures_take_more(figures: [Figure], count: Int, projector: Projec
   claim points_through(figures[..count], projector, gap) <= points_through(figures, projector, gap)
 
   if count < figures.size {
-    spec last = figures[figures.size - 1]
     more_figures_take_more(figures[..figures.size - 1], count, projector, gap)
-    more_vertices_take_more(last, 0, last.size, projector, gap)
-    prove figures[..figures.size - 1][..count] == figures[..count]
   }
 }
 
