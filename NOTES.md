@@ -1,7 +1,7 @@
 # Notes
 
 ## Open questions
-None.
+- Should a corner between two curves be repeated if coarsening has made it gentler than `--corner-angle`? Today it isn't, since the mirrors only make the gentler turn.
 
 ## Rules that must always hold
 1. No frame has more points than its budget.
@@ -20,6 +20,7 @@ None.
 - Strokes are connected if their ends are within `--join-gap`, whatever their colors, and the beam stays lit across that gap. Strokes that only cross, or meet in a T, aren't joined.
 - A line of no length is a dot if it has a round or square cap, and is otherwise left out. A dot is never joined.
 - Touching strokes of equal importance count as one figure, and are dropped from one end of it. Lengths are compared by powers of two, and then the earlier in the file goes first, so that like figures don't flicker in turn.
+- A stroke that's smaller than the tolerance may merge into its neighbor's line if they have the same color. Otherwise it's lit in its own.
 - The tolerance doubles, for the whole frame, until the frame fits. After strokes are dropped, it starts again from the finest.
 - Beyond `--tolerance`, a curve is never cut by more than a tenth of the chord, so a circle keeps about eight sides.
 - If the most important stroke can't fit even alone, the frame is dark, though lesser strokes would have fitted. The list of sacrifices says so.

@@ -44,24 +44,41 @@ ignoring them could put light where you drew none.
 
 ## What's proved, and what's tested
 
-Proved, for any strokes and settings:
+Proved, for any strokes and settings, to within rounding to whole units. A frame's tolerance is
+`--tolerance`, or the distance that's listed if its curves were coarsened, which is never more than
+`--max-tolerance`.
 - No frame has more points than its budget, and a padded frame has exactly that many.
 - Consecutive points are never farther apart than `--max-step`. That holds between any two frames
   too, since each starts and ends dark in the middle of the field.
-- The beam is dark between unconnected strokes. Every lit move is, to within rounding, on a straight
-  line between two vertices of one kept stroke, or of a chain of kept strokes whose ends touch.
+- The beam is dark between unconnected strokes. Every lit move is on a straight line between two
+  vertices of one kept stroke, or of a chain of kept strokes whose ends touch.
+- The beam takes no shortcuts, such as across the mouth of a U. Every lit move is on a straight line
+  that stays within the frame's tolerance of a path along kept strokes and the gaps that join them.
+- Every kept stroke is drawn. Each of its edges, or the dot that it is, lies within the frame's
+  tolerance of a line that's lit from end to end in its color.
 - Each stroke is either kept or dropped, and no kept stroke is less important than a dropped one.
+- Each dropped stroke has a line in the frame's list of sacrifices, and so does coarsening.
+- A frame that fits drops nothing, and gets the finest tolerance at which it fits.
 - A frame that drops strokes has exactly the points that you'd get by deleting those strokes
   yourself. If you delete all but the last one listed, the drawing still doesn't fit.
 - For each of a frame's 20 highest importances, if the strokes of that importance and above fit by
   themselves, none of them is dropped.
-- A frame's ILDA records hold exactly its positions, and which of them are dark.
+- A frame's ILDA section holds exactly its number of points, their positions and colors, and which
+  of them are dark.
+
+Where those proofs stop:
+- A drawing "fits" if its points are within the budget at `--tolerance`, at twice that, and so on up
+  to `--max-tolerance`. They're counted with the joins, order, chords, steps and repeats that
+  laserize chooses. Other choices might take fewer, and that these are thrifty is only tested.
+- They start from strokes, in which a curve is already a run of short edges.
+- They're about runs that finish. It isn't proved that laserize never crashes or hangs, and its
+  indexes and arithmetic are checked as it runs.
 
 Only tested:
 - Reading SVG into strokes, and the command line into settings.
-- That every kept stroke is drawn, in its color and within the tolerance, with its corners repeated.
+- That the beam repeats points at sharp corners, at ends and after jumps, and nowhere else.
+- That nothing is lit in a wrong color.
 - That touching strokes do get joined, and that ordering shortens dark travel. It isn't always the
   shortest possible.
-- That a frame which fits loses nothing, and that coarsening comes before dropping. Above, a
-  drawing "fits" if laserize finds a way to draw all of it, and that search is only tested.
-- The list of sacrifices, ILDA headers and colors, CSV, the preview's markup, and saving the file.
+- Passing each frame and its sacrifices on to the file and the screen, and the list's wording.
+- The rest of the ILDA headers, CSV, the preview's markup, and saving the file.
