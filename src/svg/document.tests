@@ -62,3 +62,12 @@ expect on_page(each("<defs><style>a</style></defs>", "<line><animate/></line>"))
 expect read(
   each("<html/>", "<svg/>", "<svg viewBox='0 0 0 5'/>", "<svg width='1e308in' height='1'/>")
 ) fails Problem { .. }
+
+test "a stroke of no width isn't lit" {
+  expect on_page("<line x2='3' stroke-width='0'/>").strokes.is_empty()
+}
+
+test "a shape that's scaled to nothing isn't lit or listed" {
+  expect on_page("<circle r='9' stroke-linecap='round' transform='scale({each("0", "1 0")})'/>")
+    == Drawing {}
+}
