@@ -71,3 +71,64 @@ test "a shape that's scaled to nothing isn't lit or listed" {
   expect on_page("<circle r='9' stroke-linecap='round' transform='scale({each("0", "1 0")})'/>")
     == Drawing {}
 }
+
+// Whether an element switches an inherited property on or off, and how it's written.
+type Switch = inherits | on | off | off_in_style
+
+table Warp | transform: Str                      | has_area: Bool {
+  unmoved  | ""                                  | true
+  turned   | "rotate(40)"                        | true
+  mirrored | "scale(-1 2)"                       | true
+  shrunk   | "scale(1e-4)"                       | true
+  pinched  | "scale(0)"                          | false
+  squashed | "rotate(30) scale(1 0) rotate(-20)" | false
+  folded   | "matrix(1 2 2 4 5 6)"               | false
+}
+
+data Layer { color: Switch, width: Switch, visibility: Switch, opacity: Switch, warp: Warp }
+type Layers = List<Layer> where 1 <= it.size <= 4
+
+fn Layer.attributes(self) -> Text {
+  var attributes = "transform='{@warp.transform}'", style = ""
+  for (switch, name, on, off) in [
+    (@color, "stroke", "blue", "none"),
+    (@width, "stroke-width", ".001em", "0.0px"),
+    (@visibility, "visibility", "visible", "hidden"),
+    (@opacity, "stroke-opacity", ".5", "0"),
+  ] {
+    match switch {
+      :inherits => {}
+      :on => attributes.add(" {name}='{on}'")
+      :off => attributes.add(" {name}='{off}'")
+      :off_in_style => style.add("{name}: {off};")
+    }
+  }
+
+  "{attributes} style='{style}'"
+}
+
+// The innermost element that sets a property decides it.
+fn is_on(switches: [Switch]) -> Bool {
+  switches.last_where(switch => switch is not :inherits) is none | some(:on)
+}
+
+test "a line is lit just if SVG would paint it, whatever groups it's in" (layers: Layers) {
+  // Most layers switch something off, so the line is also tried with less that could hide it.
+  plain = Layer { color: :on, width: :on, visibility: :on, opacity: :on, warp: :unmoved }
+  last = layers[layers.size - 1]
+  own = each(last, plain, Layer { ..plain, width: last.width }, Layer { ..plain, warp: last.warp })
+  groups = layers[..layers.size - 1]
+  found = on_page(
+    groups.map(group => "<g {group.attributes()}>").join("")
+      + "<line x2='300' stroke-linecap='round' {own.attributes()}/>"
+      + "</g>".repeat(groups.size)
+  )
+
+  all = groups + [own]
+  is_shown = all.all(layer => layer.warp.has_area) and is_on(all.map(layer => layer.visibility))
+  is_painted = is_on(all.map(layer => layer.color))
+    and is_on(all.map(layer => layer.width))
+    and is_on(all.map(layer => layer.opacity))
+  expect found.strokes.size == Int(is_shown and is_painted)
+  expect found.omissions.size == Int(is_shown and not is_painted)
+}
