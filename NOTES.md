@@ -16,7 +16,7 @@
 
 ## Other rules
 - A stroke is one unbroken stretch of a shape. Each subpath is its own, and so is each piece that the page's edge cuts off. The list calls those "part 2 of" the shape.
-- What's hidden or off the page isn't a stroke, and isn't listed.
+- What's hidden or off the page isn't a stroke, and isn't listed. A shape is hidden too if a transform flattens it, as `scale(0)` and `scale(1 0)` do.
 - Strokes are connected if their ends are within `--join-gap`, whatever their colors, and the beam stays lit across that gap. Strokes that only cross, or meet in a T, aren't joined.
 - A line of no length is a dot if it has a round or square cap, and is otherwise left out. A dot is never joined.
 - Touching strokes of equal importance count as one figure, and are dropped from one end of it. Lengths are compared by powers of two, and then the earlier in the file goes first, so that like figures don't flicker in turn.
@@ -26,6 +26,6 @@
 - If the most important stroke can't fit even alone, the frame is dark, though lesser strokes would have fitted. The list of sacrifices says so.
 - A corner is a turn of at least `--corner-angle` in the beam's path, after coarsening. If an edge no longer than `--join-gap` lies between two longer ones, the turn across it counts too.
 - A point's color is the beam's on the way to it. Each jump has a dark point at both of its ends.
-- Opacity dims a color. Fills, stroke widths, markers and filters are ignored, so a filled shape doesn't hide the lines behind it.
+- Opacity dims a color. Fills, stroke widths above 0, markers and filters are ignored, so a filled shape doesn't hide the lines behind it.
 - A nested `svg`, a `switch` and a `foreignObject` are left out and listed, as text is.
 - A show has at most 65,535 frames, and a frame 65,535 points, which are ILDA's limits.

@@ -38,9 +38,11 @@ them dropped. In a frame with more than 20 different importances, that's promise
 highest. Below those, and among equally important strokes, fewer drops may sometimes have fitted
 too, since dropping a stroke can cost points by adding a jump.
 
-Text, images, clones, black strokes and shapes with only a fill are left out and listed. Style
-sheets, clip paths, masks, dashes, gradient strokes and animation inside a file are refused, since
-ignoring them could put light where you drew none.
+Text, images, clones, black strokes, strokes of no width and shapes with only a fill are left out
+and listed.
+
+Style sheets, clip paths, masks, dashes, gradient strokes and animation inside a file are refused,
+since ignoring them could put light where you drew none.
 
 ## What's proved, and what's tested
 

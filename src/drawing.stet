@@ -10,6 +10,7 @@ pub data Omission { name: Text, reason: Reason }
 pub table Reason | words: Str {
   no_stroke      | "it has no stroke"
   black          | "its stroke is black or transparent"
+  no_width       | "its stroke has no width"
   no_length      | "it has no length, and no round or square cap"
   not_a_shape    | "it has to be converted to paths"
 }

@@ -75,13 +75,14 @@ fn view_box(root: Element) -> List<F64> {
   [0.0, 0.0, values.length(width, none), values.length(height, none)]
 }
 
+// Returns none if nothing in the element is shown.
 fn Context.inside(self, element: Element) -> Context? {
   style = try (@style.of_child(element) catch invalid { fail element.problem(invalid.message) })
   own = transforms.parse(element.attribute("transform") else "") catch invalid {
     fail element.problem(invalid.message)
   }
 
-  Context { style, to_field: @to_field.after(own) }
+  Context { style, to_field: @to_field.after(try own) }
 }
 
 fn add_children(edit found: Drawing, parent: Element, outer: Context, page: Page) {
@@ -107,6 +108,7 @@ fn add_shape(edit found: Drawing, shape: Shape, element: Element, context: Conte
   style = context.style
   color = style.beam() else return omit(edit found, name_of(element), :no_stroke)
   if color == colors.rgb(0, 0, 0) { return omit(edit found, name_of(element), :black) }
+  if not style.has_width { return omit(edit found, name_of(element), :no_width) }
 
   lines = shapes.outline(shape, element, page.size).flat_map(subpath => {
     flattening.flatten(subpath.map(curve => curve.transformed(context.to_field)), page.reach)

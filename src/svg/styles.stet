@@ -10,12 +10,15 @@ const refused_properties: List<Text> = [
   "translate", "rotate", "scale", "offset-path", "d",
 ]
 
+const unit_letters = ascii_set_where(letter => letter is 'a'..='z' | '%')
+
 pub data Style {
   stroke: Text = "none",
   current_color: Text = "black",
   stroke_opacity: F64 = 1.0,
   opacity: F64 = 1.0,  // the product of this element's and its ancestors'
   is_visible: Bool = true,
+  has_width: Bool = true,
   shows_dots: Bool = false,  // A line of no length only shows if it has round or square caps.
   importance: Int = 0,
 }
@@ -34,6 +37,7 @@ pub fn Style.of_child(self, element: Element) -> Style? {
       "stroke-opacity" => style.stroke_opacity = parse_opacity(value)
       "opacity" => style.opacity *= parse_opacity(value)
       "visibility" => style.is_visible = value == "visible"
+      "stroke-width" => style.has_width = is_above_zero(value) else @has_width
       "stroke-linecap" => style.shows_dots = value is "round" | "square"
       else => if value != "none" and refused_properties.has(name) {
         fail Invalid { message: "{name}: {value} isn't supported" }
@@ -77,6 +81,12 @@ fn properties_of(element: Element) -> Map<Text, Text> {
 }
 
 fn normalized(word: Str) -> Text { word.trim().trim_suffix("!important").trim().lower_ascii() }
+
+// The unit doesn't matter. Returns none for what isn't a width, which CSS passes over.
+fn is_above_zero(width: Str) -> Bool? {
+  number = try width.trim_chars(unit_letters).to_float()
+  if number < 0.0 { none } else { number > 0.0 }
+}
 
 // CSS clamps an opacity that's out of range.
 fn parse_opacity(text: Str) -> F64 { values.length(text, 1.0).clamp(0.0, 1.0) }

@@ -42,3 +42,9 @@ test "what would hide or move a line is refused" {
   ) fails Invalid { .. }
   expect nested("transform='scale(2)'", "style='stroke-dasharray:none'") is not none
 }
+
+test "what isn't a width leaves the group's in force" {
+  width = "stroke-width='{each("null", "-1", "", "calc(1px)")}'"
+  expect nested("", width)?.has_width == true
+  expect nested("stroke-width='0%'", width)?.has_width == false
+}

@@ -38,16 +38,26 @@ pub fn Transform.after(self, inner: Transform) -> Transform {
   }
 }
 
-// Reads a list such as "translate(5 5) rotate(30)".
-pub fn parse(text: Str) -> Transform {
-  var input = scan.new(text), whole = Transform {}
+fn Transform.has_area(self) -> Bool { @x_axis.x * @y_axis.y != @x_axis.y * @y_axis.x }
+
+// Reads a list such as "translate(5 5) rotate(30)". Returns none if it flattens the plane to a line
+// or a point, since SVG then shows nothing.
+pub fn parse(text: Str) -> Transform? {
+  var input = scan.new(text), whole = Transform {}, has_area = true
   loop {
     values.skip_separators(edit input)
-    if input.is_at_end() { return whole }
+    if input.is_at_end() {
+      return if has_area { whole } else { none }
+    }
+
     (name, rest) = input.eat_until(')').cut('(')
     if not input.eat(")") { fail Invalid { message: "a transform has no closing )" } }
     arguments = rest else fail Invalid { message: "a transform has no opening (" }
-    whole = whole.after(named(name.trim(), values.numbers(arguments)))
+    step = named(name.trim(), values.numbers(arguments))
+    whole = whole.after(step)
+
+    // Each step is tested by itself, since rounding can leave their product a sliver of area.
+    if not step.has_area() { has_area = false }
   }
 }
 
@@ -85,7 +95,7 @@ test "each transform moves a point as SVG says" {
     ("skewY(45)", 1.0, 3.0),
     ("matrix(1 2 3 4 5 6)", 12.0, 16.0),
   ] {
-    expect (parse(text).apply(vec2(1.0, 2.0)) - vec2(x, y)).length() < 1e-9
+    expect parse(text) is some(map) and (map.apply(vec2(1.0, 2.0)) - vec2(x, y)).length() < 1e-9
   }
 }
 
