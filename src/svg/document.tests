@@ -132,3 +132,15 @@ test "a line is lit just if SVG would paint it, whatever groups it's in" (layers
   expect found.strokes.size == Int(is_shown and is_painted)
   expect found.omissions.size == Int(is_shown and not is_painted)
 }
+
+test "a mirrored or cropped page isn't traced as if it were plain" {
+  setup = each(
+    "transform='scale(1 -1)'",
+    "width='200' height='100' preserveAspectRatio='xMidYMid slice'",
+    "width='200' height='100' preserveAspectRatio='none'",
+  )
+
+  expect read(
+    "<svg viewBox='0 0 100 100' {setup}><path stroke='red' d='M10 10h30'/></svg>"
+  ) fails Problem { .. }
+}
