@@ -144,3 +144,33 @@ test "a mirrored or cropped page isn't traced as if it were plain" {
     "<svg viewBox='0 0 100 100' {setup}><path stroke='red' d='M10 10h30'/></svg>"
   ) fails Problem { .. }
 }
+
+type Side = Int where 1 <= it <= 6
+
+table Framing | attribute: Str                          | keeps_proportions: Bool {
+  unstated    | ""                                      | true
+  whole       | "preserveAspectRatio='xMinYMax meet'"   | true
+  stretched   | "preserveAspectRatio='none'"            | false
+  cropped     | "preserveAspectRatio=' xMidYMid slice'" | false
+}
+
+test "a page is traced just if it shows its whole viewBox as that's drawn" (
+  view: (Side, Side),
+  window: (Side, Side),
+  framing: Framing,
+  warp: Warp,
+) {
+  page = "<svg viewBox='0 0 {view.0} {view.1}'"
+  line = "<path stroke='red' d='M0 0 L1 1'/></svg>"
+  (width, height) = each(window, (3 * view.0, 3 * view.1))
+  transform = each(warp.transform, "scale(1)")
+  source = "{page} width='{width}cm' height='{10 * height}mm' {framing.attribute} "
+    + "transform='{transform}'>{line}"
+
+  is_in_proportion = framing.keeps_proportions or width * view.1 == height * view.0
+  if is_in_proportion and transform is "" | "scale(1)" {
+    expect read(source) == read("{page}>{line}")
+  } else {
+    expect read(source) fails Problem { .. }
+  }
+}
