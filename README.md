@@ -42,7 +42,8 @@ Text, images, clones, black strokes, strokes of no width and shapes with only a 
 and listed.
 
 Style sheets, clip paths, masks, dashes, gradient strokes and animation inside a file are refused,
-since ignoring them could put light where you drew none.
+since ignoring them could put light where you drew none. So is an outermost `svg` that has a
+`transform`, or that stretches or crops its `viewBox`.
 
 ## What's proved, and what's tested
 

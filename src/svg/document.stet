@@ -11,6 +11,9 @@ import ./values { Invalid }
 
 const field_reach = 32767.0
 
+// Editors round a page's width and height, which stretches it by up to this share.
+const max_stretch = 0.01
+
 // The page is centered in the field, and its longer side fills it.
 type Page { size: Vector, reach: Vector, to_field: Transform }
 
@@ -63,16 +66,38 @@ fn page_of(root: Element) -> Page {
     fail Invalid { message: "the page's size is out of range" }
   }
 
+  // Viewers disagree on what this does.
+  if transforms.parse(root.attribute("transform") else "") != Transform {} {
+    fail Invalid { message: "its own transform isn't supported, so put that on a group" }
+  }
+
+  if is_stretched_or_cropped(root, size) {
+    fail Invalid { message: "a stretched or cropped page isn't supported, so match its viewBox" }
+  }
+
   // SVG's y grows downward, and a projector's upward.
   to_field = scaling(scale, -scale).after(translation(-left - width / 2.0, -top - height / 2.0))
   Page { size, reach: size * (scale / 2.0), to_field }
 }
 
+// A size such as "100%" depends on the viewer, so it's taken to have the viewBox's shape.
+fn is_stretched_or_cropped(root: Element, view: Vector) -> Bool {
+  framing = root.attribute("preserveAspectRatio") else ""
+  if not framing.contains("none") and not framing.contains("slice") { return false }
+  size = stated_size(root) catch Invalid(_) { return false }
+  (size.x * view.y / (size.y * view.x) - 1.0).abs() > max_stretch
+}
+
 fn view_box(root: Element) -> List<F64> {
   if root.attribute("viewBox") is some(numbers) { return values.numbers(numbers) }
+  size = stated_size(root)
+  [0.0, 0.0, size.x, size.y]
+}
+
+fn stated_size(root: Element) -> Vector {
   (some(width), some(height)) = (root.attribute("width"), root.attribute("height"))
     else fail Invalid { message: "it needs a viewBox, or a width and a height" }
-  [0.0, 0.0, values.length(width, none), values.length(height, none)]
+  vec2(values.length(width, none), values.length(height, none))
 }
 
 // Returns none if nothing in the element is shown.

@@ -162,7 +162,7 @@ test "a page is traced just if it shows its whole viewBox as that's drawn" (
 ) {
   page = "<svg viewBox='0 0 {view.0} {view.1}'"
   line = "<path stroke='red' d='M0 0 L1 1'/></svg>"
-  (width, height) = each(window, (3 * view.0, 3 * view.1))
+  (width, height) = each((Int(window.0), Int(window.1)), (3 * view.0, 3 * view.1))
   transform = each(warp.transform, "scale(1)")
   source = "{page} width='{width}cm' height='{10 * height}mm' {framing.attribute} "
     + "transform='{transform}'>{line}"
@@ -173,4 +173,9 @@ test "a page is traced just if it shows its whole viewBox as that's drawn" (
   } else {
     expect read(source) fails Problem { .. }
   }
+}
+
+test "a page's size may be rounded, or left to the viewer" {
+  size = each("width='707' height='101'", "width='100%' height='30'", "")
+  expect read("<svg viewBox='0 0 70.4 10' preserveAspectRatio='none' {size}/>") == Drawing {}
 }
