@@ -179,3 +179,18 @@ test "a page's size may be rounded, or left to the viewer" {
   size = each("width='707' height='101'", "width='100%' height='30'", "")
   expect read("<svg viewBox='0 0 70.4 10' preserveAspectRatio='none' {size}/>") == Drawing {}
 }
+
+test "a shape that an entity hides isn't lit, and one that it holds isn't lost" {
+  doctype = "<!DOCTYPE svg [<!ENTITY off 'display:none'><!ENTITY tick '<line x2=\"3\"/>'>]>"
+  body = each("<line x2='3' style='&off;'/>", "&tick;")
+  expect read("{doctype}<svg viewBox='0 0 9 9' stroke='red'>{body}</svg>") fails Problem { .. }
+}
+
+test "a line break in a path may be escaped" {
+  expect on_page("<path d='M0 0&#10;&#x9;h3'/>") == on_page("<path d='M0 0 h3'/>")
+}
+
+test "a shape may have any prefix that stands for SVG" {
+  expect on_page("<s:line xmlns:s='http://www.w3.org/2000/svg' x2='3'/>")
+    == on_page("<line x2='3'/>")
+}
