@@ -1,5 +1,4 @@
-// Reads as much of XML as a drawing needs: elements, their attributes and their lines. Entities are
-// left as they're written.
+// Reads as much of XML as a drawing needs: elements, their attributes and their lines.
 import scan { LineIndex, Scanner }
 
 pub data Element {
@@ -12,6 +11,8 @@ pub data Element {
 
 // Why a file can't be used.
 pub data Problem { line: Int, message: Text }
+
+const svg_namespace = "http://www.w3.org/2000/svg"
 
 const blanks = ascii_set(" \t\r\n")
 const name_enders = ascii_set(" \t\r\n<>/=\"'")
@@ -37,7 +38,8 @@ fn parse_document(text: Str) -> Element {
   var input = scan.new(text)
   _ = input.eat("\u{feff}")
   if skip_to_tag(edit input) { fail input.error_at(0, "this isn't an SVG file") }
-  root = parse_element(edit input, LineIndex.new(text))
+  var svg_prefixes = Set<Text>.of(["svg"])
+  root = parse_element(edit input, LineIndex.new(text), edit svg_prefixes)
   if skip_to_tag(edit input) or not input.is_at_end() {
     fail input.error("expected the end of the file")
   }
@@ -45,30 +47,37 @@ fn parse_document(text: Str) -> Element {
   root
 }
 
-fn parse_element(edit input: Scanner, lines: LineIndex) -> Element {
+fn parse_element(edit input: Scanner, lines: LineIndex, edit svg_prefixes: Set<Text>) -> Element {
   max_depth 1000  // This only keeps the stack from overflowing.
 
   line = lines.line_at(input.offset())
   if not input.eat("<") { fail input.error("expected an element") }
   tag = parse_name(edit input)
-  var element = Element {
-    name: tag.trim_prefix("svg:"),
-    line,
-    attributes: parse_attributes(edit input),
+  attributes = parse_attributes(edit input)
+  for name, value in attributes {
+    if value == svg_namespace and name.strip_prefix("xmlns:") is some(prefix) {
+      svg_prefixes.add(prefix)
+    }
   }
 
+  var element = Element { name: without_prefix(tag, svg_prefixes), line, attributes }
   if input.eat("/>") { return element }
   input.expect_token(">")
 
   loop {
     if skip_to_tag(edit input) { element.has_text = true }
     if input.is_at_end() or input.rest.starts_with("</") { break }
-    element.children.push(parse_element(edit input, lines))
+    element.children.push(parse_element(edit input, lines, edit svg_prefixes))
   }
 
   if not (input.eat("</{tag}") and input.eat_token(">")) { fail input.error("expected </{tag}>") }
 
   element
+}
+
+// Other prefixes stay, so that an editor's own elements aren't taken for shapes.
+fn without_prefix(tag: Str, svg_prefixes: Set<Text>) -> Str {
+  if tag.cut(':') is (prefix, some(name)) and svg_prefixes.has(prefix) { name } else { tag }
 }
 
 fn parse_attributes(edit input: Scanner) -> Map<Text, Text> {
@@ -80,7 +89,11 @@ fn parse_attributes(edit input: Scanner) -> Map<Text, Text> {
     input.skip_while(blanks)
     quote = if input.rest.starts_with("'") { "'" } else { "\"" }
     if not input.eat(quote) { fail input.error("expected a value in quotes") }
-    attributes[name] = read_through(edit input, quote)
+    value = read_through(edit input, quote)
+
+    // Illustrator names its namespaces by entities, which can't change the drawing.
+    is_namespace = name.starts_with("xmlns") or name == "requiredExtensions"
+    attributes[name] = if is_namespace { value } else { unescaped(value, input) }
   }
 
   attributes
@@ -96,7 +109,8 @@ fn parse_name(edit input: Scanner) -> Text {
 fn skip_to_tag(edit input: Scanner) -> Bool {
   var has_text = false
   loop {
-    if not input.eat_until('<').is_blank() { has_text = true }
+    text = input.eat_until('<')
+    if not unescaped(text, input).is_blank() { has_text = true }
     if input.eat("<![CDATA[") {
       if not read_through(edit input, "]]>").is_blank() { has_text = true }
     } else if input.eat("<!--") {
@@ -113,6 +127,41 @@ fn skip_to_tag(edit input: Scanner) -> Bool {
       return has_text
     }
   }
+}
+
+// Refuses an entity that the file declares itself, since it could stand for any style or shape.
+fn unescaped(take text: Text, input: Scanner) -> Text {
+  if not text.has('&') { return text }
+  pieces = text.split('&').list()
+  var plain: Text = pieces[0]
+  for piece in pieces[1..] {
+    if piece.cut(';') is (name, some(rest)) {
+      plain.push_char(
+        letter_named(name) else fail input.error("the entity &{name}; isn't supported")
+      )
+      plain.add(rest)
+    } else {
+      plain.add("&{piece}")
+    }
+  }
+
+  plain
+}
+
+table letter_named(name: Str) -> Char? {
+  "amp"  => '&'
+  "lt"   => '<'
+  "gt"   => '>'
+  "quot" => '"'
+  "apos" => '\''
+  else   => letter_numbered(name)
+}
+
+// Reads "#38" or "#x26".
+fn letter_numbered(name: Str) -> Char? {
+  number = try name.strip_prefix("#")
+  code = try number.trim_prefix("x").parse_digits(if number.starts_with("x") { 16 } else { 10 })
+  Char.of(try u32.of(code))
 }
 
 // Returns what comes before `end`, and consumes both.

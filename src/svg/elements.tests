@@ -72,3 +72,13 @@ test "an entity of the file's own is refused wherever it could change the drawin
   source = each("<g style='{content}'/>", "<g d='{content}'/>", "<g>{content}</g>")
   expect parse("<svg>{source}</svg>") fails Problem { .. }
 }
+
+test "Illustrator's namespaces, a stray ampersand and an editor's prefix are let be" {
+  root = parse("<svg xmlns:i='&ns_ai;'><i:path requiredExtensions='&ns_ai;' id='R&D'/></svg>")
+  expect root.children[0].name == "i:path" and root.children[0].attributes["id"] == "R&D"
+}
+
+expect parse("<svg>\n<g id='&#xD800;'/></svg>") fails Problem {
+  line: 2,
+  message: "the entity &#xD800; isn't supported",
+}
