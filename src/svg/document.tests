@@ -194,3 +194,22 @@ test "a shape may have any prefix that stands for SVG" {
   expect on_page("<s:line xmlns:s='http://www.w3.org/2000/svg' x2='3'/>")
     == on_page("<line x2='3'/>")
 }
+
+test "a shape that an important declaration hides isn't lit" {
+  hidden = each("display:none !IMPORTANT", "display:none!important; display:inline")
+  expect on_page("<line x2='3' style='{hidden}'/>") == Drawing {}
+}
+
+test "CSS that isn't understood is refused" {
+  expect on_page(
+    each(
+      "<circle r='900' style='r:5px'/>",
+      "<line x2='3' style='mask-image:url(#m)'/>",
+      "<link xmlns='http://www.w3.org/1999/xhtml' rel='stylesheet' href='a.css'/>",
+    )
+  ) fails Problem { .. }
+}
+
+test "a shape whose visibility is reset isn't lost" {
+  expect on_page("<line x2='3' style='visibility:{each("initial", "unset")}'/>").strokes.size == 1
+}
