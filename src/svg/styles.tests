@@ -48,3 +48,57 @@ test "what isn't a width leaves the group's in force" {
   expect nested("", width)?.has_width == true
   expect nested("stroke-width='0%'", width)?.has_width == false
 }
+
+table Visibility | word: Str {
+  visible        | "visible"
+  initial        | "INITIAL"
+  hidden         | "hidden"
+  collapse       | "collapse"
+  inherit        | "inherit"
+  unset          | "unset"
+}
+
+table Mark | words: Str {
+  unmarked | ""
+  tight    | "!important"
+  loud     | " !IMPORTANT "
+  spaced   | " ! important"
+}
+
+test "the last important declaration wins, or else the last one, or else the attribute" (
+  attribute: Visibility,
+  declarations: List<(Visibility, Mark)>,
+  is_group_visible: Bool,
+) {
+  style = declarations.map(((value, mark)) => "visibility:{value.word}{mark.words}").join(";")
+  important = declarations.filter(((_, mark)) => mark is not :unmarked)
+  winner = (declarations + important).last()?.0 else attribute
+  group = if is_group_visible { "" } else { "visibility='hidden'" }
+  expect nested(group, "visibility='{attribute.word}' style='{style}'")?.is_visible
+    == match winner {
+      :visible | :initial => true
+      :hidden | :collapse => false
+      :inherit | :unset => is_group_visible
+    }
+}
+
+// CSS can set these in place of the attributes that shapes are read from.
+test "a shape's geometry is refused in its style, and accepted as an attribute" {
+  (shape, names) = each(
+    ("circle", "cx cy r"),
+    ("ellipse", "cx cy rx ry"),
+    ("rect", "x y width height rx ry"),
+    ("path", "d transform"),
+  )
+
+  for name in names.words() {
+    expect Style {}.of_child(elements.parse("<{shape} {name}='5'/>")) == Style {}
+    expect Style {}.of_child(elements.parse("<{shape} style='{name}:5'/>")) fails Invalid { .. }
+  }
+}
+
+test "what's refused is refused under each of its names" {
+  name = each("mask", "mask-image", "clip-path", "transform", "offset", "offset-path")
+  declaration = "{each("", "-webkit-")}{name}: url(#a){each(Mark.all).words}"
+  expect nested("", "style='{declaration}'") fails Invalid { .. }
+}
