@@ -41,9 +41,10 @@ too, since dropping a stroke can cost points by adding a jump.
 Text, images, clones, black strokes, strokes of no width and shapes with only a fill are left out
 and listed.
 
-Style sheets, clip paths, masks, dashes, gradient strokes, animation inside a file and XML entities
-that a file declares itself are refused, since ignoring them could put light where you drew none. So
-is an outermost `svg` that has a `transform`, or that stretches or crops its `viewBox`.
+Style sheets, clip paths, masks, dashes, gradient strokes, geometry or transforms in a `style`,
+animation inside a file and XML entities that a file declares itself are refused, since ignoring
+them could put light where you drew none. So is an outermost `svg` that has a `transform`, or that
+stretches or crops its `viewBox`.
 
 ## What's proved, and what's tested
 

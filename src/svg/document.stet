@@ -46,7 +46,9 @@ pub fn read(text: Str) -> Drawing {
 
 // These can hide or move any shape from anywhere in the file.
 fn refuse_indirect_changes(element: Element) {
-  if element.name == "style" and element.has_text {
+  // HTML's elements for a style sheet work inside SVG too, under any prefix.
+  is_style = element.name == "style" or element.name.ends_with(":style")
+  if (is_style and element.has_text) or element.attribute("rel") == "stylesheet" {
     fail element.problem("style sheets aren't supported, so export with presentation attributes")
   }
 

@@ -205,6 +205,7 @@ test "CSS that isn't understood is refused" {
     each(
       "<circle r='900' style='r:5px'/>",
       "<line x2='3' style='mask-image:url(#m)'/>",
+      "<h:style xmlns:h='http://www.w3.org/1999/xhtml'>line \{ display: none }</h:style>",
       "<link xmlns='http://www.w3.org/1999/xhtml' rel='stylesheet' href='a.css'/>",
     )
   ) fails Problem { .. }

@@ -6,8 +6,8 @@ import ./values { Invalid }
 
 // Ignoring one of these would put light where the drawing has none.
 const refused_properties: List<Text> = [
-  "clip-path", "mask", "stroke-dasharray", "transform", "transform-origin", "transform-box",
-  "translate", "rotate", "scale", "offset-path", "d",
+  "clip-path", "mask", "mask-image", "stroke-dasharray", "transform-origin", "transform-box",
+  "translate", "rotate", "scale", "offset", "offset-path",
 ]
 
 const unit_letters = ascii_set_where(letter => letter is 'a'..='z' | '%')
@@ -30,16 +30,16 @@ pub fn Style.of_child(self, element: Element) -> Style? {
 
   var style = copy self
   for name, value in properties {
-    if value == "inherit" { continue }
+    if value is "inherit" | "unset" { continue }
     match name {
       "stroke" => style.stroke = value
       "color" => style.current_color = value
       "stroke-opacity" => style.stroke_opacity = parse_opacity(value)
       "opacity" => style.opacity *= parse_opacity(value)
-      "visibility" => style.is_visible = value == "visible"
+      "visibility" => style.is_visible = is_shown(value) else @is_visible
       "stroke-width" => style.has_width = is_above_zero(value) else @has_width
       "stroke-linecap" => style.shows_dots = value is "round" | "square"
-      else => if value != "none" and refused_properties.has(name) {
+      else => if value != "none" and is_refused(name.trim_prefix("-webkit-"), element) {
         fail Invalid { message: "{name}: {value} isn't supported" }
       }
     }
@@ -62,25 +62,53 @@ pub fn Style.beam(self) -> Color? {
   colors.rgb(dimmed(color.red(), share), dimmed(color.green(), share), dimmed(color.blue(), share))
 }
 
-// A declaration in `style` overrides the attribute of the same name.
+fn is_refused(property: Str, element: Element) -> Bool {
+  refused_properties.has(property) or is_geometry(property, element)
+}
+
+// These are read elsewhere, and only as attributes.
+fn is_geometry(property: Str, element: Element) -> Bool {
+  property is "transform" | "d" | "points" | "cx" | "cy" | "r" | "rx" | "ry" | "x" | "y"
+    or (element.name == "rect" and property is "width" | "height")
+}
+
+// A declaration in `style` overrides the attribute of the same name, and an important one
+// overrides the others.
 fn properties_of(element: Element) -> Map<Text, Text> {
   var properties = Map<Text, Text>()
   for name, value in element.attributes {
-    // As attributes these are geometry, which is read elsewhere.
-    if name is not "transform" | "d" | "points" { properties[name] = normalized(value) }
+    if not is_geometry(name, element) { properties[name] = parse_value(value).0 }
   }
 
+  var important = Set<Text>()
   declarations = css_syntax.strip_comments(element.attribute("style") else "")
   for declaration in css_syntax.split_outside(declarations, ";") {
-    if declaration.cut(':') is (name, some(value)) {
-      properties[normalized(name)] = normalized(value)
-    }
+    (written_name, some(written_value)) = declaration.cut(':') else continue
+    name = normalized(written_name)
+    (value, is_important) = parse_value(written_value)
+    if is_important { important.add(name) }
+    if is_important or not important.has(name) { properties[name] = value }
   }
 
   properties
 }
 
-fn normalized(word: Str) -> Text { word.trim().trim_suffix("!important").trim().lower_ascii() }
+// Also returns whether it's marked as important.
+fn parse_value(text: Str) -> (Text, Bool) {
+  if text.cut_last('!') is (value, some(mark)) and normalized(mark) == "important" {
+    return (normalized(value), true)
+  }
+
+  (normalized(text), false)
+}
+
+fn normalized(word: Str) -> Text { word.trim().lower_ascii() }
+
+table is_shown(visibility: Str) -> Bool? {
+  "visible" or "initial" => true
+  "hidden" or "collapse" => false
+  else                   => none
+}
 
 // The unit doesn't matter. Returns none for what isn't a width, which CSS passes over.
 fn is_above_zero(width: Str) -> Bool? {

@@ -56,6 +56,7 @@ table Visibility | word: Str {
   collapse       | "collapse"
   inherit        | "inherit"
   unset          | "unset"
+  revert         | "revert"
 }
 
 table Mark | words: Str {
@@ -78,7 +79,7 @@ test "the last important declaration wins, or else the last one, or else the att
     == match winner {
       :visible | :initial => true
       :hidden | :collapse => false
-      :inherit | :unset => is_group_visible
+      :inherit | :unset | :revert => is_group_visible
     }
 }
 
