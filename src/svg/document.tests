@@ -214,3 +214,8 @@ test "CSS that isn't understood is refused" {
 test "a shape whose visibility is reset isn't lost" {
   expect on_page("<line x2='3' style='visibility:{each("initial", "unset")}'/>").strokes.size == 1
 }
+
+test "a circle that the page's edge cuts once is one stroke" {
+  expect on_page("<circle cx='-30000' r='9000'/>").strokes.map(arc => arc.name)
+    == ["circle on line 1"]
+}
