@@ -40,3 +40,20 @@ test "no position is off the page" (numbers: [i16; 8]) {
     expect line.all(at => at.x.abs() <= 100 and at.y.abs() <= 100)
   }
 }
+
+type Corners = List<(i8, i8)> where 3 <= it.size <= 6
+
+test "a closed outline is cut only at the page's edge, wherever it starts" (corners: Corners) {
+  words = corners.map(((x, y)) => "{x} {y}")
+  pieces = List.filled_by(words.size, start => {
+    lines_of("M{(words[start..] + words[..start]).join(" ")} z", 70.5)
+  })
+
+  if corners.all(((x, y)) => Int(x).abs() <= 70 and Int(y).abs() <= 70) { return }
+  for lines in pieces {
+    expect Set.of(lines) == Set.of(pieces[0])
+    for line in lines {
+      expect [line[0], line[line.size - 1]].all(end => end.x.abs() == 71 or end.y.abs() == 71)
+    }
+  }
+}
