@@ -30,8 +30,14 @@ pub fn flatten(subpath: Subpath, reach: Vector) -> List<Polyline> {
   edge = reach.map(half => half + margin)
   if places.all(place => is_on_page(place, edge)) { return [rounded(places)] }
 
+  var stretches = clip(places, edge)
+  if closes_on_page(places, edge) {
+    opening = stretches.remove(0)
+    stretches[stretches.size - 1].append(opening)
+  }
+
   // A line that only grazes the page mustn't turn into a bright dot.
-  clip(places, edge).map(stretch => rounded(stretch)).filter(line => line.size > 1)
+  stretches.map(stretch => rounded(stretch)).filter(line => line.size > 1)
 }
 
 fn subdivide(curve: Cubic, reach: Vector, edit places: List<Vector>) {
@@ -59,6 +65,12 @@ fn is_beside_page(curve: Cubic, reach: Vector) -> Bool {
 
 fn is_on_page(place: Vector, edge: Vector) -> Bool {
   place.x.abs() <= edge.x and place.y.abs() <= edge.y
+}
+
+// Whether the last stretch runs on into the first. A circle's ends differ by rounding.
+fn closes_on_page(places: [Vector], edge: Vector) -> Bool {
+  (start, end) = (places[0], places[places.size - 1])
+  is_on_page(start, edge) and is_on_page(end, edge) and (end - start).length() <= margin
 }
 
 fn clip(places: [Vector], edge: Vector) -> List<List<Vector>> {
