@@ -61,7 +61,8 @@ Proved, for any strokes and settings, to within rounding to whole units. A frame
 - Every kept stroke is drawn. Each of its edges, or the dot that it is, lies within the frame's
   tolerance of a line that's lit from end to end in its color.
 - Each stroke is either kept or dropped, and no kept stroke is less important than a dropped one.
-- Each dropped stroke has a line in the frame's list of sacrifices, and so does coarsening.
+- Each dropped stroke has its own line in the frame's list of sacrifices, in the order in which they
+  were dropped. So does coarsening, and each shape that reading the SVG left out.
 - A frame that fits drops nothing, and gets the finest tolerance at which it fits.
 - A frame that drops strokes has exactly the points that you'd get by deleting those strokes
   yourself. If you delete all but the last one listed, the drawing still doesn't fit.

@@ -4,12 +4,14 @@ import ./fitting { Fit }
 
 // Returns a line for each sacrifice.
 pub fn list(omissions: [Omission], fitted: Fit) -> List<Text> {
-  claim every stroke in fitted.dropped { result.has(dropped_line(stroke)) }
+  // Strokes may share a name, so each has a line of its own, in the order they were dropped.
+  claim every i, omission in omissions { result.get(i) == omitted_line(omission) }
+  claim every i, stroke in fitted.dropped { result.get(omissions.size + i) == dropped_line(stroke) }
   claim if fitted.plan.coarsened_by is some(distance) { result.has(coarsened_line(distance)) }
   claim result.is_empty()
     == (omissions.is_empty() and fitted.dropped.is_empty() and fitted.plan.coarsened_by is none)
 
-  var lines = omissions.map(omission => "left out {omission.name}: {omission.reason.words}")
+  var lines = omissions.map(omission => omitted_line(omission))
   for stroke in fitted.dropped { lines.push(dropped_line(stroke)) }
 
   if fitted.plan.coarsened_by is some(distance) { lines.push(coarsened_line(distance)) }
@@ -20,6 +22,8 @@ pub fn list(omissions: [Omission], fitted: Fit) -> List<Text> {
 
   lines
 }
+
+fn omitted_line(omission: Omission) -> Text { "left out {omission.name}: {omission.reason.words}" }
 
 fn dropped_line(stroke: Stroke) -> Text {
   "dropped {stroke.name}, of importance {stroke.importance}"
