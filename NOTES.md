@@ -2,6 +2,11 @@
 
 ## Open questions
 - Should a corner between two curves be repeated if coarsening has made it gentler than `--corner-angle`? Today it isn't, since the mirrors only make the gentler turn.
+- Should a corner that's rounded or beveled by a pixel or so be repeated? Today that depends on where the chords fall. On a page 100 wide, a square with `rx="0.1"` gets repeats at every corner, and one with `rx="0.05"` gets none. Counting all the turning within some distance would even that out, and cost points on tight curves. It would also catch a corner that a wide `--join-gap` splits between two tight curves.
+- Should one long stroke that can't fit take its equals with it? Today it does, since shorter figures go first. With no importances, a page border that's over the budget makes the frame dark. SPEC.md would allow dropping just the border.
+- Should a filled shape hide the lines behind it? Today they're lit, so a line under a black cover shows. The list only mentions the cover if it has no stroke.
+- Should markers, filters, `systemLanguage` and `requiredExtensions` be refused or listed? Today they're ignored, so an arrowhead vanishes, and a shape that one of the others hides is lit, with nothing in the list.
+- Should the list give a column for a shape with no `id`? In a file on one line, every path is "path on line 1".
 
 ## Rules that must always hold
 1. No frame has more points than its budget.
@@ -17,7 +22,7 @@
 ## Other rules
 - A stroke is one unbroken stretch of a shape. Each subpath is its own, and so is each piece that the page's edge cuts off. The list calls those "part 2 of" the shape.
 - The page is the `viewBox`, even if `width` and `height` leave room beside it. It counts as stretched or cropped if `preserveAspectRatio` asks for that, and those two are fixed lengths whose shape is more than 1% off.
-- What's hidden or off the page isn't a stroke, and isn't listed. A shape is hidden too if a transform flattens it, as `scale(0)` and `scale(1 0)` do.
+- What's hidden or off the page isn't a stroke, and isn't listed. A shape is hidden too if a transform flattens it, as `scale(0)` and `scale(1 0)` do. But text, and a shape whose stroke is missing, black, transparent or of no width, is listed even off the page.
 - Strokes are connected if their ends are within `--join-gap`, whatever their colors, and the beam stays lit across that gap. Strokes that only cross, or meet in a T, aren't joined.
 - A line of no length is a dot if it has a round or square cap, and is otherwise left out. A dot is never joined.
 - Touching strokes of equal importance count as one figure, and are dropped from one end of it. Lengths are compared by powers of two, and then the earlier in the file goes first, so that like figures don't flicker in turn.

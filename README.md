@@ -31,7 +31,7 @@ with 2 for a wrong option or a file that it can't read or write. It never saves 
 
 It traces the `stroke` of paths and basic shapes, through groups and transforms. To protect a shape
 or a group, give it a whole number as in `data-importance="2"`. Higher is more important, and the
-default is 0. Among equals, shorter figures are dropped first.
+default is 0. Among equals, shorter figures are dropped first, going by their rough lengths.
 
 If the strokes of some importance and above fit by themselves, less important ones never get one of
 them dropped. In a frame with more than 20 different importances, that's promised only for the 20
@@ -39,7 +39,7 @@ highest. Below those, and among equally important strokes, fewer drops may somet
 too, since dropping a stroke can cost points by adding a jump.
 
 Text, images, clones, black strokes, strokes of no width and shapes with only a fill are left out
-and listed.
+and listed. A fill doesn't hide the lines behind it, and markers and filters are ignored.
 
 Style sheets, clip paths, masks, dashes, gradient strokes, geometry or transforms in a `style`,
 animation inside a file and XML entities that a file declares itself are refused, since ignoring
