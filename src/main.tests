@@ -140,9 +140,9 @@ fn write_frame(name: Str, shapes: [Text]) {
 }
 
 // Returns what's printed and what's saved for one frame.
-fn converted(shapes: [Text], budget: Int) -> (Text, List<u8>) {
+fn converted(shapes: [Text], budget: Int, max_step: Int = 1500) -> (Text, List<u8>) {
   write_frame("a.svg", shapes)
-  result = run_command("a.svg --budget {budget} --max-step 1500 -o show.ild")
+  result = run_command("a.svg --budget {budget} --max-step {max_step} -o show.ild")
   expect result.exit_code == 0
   (result.stdout, read_file_bytes("show.ild") else panic("it was saved"))
 }
@@ -196,6 +196,67 @@ test "only the frame with the spark has a sacrifice" with scenarios {
       stdout: """
         frame 2 (2.svg): dropped path #spark on line 3, of importance 0
         2 frames, 1 with sacrifices
+
+        """,
+    }
+  })
+}
+
+const border = "<rect id='border' x='1' y='1' width='98' height='98'/>"
+const logo = "<circle id='logo' cx='50' cy='50' r='10'/>"
+const near_spark = "<path id='spark' d='M30 30h5'/>"
+
+fn major(shape: Str) -> Text { "<g data-importance='1'>{shape}</g>" }
+
+test "a border that can't fit doesn't take its equals with it" with scenarios {
+  with_tool(() => {
+    (losses, show) = converted([border, logo, near_spark], 500, max_step: 600)
+    expect losses == """
+      frame 1 (a.svg): dropped rect #border on line 2, of importance 0
+      1 frame, 1 with sacrifices
+
+      """
+    expect show == converted([logo, near_spark], 500, max_step: 600).1
+  })
+}
+
+test "strokes that are too long go after lesser ones, and the shorter first" with scenarios {
+  with_tool(() => {
+    wave = path("wave", 1, "M5 50l10-45 10 90 10-90 10 90 10-90 10 90 10-90 10 90 10-45")
+    expect converted([wave, major(border), major(logo), near_spark], 500, max_step: 600).0 == """
+      frame 1 (a.svg): dropped path #spark on line 5, of importance 0
+      frame 1 (a.svg): dropped rect #border on line 3, of importance 1
+      frame 1 (a.svg): dropped path #wave on line 2, of importance 1
+      1 frame, 1 with sacrifices
+
+      """
+  })
+}
+
+test "once the border has gone, the rest go shortest first" with scenarios {
+  with_tool(() => {
+    box = "<rect id='box' x='20' y='20' width='60' height='60'/>"
+    expect converted([near_spark, box, border], 380, max_step: 600).0 == """
+      frame 1 (a.svg): dropped rect #border on line 4, of importance 0
+      frame 1 (a.svg): dropped path #spark on line 2, of importance 0
+      1 frame, 1 with sacrifices
+
+      """
+  })
+}
+
+test "a long stroke that fits, or is more important, still outlasts the rest" with scenarios {
+  with_tool(() => {
+    write_frame("1.svg", ["<rect x='12' y='12' width='76' height='76'/>", logo, near_spark])
+    write_frame("2.svg", [major(border), logo])
+    expect run_command("1.svg 2.svg --budget 500 --max-step 600 -o show.ild") == CommandResult {
+      stdout: """
+        frame 1 (1.svg): dropped path #spark on line 4, of importance 0
+        frame 1 (1.svg): dropped circle #logo on line 3, of importance 0
+        frame 2 (2.svg): dropped circle #logo on line 3, of importance 0
+        frame 2 (2.svg): dropped rect #border on line 2, of importance 1
+        frame 2 (2.svg): nothing is left, so the frame is dark
+        2 frames, 2 with sacrifices
 
         """,
     }
