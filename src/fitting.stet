@@ -52,6 +52,22 @@ pub fn fit(strokes: [Stroke], settings: Settings) -> Fit {
     }
   }
 
+  // A frame goes dark only if each of its most important strokes is too long.
+  claim every stroke in strokes {
+    if result.kept.is_empty() and strokes.all(other => other.importance <= stroke.importance) {
+      plan([stroke], settings) is none
+    }
+  }
+
+  // A stroke that fits alone isn't dropped ahead of an equal that's too long, kept or listed.
+  claim every place, gone in result.dropped {
+    every later in result.dropped[place + 1..] + result.kept {
+      if later.importance == gone.importance and plan([later], settings) is none {
+        plan([gone], settings) is none
+      }
+    }
+  }
+
   if plan(strokes, settings) is some(whole) {
     return Fit { plan: whole, kept: strokes, dropped: [] }
   }

@@ -112,6 +112,64 @@ test "strokes that fit by themselves lose nothing to less important ones" (
   expect fitted.dropped.all(gone => gone.importance < least)
 }
 
+fn fits_alone(drawn: Stroke, settings: Settings) -> Bool { fit([drawn], settings).kept == [drawn] }
+
+// Each stroke only just fits alone in one of these, and is only just too long in another.
+fn borderline_budgets(strokes: [Stroke]) -> Set<Budget> {
+  Set.of(strokes.flat_map(drawn => [points_needed([drawn]), points_needed([drawn]) - 1]))
+}
+
+type Sketches = List<Sketch> where it.size <= 8
+
+test "a frame is dark only if each of its most important strokes is too long" (sketches: Sketches) {
+  strokes = strokes_of(sketches)
+  highest = strokes.map(drawn => drawn.importance).max()
+  for budget in borderline_budgets(strokes) {
+    settings = with_budget(budget)
+    if strokes.any(drawn => drawn.importance == highest and fits_alone(drawn, settings)) {
+      expect fit(strokes, settings).plan.frame.points.any(point => point.beam is not none)
+    }
+  }
+}
+
+// With a budget of 1, every stroke is too long, so they're all listed by length.
+fn shortest_first(strokes: [Stroke]) -> List<Stroke> { fit(strokes, with_budget(1)).dropped }
+
+test "among equals, what's too long goes first, and the rest as if it weren't drawn" (
+  sketches: Sketches,
+) {
+  strokes =
+    strokes_of(sketches.map(sketch => Sketch { ..sketch, importance: sketch.importance / 2 }))
+  for budget in borderline_budgets(strokes) {
+    settings = with_budget(budget)
+    var order = List<Stroke>()
+    for importance in -1..=1 {
+      equals = strokes.filter(drawn => drawn.importance == importance)
+      order.extend(shortest_first(equals).filter(drawn => not fits_alone(drawn, settings)))
+      order.extend(shortest_first(equals.filter(drawn => fits_alone(drawn, settings))))
+    }
+
+    listed = fit(strokes, settings).dropped
+    expect listed == order[..listed.size]
+  }
+}
+
+test "strokes that fit by themselves lose nothing to equals that are too long" (
+  sketches: Sketches,
+  pieces: List<Few>,
+  least: Few,
+  count: Few,
+) {
+  drawing = strokes_of(sketches) + rail(pieces.map(importance => Int(importance)))
+  major = drawing.filter(drawn => drawn.importance >= least)
+  settings = with_budget(points_needed(major))
+  zigzag = List.filled_by(99, i => (if i % 2 == 0 { -30000 } else { 30000 }, 9000 + i))
+  too_long = List.filled(count + 3, stroke(zigzag, "zigzag", least))
+  if major.all(drawn => fits_alone(drawn, settings)) {
+    expect fit(drawing + too_long, settings).kept == major
+  }
+}
+
 type Line { from: Position, to: Position, color: Color }
 
 fn edges_of(drawn: Stroke) -> List<Line> {
