@@ -3,7 +3,6 @@
 ## Open questions
 - Should a corner between two curves be repeated if coarsening has made it gentler than `--corner-angle`? Today it isn't, since the mirrors only make the gentler turn.
 - Should a corner that's rounded or beveled by a pixel or so be repeated? Today that depends on where the chords fall. On a page 100 wide, a square with `rx="0.1"` gets repeats at every corner, and one with `rx="0.05"` gets none. Counting all the turning within some distance would even that out, and cost points on tight curves. It would also catch a corner that a wide `--join-gap` splits between two tight curves.
-- Should one long stroke that can't fit take its equals with it? Today it does, since shorter figures go first. With no importances, a page border that's over the budget makes the frame dark. SPEC.md would allow dropping just the border.
 - Should a filled shape hide the lines behind it? Today they're lit, so a line under a black cover shows. The list only mentions the cover if it has no stroke.
 - Should markers, filters, `systemLanguage` and `requiredExtensions` be refused or listed? Today they're ignored, so an arrowhead vanishes, and a shape that one of the others hides is lit, with nothing in the list.
 - Should the list give a column for a shape with no `id`? In a file on one line, every path is "path on line 1".
@@ -18,6 +17,8 @@
 7. A frame that drops strokes has exactly the points that the drawing gives with those strokes deleted.
 8. With all of them deleted but the last one listed, the drawing still doesn't fit.
 9. If the strokes of some importance and above fit by themselves, adding less important strokes never gets one of them dropped. This holds for a frame's 20 highest importances.
+10. A frame that has strokes goes dark only if each of its most important strokes is too long, which means that a drawing of that stroke alone doesn't fit, even when coarsened.
+11. A stroke that fits alone is never dropped while an equally important one that's too long is kept, nor listed before it.
 
 ## Other rules
 - A stroke is one unbroken stretch of a shape. Each subpath is its own, and so is each piece that the page's edge cuts off. The list calls those "part 2 of" the shape.
@@ -26,10 +27,11 @@
 - Strokes are connected if their ends are within `--join-gap`, whatever their colors, and the beam stays lit across that gap. Strokes that only cross, or meet in a T, aren't joined.
 - A line of no length is a dot if it has a round or square cap, and is otherwise left out. A dot is never joined.
 - Touching strokes of equal importance count as one figure, and are dropped from one end of it. Lengths are compared by powers of two, and then the earlier in the file goes first, so that like figures don't flicker in turn.
+- Strokes that are too long are ordered among themselves by the figures that all of their equals make. The rest are ordered by the figures that they make without those.
 - A stroke that's smaller than the tolerance may merge into its neighbor's line if they have the same color. Otherwise it's lit in its own.
 - The tolerance doubles, for the whole frame, until the frame fits. After strokes are dropped, it starts again from the finest.
 - Beyond `--tolerance`, a curve is never cut by more than a tenth of the chord, so a circle keeps about eight sides.
-- If the most important stroke can't fit even alone, the frame is dark, though lesser strokes would have fitted. The list of sacrifices says so.
+- Less important strokes go even before one that's too long, so a frame can be dark though they would have fitted. The list of sacrifices says that it's dark.
 - A corner is a turn of at least `--corner-angle` in the beam's path, after coarsening. If an edge no longer than `--join-gap` lies between two longer ones, the turn across it counts too.
 - A point's color is the beam's on the way to it. Each jump has a dark point at both of its ends.
 - Opacity dims a color. Fills, stroke widths above 0, markers and filters are ignored, so a filled shape doesn't hide the lines behind it.

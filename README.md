@@ -31,12 +31,15 @@ with 2 for a wrong option or a file that it can't read or write. It never saves 
 
 It traces the `stroke` of paths and basic shapes, through groups and transforms. To protect a shape
 or a group, give it a whole number as in `data-importance="2"`. Higher is more important, and the
-default is 0. Among equals, shorter figures are dropped first, going by their rough lengths.
+default is 0. A stroke is *too long* if a drawing of it alone doesn't fit, even when coarsened. Among
+equals, those that are too long are dropped first, and then shorter figures, going by their rough
+lengths.
 
 If the strokes of some importance and above fit by themselves, less important ones never get one of
-them dropped. In a frame with more than 20 different importances, that's promised only for the 20
-highest. Below those, and among equally important strokes, fewer drops may sometimes have fitted
-too, since dropping a stroke can cost points by adding a jump.
+them dropped, and nor do strokes of that importance that are too long. In a frame with more than 20
+different importances, that's promised only for the 20 highest. Below those, and otherwise among
+equally important strokes, fewer drops may sometimes have fitted too, since dropping a stroke can
+cost points by adding a jump.
 
 Text, images, clones, black strokes, strokes of no width and shapes with only a fill are left out
 and listed. A fill doesn't hide the lines behind it, and markers and filters are ignored.
@@ -67,7 +70,11 @@ Proved, for any strokes and settings, to within rounding to whole units. A frame
 - A frame that drops strokes has exactly the points that you'd get by deleting those strokes
   yourself. If you delete all but the last one listed, the drawing still doesn't fit.
 - For each of a frame's 20 highest importances, if the strokes of that importance and above fit by
-  themselves, none of them is dropped.
+  themselves, none of them is dropped. If they fit without those of that importance that are too
+  long, none of the rest is dropped.
+- A frame that has strokes goes dark only if each of its most important strokes is too long.
+- A stroke that fits alone is never dropped while an equally important one that's too long is kept,
+  nor listed before it.
 - A frame's ILDA section holds exactly its number of points, their positions and colors, and which
   of them are dark.
 
@@ -83,6 +90,7 @@ Only tested:
 - Reading SVG into strokes, and the command line into settings.
 - That the beam repeats points at sharp corners, at ends and after jumps, and nowhere else.
 - That nothing is lit in a wrong color.
+- That equally important strokes otherwise go shortest figure first.
 - That touching strokes do get joined, and that ordering shortens dark travel. It isn't always the
   shortest possible.
 - Passing each frame and its sacrifices on to the file and the screen, and the list's wording.

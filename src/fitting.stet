@@ -1,11 +1,11 @@
 // Fits a drawing into a frame, dropping minor strokes if coarsening isn't enough.
 import ./drawing { Stroke }
 import ./planning { Plan, Settings, is_dark_between, is_faithful, plan }
-import ./ranking { is_ranking }
+import ./ranking { Tier, highest_tiers, is_order_of, is_ranking, is_too_long, tiers_of }
 
 part proofs/fitting
 
-// Each importance that's tried takes a plan of its own, and every stroke may have a different one.
+// Each importance that's tried takes a plan or two, and every stroke may have a different one.
 const max_importances_tried = 20
 
 // `kept` is in the drawing's order, and `dropped` has the most minor stroke first.
@@ -14,6 +14,17 @@ pub data Fit { plan: Plan, kept: List<Stroke>, dropped: List<Stroke> }
 // What's left of a drawing when the designer deletes the strokes at these indexes.
 spec fn without(strokes: [Stroke], deleted: [Int]) -> [Stroke] {
   range_list(0, strokes.size).filter(index => not deleted.has(index)).map(index => strokes[index])
+}
+
+// The strokes of this tier and above.
+spec fn from_tier(least: Tier, strokes: [Stroke], tiers: [Tier]) -> [Stroke] {
+  opaque
+
+  claim result.size <= strokes.size
+
+  range_list(0, min(strokes.size, tiers.size))
+    .filter(index => tiers[index] >= least)
+    .map(index => strokes[index])
 }
 
 pub fn fit(strokes: [Stroke], settings: Settings) -> Fit {
@@ -36,7 +47,8 @@ pub fn fit(strokes: [Stroke], settings: Settings) -> Fit {
   claim if plan(strokes, settings) is not none { result.dropped.is_empty() }
 
   // Deleting the listed strokes by hand gives the same frame, and sparing the last gives none.
-  spec listed = ranking.minor_first(strokes, settings.gap)[..result.dropped.size]
+  spec tier_by_index = tiers_of(strokes, settings)
+  spec listed = ranking.minor_first(strokes, tier_by_index, settings.gap)[..result.dropped.size]
   claim result.dropped == listed.map(index => strokes[index])
   claim result.kept == without(strokes, listed)
   claim plan(result.kept, settings) is some(by_hand) and identical(by_hand, result.plan)
@@ -52,18 +64,26 @@ pub fn fit(strokes: [Stroke], settings: Settings) -> Fit {
     }
   }
 
+  // Nor are they dropped because of equals that are too long.
+  claim every importance in ranking.importances(strokes).last_items(20) {
+    least = Tier { importance, fits_alone: true }
+    if plan(from_tier(least, strokes, tier_by_index), settings) is not none {
+      every index in listed { tier_by_index[index] < least }
+    }
+  }
+
   // A frame goes dark only if each of its most important strokes is too long.
   claim every stroke in strokes {
     if result.kept.is_empty() and strokes.all(other => other.importance <= stroke.importance) {
-      plan([stroke], settings) is none
+      is_too_long(stroke, settings)
     }
   }
 
   // A stroke that fits alone isn't dropped ahead of an equal that's too long, kept or listed.
   claim every place, gone in result.dropped {
     every later in result.dropped[place + 1..] + result.kept {
-      if later.importance == gone.importance and plan([later], settings) is none {
-        plan([gone], settings) is none
+      if later.importance == gone.importance and is_too_long(later, settings) {
+        is_too_long(gone, settings)
       }
     }
   }
@@ -72,17 +92,26 @@ pub fn fit(strokes: [Stroke], settings: Settings) -> Fit {
     return Fit { plan: whole, kept: strokes, dropped: [] }
   }
 
-  ranked = ranking.minor_first(strokes, settings.gap)
-  rough = drop_importances(strokes, ranked, settings)
-  Search { enough, rest, .. } = bisect(rough, strokes, ranked, settings)
+  tiers = tiers_of(strokes, settings)
+  ranked = ranking.minor_first(strokes, tiers, settings.gap)
+  rough = drop_tiers(strokes, tiers, ranked, settings)
+  search = bisect(rough, strokes, ranked, settings)
+  proof last_to_go_is_too_long(search, strokes, tiers, ranked, settings)
+  Search { enough, rest, .. } = search
+  proof sparing_tiers_spares_importances(strokes, tiers, ranked, enough, settings)
   dropped = ranked[..enough].map(index => strokes[index])
-  Fit { plan: rest, kept: left_after(strokes, ranked, enough), dropped }
+  kept = left_after(strokes, ranked, enough)
+  prove identical(dropped, ranked[..enough].map(index => strokes[index]))
+  prove is_permutation(dropped + kept, strokes)
+  prove dropped.size == enough
+  proof lower_tiers_go_first(dropped, kept, strokes, tiers, ranked, settings)
+  Fit { plan: rest, kept, dropped }
 }
 
 // The strokes that are left once the first `count` of `ranked` have gone. They have to stay in the
 // drawing's order, which decides how they're joined, and so how many points they take.
 fn left_after(strokes: [Stroke], ranked: [Int], count: Size) -> List<Stroke> {
-  proved require is_ranking(ranked, strokes), count <= ranked.size
+  proved require is_order_of(ranked, strokes), count <= ranked.size
   claim result == without(strokes, ranked[..count])
   claim is_permutation(ranked[..count].map(index => strokes[index]) + result, strokes)
 
@@ -100,33 +129,32 @@ spec fn is_sound(search: Search, strokes: [Stroke], ranked: [Int], settings: Set
     and identical(plan(without(strokes, ranked[..search.enough]), settings), some(search.rest))
 }
 
-// Drops one whole importance after another, until the rest fits. Bisection could pass over a
-// drawing that fits, since a figure with gaps can take more points than the whole one.
-fn drop_importances(strokes: [Stroke], ranked: [Int], settings: Settings) -> Search {
-  proved require is_ranking(ranked, strokes), plan(strokes, settings) is none
+// Drops one whole tier after another, until the rest fits. Bisection could pass over a drawing that
+// fits, since a figure with gaps can take more points than the whole one.
+fn drop_tiers(strokes: [Stroke], tiers: [Tier], ranked: [Int], settings: Settings) -> Search {
+  proved require is_ranking(ranked, strokes, tiers), plan(strokes, settings) is none
   claim is_sound(result, strokes, ranked, settings)
-  claim every least in ranking.importances(strokes).last_items(max_importances_tried) {
-    if plan(strokes.filter(stroke => stroke.importance >= least), settings) is not none {
-      every index in ranked[..result.enough] { strokes[index].importance < least }
+  claim every least in highest_tiers(strokes, max_importances_tried) {
+    if plan(from_tier(least, strokes, tiers), settings) is not none {
+      every index in ranked[..result.enough] { tiers[index] < least }
     }
   }
 
-  importances = ranking.importances(strokes)
-  highest = importances.last_items(max_importances_tried)
+  highest = highest_tiers(strokes, max_importances_tried)
   var too_few = 0
   prove without(strokes, ranked[..0]) == strokes
   for tried, least in highest {
     invariant plan(without(strokes, ranked[..too_few]), settings) is none
     invariant every later in highest[tried..] {
-      every index in ranked[..too_few] { strokes[index].importance < later }
+      every index in ranked[..too_few] { tiers[index] < later }
     }
 
     invariant every lower in highest[..tried] {
-      plan(strokes.filter(stroke => stroke.importance >= lower), settings) is none
+      plan(from_tier(lower, strokes, tiers), settings) is none
     }
 
-    count = count_below(strokes, ranked, least)
-    if count == 0 { continue }  // The whole drawing has been tried already.
+    count = count_below(strokes, tiers, ranked, least)
+    if count == too_few { continue }  // That's been tried already.
     if plan(left_after(strokes, ranked, count), settings) is some(rest) {
       return Search { too_few, enough: count, rest }
     }
@@ -141,7 +169,7 @@ fn drop_importances(strokes: [Stroke], ranked: [Int], settings: Settings) -> Sea
 
 // Narrows the search to a number of strokes to drop that's enough, where one fewer isn't.
 fn bisect(start: Search, strokes: [Stroke], ranked: [Int], settings: Settings) -> Search {
-  proved require is_ranking(ranked, strokes), is_sound(start, strokes, ranked, settings)
+  proved require is_order_of(ranked, strokes), is_sound(start, strokes, ranked, settings)
   claim is_sound(result, strokes, ranked, settings)
   claim result.too_few + 1 == result.enough and result.enough <= start.enough
 
@@ -159,17 +187,18 @@ fn bisect(start: Search, strokes: [Stroke], ranked: [Int], settings: Settings) -
   search
 }
 
-// How many of the strokes are less important than `least`.
-fn count_below(strokes: [Stroke], ranked: [Int], least: Int) -> Size {
-  proved require is_ranking(ranked, strokes)
+// How many of the strokes are of a lower tier than `least`.
+fn count_below(strokes: [Stroke], tiers: [Tier], ranked: [Int], least: Tier) -> Size {
+  proved require is_ranking(ranked, strokes, tiers)
   claim result <= ranked.size
-  claim every place in 0..ranked.size {
-    (place < result) == (strokes[ranked[place]].importance < least)
-  }
+  claim every place in 0..ranked.size { (place < result) == (tiers[ranked[place]] < least) }
+  claim without(strokes, ranked[..result]) == from_tier(least, strokes, tiers)
 
-  claim without(strokes, ranked[..result]) == strokes.filter(stroke => stroke.importance >= least)
-
-  count = ranked.partition_point(index => strokes[index].importance < least)
-  proof deleting_all_below(strokes, ranked[..count], least, strokes.size)
+  count = ranked.partition_point(index => tiers[index] < least)
+  proof filter_same(
+    range_list(0, strokes.size),
+    index => not ranked[..count].has(index),
+    index => tiers[index] >= least,
+  )
   count
 }

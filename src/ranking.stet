@@ -1,47 +1,80 @@
 // Decides which of a frame's strokes are minor.
 import ./drawing { Stroke }
 import ./joining { Gap }
+import ./planning { Settings, plan }
 
-// Orders strokes of equal importance. Those that touch share a size and go one after the other,
+// A stroke is dropped only after those of lower tiers, so among equals, what's too long goes first.
+pub data Tier { importance: Int, fits_alone: Bool }
+
+pub Tier is Ordered
+
+// Orders the strokes of one tier. Those that touch share a size and go one after the other,
 // since a gap in the middle of a figure costs more points than it saves.
 data TieBreak { size_class: Int = 0, figure: Int = 0, place_in_figure: Int = 0 }
 
 TieBreak is Ordered
 
-// Whether `ranked` has each stroke's index once, with the less important first.
-pub spec fn is_ranking(ranked: [Int], strokes: [Stroke]) -> Bool {
+// Whether a drawing of just this stroke doesn't fit, even when it's coarsened.
+pub spec fn is_too_long(stroke: Stroke, settings: Settings) -> Bool {
+  opaque
+  plan([stroke], settings) is none
+}
+
+// Whether `ranked` has each stroke's index once.
+pub spec fn is_order_of(ranked: [Int], strokes: [Stroke]) -> Bool {
   is_permutation(ranked, range_list(0, strokes.size))
-    and (every index in ranked { 0 <= index < strokes.size })
+    and every index in ranked { 0 <= index < strokes.size }
+}
+
+// Whether `ranked` has each stroke's index once, with the lower tiers first.
+pub spec fn is_ranking(ranked: [Int], strokes: [Stroke], tiers: [Tier]) -> Bool {
+  opaque
+  is_order_of(ranked, strokes)
+    and tiers.size == strokes.size
+    and (every index, stroke in strokes { tiers[index].importance == stroke.importance })
     and every later in 0..ranked.size {
-      every earlier in 0..later {
-        strokes[ranked[earlier]].importance <= strokes[ranked[later]].importance
-      }
+      every earlier in 0..later { tiers[ranked[earlier]] <= tiers[ranked[later]] }
     }
+}
+
+pub fn tiers_of(strokes: [Stroke], settings: Settings) -> List<Tier> {
+  claim result.size == strokes.size
+  claim every index, stroke in strokes { result[index].importance == stroke.importance }
+  claim every index, stroke in strokes { result[index].fits_alone != is_too_long(stroke, settings) }
+
+  strokes.map(stroke => {
+    Tier { importance: stroke.importance, fits_alone: plan([stroke], settings) is not none }
+  })
 }
 
 // Returns the strokes' indexes, in the order in which they'd be dropped.
-pub fn minor_first(strokes: [Stroke], gap: Gap) -> List<Int> {
-  claim is_ranking(result, strokes)
+pub fn minor_first(strokes: [Stroke], tiers: [Tier], gap: Gap) -> List<Int> {
+  proved require tiers.size == strokes.size
+  proved require every index, stroke in strokes { tiers[index].importance == stroke.importance }
+  claim is_order_of(result, strokes) and is_ranking(result, strokes, tiers)
 
-  ties = tie_breaks(strokes, gap)
-  indexes = List.filled_by(strokes.size, index => index)
-  indexes.sorted_by(index => (strokes[index].importance, ties[index]))
-}
-
-fn tie_breaks(strokes: [Stroke], gap: Gap) -> List<TieBreak> {
   var ties = List.filled(strokes.size, TieBreak {})
   indexes = List.filled_by(strokes.size, index => index)
-  for _, members in indexes.group_by(index => strokes[index].importance) {
-    equals = members.map(index => strokes[index])
-    for figure, chain in joining.chains(equals, gap) {
-      size_class = size_class_of(chain.sum(link => equals[link.stroke].length()))
-      for place_in_figure, link in chain {
-        ties[members[link.stroke]] = TieBreak { size_class, figure, place_in_figure }
-      }
-    }
+  for _, equals in indexes.group_by(index => tiers[index].importance) {
+    break_ties(edit ties, equals, strokes, gap)
+
+    // Strokes that are too long go first, so they're no part of the figures that the rest make.
+    rest = equals.filter(index => tiers[index].fits_alone)
+    if rest.size < equals.size { break_ties(edit ties, rest, strokes, gap) }
   }
 
-  ties
+  indexes.sorted_by(index => (tiers[index], ties[index]))
+}
+
+// Sets the tie break of each of the strokes at these indexes, as if no others were drawn.
+fn break_ties(edit ties: [TieBreak], members: [Int], strokes: [Stroke], gap: Gap) {
+  drawn = members.map(index => strokes[index])
+  for figure, chain in joining.chains(drawn, gap) {
+    size_class = size_class_of(chain.sum(link => drawn[link.stroke].length()))
+    for place_in_figure, link in chain {
+      ties[members[link.stroke]] = TieBreak { size_class, figure, place_in_figure }
+    }
+  }
 }
 
 // Lengths are only compared by powers of two. Otherwise rounding would pick a different one of
@@ -60,4 +93,25 @@ pub fn importances(strokes: [Stroke]) -> List<Int> {
   var found = strokes.map(stroke => stroke.importance).sorted()
   found.dedup()
   found
+}
+
+// Returns both tiers of each of the `count` highest importances, from the lowest up.
+pub fn highest_tiers(strokes: [Stroke], count: Size) -> List<Tier> {
+  claim every i in 1..result.size { result[i - 1] < result[i] }
+  claim every importance in importances(strokes).last_items(count) {
+    every fits_alone: Bool { result.has(Tier { importance, fits_alone }) }
+  }
+
+  highest = importances(strokes).last_items(count)
+  tiers = List.filled_by(2 * highest.size, i => Tier {
+    importance: highest[i / 2],
+    fits_alone: i % 2 == 1,
+  })
+
+  prove every i, importance in highest {
+    tiers[2 * i] == Tier { importance, fits_alone: false }
+      and tiers[2 * i + 1] == Tier { importance, fits_alone: true }
+  }
+
+  tiers
 }

@@ -1,7 +1,10 @@
-import ./samples { stroke }
+import ./projector { Budget }
+import ./samples { stroke, with_budget }
 
-fn ranked(strokes: [Stroke]) -> Text {
-  minor_first(strokes, 0).map(index => strokes[index].name).join(" ")
+fn ranked(strokes: [Stroke], budget: Budget = 1000) -> Text {
+  minor_first(strokes, tiers_of(strokes, with_budget(budget)), 0)
+    .map(index => strokes[index].name)
+    .join(" ")
 }
 
 test "importance counts before length" {
@@ -25,4 +28,16 @@ test "touching strokes count as one figure, and go from one end" {
     stroke([(200, 0), (300, 0)], "right"),
     stroke([(0, 9), (200, 9)], "lone"),
   ]) == "lone left middle right"
+}
+
+test "a stroke that's too long goes first, and no longer holds a figure together" {
+  strokes = [
+    stroke([(-900, 0), (-100, 0)], "left"),
+    stroke([(-100, 0), (0, 30000), (100, 0)], "spike"),
+    stroke([(100, 0), (200, 0)], "right"),
+    stroke([(0, 9), (400, 9)], "lone"),
+  ]
+
+  expect ranked(strokes) == "lone left spike right"
+  expect ranked(strokes, budget: 40) == "spike right lone left"
 }
