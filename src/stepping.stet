@@ -48,10 +48,20 @@ pub fn step_count(from: Position, to: Position, limit: StepLimit) -> Int {
   while longest_step_squared(from, to, count) > limit * limit {
     decreases 65535 - count
 
-    count += 1
+    count = min(next_shorter(to.x - from.x, count), next_shorter(to.y - from.y, count))
   }
 
   count
+}
+
+// The least count above this one at which the longest step along an axis gets shorter. Under a
+// small limit, that can be thousands more.
+fn next_shorter(span: Int, count: Int) -> Int {
+  proved require span.abs() <= 65535, 1 <= count < 65535
+  claim count < result <= 65535
+
+  longest = span.abs().ceil_div(count)
+  if longest <= 1 { 65535 } else { span.abs().ceil_div(longest - 1) }
 }
 
 // Allows for a step that's rounded up along both axes at once.
@@ -132,4 +142,11 @@ expect steps(geometry.home, Position { x: 300, y: -400 }, 100).size == 6
 
 test "a move takes hardly more steps than its length needs" (from: Position, to: Position) {
   expect F64(steps(from, to, 500).size - 1) <= from.distance(to) / 498.0 + 1.0
+}
+
+test "a move takes the fewest steps that are short enough" (from: Position, to: Position) {
+  limit = each(2, 3, 10, 97, 1500)
+  var fewest = 1
+  while longest_step_squared(from, to, fewest) > limit * limit { fewest += 1 }
+  expect step_count(from, to, limit) == fewest
 }
