@@ -123,16 +123,23 @@ fn left_after(strokes: [Stroke], ranked: [Int], count: Size) -> List<Stroke> {
 // Two numbers of strokes to drop, and the plan for what's left after the larger.
 type Search { too_few: Size, enough: Size, rest: Plan }
 
+// To a proof, a plan is none too if the call never returns, which wouldn't show that it can't fit.
+spec fn has_no_plan(strokes: [Stroke], settings: Settings) -> Bool {
+  strokes.size <= Size.max_items()
+    and plan(strokes, settings) returns _
+    and plan(strokes, settings) is none
+}
+
 spec fn is_sound(search: Search, strokes: [Stroke], ranked: [Int], settings: Settings) -> Bool {
   search.too_few < search.enough <= ranked.size
-    and plan(without(strokes, ranked[..search.too_few]), settings) is none
+    and has_no_plan(without(strokes, ranked[..search.too_few]), settings)
     and identical(plan(without(strokes, ranked[..search.enough]), settings), some(search.rest))
 }
 
 // Drops one whole tier after another, until the rest fits. Bisection could pass over a drawing that
 // fits, since a figure with gaps can take more points than the whole one.
 fn drop_tiers(strokes: [Stroke], tiers: [Tier], ranked: [Int], settings: Settings) -> Search {
-  proved require is_ranking(ranked, strokes, tiers), plan(strokes, settings) is none
+  proved require is_ranking(ranked, strokes, tiers), has_no_plan(strokes, settings)
   claim is_sound(result, strokes, ranked, settings)
   claim every least in highest_tiers(strokes, max_importances_tried) {
     if plan(from_tier(least, strokes, tiers), settings) is not none {
@@ -144,7 +151,7 @@ fn drop_tiers(strokes: [Stroke], tiers: [Tier], ranked: [Int], settings: Setting
   var too_few = 0
   prove without(strokes, ranked[..0]) == strokes
   for tried, least in highest {
-    invariant plan(without(strokes, ranked[..too_few]), settings) is none
+    invariant has_no_plan(without(strokes, ranked[..too_few]), settings)
     invariant every later in highest[tried..] {
       every index in ranked[..too_few] { tiers[index] < later }
     }

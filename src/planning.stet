@@ -148,6 +148,49 @@ pub fn plan(strokes: [Stroke], settings: Settings) -> Plan? {
   }
 }
 
+// Whether the strokes have a plan. Their points are only counted, which takes no longer for 65,535
+// of them than for a few.
+pub fn fits(strokes: [Stroke], settings: Settings) -> Bool {
+  claim if plan(strokes, settings) returns outcome { result == (outcome is not none) }
+
+  figures = ordering.order(joining.join(strokes, settings.gap))
+  Detail { fine, coarse } = settings.detail
+  prove if plan(strokes, settings) returns outcome { is_finest_plan(outcome, figures, settings) }
+  prove if plan(strokes, settings) returns outcome {
+    (outcome is none)
+      == (tolerances(fine, coarse).first_where(tried => fits_at(tried, figures, settings)) is none)
+  }
+
+  var tolerance = fine
+  loop {
+    invariant tolerances(fine, coarse).first_where(tried => fits_at(tried, figures, settings))
+      == tolerances(tolerance, coarse).first_where(tried => fits_at(tried, figures, settings))
+
+    prove tolerances(tolerance, coarse).first() == tolerance
+    if has_room_at(tolerance, figures, settings) {
+      prove tolerances(tolerance, coarse).first_where(tried => fits_at(tried, figures, settings))
+        is not none
+      prove tolerances(fine, coarse).first_where(tried => fits_at(tried, figures, settings))
+        is not none
+      prove if plan(strokes, settings) returns outcome { outcome is not none }
+      return true
+    }
+
+    if tolerance == coarse { return false }
+    tolerance = min(2 * tolerance, coarse)
+  }
+}
+
+fn has_room_at(tolerance: Tolerance, figures: [Figure], settings: Settings) -> Bool {
+  proved require settings.detail.fine <= tolerance
+  claim result == fits_at(tolerance, figures, settings)
+
+  detail = Detail { fine: settings.detail.fine, coarse: tolerance }
+  proof too_many_never_fit(tolerance, figures, settings)
+  (outlines, _) = coarsening.coarsen_all(figures, detail, settings.projector) else return false
+  tracing.count_points(outlines, settings.projector, settings.gap) <= settings.projector.budget
+}
+
 fn plan_at(tolerance: Tolerance, figures: [Figure], settings: Settings) -> Plan? {
   proved require settings.detail.fine <= tolerance <= settings.detail.coarse
   claim (result is not none) == fits_at(tolerance, figures, settings)

@@ -71,6 +71,7 @@ test "curves get the finest tolerance that fits, even if it only just does" (
     finest = frames.find_where(points => points.size <= budget)
     expect found?.frame.points == finest.map(index => frames[index])
     expect (found?.coarsened_by is not none) == (finest is some(index) and index > 0)
+    expect fits(strokes, settings) == (finest is not none)
   }
 }
 

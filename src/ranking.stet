@@ -1,7 +1,7 @@
 // Decides which of a frame's strokes are minor.
 import ./drawing { Stroke }
 import ./joining { Gap }
-import ./planning { Settings, plan }
+import ./planning { Settings }
 
 // A stroke is dropped only after those of lower tiers, so among equals, what's too long goes first.
 pub data Tier { importance: Int, fits_alone: Bool }
@@ -17,7 +17,7 @@ TieBreak is Ordered
 // Whether a drawing of just this stroke doesn't fit, even when it's coarsened.
 pub spec fn is_too_long(stroke: Stroke, settings: Settings) -> Bool {
   opaque
-  plan([stroke], settings) is none
+  not (planning.fits([stroke], settings) returns _ and planning.fits([stroke], settings))
 }
 
 // Whether `ranked` has each stroke's index once.
@@ -43,7 +43,7 @@ pub fn tiers_of(strokes: [Stroke], settings: Settings) -> List<Tier> {
   claim every index, stroke in strokes { result[index].fits_alone != is_too_long(stroke, settings) }
 
   strokes.map(stroke => {
-    Tier { importance: stroke.importance, fits_alone: plan([stroke], settings) is not none }
+    Tier { importance: stroke.importance, fits_alone: planning.fits([stroke], settings) }
   })
 }
 

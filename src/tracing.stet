@@ -114,6 +114,38 @@ pub spec fn lit_points(figure: Figure, count: Int, projector: Projector, gap: Ga
 // A figure takes at least a dark point and its repeats, a lit point, and another dark one.
 pub fn max_figures(projector: Projector) -> Int { projector.budget / (projector.jump_dwell + 3) }
 
+// How many points `trace` would make with no budget to stop it.
+pub fn count_points(figures: [Figure], projector: Projector, gap: Gap) -> Int {
+  claim result == points_needed(figures, projector, gap)
+
+  var count = 1, here = home
+  for index, figure in figures {
+    invariant count == points_through(figures[..index], projector, gap)
+    invariant here == exit_of(figures[..index])
+
+    count += step_count(here, figure[0].at, projector.max_step) + projector.jump_dwell
+    count += count_lit_points(figure, projector, gap) + 1
+    here = figure[figure.size - 1].at
+  }
+
+  if figures.is_empty() { count } else { count + step_count(here, home, projector.max_step) }
+}
+
+fn count_lit_points(figure: Figure, projector: Projector, gap: Gap) -> Int {
+  claim result == lit_points(figure, figure.size, projector, gap)
+
+  var count = 0
+  for end, vertex in figure {
+    invariant count == lit_points(figure, end, projector, gap)
+
+    from = figure[max(end - 1, 0)].at
+    if end > 0 and vertex.at == from { continue }
+    count += step_count(from, vertex.at, projector.max_step) + dwell_at(figure, end, projector, gap)
+  }
+
+  count
+}
+
 // Traces the figures in the order given. Returns none if that takes more points than the budget.
 pub fn trace(figures: [Figure], projector: Projector, gap: Gap) -> Frame? {
   claim if result is some(frame) {
