@@ -263,6 +263,34 @@ test "a long stroke that fits, or is more important, still outlasts the rest" wi
   })
 }
 
+test "arrowheads are listed once for each shape, and its line is still traced" with scenarios {
+  with_tool(() => {
+    (losses, show) = converted(
+      [
+        "<defs><marker id='tip' orient='auto'><path d='M-5 -3L0 0L-5 3'/></marker></defs>",
+        "<path id='arrow' d='M40 40h20' marker-start='url(#tip)' marker-end='url(#tip)'/>",
+        "<text id='title'>GO</text>",
+        "<g style='marker-end:url(#tip)'>",
+        "<line id='pointer' x1='40' y1='50' x2='60' y2='50'/>",
+        "<path id='plain' d='M40 60h20' style='marker:none'/>",
+        "<path id='unseen' d='M40 70h20' display='none'/>",
+        "</g>",
+      ],
+      500,
+      max_step: 600,
+    )
+
+    expect losses == """
+      frame 1 (a.svg): left out the markers of path #arrow on line 3: they have to be converted to paths
+      frame 1 (a.svg): left out text #title on line 4: it has to be converted to paths
+      frame 1 (a.svg): left out the markers of line #pointer on line 6: they have to be converted to paths
+      1 frame, 1 with sacrifices
+
+      """
+    expect show == converted(["<path d='M40 40h20 M40 50h20 M40 60h20'/>"], 500, max_step: 600).1
+  })
+}
+
 // Returns x for each point from the first lit one to the last, with a dark one's in parentheses.
 fn traced_across(edges: Str, options: Str) -> Text {
   write_file(
