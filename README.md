@@ -42,7 +42,8 @@ equally important strokes, fewer drops may sometimes have fitted too, since drop
 cost points by adding a jump.
 
 Text, images, clones, black strokes, strokes of no width and shapes with only a fill are left out
-and listed. A fill doesn't hide the lines behind it, and markers and filters are ignored.
+and listed. So are markers, such as arrowheads, whether or not they'd have shown, though their line
+is traced. A fill doesn't hide the lines behind it, and filters are ignored.
 
 Style sheets, clip paths, masks, dashes, gradient strokes, geometry or transforms in a `style`,
 animation inside a file and XML entities that a file declares itself are refused, since ignoring

@@ -13,6 +13,7 @@ pub table Reason | words: Str {
   no_width       | "its stroke has no width"
   no_length      | "it has no length, and no round or square cap"
   not_a_shape    | "it has to be converted to paths"
+  markers        | "they have to be converted to paths"
 }
 
 // A curve arrives here as many short lines. A single position is a dot.

@@ -133,6 +133,10 @@ fn add_children(edit found: Drawing, parent: Element, outer: Context, page: Page
 
 fn add_shape(edit found: Drawing, shape: Shape, element: Element, context: Context, page: Page) {
   style = context.style
+  if shape.takes_markers() and style.has_markers() {
+    omit(edit found, "the markers of {name_of(element)}", :markers)
+  }
+
   color = style.beam() else return omit(edit found, name_of(element), :no_stroke)
   if color == colors.rgb(0, 0, 0) { return omit(edit found, name_of(element), :black) }
   if not style.has_width { return omit(edit found, name_of(element), :no_width) }

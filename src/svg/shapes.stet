@@ -9,6 +9,8 @@ import ./values { Invalid }
 
 pub type Shape = path | line | polyline | polygon | rect | circle | ellipse
 
+pub fn Shape.takes_markers(self) -> Bool { self is :path | :line | :polyline | :polygon }
+
 // Percentages are of `page`, which is the page's width and height.
 pub fn outline(shape: Shape, element: Element, page: Vector) -> List<Subpath> {
   match shape {

@@ -10,6 +10,9 @@ const refused_properties: List<Text> = [
   "translate", "rotate", "scale", "offset", "offset-path",
 ]
 
+// The shorthand `marker` sets all three.
+const marker_properties: List<Text> = ["marker-start", "marker-mid", "marker-end"]
+
 const unit_letters = ascii_set_where(letter => letter is 'a'..='z' | '%')
 
 pub data Style {
@@ -20,6 +23,9 @@ pub data Style {
   is_visible: Bool = true,
   has_width: Bool = true,
   shows_dots: Bool = false,  // A line of no length only shows if it has round or square caps.
+  has_start_marker: Bool = false,
+  has_mid_marker: Bool = false,
+  has_end_marker: Bool = false,
   importance: Int = 0,
 }
 
@@ -39,6 +45,9 @@ pub fn Style.of_child(self, element: Element) -> Style? {
       "visibility" => style.is_visible = is_shown(value) else @is_visible
       "stroke-width" => style.has_width = is_above_zero(value) else @has_width
       "stroke-linecap" => style.shows_dots = value is "round" | "square"
+      "marker-start" => style.has_start_marker = is_marker(value) else @has_start_marker
+      "marker-mid" => style.has_mid_marker = is_marker(value) else @has_mid_marker
+      "marker-end" => style.has_end_marker = is_marker(value) else @has_end_marker
       else => if value != "none" and is_refused(name.trim_prefix("-webkit-"), element) {
         fail Invalid { message: "{name}: {value} isn't supported" }
       }
@@ -62,6 +71,8 @@ pub fn Style.beam(self) -> Color? {
   colors.rgb(dimmed(color.red(), share), dimmed(color.green(), share), dimmed(color.blue(), share))
 }
 
+pub fn Style.has_markers(self) -> Bool { @has_start_marker or @has_mid_marker or @has_end_marker }
+
 fn is_refused(property: Str, element: Element) -> Bool {
   refused_properties.has(property) or is_geometry(property, element)
 }
@@ -76,6 +87,10 @@ fn is_geometry(property: Str, element: Element) -> Bool {
 // overrides the others.
 fn properties_of(element: Element) -> Map<Text, Text> {
   var properties = Map<Text, Text>()
+  if element.attribute("marker") is some(value) {
+    for name in marker_properties { properties[name] = parse_value(value).0 }
+  }
+
   for name, value in element.attributes {
     if not is_geometry(name, element) { properties[name] = parse_value(value).0 }
   }
@@ -84,13 +99,18 @@ fn properties_of(element: Element) -> Map<Text, Text> {
   declarations = css_syntax.strip_comments(element.attribute("style") else "")
   for declaration in css_syntax.split_outside(declarations, ";") {
     (written_name, some(written_value)) = declaration.cut(':') else continue
-    name = normalized(written_name)
     (value, is_important) = parse_value(written_value)
-    if is_important { important.add(name) }
-    if is_important or not important.has(name) { properties[name] = value }
+    for name in longhands_of(normalized(written_name)) {
+      if is_important { important.add(name) }
+      if is_important or not important.has(name) { properties[name] = value }
+    }
   }
 
   properties
+}
+
+fn longhands_of(property: Str) -> List<Text> {
+  if property == "marker" { marker_properties } else { [property] }
 }
 
 // Also returns whether it's marked as important.
@@ -108,6 +128,12 @@ table is_shown(visibility: Str) -> Bool? {
   "visible" or "initial" => true
   "hidden" or "collapse" => false
   else                   => none
+}
+
+table is_marker(value: Str) -> Bool? {
+  "none" or "initial"              => false
+  "" or "revert" or "revert-layer" => none
+  else                             => true
 }
 
 // The unit doesn't matter. Returns none for what isn't a width, which CSS passes over.
