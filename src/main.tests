@@ -291,6 +291,30 @@ test "arrowheads are listed once for each shape, and its line is still traced" w
   })
 }
 
+test "a shape with no id that doesn't start its line is listed with its column" with scenarios {
+  with_tool(() => {
+    write_file(
+      "a.svg",
+      """
+        <svg viewBox="0 0 100 100" stroke="red" fill="none"><title>Café</title><path d="M30 30h5"/><path id="spark" d="M30 35h5"/>
+          <path d="M30 40h5"/><text>GO</text>
+        {major(logo)}</svg>
+        """,
+    )
+
+    expect run_command("a.svg --budget 117 --max-step 600 -o show.ild") == CommandResult {
+      stdout: """
+        frame 1 (a.svg): left out text on line 2, column 23: it has to be converted to paths
+        frame 1 (a.svg): dropped path on line 1, column 72, of importance 0
+        frame 1 (a.svg): dropped path #spark on line 1, of importance 0
+        frame 1 (a.svg): dropped path on line 2, of importance 0
+        1 frame, 1 with sacrifices
+
+        """,
+    }
+  })
+}
+
 // Returns x for each point from the first lit one to the last, with a dark one's in parentheses.
 fn traced_across(edges: Str, options: Str) -> Text {
   write_file(
