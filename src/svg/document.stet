@@ -2,7 +2,7 @@
 import colors
 import vectors { vec2 }
 import ../drawing { Drawing, Omission, Reason, Stroke }
-import ./elements { Element }
+import ./elements { Element, Location }
 import ./flattening
 import ./shapes { Shape }
 import ./styles { Style }
@@ -160,6 +160,8 @@ fn omit(edit found: Drawing, name: Str, reason: Reason) {
 }
 
 fn name_of(element: Element) -> Text {
-  id = element.attribute("id") else return "{element.name} on line {element.line}"
-  "{element.name} #{id} on line {element.line}"
+  Location { line, column, is_first_on_line } = element.start
+  if element.attribute("id") is some(id) { return "{element.name} #{id} on line {line}" }
+  if is_first_on_line { return "{element.name} on line {line}" }
+  "{element.name} on line {line}, column {column}"
 }

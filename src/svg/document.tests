@@ -46,7 +46,8 @@ test "what can't be traced is listed" {
   expect found.omissions.map(left => left.reason) == [:not_a_shape, :no_stroke, :black, :no_length]
 }
 
-expect on_page("<line stroke-linecap='round'/>").strokes == [stroke([(0, 0)], "line on line 1")]
+expect on_page("<line stroke-linecap='round'/>").strokes
+  == [stroke([(0, 0)], "line on line 1, column 55")]
 
 test "a problem names its element and line" {
   expect on_page("<g>\n<circle r='-1'/></g>") fails Problem {
@@ -161,7 +162,7 @@ test "a page is traced just if it shows its whole viewBox as that's drawn" (
   warp: Warp,
 ) {
   page = "<svg viewBox='0 0 {view.0} {view.1}'"
-  line = "<path stroke='red' d='M0 0 L1 1'/></svg>"
+  line = "\n<path stroke='red' d='M0 0 L1 1'/></svg>"
   (width, height) = each((Int(window.0), Int(window.1)), (3 * view.0, 3 * view.1))
   transform = each(warp.transform, "scale(1)")
   source = "{page} width='{width}cm' height='{10 * height}mm' {framing.attribute} "
@@ -217,7 +218,7 @@ test "a shape whose visibility is reset isn't lost" {
 
 test "a circle that the page's edge cuts once is one stroke" {
   expect on_page("<circle cx='-30000' r='9000'/>").strokes.map(arc => arc.name)
-    == ["circle on line 1"]
+    == ["circle on line 1, column 55"]
 }
 
 table MarkerProperty | word: Str      | sets: Str {

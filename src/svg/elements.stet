@@ -1,13 +1,19 @@
-// Reads as much of XML as a drawing needs: elements, their attributes and their lines.
-import scan { LineIndex, Scanner }
+// Reads as much of XML as a drawing needs: elements, their attributes and where they start.
+import scan { Scanner }
 
 pub data Element {
   name: Text,
-  line: Int,
+  start: Location,  // of its <
   attributes: Map<Text, Text> = Map(),
   children: List<Element> = [],
   has_text: Bool = false,
 }
+
+// Lines and columns count from 1, and a column is a character.
+pub data Location { line: Int = 1, column: Int = 1, is_first_on_line: Bool = true }
+
+// Carries on from the last location that it found, since one line may hold a whole drawing.
+type Locator { offset: Size, location: Location = Location {} }
 
 // Why a file can't be used.
 pub data Problem { line: Int, message: Text }
@@ -31,15 +37,16 @@ pub fn parse(text: Str) -> Element {
 pub fn Element.attribute(self, name: Str) -> Str? { @attributes.get(name)?.trim() }
 
 pub fn Element.problem(self, message: Str) -> Problem {
-  Problem { line: @line, message: "<{@name}>: {message}" }
+  Problem { line: @start.line, message: "<{@name}>: {message}" }
 }
 
 fn parse_document(text: Str) -> Element {
   var input = scan.new(text)
   _ = input.eat("\u{feff}")
+  var locator = Locator { offset: input.offset() }
   if skip_to_tag(edit input) { fail input.error_at(0, "this isn't an SVG file") }
   var svg_prefixes = Set<Text>.of(["svg"])
-  root = parse_element(edit input, LineIndex.new(text), edit svg_prefixes)
+  root = parse_element(edit input, edit locator, edit svg_prefixes)
   if skip_to_tag(edit input) or not input.is_at_end() {
     fail input.error("expected the end of the file")
   }
@@ -47,10 +54,14 @@ fn parse_document(text: Str) -> Element {
   root
 }
 
-fn parse_element(edit input: Scanner, lines: LineIndex, edit svg_prefixes: Set<Text>) -> Element {
+fn parse_element(
+  edit input: Scanner,
+  edit locator: Locator,
+  edit svg_prefixes: Set<Text>,
+) -> Element {
   max_depth 1000  // This only keeps the stack from overflowing.
 
-  line = lines.line_at(input.offset())
+  start = locator.catch_up(input)
   if not input.eat("<") { fail input.error("expected an element") }
   tag = parse_name(edit input)
   attributes = parse_attributes(edit input)
@@ -60,19 +71,33 @@ fn parse_element(edit input: Scanner, lines: LineIndex, edit svg_prefixes: Set<T
     }
   }
 
-  var element = Element { name: without_prefix(tag, svg_prefixes), line, attributes }
+  var element = Element { name: without_prefix(tag, svg_prefixes), start, attributes }
   if input.eat("/>") { return element }
   input.expect_token(">")
 
   loop {
     if skip_to_tag(edit input) { element.has_text = true }
     if input.is_at_end() or input.rest.starts_with("</") { break }
-    element.children.push(parse_element(edit input, lines, edit svg_prefixes))
+    element.children.push(parse_element(edit input, edit locator, edit svg_prefixes))
   }
 
   if not (input.eat("</{tag}") and input.eat_token(">")) { fail input.error("expected </{tag}>") }
 
   element
+}
+
+fn Locator.catch_up(edit self, input: Scanner) -> Location {
+  for letter in input.text_since(@offset).chars {
+    if letter == '\n' {
+      @location = Location { line: @location.line + 1 }
+    } else {
+      @location.column += 1
+      if letter is not ' ' | '\t' | '\r' { @location.is_first_on_line = false }
+    }
+  }
+
+  @offset = input.offset()
+  @location
 }
 
 // Other prefixes stay, so that an editor's own elements aren't taken for shapes.

@@ -10,7 +10,7 @@ test "elements are read with their attributes and lines, and the rest is passed 
 
   expect root.attributes == Map<Text, Text>.of_pairs([("a", "1 > 0"), ("b", `say "é"`)])
   expect root.children.map(
-    child => "{child.name} {child.line} {child.children.size} {child.has_text}"
+    child => "{child.name} {child.start.line} {child.children.size} {child.has_text}"
   ) == ["g 4 1 false", "style 5 0 true"]
 }
 
