@@ -315,6 +315,18 @@ test "a shape with no id that doesn't start its line is listed with its column" 
   })
 }
 
+test "a group that's only shown in one language is refused" with scenarios {
+  with_tool(() => {
+    write_frame("a.svg", ["<g systemLanguage='fr'><path d='M40 50h20'/></g>"])
+    expect run_command("a.svg --budget 500 --max-step 600 -o old.ild") == CommandResult {
+      exit_code: 1,
+      stderr: "laserize: a.svg:2: <g>: systemLanguage isn't supported, since the viewer decides whether it shows\n",
+    }
+
+    expect read_file("old.ild") == "old"
+  })
+}
+
 // Returns x for each point from the first lit one to the last, with a dark one's in parentheses.
 fn traced_across(edges: Str, options: Str) -> Text {
   write_file(
