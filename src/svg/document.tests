@@ -356,3 +356,39 @@ test "a name leads to its element, however the file is laid out" (
   expect found.strokes.map(line => line.name) == drawn
   expect found.omissions.map(left => left.name) == left_out
 }
+
+table Content | source: Str                                    | is_traced: Bool {
+  line        | "<line x2='3' ?/>"                             | true
+  dot         | "<line stroke-linecap='round' ?/>"             | true
+  linked      | "<a ?><circle r='9'/></a>"                     | true
+  unhidden    | "<g visibility='hidden' ?><line x2='3' visibility='visible'/></g>" | true
+  hidden      | "<line x2='3' visibility='hidden' ?/>"         | false
+  off         | "<g display='none' ?><line x2='3'/></g>"       | false
+  off_page    | "<line x1='40000' x2='50000' ?/>"              | false
+  unstroked   | "<line x2='3' stroke='none' ?/>"               | false
+  defined     | "<defs><line x2='3' ?/></defs>"                | false
+  text        | "<text ?>GO</text>"                            | false
+  switch      | "<switch ?><g ?><line x2='3' ?/></g></switch>" | false
+}
+
+type Contents = List<(Content, Bool)> where it.size <= 3
+
+// Each ? is a place for the condition, and each Bool says whether it's put there.
+test "a condition is refused just if something under it would be traced" (contents: Contents) {
+  name = each("systemLanguage", "requiredExtensions")
+  condition = "{name}='{each("fr", "")}'"
+  (on_root, on_group) = each(("", ""), (condition, ""), ("", condition))
+  page = "<svg viewBox='-32767 -32767 65534 65534' stroke='red'"
+  plain = contents.map(((content, _)) => content.source.replace(" ?", ""))
+  marked = contents.map(((content, has_own)) => {
+    content.source.replace(" ?", if has_own { " {condition}" } else { "" })
+  })
+
+  source = "{page} {on_root}><g {on_group}>\n{marked.join("\n")}</g></svg>"
+  is_outside = on_root != "" or on_group != ""
+  if contents.any(((content, has_own)) => content.is_traced and (has_own or is_outside)) {
+    expect read(source) fails Problem { message, .. } and message.contains(name)
+  } else {
+    expect read(source) == read("{page}><g>\n{plain.join("\n")}</g></svg>")
+  }
+}
