@@ -4,7 +4,6 @@
 - Should a corner between two curves be repeated if coarsening has made it gentler than `--corner-angle`? Today it isn't, since the mirrors only make the gentler turn.
 - Should a corner that's rounded or beveled by a pixel or so be repeated? Today that depends on where the chords fall. On a page 100 wide, a square with `rx="0.1"` gets repeats at every corner, and one with `rx="0.05"` gets none. Counting all the turning within some distance would even that out, and cost points on tight curves. It would also catch a corner that a wide `--join-gap` splits between two tight curves.
 - Should a filled shape hide the lines behind it? Today they're lit, so a line under a black cover shows. The list only mentions the cover if it has no stroke.
-- Should filters, `systemLanguage` and `requiredExtensions` be refused or listed? Today they're ignored, so a shape that one of them hides is lit, with nothing in the list.
 
 ## Rules that must always hold
 1. No frame has more points than its budget.
@@ -36,5 +35,6 @@
 - Opacity dims a color. Fills, stroke widths above 0 and filters are ignored, so a filled shape doesn't hide the lines behind it.
 - Markers are listed once for each `path`, `line`, `polyline` or `polygon` that isn't hidden, even if it's unlit or off the page, and before anything else about that shape. An attribute named `marker` counts as the shorthand, and the three others outrank it.
 - A column counts Unicode characters, so a tab is one, and a byte-order mark isn't counted. A refusal gives only the line.
-- A nested `svg`, a `switch` and a `foreignObject` are left out and listed, as text is.
+- `systemLanguage` and `requiredExtensions` are refused, whatever their values, just where the element or something inside it gives a stroke. That includes the outermost `svg`.
+- A nested `svg` and a `foreignObject` are left out and listed, as text is.
 - A show has at most 65,535 frames, and a frame 65,535 points, which are ILDA's limits.

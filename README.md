@@ -53,6 +53,9 @@ animation inside a file and XML entities that a file declares itself are refused
 them could put light where you drew none. So is an outermost `svg` that has a `transform`, or that
 stretches or crops its `viewBox`.
 
+A shape or group with `systemLanguage` or `requiredExtensions` is refused if it would be traced,
+since the file can't tell whether it shows. A `switch` is left out and listed, with all that's in it.
+
 ## What's proved, and what's tested
 
 Proved, for any strokes and settings, to within rounding to whole units. A frame's tolerance is

@@ -41,6 +41,7 @@ pub fn read(text: Str) -> Drawing {
     add_children(edit found, root, context, page)
   }
 
+  if not found.strokes.is_empty() { refuse_conditions(root) }
   found
 }
 
@@ -57,6 +58,15 @@ fn refuse_indirect_changes(element: Element) {
   }
 
   for child in element.children { refuse_indirect_changes(child) }
+}
+
+// For an element that gave strokes. Where nothing is traced, it doesn't matter whether it shows.
+fn refuse_conditions(element: Element) {
+  for name in ["systemLanguage", "requiredExtensions"] {
+    if element.attributes.has(name) {
+      fail element.problem("{name} isn't supported, since the viewer decides whether it shows")
+    }
+  }
 }
 
 fn page_of(root: Element) -> Page {
@@ -117,6 +127,7 @@ fn add_children(edit found: Drawing, parent: Element, outer: Context, page: Page
     (shape, role) = (Shape.from_name(element.name), role_of(element.name))
     if shape is none and role is :ignored { continue }
     context = outer.inside(element) else continue
+    strokes_before = found.strokes.size
     if role is :group {
       add_children(edit found, element, context, page)
     } else if not context.style.is_visible {
@@ -128,6 +139,8 @@ fn add_children(edit found: Drawing, parent: Element, outer: Context, page: Page
     } else {
       omit(edit found, name_of(element), :not_a_shape)
     }
+
+    if found.strokes.size > strokes_before { refuse_conditions(element) }
   }
 }
 
