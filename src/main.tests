@@ -327,6 +327,27 @@ test "a group that's only shown in one language is refused" with scenarios {
   })
 }
 
+test "zero dashes, no transform and turned letters don't stop the show" with scenarios {
+  with_tool(() => {
+    (losses, show) = converted(
+      [
+        "<path id='solid' d='M40 40h20' stroke-dasharray='0'/>",
+        "<path id='still' d='M40 50h20' transform='none'/>",
+        "<text id='title' rotate='5'>GO</text>",
+      ],
+      500,
+      max_step: 600,
+    )
+
+    expect losses == """
+      frame 1 (a.svg): left out text #title on line 4: it has to be converted to paths
+      1 frame, 1 with sacrifices
+
+      """
+    expect show == converted(["<path d='M40 40h20 M40 50h20'/>"], 500, max_step: 600).1
+  })
+}
+
 // Returns x for each point from the first lit one to the last, with a dark one's in parentheses.
 fn traced_across(edges: Str, options: Str) -> Text {
   write_file(
