@@ -392,3 +392,46 @@ test "a condition is refused just if something under it would be traced" (conten
     expect read(source) == read("{page}><g>\n{plain.join("\n")}</g></svg>")
   }
 }
+
+// A page, a group, a line and some text, with these attributes on the one that has this tag.
+fn with_attributes(attributes: Str, tag: Str) -> Drawing {
+  source = "<svg viewBox='0 0 9 9' stroke='red'>\n<g>\n<line x2='3'/>\n<text>GO</text></g></svg>"
+  read(source.replace("<{tag}", "<{tag} {attributes}"))
+}
+
+table Dash | length: Str | is_zero: Bool {
+  zero     | "0"         | true
+  decimal  | ".00"       | true
+  pixels   | "0PX"       | true
+  share    | "0%"        | true
+  exponent | "+0e3em"    | true
+  whole    | "10"        | false
+  tiny     | "0.001mm"   | false
+}
+
+type Dashes = List<Dash> where 1 <= it.size <= 4
+
+test "dashes are refused just if one of their lengths isn't zero" (dashes: Dashes) {
+  lengths = dashes.map(dash => dash.length).join(each(" ", ",", " ,\n"))
+  attribute = each("stroke-dasharray='{lengths}'", "style='stroke-dasharray: {lengths} !important'")
+  tag = each("svg", "g", "line")
+  if dashes.all(dash => dash.is_zero) {
+    expect with_attributes(attribute, tag) == with_attributes("", tag)
+  } else {
+    expect with_attributes(attribute, tag) fails Problem { .. }
+  }
+}
+
+test "whatever could be refused is harmless when it's none, on any element" {
+  name = each("transform", "clip-path", "mask", "stroke-dasharray", "rotate", "scale", "translate")
+  value = each("none", " None ")
+  attribute = each("{name}='{value}'", "style='{name}:{value}'")
+  tag = each("svg", "g", "line", "text")
+  expect with_attributes(attribute, tag) == with_attributes("", tag)
+}
+
+test "turning text is harmless, since it isn't traced, but turning anything else isn't" {
+  attribute = each("rotate='5'", "rotate='5 -10,15'", "style='rotate:5deg'")
+  expect with_attributes(attribute, "text") == with_attributes("", "text")
+  expect with_attributes(attribute, each("svg", "g", "line")) fails Problem { .. }
+}
