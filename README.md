@@ -51,7 +51,8 @@ is traced. A fill doesn't hide the lines behind it, and filters are ignored.
 Style sheets, clip paths, masks, dashes, gradient strokes, geometry or transforms in a `style`,
 animation inside a file and XML entities that a file declares itself are refused, since ignoring
 them could put light where you drew none. So is an outermost `svg` that has a `transform`, or that
-stretches or crops its `viewBox`.
+stretches or crops its `viewBox`. But dashes that are all zeros are a solid line, `transform="none"`
+is no transform, and text with `rotate` is listed like any text.
 
 A shape or group with `systemLanguage` or `requiredExtensions` is refused if it would be traced,
 since the file can't tell whether it shows. A `switch` is left out and listed, with all that's in it.

@@ -412,7 +412,7 @@ table Dash | length: Str | is_zero: Bool {
 type Dashes = List<Dash> where 1 <= it.size <= 4
 
 test "dashes are refused just if one of their lengths isn't zero" (dashes: Dashes) {
-  lengths = dashes.map(dash => dash.length).join(each(" ", ",", " ,\n"))
+  lengths = dashes.map(dash => dash.length).join(each(" ", ",", " ,&#10;"))
   attribute = each("stroke-dasharray='{lengths}'", "style='stroke-dasharray: {lengths} !important'")
   tag = each("svg", "g", "line")
   if dashes.all(dash => dash.is_zero) {

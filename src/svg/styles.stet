@@ -48,7 +48,7 @@ pub fn Style.of_child(self, element: Element) -> Style? {
       "marker-start" => style.has_start_marker = is_marker(value) else @has_start_marker
       "marker-mid" => style.has_mid_marker = is_marker(value) else @has_mid_marker
       "marker-end" => style.has_end_marker = is_marker(value) else @has_end_marker
-      else => if value != "none" and is_refused(name.trim_prefix("-webkit-"), element) {
+      else => if is_refused(name.trim_prefix("-webkit-"), value, element) {
         fail Invalid { message: "{name}: {value} isn't supported" }
       }
     }
@@ -73,8 +73,16 @@ pub fn Style.beam(self) -> Color? {
 
 pub fn Style.has_markers(self) -> Bool { @has_start_marker or @has_mid_marker or @has_end_marker }
 
-fn is_refused(property: Str, element: Element) -> Bool {
-  refused_properties.has(property) or is_geometry(property, element)
+fn is_refused(property: Str, value: Str, element: Element) -> Bool {
+  is_harmless = value == "none"
+    or (property == "stroke-dasharray" and is_all_zeros(value))
+    or (property == "rotate" and element.name == "text")
+  not is_harmless and (refused_properties.has(property) or is_geometry(property, element))
+}
+
+fn is_all_zeros(dashes: Str) -> Bool {
+  lengths = dashes.split_in(values.separators).filter(length => not length.is_empty())
+  not lengths.is_empty() and lengths.all(length => is_above_zero(length) == false)
 }
 
 // These are read elsewhere, and only as attributes.

@@ -43,6 +43,7 @@ fn Transform.has_area(self) -> Bool { @x_axis.x * @y_axis.y != @x_axis.y * @y_ax
 // Reads a list such as "translate(5 5) rotate(30)". Returns none if it flattens the plane to a line
 // or a point, since SVG then shows nothing.
 pub fn parse(text: Str) -> Transform? {
+  if text.equals_no_case_ascii("none") { return Transform {} }
   var input = scan.new(text), whole = Transform {}, has_area = true
   loop {
     values.skip_separators(edit input)

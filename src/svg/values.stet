@@ -5,7 +5,7 @@ import scan { Scanner }
 pub data Invalid { message: Text }
 
 const digits = ascii_set("0123456789")
-const separators = ascii_set(" \t\r\n,")
+pub const separators = ascii_set(" \t\r\n,")
 
 table pixels_per(unit: Str) -> F64? {
   "" or "px" => 1.0
