@@ -1,9 +1,7 @@
 # Notes
 
 ## Open questions
-- Should a corner between two curves be repeated if coarsening has made it gentler than `--corner-angle`? Today it isn't, since the mirrors only make the gentler turn.
-- Should a corner that's rounded or beveled by a pixel or so be repeated? Today that depends on where the chords fall. On a page 100 wide, a square with `rx="0.1"` gets repeats at every corner, and one with `rx="0.05"` gets none. Counting all the turning within some distance would even that out, and cost points on tight curves. It would also catch a corner that a wide `--join-gap` splits between two tight curves.
-- Should a filled shape hide the lines behind it? Today they're lit, so a line under a black cover shows. The list only mentions the cover if it has no stroke.
+None.
 
 ## Rules that must always hold
 1. No frame has more points than its budget.
@@ -30,9 +28,9 @@
 - The tolerance doubles, for the whole frame, until the frame fits. After strokes are dropped, it starts again from the finest.
 - Beyond `--tolerance`, a curve is never cut by more than a tenth of the chord, so a circle keeps about eight sides.
 - Less important strokes go even before one that's too long, so a frame can be dark though they would have fitted. The list of sacrifices says that it's dark.
-- A corner is a turn of at least `--corner-angle` in the beam's path, after coarsening. If an edge no longer than `--join-gap` lies between two longer ones, the turn across it counts too.
+- If an edge no longer than `--join-gap` lies between two longer ones, the turn across it can count as a corner too.
 - A point's color is the beam's on the way to it. Each jump has a dark point at both of its ends.
-- Opacity dims a color. Fills, stroke widths above 0 and filters are ignored, so a filled shape doesn't hide the lines behind it.
+- Opacity dims a color. A stroke's width is ignored if it's above 0.
 - Markers are listed once for each `path`, `line`, `polyline` or `polygon` that isn't hidden, even if it's unlit or off the page, and before anything else about that shape. An attribute named `marker` counts as the shorthand, and the three others outrank it.
 - A column counts Unicode characters, so a tab is one, and a byte-order mark isn't counted. A refusal gives only the line.
 - `systemLanguage` and `requiredExtensions` are refused, whatever their values, just where the element or something inside it gives a stroke. That includes the outermost `svg`.

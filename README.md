@@ -34,9 +34,9 @@ with 2 for a wrong option or a file that it can't read or write. It never saves 
 
 It traces the `stroke` of paths and basic shapes, through groups and transforms. To protect a shape
 or a group, give it a whole number as in `data-importance="2"`. Higher is more important, and the
-default is 0. A stroke is *too long* if a drawing of it alone doesn't fit, even when coarsened. Among
-equals, those that are too long are dropped first, and then shorter figures, going by their rough
-lengths.
+default is 0. A stroke is *too long* if a drawing of it alone doesn't fit, even when coarsened.
+Among equals, those that are too long are dropped first, and then shorter figures, going by their
+rough lengths.
 
 If the strokes of some importance and above fit by themselves, less important ones never get one of
 them dropped, and nor do strokes of that importance that are too long. In a frame with more than 20
@@ -46,7 +46,7 @@ cost points by adding a jump.
 
 Text, images, clones, black strokes, strokes of no width and shapes with only a fill are left out
 and listed. So are markers, such as arrowheads, whether or not they'd have shown, though their line
-is traced. A fill doesn't hide the lines behind it, and filters are ignored.
+is traced.
 
 Style sheets, clip paths, masks, dashes, gradient strokes, geometry or transforms in a `style`,
 animation inside a file and XML entities that a file declares itself are refused, since ignoring
@@ -55,7 +55,17 @@ stretches or crops its `viewBox`. But dashes that are all zeros are a solid line
 is no transform, and text with `rotate` is listed like any text.
 
 A shape or group with `systemLanguage` or `requiredExtensions` is refused if it would be traced,
-since the file can't tell whether it shows. A `switch` is left out and listed, with all that's in it.
+since the file can't tell whether it shows. A `switch` is left out and listed, with all that it has.
+
+## Limits
+
+- A corner is a turn of at least `--corner-angle` in the beam's path. One that coarsening has made
+  gentler than that isn't repeated.
+- A rounded or beveled corner is judged by the turns that the beam makes there, however small it is.
+  On a page 100 wide, a square with `rx="0.1"` may get repeats where one with `rx="0.05"` gets none.
+- Fills hide nothing, so a line under a black cover is lit. Filters are ignored.
+- Only a frame's 20 highest importances are sure to lose nothing to lesser strokes, as said above.
+- A file that isn't UTF-8 is refused, with exit code 2.
 
 ## What's proved, and what's tested
 
