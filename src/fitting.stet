@@ -13,6 +13,8 @@ pub data Fit { plan: Plan, kept: List<Stroke>, dropped: List<Stroke> }
 
 // What's left of a drawing when the designer deletes the strokes at these indexes.
 spec fn without(strokes: [Stroke], deleted: [Int]) -> [Stroke] {
+  claim result.size <= strokes.size
+
   range_list(0, strokes.size).filter(index => not deleted.has(index)).map(index => strokes[index])
 }
 
@@ -156,6 +158,7 @@ fn drop_tiers(strokes: [Stroke], tiers: [Tier], ranked: [Int], settings: Setting
       every index in ranked[..too_few] { tiers[index] < later }
     }
 
+    // No tier that was passed over would have fitted.
     invariant every lower in highest[..tried] {
       plan(from_tier(lower, strokes, tiers), settings) is none
     }

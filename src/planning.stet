@@ -155,27 +155,13 @@ pub fn fits(strokes: [Stroke], settings: Settings) -> Bool {
 
   figures = ordering.order(joining.join(strokes, settings.gap))
   Detail { fine, coarse } = settings.detail
-  prove if plan(strokes, settings) returns outcome { is_finest_plan(outcome, figures, settings) }
-  prove if plan(strokes, settings) returns outcome {
-    (outcome is none)
-      == (tolerances(fine, coarse).first_where(tried => fits_at(tried, figures, settings)) is none)
-  }
-
   var tolerance = fine
   loop {
     invariant tolerances(fine, coarse).first_where(tried => fits_at(tried, figures, settings))
       == tolerances(tolerance, coarse).first_where(tried => fits_at(tried, figures, settings))
 
     prove tolerances(tolerance, coarse).first() == tolerance
-    if has_room_at(tolerance, figures, settings) {
-      prove tolerances(tolerance, coarse).first_where(tried => fits_at(tried, figures, settings))
-        is not none
-      prove tolerances(fine, coarse).first_where(tried => fits_at(tried, figures, settings))
-        is not none
-      prove if plan(strokes, settings) returns outcome { outcome is not none }
-      return true
-    }
-
+    if has_room_at(tolerance, figures, settings) { return true }
     if tolerance == coarse { return false }
     tolerance = min(2 * tolerance, coarse)
   }

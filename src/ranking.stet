@@ -14,7 +14,8 @@ data TieBreak { size_class: Int = 0, figure: Int = 0, place_in_figure: Int = 0 }
 
 TieBreak is Ordered
 
-// Whether a drawing of just this stroke doesn't fit, even when it's coarsened.
+// Whether a drawing of just this stroke doesn't fit, even when it's coarsened. A spec has to allow
+// for a call that never returns.
 pub spec fn is_too_long(stroke: Stroke, settings: Settings) -> Bool {
   opaque
   not (planning.fits([stroke], settings) returns _ and planning.fits([stroke], settings))

@@ -98,7 +98,6 @@ proof fn lower_tiers_go_first(
     }
   }
 
-  prove every index in 0..strokes.size { ranked.has(index) }
   prove every stays in kept {
     any place in dropped.size..ranked.size { strokes[ranked[place]] == stays }
   }
@@ -117,7 +116,8 @@ proof fn last_to_go_is_too_long(
     tiers[index].fits_alone != is_too_long(stroke, settings)
   }
 
-  require is_sound(search, strokes, ranked, settings), search.too_few + 1 == search.enough
+  require search.too_few + 1 == search.enough <= ranked.size
+  require has_no_plan(without(strokes, ranked[..search.too_few]), settings)
   claim every stroke in strokes {
     if search.enough == strokes.size
         and strokes.all(other => other.importance <= stroke.importance) {
@@ -130,7 +130,5 @@ proof fn last_to_go_is_too_long(
     sorted_rest_is_what_is_left(strokes, ranked, search.too_few, [last])
     prove identical(without(strokes, ranked[..search.too_few]), [strokes[last]])
     prove is_too_long(strokes[last], settings)
-    prove every index in 0..strokes.size { ranked.has(index) }
-    prove every index in 0..strokes.size { tiers[index] <= tiers[last] }
   }
 }
