@@ -24,8 +24,8 @@ Build it with `stet build`, which writes tmp/main.
   page that shows each frame's points, dark jumps and sacrifices.
 - `--help` lists the settings for tolerances, joins and dwells.
 
-The list names a shape by its `id` and line. One with no `id` also gets the column of its `<`, unless
-only blanks come before it on its line.
+The list names a shape by its `id` and line. One with no `id` also gets the column of its `<`,
+unless only blanks come before it on its line.
 
 It exits with 0 once the show is saved, sacrifices or not, with 1 for a drawing that it refuses, and
 with 2 for a wrong option or a file that it can't read or write. It never saves part of a show.

@@ -251,7 +251,8 @@ fn attributes_among(markings: [Marking]) -> List<Marking> {
 fn spelled(markings: [Marking]) -> Text {
   attributes = attributes_among(markings).map(given => "{given.property.word}='{given.value.word}'")
   declarations = markings.filter(given => given.origin is not :attribute).map(given => {
-    "{given.property.word}:{given.value.word}{if given.origin is :important { "!important" } else { "" }}"
+    mark = if given.origin is :important { "!important" } else { "" }
+    "{given.property.word}:{given.value.word}{mark}"
   })
 
   "{attributes.join(" ")} style='{declarations.join(";")}'"
