@@ -15,12 +15,16 @@ None.
 9. If the strokes of some importance and above fit by themselves, adding less important strokes never gets one of them dropped. This holds for a frame's 20 highest importances.
 10. A frame that has strokes goes dark only if each of its most important strokes is too long, which means that a drawing of that stroke alone doesn't fit, even when coarsened.
 11. A stroke that fits alone is never dropped while an equally important one that's too long is kept, nor listed before it.
+12. No lit move ever touches a zone, whatever the settings.
+13. Everything drawn on the page more than 8 units from every zone is still traced, within the frame's tolerance, or is listed as dropped or left out.
+
+Zones cut strokes before a frame is fitted, so rules 4 to 11 are about the pieces that are left.
 
 ## Other rules
-- A stroke is one unbroken stretch of a shape. Each subpath is its own, and so is each piece that the page's edge cuts off. The list calls those "part 2 of" the shape.
+- A stroke is one unbroken stretch of a shape. Each subpath is its own, and so is each piece that the page's edge or a zone cuts off, but a closed shape that loses one stretch stays one piece. The list calls those "part 2 of" the shape, counting only the pieces that are left.
 - The page is the `viewBox`, even if `width` and `height` leave room beside it. It counts as stretched or cropped if `preserveAspectRatio` asks for that, and those two are fixed lengths whose shape is more than 1% off.
 - What's hidden or off the page isn't a stroke, and isn't listed. A shape is hidden too if a transform flattens it, as `scale(0)` and `scale(1 0)` do. But text, and a shape whose stroke is missing, black, transparent or of no width, is listed even off the page.
-- Strokes are connected if their ends are within `--join-gap`, whatever their colors, and the beam stays lit across that gap. Strokes that only cross, or meet in a T, aren't joined.
+- Strokes are connected if their ends are within `--join-gap`, whatever their colors, and the beam stays lit across that gap. But they aren't if the gap comes within a unit of a zone, and the next nearest end is tried. Strokes that only cross, or meet in a T, aren't joined.
 - A line of no length is a dot if it has a round or square cap, and is otherwise left out. A dot is never joined.
 - Touching strokes of equal importance count as one figure, and are dropped from one end of it. Lengths are compared by powers of two, and then the earlier in the file goes first, so that like figures don't flicker in turn.
 - Strokes that are too long are ordered among themselves by the figures that all of their equals make. The rest are ordered by the figures that they make without those.
@@ -33,6 +37,12 @@ None.
 - Opacity dims a color. A stroke's width is ignored if it's above 0.
 - Markers are listed once for each `path`, `line`, `polyline` or `polygon` that isn't hidden, even if it's unlit or off the page, and before anything else about that shape. An attribute named `marker` counts as the shorthand, and the three others outrank it.
 - A column counts Unicode characters, so a tab is one, and a byte-order mark isn't counted. A refusal gives only the line.
-- `systemLanguage` and `requiredExtensions` are refused, whatever their values, just where the element or something inside it gives a stroke. That includes the outermost `svg`.
+- `systemLanguage` and `requiredExtensions` are refused, whatever their values, just where the element or something inside it gives a stroke, even one that a zone removes. That includes the outermost `svg`.
 - A nested `svg` and a `foreignObject` are left out and listed, as text is.
+- A stroke is cut where it comes within 2 units of a zone, along both axes, and that zone is named. A piece that this leaves with no length goes too, so that it isn't a bright dot.
+- For cutting, a stroke is closed if its ends round to the same point or to neighboring ones.
+- What's left out for another reason, such as a black stroke, is listed that way even inside a zone.
+- A zone may repeat a corner at once, end with its first corner, or have corners along a straight side. One that doubles back, or goes round twice, isn't convex.
+- In a zone file, spaces or tabs go between the name and the corners, and none inside a corner. A comment's `#` is the first character of its line. Names that differ in case are different.
+- `--out` can't be the zone file.
 - A show has at most 65,535 frames, and a frame 65,535 points, which are ILDA's limits.
