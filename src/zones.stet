@@ -1,0 +1,105 @@
+// The places that light must never reach, and whether a line keeps out of them.
+import ./geometry { Position }
+
+// A convex polygon, which includes its edge. `sides` has its bounding box first, since that settles
+// most questions.
+pub type Zone { pub readonly name: Text, pub readonly corners: Corners, sides: List<Side> }
+
+pub type Corners = List<Position> where it.size >= 3
+
+pub table Flaw | words: Str {
+  no_area      | "has no area"
+  not_convex   | "isn't convex"
+}
+
+// The way from one position to another.
+pub data Direction { x: Span, y: Span }
+pub type Span = Int where -65535 <= it <= 65535
+
+// A straight line that has all of a zone on it or behind it.
+type Side { outward: Direction, top: Height }
+
+// How far along a direction a position is, in units that depend on that direction's length.
+type Height = Int where -(1 << 32) <= it <= 1 << 32
+
+// How far a line keeps from a zone, along one axis or the other.
+pub type Margin = Int where 0 <= it <= 2
+
+// The points along a move are rounded, which shifts them by up to this much along each axis.
+pub const rounding = 1
+
+const axes = [
+  Direction { x: 1, y: 0 },
+  Direction { x: -1, y: 0 },
+  Direction { x: 0, y: 1 },
+  Direction { x: 0, y: -1 },
+]
+
+// The corners go round it, either way.
+pub fn Zone.polygon(name: Str, corners: Corners) -> Zone {
+  directions = copy axes[..] + outward_directions(corners)
+  Zone { name, corners, sides: directions.map(outward => Side.facing(outward, corners)) }
+}
+
+pub fn Zone.rectangle(name: Str, corner: Position, opposite: Position) -> Zone {
+  (beside, above) = (Position { ..corner, x: opposite.x }, Position { ..corner, y: opposite.y })
+  Zone.polygon(name, [corner, beside, opposite, above])
+}
+
+// Whether the beam can be lit from one position to the other.
+pub fn allow(zones: [Zone], from: Position, to: Position) -> Bool {
+  zones.all(zone => zone.is_missed_by(from, to, rounding))
+}
+
+// Two convex shapes that don't touch are parted by a line along a side of one of them.
+pub fn Zone.is_missed_by(self, from: Position, to: Position, margin: Margin) -> Bool {
+  @sides.any(side => side.keeps_off(from, to, margin))
+    or Side.facing(Direction.between(from, to).right(), @corners).keeps_off(from, to, margin)
+    or Side.facing(Direction.between(to, from).right(), @corners).keeps_off(from, to, margin)
+}
+
+fn Side.facing(outward: Direction, corners: Corners) -> Side {
+  var top = outward.height_of(corners[0])
+  for corner in corners { top = max(top, outward.height_of(corner)) }
+  Side { outward, top }
+}
+
+fn Side.keeps_off(self, from: Position, to: Position, margin: Margin) -> Bool {
+  @room_at(from, margin) > 0 and @room_at(to, margin) > 0
+}
+
+// It's positive if the position is more than `margin` in front of the side.
+fn Side.room_at(self, at: Position, margin: Margin) -> Int {
+  @outward.height_of(at) - @top - margin * (@outward.x.abs() + @outward.y.abs())
+}
+
+// Returns a direction for each straight side. Fails unless the corners go once round a convex area.
+fn outward_directions(corners: Corners) -> List<Direction> {
+  edges = List
+    .filled_by(corners.size, i => {
+      Direction.between(corners[i], corners[(i + 1) % corners.size])
+    })
+    .filter(edge => edge != Direction { x: 0, y: 0 })
+  bends = List.filled_by(edges.size, i => (edges[i], edges[(i + 1) % edges.size]))
+
+  turns = bends.filter(((before, after)) => before.cross(after) != 0)
+  if turns.is_empty() { fail Flaw.no_area }
+
+  // A star turns one way too, but it starts to rise more than once.
+  lefts = turns.count(((before, after)) => before.cross(after) > 0)
+  doubles_back = bends.any(((before, after)) => before.cross(after) == 0 and before.dot(after) < 0)
+  laps = bends.count(((before, after)) => before.y <= 0 and after.y > 0)
+  if 0 < lefts < turns.size or doubles_back or laps != 1 { fail Flaw.not_convex }
+
+  turns.map(((edge, _)) => if lefts > 0 { edge.right() } else { edge.left() })
+}
+
+fn Direction.between(from: Position, to: Position) -> Direction {
+  Direction { x: to.x - from.x, y: to.y - from.y }
+}
+
+fn Direction.left(self) -> Direction { Direction { x: -@y, y: @x } }
+fn Direction.right(self) -> Direction { Direction { x: @y, y: -@x } }
+fn Direction.dot(self, other: Direction) -> Int { @x * other.x + @y * other.y }
+fn Direction.cross(self, other: Direction) -> Int { @x * other.y - @y * other.x }
+fn Direction.height_of(self, at: Position) -> Height { @x * at.x + @y * at.y }
