@@ -1,0 +1,39 @@
+import ./samples { positions }
+
+test "a file gives its zones in order, without its comments and blank lines" {
+  lines = ["# Town hall", "crowd -32768,-32768 32767,-12000", "", " \t", " Cam_2-b\t0,0  9,0 0,9 "]
+  found = parse(each("", "\u{feff}") + lines.join(each("\n", "\r\n")))
+  expect found.map(zone => zone.name) == ["crowd", "Cam_2-b"]
+  expect found[0].corners
+    == positions([(-32768, -32768), (32767, -32768), (32767, -12000), (-32768, -12000)])
+  expect found[1].corners == positions([(0, 0), (9, 0), (0, 9)])
+}
+
+test "a mistake is refused with its line" {
+  for (line, complaint) in [
+    ("crowd 0,0 5,5", "crowd is already a zone"),
+    ("café 0,0 5,5", "starts with a name"),
+    ("0,0 5,5 0,5", "starts with a name"),
+    (" # indented", "starts with a name"),
+    ("desk", "desk needs two corners or more"),
+    ("desk 0,0", "desk needs two corners or more"),
+    ("desk 0,0 0,5", "desk has no area"),
+    ("desk 0,0 5,5 5,5", "desk has no area"),
+    ("desk 0,0 9,9 9,0 0,9", "desk isn't convex"),
+    ("desk 0,0 5,5 # front", "not #"),
+  ] {
+    expect parse("# Hall\n\ncrowd 0,0 9,9\n{line}\nstage 0,0 9,9") fails Mistake {
+      line: 4,
+      message,
+    } and message.contains(complaint)
+  }
+}
+
+test "a corner is two whole numbers in the field" {
+  word =
+    each("5", "5,", ",5", "5,5,5", "5.0,5", "1e3,5", "32768,5", "5,-32769", "9".repeat(30) + ",5")
+  expect parse("desk 0,0 {word}") fails Mistake {
+    line: 1,
+    message: "a corner is X,Y in whole numbers from -32768 to 32767, not {word}",
+  }
+}
