@@ -25,6 +25,9 @@ type Height = Int where -(1 << 32) <= it <= 1 << 32
 // How far a line keeps from a zone, along one axis or the other.
 pub type Margin = Int where 0 <= it <= 2
 
+// A number of steps, of which no line needs more than it has units along one axis.
+pub type Count = Int where 1 <= it <= 65535
+
 // The points along a move are rounded, which shifts them by up to this much along each axis.
 pub const rounding = 1
 
@@ -56,6 +59,20 @@ pub fn Zone.is_missed_by(self, from: Position, to: Position, margin: Margin) -> 
   @sides.any(side => side.keeps_off(from, to, margin))
     or Side.facing(Direction.between(from, to).right(), @corners).keeps_off(from, to, margin)
     or Side.facing(Direction.between(to, from).right(), @corners).keeps_off(from, to, margin)
+}
+
+// A line is divided into `count` equal steps. Returns how many it can take and still keep off,
+// or -1 if it starts too near.
+pub fn Zone.steps_before(self, from: Position, to: Position, count: Count, margin: Margin) -> Int {
+  var most = -1
+  for side in @sides {
+    (at_start, at_end) = (side.room_at(from, margin), side.room_at(to, margin))
+    if at_start <= 0 { continue }
+    if at_end > 0 { return count }
+    most = max(most, (at_start * count - 1) / (at_start - at_end))
+  }
+
+  most
 }
 
 fn Side.facing(outward: Direction, corners: Corners) -> Side {
