@@ -1,5 +1,6 @@
 // Finds the nearest end among the lines that haven't been used yet.
 import ./geometry { Position }
+import ./zones { Zone }
 
 // One end of a line, which is numbered by its place in the list given to `Ends.of`.
 pub data End { line: Size, is_last: Bool }
@@ -36,13 +37,14 @@ pub fn Ends.has(self, line: Size) -> Bool { not @is_used[line] }
 
 pub fn Ends.remove(edit self, line: Size) { @is_used[line] = true }
 
-pub fn Ends.nearest(edit self, to: Position, within: Int? = none) -> End? {
+// Passes over any end that the beam can't reach, lit, because of the venue's zones.
+pub fn Ends.nearest(edit self, to: Position, within: Int? = none, venue: [Zone] = []) -> End? {
   claim @is_used == old @is_used
   claim if result is some(end) { is_free(end, @is_used) }
 
   var nearest = Nearest {}
   if within is some(limit) { nearest.distance_squared = limit * limit + 1 }
-  search(edit @nodes, @is_used, to, edit nearest)
+  search(edit @nodes, @is_used, to, venue, edit nearest)
   nearest.end
 }
 
@@ -63,25 +65,27 @@ fn arrange(edit nodes: [Node]) {
   arrange(edit nodes[middle + 1..])
 }
 
-fn search(edit nodes: [Node], is_used: [Bool], to: Position, edit nearest: Nearest) {
+fn search(edit nodes: [Node], is_used: [Bool], to: Position, venue: [Zone], edit nearest: Nearest) {
   claim if nearest.end != old nearest.end { nearest.end is some(end) and is_free(end, is_used) }
 
   if least_distance_squared(nodes, to) >= nearest.distance_squared { return }
   middle = nodes.size / 2
   end = nodes[middle].end
   distance_squared = to.distance_squared(nodes[middle].at)
-  if not is_used[end.line] and distance_squared < nearest.distance_squared {
+  if not is_used[end.line]
+      and distance_squared < nearest.distance_squared
+      and zones.allow(venue, to, nodes[middle].at) {
     nearest = Nearest { end, distance_squared }
   }
 
   // What's found in the nearer half often rules out the other.
   if least_distance_squared(nodes[..middle], to)
       <= least_distance_squared(nodes[middle + 1..], to) {
-    search(edit nodes[..middle], is_used, to, edit nearest)
-    search(edit nodes[middle + 1..], is_used, to, edit nearest)
+    search(edit nodes[..middle], is_used, to, venue, edit nearest)
+    search(edit nodes[middle + 1..], is_used, to, venue, edit nearest)
   } else {
-    search(edit nodes[middle + 1..], is_used, to, edit nearest)
-    search(edit nodes[..middle], is_used, to, edit nearest)
+    search(edit nodes[middle + 1..], is_used, to, venue, edit nearest)
+    search(edit nodes[..middle], is_used, to, venue, edit nearest)
   }
 
   nodes[middle].is_spent =

@@ -50,7 +50,7 @@ pub fn fit(strokes: [Stroke], settings: Settings) -> Fit {
 
   // Deleting the listed strokes by hand gives the same frame, and sparing the last gives none.
   spec tier_by_index = tiers_of(strokes, settings)
-  spec listed = ranking.minor_first(strokes, tier_by_index, settings.gap)[..result.dropped.size]
+  spec listed = ranking.minor_first(strokes, tier_by_index, settings)[..result.dropped.size]
   claim result.dropped == listed.map(index => strokes[index])
   claim result.kept == without(strokes, listed)
   claim plan(result.kept, settings) is some(by_hand) and identical(by_hand, result.plan)
@@ -95,7 +95,7 @@ pub fn fit(strokes: [Stroke], settings: Settings) -> Fit {
   }
 
   tiers = tiers_of(strokes, settings)
-  ranked = ranking.minor_first(strokes, tiers, settings.gap)
+  ranked = ranking.minor_first(strokes, tiers, settings)
   rough = drop_tiers(strokes, tiers, ranked, settings)
   search = bisect(rough, strokes, ranked, settings)
   proof last_to_go_is_too_long(search, strokes, tiers, ranked, settings)

@@ -2,10 +2,11 @@
 import ./drawing { Figure, Stroke, Vertex, has_edge, holds_stroke, vertex_of }
 import ./ends { Ends }
 import ./geometry { Position, is_within }
+import ./zones { Zone }
 
 part proofs/joining
 
-// Two ends touch if they're at most this far apart.
+// Two ends touch if they're at most this far apart, with no zone between them.
 pub type Gap = Int where 0 <= it <= 65535
 
 // A stroke, by its place in the list of strokes, and the direction in which it's traced.
@@ -91,7 +92,7 @@ pub spec fn has_no_dot(chain: [Link], strokes: [Stroke]) -> Bool {
 }
 
 // Returns a figure for each chain.
-pub fn join(strokes: [Stroke], gap: Gap) -> List<Figure> {
+pub fn join(strokes: [Stroke], gap: Gap, venue: [Zone]) -> List<Figure> {
   claim every figure in result { is_connected(figure, strokes, gap) }
   claim result.size <= strokes.size
   claim every figure in result { follows_strokes(figure, strokes, gap) }
@@ -99,7 +100,7 @@ pub fn join(strokes: [Stroke], gap: Gap) -> List<Figure> {
     any figure in result { holds_stroke(figure, stroke) }
   }
 
-  found = chains(strokes, gap)
+  found = chains(strokes, gap, venue)
   figures = found.map(chain => figure_of(chain, strokes))
   prove every i in 0..found.size { follows_strokes(figures[i], strokes, gap) } by {
     unbroken_chain_follows_strokes(found[i], strokes, gap)
@@ -116,7 +117,7 @@ pub fn join(strokes: [Stroke], gap: Gap) -> List<Figure> {
 
 // Puts each stroke in one chain. A dot stays alone, since it would vanish inside a line. Otherwise,
 // ends of different chains never touch.
-pub fn chains(strokes: [Stroke], gap: Gap) -> List<Chain> {
+pub fn chains(strokes: [Stroke], gap: Gap, venue: [Zone]) -> List<Chain> {
   claim every chain in result { is_unbroken(chain, strokes, gap) }
   claim result.size <= strokes.size
   claim every index in 0..strokes.size { result.sum(chain => times_in(chain, index)) == 1 }
@@ -149,14 +150,20 @@ pub fn chains(strokes: [Stroke], gap: Gap) -> List<Chain> {
     free.remove(stroke)
 
     // It grows backward first, so that this stroke ends up running the way it was drawn.
-    backward = extended([Link { stroke, is_reversed: true }], strokes, gap, edit free)
-    found.push(extended(turned_around(backward), strokes, gap, edit free))
+    backward = extended([Link { stroke, is_reversed: true }], strokes, gap, venue, edit free)
+    found.push(extended(turned_around(backward), strokes, gap, venue, edit free))
   }
 
   found
 }
 
-fn extended(take chain: Chain, strokes: [Stroke], gap: Gap, edit free: Ends) -> Chain {
+fn extended(
+  take chain: Chain,
+  strokes: [Stroke],
+  gap: Gap,
+  venue: [Zone],
+  edit free: Ends,
+) -> Chain {
   proved require is_unbroken(chain, strokes, gap)
   claim is_unbroken(result, strokes, gap)
 
@@ -172,9 +179,10 @@ fn extended(take chain: Chain, strokes: [Stroke], gap: Gap, edit free: Ends) -> 
     tip = chain[chain.size - 1].flipped().start(strokes)
 
     // The search isn't proved, so it only proposes an end.
-    end = free.nearest(tip, within: gap) else return chain
+    end = free.nearest(tip, within: gap, venue: venue) else return chain
     next = Link { stroke: end.line, is_reversed: end.is_last }
-    if not touches(tip, next.start(strokes), gap) { return chain }
+    start = next.start(strokes)
+    if not touches(tip, start, gap) or not zones.allow(venue, tip, start) { return chain }
     free.remove(next.stroke)
     chain.push(next)
   }

@@ -35,6 +35,6 @@ fn edges(figures: [Figure]) -> List<Text> {
 }
 
 test "ordering neither adds an edge nor loses one" (sketches: List<Sketch>) {
-  figures = joining.join(strokes_of(sketches), 0)
+  figures = joining.join(strokes_of(sketches), 0, [])
   expect edges(order(figures)) == edges(figures)
 }

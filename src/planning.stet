@@ -115,14 +115,16 @@ pub fn plan(strokes: [Stroke], settings: Settings) -> Plan? {
   claim if result is some(found) { is_faithful(found, strokes, settings) }
 
   // It takes the finest tolerance at which the points fit, and gives up only if there's none.
-  claim if ordering.order(joining.join(strokes, settings.gap)) returns tour {
+  claim if ordering.order(
+    joining.join(strokes, settings.gap, settings.projector.zones)
+  ) returns tour {
     is_finest_plan(result, tour, settings)
   }
 
   claim if strokes.is_empty() { result is not none }
 
   // A large drawing is planned many times, so one that can't fit is given up on early.
-  joined = joining.join(strokes, settings.gap)
+  joined = joining.join(strokes, settings.gap, settings.projector.zones)
   if joined.size > tracing.max_figures(settings.projector) {
     prove every figures: List<Figure>, tried: Tolerance {
       if figures.size == joined.size { not fits_at(tried, figures, settings) }
@@ -153,7 +155,7 @@ pub fn plan(strokes: [Stroke], settings: Settings) -> Plan? {
 pub fn fits(strokes: [Stroke], settings: Settings) -> Bool {
   claim if plan(strokes, settings) returns outcome { result == (outcome is not none) }
 
-  figures = ordering.order(joining.join(strokes, settings.gap))
+  figures = ordering.order(joining.join(strokes, settings.gap, settings.projector.zones))
   Detail { fine, coarse } = settings.detail
   var tolerance = fine
   loop {

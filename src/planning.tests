@@ -48,7 +48,7 @@ fn covers(lines: [(Position, Position)], others: [(Position, Position)]) -> Bool
 // Traces the strokes at each tolerance in turn, with a budget that nothing is given up on for.
 fn frames_by_tolerance(strokes: [Stroke], roomy: Settings) -> List<List<Point>> {
   Detail { fine, coarse } = roomy.detail
-  figures = ordering.order(joining.join(strokes, roomy.gap))
+  figures = ordering.order(joining.join(strokes, roomy.gap, roomy.projector.zones))
   doubled = List.filled_by(16, times => Int(fine) << times).filter(tolerance => tolerance < coarse)
   (doubled + [Int(coarse)]).map(tolerance => {
     detail = Detail { fine, coarse: tolerance }

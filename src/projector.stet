@@ -1,5 +1,6 @@
-// What a projector can do, and how much its mirrors need to settle.
+// What a projector can do, where it mustn't shine, and how much its mirrors need to settle.
 import ./stepping { StepLimit }
+import ./zones { Zone }
 
 // An ILDA frame counts its points in 16 bits.
 pub type Budget = Int where 1 <= it <= 65535
@@ -15,6 +16,7 @@ pub data Projector {
   corner_angle: Degrees = default_corner_angle,
   corner_dwell: Dwell = default_dwell,  // lit repeats at a sharp corner, and at a figure's end
   jump_dwell: Dwell = default_dwell,    // dark repeats before the beam comes on
+  zones: List<Zone> = [],
 }
 
 pub fn Projector.is_sharp(self, turn_degrees: F64) -> Bool { turn_degrees >= F64(@corner_angle) }

@@ -1,6 +1,6 @@
 // Decides which of a frame's strokes are minor.
 import ./drawing { Stroke }
-import ./joining { Gap }
+import ./joining
 import ./planning { Settings }
 
 // A stroke is dropped only after those of lower tiers, so among equals, what's too long goes first.
@@ -49,7 +49,7 @@ pub fn tiers_of(strokes: [Stroke], settings: Settings) -> List<Tier> {
 }
 
 // Returns the strokes' indexes, in the order in which they'd be dropped.
-pub fn minor_first(strokes: [Stroke], tiers: [Tier], gap: Gap) -> List<Int> {
+pub fn minor_first(strokes: [Stroke], tiers: [Tier], settings: Settings) -> List<Int> {
   proved require tiers.size == strokes.size
   proved require every index, stroke in strokes { tiers[index].importance == stroke.importance }
   claim is_order_of(result, strokes) and is_ranking(result, strokes, tiers)
@@ -57,20 +57,20 @@ pub fn minor_first(strokes: [Stroke], tiers: [Tier], gap: Gap) -> List<Int> {
   var ties = List.filled(strokes.size, TieBreak {})
   indexes = List.filled_by(strokes.size, index => index)
   for _, equals in indexes.group_by(index => tiers[index].importance) {
-    break_ties(edit ties, equals, strokes, gap)
+    break_ties(edit ties, equals, strokes, settings)
 
     // Strokes that are too long go first, so they're no part of the figures that the rest make.
     rest = equals.filter(index => tiers[index].fits_alone)
-    if rest.size < equals.size { break_ties(edit ties, rest, strokes, gap) }
+    if rest.size < equals.size { break_ties(edit ties, rest, strokes, settings) }
   }
 
   indexes.sorted_by(index => (tiers[index], ties[index]))
 }
 
 // Sets the tie break of each of the strokes at these indexes, as if no others were drawn.
-fn break_ties(edit ties: [TieBreak], members: [Int], strokes: [Stroke], gap: Gap) {
+fn break_ties(edit ties: [TieBreak], members: [Int], strokes: [Stroke], settings: Settings) {
   drawn = members.map(index => strokes[index])
-  for figure, chain in joining.chains(drawn, gap) {
+  for figure, chain in joining.chains(drawn, settings.gap, settings.projector.zones) {
     size_class = size_class_of(chain.sum(link => drawn[link.stroke].length()))
     for place_in_figure, link in chain {
       ties[members[link.stroke]] = TieBreak { size_class, figure, place_in_figure }

@@ -1,8 +1,9 @@
 import ./projector { Budget }
 import ./samples { stroke, with_budget }
+import ./venues { box }
 
 fn ranked(strokes: [Stroke], budget: Budget = 1000) -> Text {
-  minor_first(strokes, tiers_of(strokes, with_budget(budget)), 0)
+  minor_first(strokes, tiers_of(strokes, with_budget(budget)), with_budget(budget))
     .map(index => strokes[index].name)
     .join(" ")
 }
@@ -40,4 +41,13 @@ test "a stroke that's too long goes first, and no longer holds a figure together
 
   expect ranked(strokes) == "lone left spike right"
   expect ranked(strokes, budget: 40) == "spike right lone left"
+}
+
+test "strokes that a zone parts don't count as one figure" {
+  strokes = [stroke([(-900, 0), (-9, 0)]), stroke([(9, 0), (99, 0)]), stroke([(9, 90), (400, 90)])]
+  var settings = Settings { ..with_budget(1000), gap: 20 }
+  expect minor_first(strokes, tiers_of(strokes, settings), settings) == [2, 0, 1]
+
+  settings.projector.zones = [box((-1, -9), (1, 9))]
+  expect minor_first(strokes, tiers_of(strokes, settings), settings) == [1, 2, 0]
 }
