@@ -3,6 +3,7 @@ import colors { Color }
 import ./drawing { Figure, Vertex, has_no_repeats, is_part_of }
 import ./geometry { Position, is_near }
 import ./projector { Projector }
+import ./zones
 
 part proofs/coarsening
 
@@ -232,7 +233,7 @@ fn chord_end(ahead: [Vertex], detail: Detail, projector: Projector) -> Int {
     distance = straying(run)
     if distance > F64(detail.coarse) or not has_one_color(run) { break }
     is_better = saves_points(ahead[0].at, ahead[end].at, ahead[best].at, projector)
-    if is_better and keeps_shape(run, distance, detail) { best = end }
+    if is_better and keeps_shape(run, distance, detail) and keeps_out(run, projector) { best = end }
   }
 
   if best == ahead.size - 1 { return best }
@@ -240,7 +241,8 @@ fn chord_end(ahead: [Vertex], detail: Detail, projector: Projector) -> Int {
   // A chord that only just cuts a corner should stop at the corner.
   corner = last_corner(ahead, best, projector) else return best
   to_corner = ahead[..corner + 1]
-  if keeps_shape(to_corner, straying(to_corner), detail) { corner } else { best }
+  is_close = keeps_shape(to_corner, straying(to_corner), detail)
+  if is_close and keeps_out(to_corner, projector) { corner } else { best }
 }
 
 fn length_in_steps(from: Position, to: Position, projector: Projector) -> F64 {
@@ -264,6 +266,10 @@ fn has_one_color(run: [Vertex]) -> Bool { run[1..].all(vertex => vertex.color ==
 fn keeps_shape(run: [Vertex], distance: F64, detail: Detail) -> Bool {
   length = run[0].at.distance(run[run.size - 1].at)
   distance <= (max_bulge * length).clamp(F64(detail.fine), F64(detail.coarse))
+}
+
+fn keeps_out(run: [Vertex], projector: Projector) -> Bool {
+  zones.allow(projector.zones, run[0].at, run[run.size - 1].at)
 }
 
 fn last_corner(ahead: [Vertex], up_to: Int, projector: Projector) -> Int? {

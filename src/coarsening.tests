@@ -1,4 +1,5 @@
 import ./samples { blue, circle, figure }
+import ./venues { box }
 
 const unhurried = Projector { budget: 65535, max_step: 100_000 }
 
@@ -68,4 +69,19 @@ test "no vertex is left farther off than reported, or than the tolerance" (
       vertex.at.distance_squared_to_line(coarse[max(i - 1, 0)].at, coarse[i].at).sqrt() <= reported
     }
   }
+}
+
+test "a circle keeps the detail that it needs to go round a zone, and no more elsewhere" {
+  camera = box((-3500, -3500), (3500, 3500))
+  ring = figure(circle(5000.0))
+  line = coarsened(ring, 2000, Projector { ..unhurried, zones: [camera] })
+  expect every i in 1..line.size { venues.distance(camera, line[i - 1].at, line[i].at) > 1.0 }
+  expect line.size <= coarsened(ring, 2000).size + 4
+}
+
+test "a chord doesn't stop at a corner if that would take it through a zone" {
+  line = figure([(0, 0), (500, 40), (1000, 0), (1000, 40), (1000, 900)])
+  expect coarsened(line, 50)[1] == line[2]
+  expect coarsened(line, 50, Projector { ..unhurried, zones: [box((490, -9), (510, 9))] })
+    == figure([(0, 0), (1000, 40), (1000, 900)])
 }

@@ -1,8 +1,10 @@
 import colors { Color }
+import ./cutting
 import ./doodles { Doodles, Rig }
 import ./geometry { Position }
 import ./projector { Budget }
 import ./samples { Few, Sketch, blue, circle, stroke, strokes_of, with_budget }
+import ./venues { Patches }
 
 fn dropped(strokes: [Stroke], budget: Budget) -> Text {
   fit(strokes, with_budget(budget)).dropped.map(gone => gone.name).join(" ")
@@ -226,5 +228,37 @@ test "kept doodles are lit in their colors, as closely as is reported, and nothi
     expect covers(moves, edges, straying + 2.2)
     expect covers(edges + bridges(fitted.kept, rig.gap), moves, straying + 2.2)
     settings.projector.budget = max(fitted.plan.frame.points.size * 19 / 20, 1)
+  }
+}
+
+test "no lit move touches a zone, however doodles are joined, coarsened and dropped" (
+  drawing: Doodles,
+  rig: Rig,
+  patches: Patches,
+  place: u8,
+) {
+  whole = doodles.strokes_of(drawing, rig.gap, color_count: each(1, 256))
+  vertices = whole.flat_map(drawn => drawn.line) + [geometry.home]
+
+  // Each zone is beside a vertex, where a chord or a joint could stray into it.
+  var settings = rig.settings(), scale = each(1, 8)
+  for index, patch in patches {
+    middle = vertices[(7 * index + place) % vertices.size]
+    settings.projector.zones.push(patch.zone("zone", scale, middle) else continue)
+  }
+
+  venue = settings.projector.zones
+  pieces =
+    whole.flat_map(drawn => cutting.cut(drawn.line, venue).map(line => Stroke { ..drawn, line }))
+  for _ in 0..4 {
+    fitted = fit(pieces, settings)
+    moves = lit_moves(fitted)
+    for move in moves {
+      expect venue.all(zone => venues.distance(zone, move.from, move.to) > 0.0)
+    }
+
+    straying = fitted.plan.coarsened_by else F64(settings.detail.fine)
+    expect covers(moves, fitted.kept.flat_map(drawn => edges_of(drawn)), straying + 2.2)
+    settings.projector.budget = max(fitted.plan.frame.points.size * 9 / 10, 1)
   }
 }
