@@ -2,7 +2,14 @@
 import colors { Color }
 import ./geometry { Position }
 
-pub data Drawing { strokes: List<Stroke> = [], omissions: List<Omission> = [] }
+pub data Drawing {
+  strokes: List<Stroke> = [],
+  omissions: List<Omission> = [],
+  cuts: List<Cut> = [],
+}
+
+// A shape that zones took something from. Their names are in the zone file's order.
+pub data Cut { name: Text, zones: List<Text>, is_removed: Bool }
 
 // Something in a drawing that can't be traced with any budget.
 pub data Omission { name: Text, reason: Reason }

@@ -1,7 +1,9 @@
 // Reads an SVG file as one frame's drawing.
 import colors
 import vectors { vec2 }
-import ../drawing { Drawing, Omission, Reason, Stroke }
+import ../cutting
+import ../drawing { Cut, Drawing, Omission, Polyline, Reason, Stroke }
+import ../zones { Zone }
 import ./elements { Element, Location }
 import ./flattening
 import ./shapes { Shape }
@@ -30,7 +32,8 @@ table role_of(name: Str) -> Role {
   else                                     => :ignored
 }
 
-pub fn read(text: Str) -> Drawing {
+// The strokes are what's left outside the venue's zones.
+pub fn read(text: Str, venue: [Zone] = []) -> Drawing {
   root = elements.parse(text)
   if root.name != "svg" { fail root.problem("this isn't an SVG file") }
   refuse_indirect_changes(root)
@@ -38,10 +41,10 @@ pub fn read(text: Str) -> Drawing {
   page = page_of(root) catch invalid { fail root.problem(invalid.message) }
   var found = Drawing {}
   if Context { style: Style {}, to_field: page.to_field }.inside(root) is some(context) {
-    add_children(edit found, root, context, page)
+    add_children(edit found, root, context, page, venue)
   }
 
-  if not found.strokes.is_empty() { refuse_conditions(root) }
+  if strokes_and_cuts(found) > 0 { refuse_conditions(root) }
   found
 }
 
@@ -68,6 +71,9 @@ fn refuse_conditions(element: Element) {
     }
   }
 }
+
+// A shape that a zone removes still counts, so that what's refused doesn't depend on the venue.
+fn strokes_and_cuts(found: Drawing) -> Int { found.strokes.size + found.cuts.size }
 
 fn page_of(root: Element) -> Page {
   [left, top, width, height] = view_box(root)
@@ -122,29 +128,36 @@ fn Context.inside(self, element: Element) -> Context? {
   Context { style, to_field: @to_field.after(try own) }
 }
 
-fn add_children(edit found: Drawing, parent: Element, outer: Context, page: Page) {
+fn add_children(edit found: Drawing, parent: Element, outer: Context, page: Page, venue: [Zone]) {
   for element in parent.children {
     (shape, role) = (Shape.from_name(element.name), role_of(element.name))
     if shape is none and role is :ignored { continue }
     context = outer.inside(element) else continue
-    strokes_before = found.strokes.size
+    count_before = strokes_and_cuts(found)
     if role is :group {
-      add_children(edit found, element, context, page)
+      add_children(edit found, element, context, page, venue)
     } else if not context.style.is_visible {
       continue
     } else if shape is some(kind) {
-      add_shape(edit found, kind, element, context, page) catch invalid {
+      add_shape(edit found, kind, element, context, page, venue) catch invalid {
         fail element.problem(invalid.message)
       }
     } else {
       omit(edit found, name_of(element), :not_a_shape)
     }
 
-    if found.strokes.size > strokes_before { refuse_conditions(element) }
+    if strokes_and_cuts(found) > count_before { refuse_conditions(element) }
   }
 }
 
-fn add_shape(edit found: Drawing, shape: Shape, element: Element, context: Context, page: Page) {
+fn add_shape(
+  edit found: Drawing,
+  shape: Shape,
+  element: Element,
+  context: Context,
+  page: Page,
+  venue: [Zone],
+) {
   style = context.style
   if shape.takes_markers() and style.has_markers() {
     omit(edit found, "the markers of {name_of(element)}", :markers)
@@ -154,19 +167,33 @@ fn add_shape(edit found: Drawing, shape: Shape, element: Element, context: Conte
   if color == colors.rgb(0, 0, 0) { return omit(edit found, name_of(element), :black) }
   if not style.has_width { return omit(edit found, name_of(element), :no_width) }
 
-  lines = shapes.outline(shape, element, page.size).flat_map(subpath => {
+  on_page = shapes.outline(shape, element, page.size).flat_map(subpath => {
     flattening.flatten(subpath.map(curve => curve.transformed(context.to_field)), page.reach)
   })
 
+  touched = venue.filter_map(zone => {
+    is_touched = on_page.any(line => shows(line, style) and cutting.touches(line, zone))
+    if is_touched { copy zone.name } else { none }
+  })
+
+  lines =
+    on_page.flat_map(line => if shows(line, style) { cutting.cut(line, venue) } else { [line] })
+  if not touched.is_empty() {
+    is_removed = not lines.any(line => shows(line, style))
+    found.cuts.push(Cut { name: name_of(element), zones: touched, is_removed })
+  }
+
   for index, line in lines {
     name = if lines.size > 1 { "part {index + 1} of {name_of(element)}" } else { name_of(element) }
-    if line.size > 1 or style.shows_dots {
+    if shows(line, style) {
       found.strokes.push(Stroke { name, importance: style.importance, color, line })
     } else {
       omit(edit found, name, :no_length)
     }
   }
 }
+
+fn shows(line: Polyline, style: Style) -> Bool { line.size > 1 or style.shows_dots }
 
 fn omit(edit found: Drawing, name: Str, reason: Reason) {
   found.omissions.push(Omission { name, reason })
