@@ -1,4 +1,4 @@
-// laserize FRAME... --budget N --max-step N -o FILE
+// laserize FRAME... --budget N --max-step N [--zones FILE] -o FILE
 //
 // Saves the frames in FILE, and then prints the list of sacrifices.
 import cli
@@ -13,24 +13,40 @@ import ./planning { Settings }
 import ./sacrifices
 import ./svg/document
 import ./tracing { Frame }
+import ./zone_file
+import ./zones { Zone }
 
 // Only this many frames are in memory at once, however long the show is.
 const batch_size = 64
 
 type Converted { frame: Frame, losses: List<Text> }
 type BadDrawing { message: Text }
+type BadZoneFile { message: Text }
+
+fn read_zones(given: Options) -> List<Zone> {
+  file = given.zones.first() else return []
+  venue = zone_file.parse(io.read_text(file.path())) catch zone_file.Mistake(mistake) {
+    fail BadZoneFile { message: "{file.text()}:{mistake.line}: {mistake.message}" }
+  }
+
+  if venue.is_empty() {
+    fail BadZoneFile { message: "{file.text()}: it has no zones" }
+  }
+
+  venue
+}
 
 fn convert(file: cli.File, settings: Settings, pads: Bool) -> Converted {
   claim if succeeds { result.frame.projector == settings.projector }
   claim if succeeds and pads { result.frame.points.size == settings.projector.budget }
 
   text = io.read_text(file.path())
-  found = document.read(text) catch problem {
+  found = document.read(text, settings.projector.zones) catch problem {
     fail BadDrawing { message: "{file.text()}:{problem.line}: {problem.message}" }
   }
 
   fitted = fitting.fit(found.strokes, settings)
-  losses = sacrifices.list(found.omissions, fitted)
+  losses = sacrifices.list(found.omissions, found.cuts, fitted)
   var frame = fitted.plan.frame
   if pads { frame.pad() }
   Converted { frame, losses }
@@ -38,7 +54,8 @@ fn convert(file: cli.File, settings: Settings, pads: Bool) -> Converted {
 
 // Saves every frame or none. Returns the list of sacrifices.
 fn save_show(given: Options, format: Format) -> List<Text> {
-  (settings, pads, count) = (given.settings(), not given.no_padding, given.frames.size)
+  settings = given.settings(read_zones(given))
+  (pads, count) = (not given.no_padding, given.frames.size)
   var report = List<Text>(), index = 0, intact = 0
   io.save_or_print(given.out.path(), add => {
     add(format.opening())
@@ -68,15 +85,26 @@ fn run(given: Options) {
     fail cli.invalid("laserize", "--out is one of the frames")
   }
 
+  if given.zones.any(file => io.is_same_file(file.path(), given.out.path())) {
+    fail cli.invalid("laserize", "--out is the zone file")
+  }
+
   for line in save_show(given, format) { Console.print(printf.replace_control_chars(line)) }
 }
 
+// --zones is only a list so that a second one can be refused, so the help mustn't invite one.
+fn print_help(request: cli.Error) -> u8 {
+  for line in request.help { Console.print("{line}".trim_suffix(" (can be repeated)")) }
+  0
+}
+
 fn main() -> u8 {
-  run(cli.read<Options>("laserize")) catch failure {
+  run(cli.read<Options>("laserize", prints_help: false)) catch failure {
     return match failure {
       BadDrawing(bad) => io.report(1, "laserize: {system.unquoted_line(bad.message)}")
+      BadZoneFile(bad) => io.report(2, "laserize: {system.unquoted_line(bad.message)}")
       io.Error(error) => io.report(2, "laserize: {error}")
-      cli.Error(error) => cli.report(error)
+      cli.Error(error) => if error.reason is :help { print_help(error) } else { cli.report(error) }
     }
   }
 

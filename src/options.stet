@@ -6,6 +6,7 @@ import ./joining { Gap }
 import ./planning { Settings }
 import ./projector { Budget, Degrees, Dwell, Projector }
 import ./stepping { StepLimit }
+import ./zones { Zone }
 
 // Turns SVG drawings, one for each frame, into the points that a laser projector traces, and lists
 // what was sacrificed to fit them. Distances are in ILDA units, of which the field is 65,536 wide.
@@ -14,6 +15,7 @@ pub data Options {
   out: cli.File,  // where to save the frames: NAME.ild, NAME.csv, or NAME.html to preview
   budget: Budget,  // points in each frame
   max_step: StepLimit,  // the farthest that consecutive points may be apart
+  zones: ZoneFiles,  // the places that light must never reach, one on each line: NAME X,Y X,Y ...
   tolerance: Tolerance = 16,  // how far a curve may stray when there's room
   max_tolerance: Tolerance = 512,  // how far it may stray before strokes are dropped
   join_gap: Gap = 16,  // ends that are this near are joined
@@ -24,11 +26,16 @@ pub data Options {
   no_padding: Bool,  // don't fill frames up to the budget with dark points
 } where tolerance <= max_tolerance, "--tolerance is above --max-tolerance"
 
-pub Options is cli.Cli { frames as "FRAME", out as "-o --out" }
+pub Options is cli.Cli {
+  frames as "FRAME", out as "-o --out", zones as "--zones FILE"
+}
 
 pub type Frames = List<cli.File> where 1 <= it.size <= ilda.max_frames
 
-pub fn Options.settings(self) -> Settings {
+// Any other option takes its last value, but here that would silently lose the first file's zones.
+pub type ZoneFiles = List<cli.File> where it.size <= 1, "can only be given once"
+
+pub fn Options.settings(self, venue: [Zone]) -> Settings {
   Settings {
     projector: Projector {
       budget: @budget,
@@ -36,6 +43,7 @@ pub fn Options.settings(self) -> Settings {
       corner_angle: @corner_angle,
       corner_dwell: @corner_dwell,
       jump_dwell: @jump_dwell,
+      zones: venue,
     },
     gap: @join_gap,
     detail: Detail { fine: @tolerance, coarse: @max_tolerance },
