@@ -553,3 +553,21 @@ test "the help has --zones, and doesn't say that it can be repeated" with scenar
     expect result.stdout.contains("--zones FILE") and not result.stdout.contains("repeated")
   })
 }
+
+test "a preview shows each zone and its name in every frame, under the light" with scenarios {
+  with_tool(() => {
+    write_file("venue.txt", town_hall)
+    write_frame("dark.svg", [])
+    expect run_command("tick.svg dark.svg --zones venue.txt {limits} -o show.html").exit_code == 0
+    page = read_file("show.html") else panic("it was saved")
+    pictures = page.split_text("<figure>").list()[1..]
+    expect pictures.size == 2
+    for picture in pictures {
+      (backdrop, _) = picture.cut_text("<path")
+      expect backdrop.contains("points='-32768,32768 32767,32768 32767,12000 -32768,12000' fill=")
+      expect backdrop.contains("points='12000,-9000 32767,-15000 32767,-22000 12000,-14000' fill=")
+      expect backdrop.contains(">crowd</text>") and backdrop.contains(">balcony</text>")
+      expect picture.contains("Shaded zones get no light: crowd, balcony")
+    }
+  })
+}
