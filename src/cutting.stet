@@ -59,6 +59,7 @@ fn stretches_left(from: Position, to: Position, count: Count, venue: [Zone]) -> 
       if last >= resumes { rest.push(Stretch { first: max(first, resumes), last }) }
     }
 
+    if rest.is_empty() { return [] }
     left = rest
   }
 

@@ -1,9 +1,16 @@
 // The places that light must never reach, and whether a line keeps out of them.
 import ./geometry { Position }
 
-// A convex polygon, which includes its edge. `sides` has its bounding box first, since that settles
-// most questions.
-pub type Zone { pub readonly name: Text, pub readonly corners: Corners, sides: List<Side> }
+// A convex polygon, which includes its edge.
+pub type Zone {
+  pub readonly name: Text,
+  pub readonly corners: Corners,
+  sides: List<Side>,  // its own, and those of its bounds
+  bounds: Bounds,
+}
+
+// The rectangle around a zone, which settles most questions quickly.
+type Bounds { low: Position, high: Position }
 
 pub type Corners = List<Position> where it.size >= 3
 
@@ -41,7 +48,8 @@ const axes = [
 // The corners go round it, either way.
 pub fn Zone.polygon(name: Str, corners: Corners) -> Zone {
   directions = copy axes[..] + outward_directions(corners)
-  Zone { name, corners, sides: directions.map(outward => Side.facing(outward, corners)) }
+  sides = directions.map(outward => Side.facing(outward, corners))
+  Zone { name, corners, sides, bounds: Bounds.around(corners) }
 }
 
 pub fn Zone.rectangle(name: Str, corner: Position, opposite: Position) -> Zone {
@@ -54,8 +62,12 @@ pub fn allow(zones: [Zone], from: Position, to: Position) -> Bool {
   zones.all(zone => zone.is_missed_by(from, to, rounding))
 }
 
+pub inline fn Zone.is_missed_by(self, from: Position, to: Position, margin: Margin) -> Bool {
+  @bounds.are_missed_by(from, to, margin) or @is_parted_from(from, to, margin)
+}
+
 // Two convex shapes that don't touch are parted by a line along a side of one of them.
-pub fn Zone.is_missed_by(self, from: Position, to: Position, margin: Margin) -> Bool {
+fn Zone.is_parted_from(self, from: Position, to: Position, margin: Margin) -> Bool {
   @sides.any(side => side.keeps_off(from, to, margin))
     or Side.facing(Direction.between(from, to).right(), @corners).keeps_off(from, to, margin)
     or Side.facing(Direction.between(to, from).right(), @corners).keeps_off(from, to, margin)
@@ -73,6 +85,23 @@ pub fn Zone.steps_before(self, from: Position, to: Position, count: Count, margi
   }
 
   most
+}
+
+fn Bounds.around(corners: Corners) -> Bounds {
+  var low = corners[0], high = corners[0]
+  for at in corners {
+    low = Position { x: min(low.x, at.x), y: min(low.y, at.y) }
+    high = Position { x: max(high.x, at.x), y: max(high.y, at.y) }
+  }
+
+  Bounds { low, high }
+}
+
+fn Bounds.are_missed_by(self, from: Position, to: Position, margin: Margin) -> Bool {
+  min(from.x, to.x) - margin > @high.x
+    or max(from.x, to.x) + margin < @low.x
+    or min(from.y, to.y) - margin > @high.y
+    or max(from.y, to.y) + margin < @low.y
 }
 
 fn Side.facing(outward: Direction, corners: Corners) -> Side {
