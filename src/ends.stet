@@ -72,10 +72,12 @@ fn search(edit nodes: [Node], is_used: [Bool], to: Position, venue: [Zone], edit
   middle = nodes.size / 2
   end = nodes[middle].end
   distance_squared = to.distance_squared(nodes[middle].at)
-  if not is_used[end.line]
-      and distance_squared < nearest.distance_squared
-      and zones.allow(venue, to, nodes[middle].at) {
-    nearest = Nearest { end, distance_squared }
+  if not is_used[end.line] and distance_squared < nearest.distance_squared {
+    if zones.allow(venue, to, nodes[middle].at) {
+      nearest = Nearest { end, distance_squared }
+    } else if venue.any(zone => nodes[middle].bounds.are_behind(zone, to)) {
+      return  // Otherwise every search beside a thin zone would try all of the ends across it.
+    }
   }
 
   // What's found in the nearer half often rules out the other.
@@ -99,6 +101,13 @@ fn least_distance_squared(nodes: [Node], to: Position) -> Int {
   if is_spent(nodes) { return Int.max_value() }
   Bounds { low, high } = nodes[nodes.size / 2].bounds
   to.distance_squared(Position { x: to.x.clamp(low.x, high.x), y: to.y.clamp(low.y, high.y) })
+}
+
+// A zone's shadow is convex, so it has the whole rectangle if it has the corners.
+fn Bounds.are_behind(self, zone: Zone, seen_from: Position) -> Bool {
+  [@low, @high, Position { ..@low, x: @high.x }, Position { ..@low, y: @high.y }].all(
+    corner => not zone.is_missed_by(seen_from, corner, zones.rounding)
+  )
 }
 
 fn Bounds.include(edit self, at: Position) {
