@@ -6,10 +6,14 @@ import random
 import subprocess
 
 
-def convert(shapes, budget, frames=1):
+def convert(shapes, budget, frames=1, zones=()):
     with open("a", "w") as file:
         file.write(f'<svg viewBox="0 0 1000 1000" stroke="red">{"".join(shapes)}</svg>')
     limits = ["--budget", str(budget), "--max-step", "1000"]
+    if zones:
+        with open("venue", "w") as file:
+            file.writelines(f"zone-{i} {corners}\n" for i, corners in enumerate(zones))
+        limits += ["--zones", "venue"]
     command = [os.environ["PROGRAM"], *["a"] * frames, *limits, "-o", "show.ild"]
     subprocess.run(command, check=True, stdout=subprocess.DEVNULL, timeout=60)
     assert os.path.getsize("show.ild") == frames * (32 + 8 * budget) + 32
@@ -37,3 +41,9 @@ for drawing in [curves, [f'<path d="M500 500 {arcs}"/>']]:
 
 convert([f'<g data-importance="{i}">{scattered[i]}</g>' for i in many], budget=65535)
 convert(['<path d="M500 500 h9"/>'], budget=20, frames=65535)
+
+# The wall parts the rays where they meet, so each end there is near thousands that are hidden.
+spots = [(x, y) for x in [-24000, -8000, 8000, 24000] for y in [-20000, 0, 20000]][1:]
+venue = ["-1,-32768 1,32767"] + [f"{x - 4000},{y} {x},{y + 5000} {x + 4000},{y}" for x, y in spots]
+for drawing in [rays, curves]:
+    convert(drawing, budget=65535, zones=venue)
