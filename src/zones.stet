@@ -1,5 +1,8 @@
 // The places that light must never reach, and whether a line keeps out of them.
 import ./geometry { Position }
+import ./stepping { is_on_line }
+
+part proofs/zones
 
 // A convex polygon, which includes its edge.
 pub type Zone {
@@ -8,6 +11,8 @@ pub type Zone {
   sides: List<Side>,  // its own, and those of its bounds
   bounds: Bounds,
 }
+  claim every side in @sides { has_behind(side, @corners) }
+  claim every corner in @corners { is_inside(corner, @bounds) }
 
 // The rectangle around a zone, which settles most questions quickly.
 type Bounds { low: Position, high: Position }
@@ -45,8 +50,73 @@ const axes = [
   Direction { x: 0, y: -1 },
 ]
 
+// Whether a straight line has all of the zone's corners on it or behind it, and both positions more
+// than `margin` in front. With a margin of 0, that's to say that the move doesn't touch the zone.
+pub spec fn is_apart(a: Position, b: Position, zone: Zone, margin: Int) -> Bool {
+  opaque
+  any side: Side {
+    has_behind(side, zone.corners) and lead(a, side, margin) > 0 and lead(b, side, margin) > 0
+  }
+}
+
+spec fn has_behind(side: Side, corners: [Position]) -> Bool {
+  every corner in corners { lead(corner, side, 0) <= 0 }
+}
+
+spec fn lead(at: Position, side: Side, margin: Int) -> Int {
+  Direction { x, y } = side.outward
+  x * at.x + y * at.y - side.top - margin * (x.abs() + y.abs())
+}
+
+spec fn is_inside(at: Position, bounds: Bounds) -> Bool {
+  bounds.low.x <= at.x <= bounds.high.x and bounds.low.y <= at.y <= bounds.high.y
+}
+
+// Whether the line keeps out of every zone, with room for its points to be rounded.
+pub spec fn is_clear(a: Position, b: Position, venue: [Zone]) -> Bool {
+  opaque
+  every zone in venue { is_apart(a, b, zone, 1) }
+}
+
+// Whether `at` is within a unit, along each axis, of the place that's `steps` of `count` along.
+pub spec fn is_near_step(
+  at: Position,
+  steps: Int,
+  count: Int,
+  from: Position,
+  to: Position,
+) -> Bool {
+  opaque
+  (count * (at.x - from.x) - steps * (to.x - from.x)).abs() <= count
+    and (count * (at.y - from.y) - steps * (to.y - from.y)).abs() <= count
+}
+
+// Whether any move within this range of steps keeps off, with a unit of the margin lost to
+// rounding.
+pub spec fn keeps_off_between(
+  first: Int,
+  last: Int,
+  count: Int,
+  from: Position,
+  to: Position,
+  zone: Zone,
+  margin: Int,
+) -> Bool {
+  opaque
+  every a: Position, b: Position, i: Int, j: Int {
+    if first <= i <= last
+        and first <= j <= last
+        and is_near_step(a, i, count, from, to)
+        and is_near_step(b, j, count, from, to) {
+      is_apart(a, b, zone, margin - 1)
+    }
+  }
+}
+
 // The corners go round it, either way.
 pub fn Zone.polygon(name: Str, corners: Corners) -> Zone {
+  claim if succeeds { result.corners == corners }
+
   directions = copy axes[..] + outward_directions(corners)
   sides = directions.map(outward => Side.facing(outward, corners))
   Zone { name, corners, sides, bounds: Bounds.around(corners) }
@@ -59,15 +129,22 @@ pub fn Zone.rectangle(name: Str, corner: Position, opposite: Position) -> Zone {
 
 // Whether the beam can be lit from one position to the other.
 pub fn allow(zones: [Zone], from: Position, to: Position) -> Bool {
+  claim if result { is_clear(from, to, zones) }
+
   zones.all(zone => zone.is_missed_by(from, to, rounding))
 }
 
 pub inline fn Zone.is_missed_by(self, from: Position, to: Position, margin: Margin) -> Bool {
+  claim if result { is_apart(from, to, self, margin) }
+
+  proof bounds_are_sides(self, from, to, margin)
   @bounds.are_missed_by(from, to, margin) or @is_parted_from(from, to, margin)
 }
 
 // Two convex shapes that don't touch are parted by a line along a side of one of them.
 fn Zone.is_parted_from(self, from: Position, to: Position, margin: Margin) -> Bool {
+  claim if result { is_apart(from, to, self, margin) }
+
   @sides.any(side => side.keeps_off(from, to, margin))
     or Side.facing(Direction.between(from, to).right(), @corners).keeps_off(from, to, margin)
     or Side.facing(Direction.between(to, from).right(), @corners).keeps_off(from, to, margin)
@@ -76,18 +153,25 @@ fn Zone.is_parted_from(self, from: Position, to: Position, margin: Margin) -> Bo
 // A line is divided into `count` equal steps. Returns how many it can take and still keep off,
 // or -1 if it starts too near.
 pub fn Zone.steps_before(self, from: Position, to: Position, count: Count, margin: Margin) -> Int {
+  claim keeps_off_between(0, result, count, from, to, self, margin)
+
   var most = -1
   for side in @sides {
+    invariant keeps_off_between(0, most, count, from, to, self, margin)
+
     (at_start, at_end) = (side.room_at(from, margin), side.room_at(to, margin))
     if at_start <= 0 { continue }
-    if at_end > 0 { return count }
-    most = max(most, (at_start * count - 1) / (at_start - at_end))
+    steps = if at_end > 0 { count } else { (at_start * count - 1) / (at_start - at_end) }
+    proof side_keeps_steps_off(side, steps, count, from, to, self, margin)
+    most = max(most, steps)
   }
 
   most
 }
 
 fn Bounds.around(corners: Corners) -> Bounds {
+  claim every corner in corners { is_inside(corner, result) }
+
   var low = corners[0], high = corners[0]
   for at in corners {
     low = Position { x: min(low.x, at.x), y: min(low.y, at.y) }
@@ -105,6 +189,8 @@ fn Bounds.are_missed_by(self, from: Position, to: Position, margin: Margin) -> B
 }
 
 fn Side.facing(outward: Direction, corners: Corners) -> Side {
+  claim has_behind(result, corners) and result.outward == outward
+
   var top = outward.height_of(corners[0])
   for corner in corners { top = max(top, outward.height_of(corner)) }
   Side { outward, top }
@@ -116,6 +202,8 @@ fn Side.keeps_off(self, from: Position, to: Position, margin: Margin) -> Bool {
 
 // It's positive if the position is more than `margin` in front of the side.
 fn Side.room_at(self, at: Position, margin: Margin) -> Int {
+  claim result == lead(at, self, margin)
+
   @outward.height_of(at) - @top - margin * (@outward.x.abs() + @outward.y.abs())
 }
 

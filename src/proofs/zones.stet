@@ -1,0 +1,150 @@
+// Lemmas that what's near a line keeps out of a zone if the line does.
+part of zones
+
+proof fn side_parts(side: Side, a: Position, b: Position, zone: Zone, margin: Int) {
+  claim if has_behind(side, zone.corners)
+      and lead(a, side, margin) > 0
+      and lead(b, side, margin) > 0 {
+    is_apart(a, b, zone, margin)
+  }
+}
+
+proof fn bounds_are_sides(zone: Zone, a: Position, b: Position, margin: Margin) {
+  claim if zone.bounds.are_missed_by(a, b, margin) { is_apart(a, b, zone, margin) }
+
+  spec (low, high) = (zone.bounds.low, zone.bounds.high)
+  side_parts(Side { outward: Direction { x: 1, y: 0 }, top: high.x }, a, b, zone, margin)
+  side_parts(Side { outward: Direction { x: -1, y: 0 }, top: -low.x }, a, b, zone, margin)
+  side_parts(Side { outward: Direction { x: 0, y: 1 }, top: high.y }, a, b, zone, margin)
+  side_parts(Side { outward: Direction { x: 0, y: -1 }, top: -low.y }, a, b, zone, margin)
+}
+
+proof fn small_error_weighs_little(weight: Int, error: Int, bound: Int) {
+  require error.abs() <= bound
+  claim weight * error >= -weight.abs() * bound
+}
+
+// The lead changes evenly along a line, and rounding takes no more than a unit of margin from it.
+proof fn near_step_leads(
+  at: Position,
+  steps: Int,
+  count: Int,
+  from: Position,
+  to: Position,
+  side: Side,
+  margin: Int,
+) {
+  require count >= 1, is_near_step(at, steps, count, from, to)
+  require (count - steps) * lead(from, side, margin) + steps * lead(to, side, margin) > 0
+  claim lead(at, side, margin - 1) > 0
+
+  spec (x, y) = (side.outward.x, side.outward.y)
+  spec error_x = count * (at.x - from.x) - steps * (to.x - from.x)
+  spec error_y = count * (at.y - from.y) - steps * (to.y - from.y)
+  small_error_weighs_little(x, error_x, count)
+  small_error_weighs_little(y, error_y, count)
+  prove count * lead(at, side, margin - 1)
+    == (count - steps) * lead(from, side, margin)
+      + steps * lead(to, side, margin)
+      + x * error_x
+      + y * error_y
+      + count * (x.abs() + y.abs())
+  prove count * lead(at, side, margin - 1) > 0
+}
+
+proof fn earlier_step_leads(steps: Int, last: Int, count: Int, at_start: Int, at_end: Int) {
+  require 0 <= steps <= last <= count, count >= 1, at_start > 0
+  require at_end > 0 or last * (at_start - at_end) < at_start * count
+  claim (count - steps) * at_start + steps * at_end > 0
+}
+
+proof fn side_keeps_steps_off(
+  side: Side,
+  last: Int,
+  count: Int,
+  from: Position,
+  to: Position,
+  zone: Zone,
+  margin: Int,
+) {
+  spec (at_start, at_end) = (lead(from, side, margin), lead(to, side, margin))
+
+  require has_behind(side, zone.corners), last <= count, count >= 1, at_start > 0
+  require at_end > 0 or last * (at_start - at_end) < at_start * count
+
+  claim keeps_off_between(0, last, count, from, to, zone, margin)
+
+  prove every at: Position, steps: Int {
+    if 0 <= steps <= last and is_near_step(at, steps, count, from, to) {
+      lead(at, side, margin - 1) > 0
+    }
+  } by {
+    earlier_step_leads(steps, last, count, at_start, at_end)
+    near_step_leads(at, steps, count, from, to, side, margin)
+  }
+}
+
+pub proof fn whole_line_keeps_off(
+  count: Int,
+  from: Position,
+  to: Position,
+  zone: Zone,
+  margin: Int,
+) {
+  require count >= 1, is_apart(from, to, zone, margin)
+  claim keeps_off_between(0, count, count, from, to, zone, margin)
+
+  prove every side: Side {
+    if has_behind(side, zone.corners)
+        and lead(from, side, margin) > 0
+        and lead(to, side, margin) > 0 {
+      keeps_off_between(0, count, count, from, to, zone, margin)
+    }
+  } by {
+    side_keeps_steps_off(side, count, count, from, to, zone, margin)
+  }
+}
+
+// Counting a line's units along both axes together finds the step that a rounded point is near.
+proof fn point_on_line_leads(at: Position, from: Position, to: Position, side: Side) {
+  require is_on_line(at, from, to), lead(from, side, 1) > 0, lead(to, side, 1) > 0
+  claim lead(at, side, 0) > 0
+
+  spec count = (to.x - from.x).abs() + (to.y - from.y).abs()
+  spec steps = (at.x - from.x).abs() + (at.y - from.y).abs()
+  if count > 0 {
+    prove is_near_step(at, steps, count, from, to) by {
+      cases to.x >= from.x
+      cases to.y >= from.y
+    }
+
+    earlier_step_leads(steps, count, count, lead(from, side, 1), lead(to, side, 1))
+    near_step_leads(at, steps, count, from, to, side, 1)
+  }
+}
+
+pub proof fn rounded_move_keeps_out(
+  a: Position,
+  b: Position,
+  from: Position,
+  to: Position,
+  venue: [Zone],
+) {
+  require is_clear(from, to, venue), is_on_line(a, from, to), is_on_line(b, from, to)
+  claim every zone in venue { is_apart(a, b, zone, 0) } by {
+    prove is_apart(from, to, zone, 1)
+    prove every side: Side {
+      if has_behind(side, zone.corners) and lead(from, side, 1) > 0 and lead(to, side, 1) > 0 {
+        is_apart(a, b, zone, 0)
+      }
+    } by {
+      point_on_line_leads(a, from, to, side)
+      point_on_line_leads(b, from, to, side)
+    }
+  }
+}
+
+pub proof fn clear_either_way(a: Position, b: Position, venue: [Zone]) {
+  require is_clear(a, b, venue)
+  claim is_clear(b, a, venue) and is_clear(a, a, venue) and is_clear(b, b, venue)
+}
