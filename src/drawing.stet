@@ -1,6 +1,7 @@
 // What a designer drew, in the projector's coordinates.
 import colors { Color }
 import ./geometry { Position }
+import ./zones { Zone, is_clear }
 
 pub data Drawing {
   strokes: List<Stroke> = [],
@@ -98,4 +99,13 @@ pub spec fn holds_stroke(figure: [Vertex], stroke: Stroke) -> Bool {
         or has_edge(figure, vertex_of(stroke, i - 1), vertex_of(stroke, i))
     }
   }
+}
+
+// Whether the line's first position keeps out of the zones, and each of its edges.
+pub spec fn is_clear_line(line: [Position], venue: [Zone]) -> Bool {
+  every end in 0..line.size { is_clear(line[max(end - 1, 0)], line[end], venue) }
+}
+
+pub spec fn are_clear(strokes: [Stroke], venue: [Zone]) -> Bool {
+  every stroke in strokes { is_clear_line(stroke.line, venue) }
 }

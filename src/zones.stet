@@ -91,8 +91,7 @@ pub spec fn is_near_step(
     and (count * (at.y - from.y) - steps * (to.y - from.y)).abs() <= count
 }
 
-// Whether any move within this range of steps keeps off, with a unit of the margin lost to
-// rounding.
+// Whether this range of the line's steps is in front of one side, before any rounding.
 pub spec fn keeps_off_between(
   first: Int,
   last: Int,
@@ -103,14 +102,17 @@ pub spec fn keeps_off_between(
   margin: Int,
 ) -> Bool {
   opaque
-  every a: Position, b: Position, i: Int, j: Int {
-    if first <= i <= last
-        and first <= j <= last
-        and is_near_step(a, i, count, from, to)
-        and is_near_step(b, j, count, from, to) {
-      is_apart(a, b, zone, margin - 1)
+  last < first or any side: Side {
+    has_behind(side, zone.corners) and every steps in first..last + 1 {
+      leads_after(steps, count, lead(from, side, margin), lead(to, side, margin))
     }
   }
+}
+
+// A lead changes evenly along a line.
+spec fn leads_after(steps: Int, count: Int, at_start: Int, at_end: Int) -> Bool {
+  opaque
+  (count - steps) * at_start + steps * at_end > 0
 }
 
 // The corners go round it, either way.

@@ -24,7 +24,7 @@ proof fn small_error_weighs_little(weight: Int, error: Int, bound: Int) {
   claim weight * error >= -weight.abs() * bound
 }
 
-// The lead changes evenly along a line, and rounding takes no more than a unit of margin from it.
+// Rounding takes no more than a unit from the margin.
 proof fn near_step_leads(
   at: Position,
   steps: Int,
@@ -35,7 +35,7 @@ proof fn near_step_leads(
   margin: Int,
 ) {
   require count >= 1, is_near_step(at, steps, count, from, to)
-  require (count - steps) * lead(from, side, margin) + steps * lead(to, side, margin) > 0
+  require leads_after(steps, count, lead(from, side, margin), lead(to, side, margin))
   claim lead(at, side, margin - 1) > 0
 
   spec (x, y) = (side.outward.x, side.outward.y)
@@ -55,7 +55,7 @@ proof fn near_step_leads(
 proof fn earlier_step_leads(steps: Int, last: Int, count: Int, at_start: Int, at_end: Int) {
   require 0 <= steps <= last <= count, count >= 1, at_start > 0
   require at_end > 0 or last * (at_start - at_end) < at_start * count
-  claim (count - steps) * at_start + steps * at_end > 0
+  claim leads_after(steps, count, at_start, at_end)
 }
 
 proof fn side_keeps_steps_off(
@@ -74,13 +74,35 @@ proof fn side_keeps_steps_off(
 
   claim keeps_off_between(0, last, count, from, to, zone, margin)
 
-  prove every at: Position, steps: Int {
-    if 0 <= steps <= last and is_near_step(at, steps, count, from, to) {
-      lead(at, side, margin - 1) > 0
+  prove every steps in 0..last + 1 { leads_after(steps, count, at_start, at_end) } by {
+    earlier_step_leads(steps, last, count, at_start, at_end)
+  }
+}
+
+pub proof fn near_steps_keep_off(
+  a: Position,
+  b: Position,
+  first: Int,
+  last: Int,
+  count: Int,
+  from: Position,
+  to: Position,
+  zone: Zone,
+) {
+  require count >= 1, first <= last, keeps_off_between(first, last, count, from, to, zone, 2)
+  require is_near_step(a, first, count, from, to), is_near_step(b, last, count, from, to)
+  claim is_apart(a, b, zone, 1)
+
+  prove every side: Side {
+    (at_start, at_end) = (lead(from, side, 2), lead(to, side, 2))
+    if has_behind(side, zone.corners)
+        and leads_after(first, count, at_start, at_end)
+        and leads_after(last, count, at_start, at_end) {
+      is_apart(a, b, zone, 1)
     }
   } by {
-    earlier_step_leads(steps, last, count, at_start, at_end)
-    near_step_leads(at, steps, count, from, to, side, margin)
+    near_step_leads(a, first, count, from, to, side, 2)
+    near_step_leads(b, last, count, from, to, side, 2)
   }
 }
 
@@ -147,4 +169,23 @@ pub proof fn rounded_move_keeps_out(
 pub proof fn clear_either_way(a: Position, b: Position, venue: [Zone]) {
   require is_clear(a, b, venue)
   claim is_clear(b, a, venue) and is_clear(a, a, venue) and is_clear(b, b, venue)
+}
+
+pub proof fn steps_count_from_either_end(
+  steps: Int,
+  count: Int,
+  from: Position,
+  to: Position,
+  zone: Zone,
+  margin: Int,
+) {
+  require 1 <= count <= 65535, keeps_off_between(0, steps, count, to, from, zone, margin)
+  claim keeps_off_between(count - steps, count, count, from, to, zone, margin)
+
+  prove every side: Side {
+    every i in count - steps..count + 1 {
+      (at_start, at_end) = (lead(from, side, margin), lead(to, side, margin))
+      leads_after(i, count, at_start, at_end) == leads_after(count - i, count, at_end, at_start)
+    }
+  }
 }

@@ -2,7 +2,7 @@
 import colors
 import vectors { vec2 }
 import ../cutting
-import ../drawing { Cut, Drawing, Omission, Polyline, Reason, Stroke }
+import ../drawing { Cut, Drawing, Omission, Polyline, Reason, Stroke, are_clear }
 import ../zones { Zone }
 import ./elements { Element, Location }
 import ./flattening
@@ -34,6 +34,8 @@ table role_of(name: Str) -> Role {
 
 // The strokes are what's left outside the venue's zones.
 pub fn read(text: Str, venue: [Zone] = []) -> Drawing {
+  claim if succeeds { are_clear(result.strokes, venue) }
+
   root = elements.parse(text)
   if root.name != "svg" { fail root.problem("this isn't an SVG file") }
   refuse_indirect_changes(root)
@@ -129,6 +131,9 @@ fn Context.inside(self, element: Element) -> Context? {
 }
 
 fn add_children(edit found: Drawing, parent: Element, outer: Context, page: Page, venue: [Zone]) {
+  proved require are_clear(found.strokes, venue)
+  claim are_clear(found.strokes, venue)
+
   for element in parent.children {
     (shape, role) = (Shape.from_name(element.name), role_of(element.name))
     if shape is none and role is :ignored { continue }
@@ -158,6 +163,9 @@ fn add_shape(
   page: Page,
   venue: [Zone],
 ) {
+  proved require are_clear(found.strokes, venue)
+  claim are_clear(found.strokes, venue)
+
   style = context.style
   if shape.takes_markers() and style.has_markers() {
     omit(edit found, "the markers of {name_of(element)}", :markers)
