@@ -1,9 +1,9 @@
 // Saves points by replacing runs of a figure's short edges with chords.
 import colors { Color }
-import ./drawing { Figure, Vertex, has_no_repeats, is_part_of }
+import ./drawing { Figure, Vertex, has_no_repeats, is_clear_figure, is_part_of }
 import ./geometry { Position, is_near }
 import ./projector { Projector }
-import ./zones
+import ./zones { is_clear }
 
 part proofs/coarsening
 
@@ -128,6 +128,14 @@ pub fn coarsen_all(
     }
   }
 
+  claim if result is some((outlines, _)) {
+    every i in 0..figures.size {
+      if is_clear_figure(figures[i], projector.zones) {
+        is_clear_figure(outlines[i], projector.zones)
+      }
+    }
+  }
+
   spec unhurried = outlines_of(figures, detail, projector)
   claim (result is none) == (chord_count(unhurried) > projector.budget)
   claim if result is some((outlines, _)) { outlines == unhurried }
@@ -163,6 +171,10 @@ fn coarsen(figure: Figure, detail: Detail, projector: Projector, edit room: Int)
   }
 
   claim if result is some((outline, _)) { is_part_of(outline, figure) }
+  claim if result is some((outline, _)) and is_clear_figure(figure, projector.zones) {
+    is_clear_figure(outline, projector.zones)
+  }
+
   claim if result is some((outline, distance)) {
     0.0 <= distance <= F64(detail.coarse) and every limit: Tolerance {
       if distance <= F64(limit) { is_outline_of(outline, figure, limit) }
@@ -174,6 +186,7 @@ fn coarsen(figure: Figure, detail: Detail, projector: Projector, edit room: Int)
     invariant kept + stops_after(figure, start, kept[kept.size - 1].color, detail, projector)
       == unhurried
     invariant room == old room - (kept.size - 1) and room >= 0
+    invariant if is_clear_figure(figure, projector.zones) { is_clear_figure(kept, projector.zones) }
     invariant every limit: Tolerance {
       if worst <= F64(limit) { outlines_up_to(kept, figure, start, limit) }
     }
@@ -206,6 +219,7 @@ fn next_stop(ahead: [Vertex], beam: Color, detail: Detail, projector: Projector)
   claim never panics
   claim terminates
   claim is_fair_chord(ahead, result, detail)
+  claim result == 1 or is_clear(ahead[0].at, ahead[result].at, projector.zones)
   claim result == 1 or ahead[result].at != ahead[0].at or ahead[result].color == beam
 
   end = chord_end(ahead, detail, projector)
@@ -222,6 +236,7 @@ spec fn is_fair_chord(ahead: [Vertex], end: Int, detail: Detail) -> Bool {
 fn chord_end(ahead: [Vertex], detail: Detail, projector: Projector) -> Int {
   proved require ahead.size >= 2
   claim is_fair_chord(ahead, result, detail)
+  claim result == 1 or is_clear(ahead[0].at, ahead[result].at, projector.zones)
 
   // Looking ahead in growing strides keeps the work in proportion to the vertices passed.
   var best = 1, end = 1

@@ -109,3 +109,8 @@ pub spec fn is_clear_line(line: [Position], venue: [Zone]) -> Bool {
 pub spec fn are_clear(strokes: [Stroke], venue: [Zone]) -> Bool {
   every stroke in strokes { is_clear_line(stroke.line, venue) }
 }
+
+pub spec fn is_clear_figure(figure: [Vertex], venue: [Zone]) -> Bool {
+  opaque
+  every end in 0..figure.size { is_clear(figure[max(end - 1, 0)].at, figure[end].at, venue) }
+}

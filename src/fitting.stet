@@ -1,6 +1,6 @@
 // Fits a drawing into a frame, dropping minor strokes if coarsening isn't enough.
-import ./drawing { Stroke }
-import ./planning { Plan, Settings, is_dark_between, is_faithful, plan }
+import ./drawing { Stroke, are_clear }
+import ./planning { Plan, Settings, is_dark_between, is_faithful, plan, stays_out }
 import ./ranking { Tier, highest_tiers, is_order_of, is_ranking, is_too_long, tiers_of }
 
 part proofs/fitting
@@ -38,6 +38,11 @@ pub fn fit(strokes: [Stroke], settings: Settings) -> Fit {
 
   // Every kept stroke is drawn, and the beam is lit nowhere else.
   claim is_faithful(result.plan, result.kept, settings)
+
+  // Joining, coarsening and rounding never bring the beam into a zone.
+  claim if are_clear(strokes, settings.projector.zones) {
+    stays_out(result.plan.frame.points, settings.projector.zones)
+  }
 
   // Each stroke is either kept or listed, and none outlasts a more important one.
   claim is_permutation(result.dropped + result.kept, strokes)

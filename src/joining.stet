@@ -1,8 +1,10 @@
 // Joins strokes whose ends touch, so that the beam can stay lit from one to the next.
-import ./drawing { Figure, Stroke, Vertex, has_edge, holds_stroke, vertex_of }
+import ./drawing {
+  Figure, Stroke, Vertex, are_clear, has_edge, holds_stroke, is_clear_figure, vertex_of,
+}
 import ./ends { Ends }
 import ./geometry { Position, is_within }
-import ./zones { Zone }
+import ./zones { Zone, is_clear }
 
 part proofs/joining
 
@@ -20,6 +22,16 @@ pub spec fn is_unbroken(chain: [Link], strokes: [Stroke], gap: Int) -> Bool {
       end_of(strokes[chain[i - 1].stroke], not chain[i - 1].is_reversed),
       end_of(strokes[chain[i].stroke], chain[i].is_reversed),
       gap,
+    )
+  }
+}
+
+pub spec fn has_clear_joints(chain: [Link], strokes: [Stroke], venue: [Zone]) -> Bool {
+  (every link in chain { link.stroke < strokes.size }) and every i in 1..chain.size {
+    is_clear(
+      end_of(strokes[chain[i - 1].stroke], not chain[i - 1].is_reversed),
+      end_of(strokes[chain[i].stroke], chain[i].is_reversed),
+      venue,
     )
   }
 }
@@ -100,10 +112,20 @@ pub fn join(strokes: [Stroke], gap: Gap, venue: [Zone]) -> List<Figure> {
     any figure in result { holds_stroke(figure, stroke) }
   }
 
+  claim if are_clear(strokes, venue) {
+    every figure in result { is_clear_figure(figure, venue) }
+  }
+
   found = chains(strokes, gap, venue)
   figures = found.map(chain => figure_of(chain, strokes))
   prove every i in 0..found.size { follows_strokes(figures[i], strokes, gap) } by {
     unbroken_chain_follows_strokes(found[i], strokes, gap)
+  }
+
+  prove every i in 0..found.size {
+    if are_clear(strokes, venue) { is_clear_figure(figures[i], venue) }
+  } by {
+    clear_chain_makes_a_clear_figure(found[i], strokes, venue)
   }
 
   prove every index in 0..strokes.size {
@@ -119,6 +141,7 @@ pub fn join(strokes: [Stroke], gap: Gap, venue: [Zone]) -> List<Figure> {
 // ends of different chains never touch.
 pub fn chains(strokes: [Stroke], gap: Gap, venue: [Zone]) -> List<Chain> {
   claim every chain in result { is_unbroken(chain, strokes, gap) }
+  claim every chain in result { has_clear_joints(chain, strokes, venue) }
   claim result.size <= strokes.size
   claim every index in 0..strokes.size { result.sum(chain => times_in(chain, index)) == 1 }
   claim every chain in result { chain.size == 1 or has_no_dot(chain, strokes) }
@@ -151,6 +174,7 @@ pub fn chains(strokes: [Stroke], gap: Gap, venue: [Zone]) -> List<Chain> {
 
     // It grows backward first, so that this stroke ends up running the way it was drawn.
     backward = extended([Link { stroke, is_reversed: true }], strokes, gap, venue, edit free)
+    proof joints_are_clear_either_way(backward, strokes, venue)
     found.push(extended(turned_around(backward), strokes, gap, venue, edit free))
   }
 
@@ -164,8 +188,8 @@ fn extended(
   venue: [Zone],
   edit free: Ends,
 ) -> Chain {
-  proved require is_unbroken(chain, strokes, gap)
-  claim is_unbroken(result, strokes, gap)
+  proved require is_unbroken(chain, strokes, gap), has_clear_joints(chain, strokes, venue)
+  claim is_unbroken(result, strokes, gap) and has_clear_joints(result, strokes, venue)
 
   // It gains the strokes that it uses up, once each.
   claim free.is_used.size == old free.is_used.size

@@ -9,7 +9,7 @@ import system
 import ./fitting
 import ./formats { Format }
 import ./options { Options }
-import ./planning { Settings }
+import ./planning { Settings, stays_out }
 import ./sacrifices
 import ./svg/document
 import ./tracing { Frame }
@@ -39,6 +39,7 @@ fn read_zones(given: Options) -> List<Zone> {
 fn convert(file: cli.File, settings: Settings, pads: Bool) -> Converted {
   claim if succeeds { result.frame.projector == settings.projector }
   claim if succeeds and pads { result.frame.points.size == settings.projector.budget }
+  claim if succeeds { stays_out(result.frame.points, settings.projector.zones) }
 
   text = io.read_text(file.path())
   found = document.read(text, settings.projector.zones) catch problem {

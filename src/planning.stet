@@ -1,13 +1,16 @@
 // Draws all of a set of strokes, as finely as the budget allows.
 import colors { Color }
 import ./coarsening { Detail, Tolerance, hugs, is_outline_of, outlines_of }
-import ./drawing { Figure, Stroke, Vertex, holds_stroke, is_same_shape, vertex_of }
+import ./drawing {
+  Figure, Stroke, Vertex, are_clear, holds_stroke, is_clear_figure, is_same_shape, vertex_of,
+}
 import ./geometry { Position, is_near }
 import ./joining { Gap, are_connected, follows_strokes, is_connected }
 import ./ordering
 import ./projector { Projector }
 import ./stepping { is_on_line }
 import ./tracing { Frame, Point, draws, is_along, is_lit_only_along, lights, points_needed }
+import ./zones { Zone, is_apart, is_clear }
 
 part proofs/planning
 
@@ -27,6 +30,15 @@ pub spec fn may_be_lit(a: Position, b: Position, strokes: [Stroke], gap: Int) ->
   opaque
   any from: Position, to: Position {
     are_connected(from, to, strokes, gap) and is_on_line(a, from, to) and is_on_line(b, from, to)
+  }
+}
+
+// Whether no lit move touches a zone.
+pub spec fn stays_out(points: [Point], venue: [Zone]) -> Bool {
+  every i in 1..points.size {
+    if points[i].beam is not none {
+      every zone in venue { is_apart(points[i - 1].at, points[i].at, zone, 0) }
+    }
   }
 }
 
@@ -113,6 +125,9 @@ pub fn plan(strokes: [Stroke], settings: Settings) -> Plan? {
   claim if result is some(found) { found.frame.projector == settings.projector }
   claim if result is some(found) { is_dark_between(found.frame.points, strokes, settings.gap) }
   claim if result is some(found) { is_faithful(found, strokes, settings) }
+  claim if result is some(found) and are_clear(strokes, settings.projector.zones) {
+    stays_out(found.frame.points, settings.projector.zones)
+  }
 
   // It takes the finest tolerance at which the points fit, and gives up only if there's none.
   claim if ordering.order(
@@ -137,6 +152,7 @@ pub fn plan(strokes: [Stroke], settings: Settings) -> Plan? {
 
   figures = ordering.order(joined)
   proof ordering_keeps_the_strokes(joined, figures, strokes, settings.gap)
+  proof ordering_keeps_figures_clear(joined, figures, settings.projector.zones)
 
   Detail { fine, coarse } = settings.detail
   var tolerance = fine
@@ -195,10 +211,16 @@ fn plan_at(tolerance: Tolerance, figures: [Figure], settings: Settings) -> Plan?
     }
   }
 
+  spec venue = settings.projector.zones
+  claim if result is some(found) and (every figure in figures { is_clear_figure(figure, venue) }) {
+    stays_out(found.frame.points, venue)
+  }
+
   detail = Detail { fine: settings.detail.fine, coarse: tolerance }
   proof too_many_never_fit(tolerance, figures, settings)
   (outlines, moved) = try coarsening.coarsen_all(figures, detail, settings.projector)
   frame = try tracing.trace(outlines, settings.projector, settings.gap)
+  proof clear_figures_are_lit_outside(frame.points, outlines, venue)
   prove every strokes: List<Stroke> {
     if are_figures_of(figures, strokes, settings.gap) {
       is_dark_between(frame.points, strokes, settings.gap)

@@ -57,3 +57,40 @@ proof fn chain_has_edge(chain: [Link], strokes: [Stroke], index: Int, end: Int) 
   spec (earlier, last) = (chain[..chain.size - 1], chain[chain.size - 1])
   if last.stroke != index { chain_has_edge(earlier, strokes, index, end) }
 }
+
+proof fn joints_are_clear_either_way(chain: Chain, strokes: [Stroke], venue: [Zone]) {
+  require has_clear_joints(chain, strokes, venue)
+  claim every i in 1..chain.size {
+    is_clear(
+      end_of(strokes[chain[i].stroke], chain[i].is_reversed),
+      end_of(strokes[chain[i - 1].stroke], not chain[i - 1].is_reversed),
+      venue,
+    )
+  }
+}
+
+proof fn clear_stroke_makes_a_clear_part(link: Link, strokes: [Stroke], venue: [Zone]) {
+  require link.stroke < strokes.size, are_clear(strokes, venue)
+  claim is_clear_figure(part_of(link, strokes), venue)
+
+  spec line = strokes[link.stroke].line
+  prove every end in 0..line.size {
+    is_clear(line[end], line[max(end - 1, 0)], venue) and is_clear(line[end], line[end], venue)
+  } by {
+    zones.clear_either_way(line[max(end - 1, 0)], line[end], venue)
+  }
+}
+
+proof fn clear_chain_makes_a_clear_figure(chain: [Link], strokes: [Stroke], venue: [Zone]) {
+  require chain.size > 0, has_clear_joints(chain, strokes, venue), are_clear(strokes, venue)
+
+  spec (path, last) = (vertices_of(chain, strokes), chain[chain.size - 1])
+  claim is_clear_figure(path, venue)
+  claim path.size > 0
+    and path[path.size - 1].at == end_of(strokes[last.stroke], not last.is_reversed)
+
+  clear_stroke_makes_a_clear_part(last, strokes, venue)
+  if chain.size > 1 {
+    clear_chain_makes_a_clear_figure(chain[..chain.size - 1], strokes, venue)
+  }
+}

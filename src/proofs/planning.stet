@@ -254,3 +254,69 @@ proof fn too_many_never_fit(tolerance: Tolerance, figures: [Figure], settings: S
 
   tracing.each_figure_and_edge_takes_points(outlines, projector, settings.gap)
 }
+
+proof fn ordering_keeps_figures_clear(joined: [Figure], ordered: [Figure], venue: [Zone]) {
+  require every turned in ordered {
+    any figure in joined { is_same_shape(turned, figure) }
+  }
+
+  claim every turned in ordered {
+    if (every figure in joined { is_clear_figure(figure, venue) }) {
+      is_clear_figure(turned, venue)
+    }
+  } by {
+    if joined.first_where(figure => is_same_shape(turned, figure)) is some(figure) {
+      same_shape_is_clear(turned, figure, venue)
+    }
+  }
+}
+
+proof fn same_shape_is_clear(turned: Figure, figure: Figure, venue: [Zone]) {
+  require is_same_shape(turned, figure), is_clear_figure(figure, venue)
+  claim is_clear_figure(turned, venue)
+
+  prove every end in 0..figure.size {
+    is_clear(figure[end].at, figure[max(end - 1, 0)].at, venue)
+      and is_clear(figure[end].at, figure[end].at, venue)
+  } by {
+    zones.clear_either_way(figure[max(end - 1, 0)].at, figure[end].at, venue)
+  }
+
+  prove drawing.lies_on(turned, figure)
+  prove every vertex in turned { is_clear(vertex.at, vertex.at, venue) }
+}
+
+proof fn clear_figures_are_lit_outside(points: [Point], figures: [Figure], venue: [Zone]) {
+  require is_lit_only_along(points, figures)
+  claim if (every figure in figures { is_clear_figure(figure, venue) }) {
+    stays_out(points, venue)
+  } by {
+    prove every i in 1..points.size {
+      if points[i].beam is not none {
+        every zone in venue { is_apart(points[i - 1].at, points[i].at, zone, 0) }
+      }
+    } by {
+      move_along_clear_figures_keeps_out(points[i - 1].at, points[i].at, figures, venue)
+    }
+  }
+}
+
+proof fn move_along_clear_figures_keeps_out(
+  a: Position,
+  b: Position,
+  figures: [Figure],
+  venue: [Zone],
+) {
+  require is_along(a, b, figures), every figure in figures { is_clear_figure(figure, venue) }
+  claim every zone in venue { is_apart(a, b, zone, 0) }
+
+  prove every figure in figures {
+    every end in 0..figure.size {
+      if tracing.is_on_edge(a, figure, end) and tracing.is_on_edge(b, figure, end) {
+        every zone in venue { is_apart(a, b, zone, 0) }
+      }
+    }
+  } by {
+    zones.rounded_move_keeps_out(a, b, figure[max(end - 1, 0)].at, figure[end].at, venue)
+  }
+}
