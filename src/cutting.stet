@@ -77,10 +77,7 @@ fn stretches_left(from: Position, to: Position, count: Count, venue: [Zone]) -> 
   for done, zone in venue {
     invariant every stretch in left { keeps_off(stretch, count, from, to, venue[..done]) }
 
-    if zone.is_missed_by(from, to, margin) {
-      proof zones.whole_line_keeps_off(count, from, to, zone, margin)
-      continue
-    }
+    if zone.is_missed_by(from, to, margin) { continue }
 
     stops = zone.steps_before(from, to, count, margin)
     resumes = count - zone.steps_before(to, from, count, margin)

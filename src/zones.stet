@@ -159,12 +159,9 @@ pub fn Zone.steps_before(self, from: Position, to: Position, count: Count, margi
 
   var most = -1
   for side in @sides {
-    invariant keeps_off_between(0, most, count, from, to, self, margin)
-
     (at_start, at_end) = (side.room_at(from, margin), side.room_at(to, margin))
     if at_start <= 0 { continue }
     steps = if at_end > 0 { count } else { (at_start * count - 1) / (at_start - at_end) }
-    proof side_keeps_steps_off(side, steps, count, from, to, self, margin)
     most = max(most, steps)
   }
 

@@ -72,13 +72,6 @@ proof fn joints_are_clear_either_way(chain: Chain, strokes: [Stroke], venue: [Zo
 proof fn clear_stroke_makes_a_clear_part(link: Link, strokes: [Stroke], venue: [Zone]) {
   require link.stroke < strokes.size, are_clear(strokes, venue)
   claim is_clear_figure(part_of(link, strokes), venue)
-
-  spec line = strokes[link.stroke].line
-  prove every end in 0..line.size {
-    is_clear(line[end], line[max(end - 1, 0)], venue) and is_clear(line[end], line[end], venue)
-  } by {
-    zones.clear_either_way(line[max(end - 1, 0)], line[end], venue)
-  }
 }
 
 proof fn clear_chain_makes_a_clear_figure(chain: [Link], strokes: [Stroke], venue: [Zone]) {

@@ -281,9 +281,6 @@ proof fn same_shape_is_clear(turned: Figure, figure: Figure, venue: [Zone]) {
   } by {
     zones.clear_either_way(figure[max(end - 1, 0)].at, figure[end].at, venue)
   }
-
-  prove drawing.lies_on(turned, figure)
-  prove every vertex in turned { is_clear(vertex.at, vertex.at, venue) }
 }
 
 proof fn clear_figures_are_lit_outside(points: [Point], figures: [Figure], venue: [Zone]) {

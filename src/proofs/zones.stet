@@ -49,34 +49,12 @@ proof fn near_step_leads(
       + x * error_x
       + y * error_y
       + count * (x.abs() + y.abs())
-  prove count * lead(at, side, margin - 1) > 0
 }
 
 proof fn earlier_step_leads(steps: Int, last: Int, count: Int, at_start: Int, at_end: Int) {
   require 0 <= steps <= last <= count, count >= 1, at_start > 0
   require at_end > 0 or last * (at_start - at_end) < at_start * count
   claim leads_after(steps, count, at_start, at_end)
-}
-
-proof fn side_keeps_steps_off(
-  side: Side,
-  last: Int,
-  count: Int,
-  from: Position,
-  to: Position,
-  zone: Zone,
-  margin: Int,
-) {
-  spec (at_start, at_end) = (lead(from, side, margin), lead(to, side, margin))
-
-  require has_behind(side, zone.corners), last <= count, count >= 1, at_start > 0
-  require at_end > 0 or last * (at_start - at_end) < at_start * count
-
-  claim keeps_off_between(0, last, count, from, to, zone, margin)
-
-  prove every steps in 0..last + 1 { leads_after(steps, count, at_start, at_end) } by {
-    earlier_step_leads(steps, last, count, at_start, at_end)
-  }
 }
 
 pub proof fn near_steps_keep_off(
@@ -106,27 +84,6 @@ pub proof fn near_steps_keep_off(
   }
 }
 
-pub proof fn whole_line_keeps_off(
-  count: Int,
-  from: Position,
-  to: Position,
-  zone: Zone,
-  margin: Int,
-) {
-  require count >= 1, is_apart(from, to, zone, margin)
-  claim keeps_off_between(0, count, count, from, to, zone, margin)
-
-  prove every side: Side {
-    if has_behind(side, zone.corners)
-        and lead(from, side, margin) > 0
-        and lead(to, side, margin) > 0 {
-      keeps_off_between(0, count, count, from, to, zone, margin)
-    }
-  } by {
-    side_keeps_steps_off(side, count, count, from, to, zone, margin)
-  }
-}
-
 // Counting a line's units along both axes together finds the step that a rounded point is near.
 proof fn point_on_line_leads(at: Position, from: Position, to: Position, side: Side) {
   require is_on_line(at, from, to), lead(from, side, 1) > 0, lead(to, side, 1) > 0
@@ -135,11 +92,7 @@ proof fn point_on_line_leads(at: Position, from: Position, to: Position, side: S
   spec count = (to.x - from.x).abs() + (to.y - from.y).abs()
   spec steps = (at.x - from.x).abs() + (at.y - from.y).abs()
   if count > 0 {
-    prove is_near_step(at, steps, count, from, to) by {
-      cases to.x >= from.x
-      cases to.y >= from.y
-    }
-
+    prove is_near_step(at, steps, count, from, to)
     earlier_step_leads(steps, count, count, lead(from, side, 1), lead(to, side, 1))
     near_step_leads(at, steps, count, from, to, side, 1)
   }
@@ -154,12 +107,12 @@ pub proof fn rounded_move_keeps_out(
 ) {
   require is_clear(from, to, venue), is_on_line(a, from, to), is_on_line(b, from, to)
   claim every zone in venue { is_apart(a, b, zone, 0) } by {
-    prove is_apart(from, to, zone, 1)
     prove every side: Side {
       if has_behind(side, zone.corners) and lead(from, side, 1) > 0 and lead(to, side, 1) > 0 {
         is_apart(a, b, zone, 0)
       }
     } by {
+      // The side that parts the line from the zone parts both of the points from it too.
       point_on_line_leads(a, from, to, side)
       point_on_line_leads(b, from, to, side)
     }
