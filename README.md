@@ -22,13 +22,47 @@ Build it with `stet build`, which writes tmp/main.
   The field is 65,536 units wide, and the page's longer side fills it.
 - `-o` saves an `.ild` file (ILDA format 5), a `.csv` file with a row for each point, or an `.html`
   page that shows each frame's points, dark jumps and sacrifices.
+- `--zones` names the places that light must never reach, as described below.
 - `--help` lists the settings for tolerances, joins and dwells.
 
 The list names a shape by its `id` and line. One with no `id` also gets the column of its `<`,
 unless only blanks come before it on its line.
 
 It exits with 0 once the show is saved, sacrifices or not, with 1 for a drawing that it refuses, and
-with 2 for a wrong option or a file that it can't read or write. It never saves part of a show.
+with 2 for a wrong option, a wrong zone file, or a file that it can't read or write. It never saves
+part of a show.
+
+## Keeping out of the crowd
+
+**Zones don't replace a projector's own safety measures,** such as masks, scan-fail protection and
+an emergency stop. They only shape the saved points, and know nothing of how the projector is aimed,
+how wide its beam is, or how far its mirrors and blanking lag. So draw them with room to spare.
+
+Give each zone a line in one file, as demo/venue.txt does:
+
+    # Town hall
+    crowd -32768,-32768 32767,-24000
+    balcony 12000,9000 32767,15000 32767,22000 12000,14000
+    camera -17000,-1000 -15000,1000
+
+A name is ASCII letters, digits, `-` and `_`. Corners are whole numbers from -32768 to 32767, as in
+the saved points, so y is up. Two are a rectangle's opposite corners, and three or more go round a
+convex polygon, either way. A zone includes its edge. Zones may overlap, so make an L out of two.
+Blank lines, and those that begin with `#`, are skipped. Any other line, a repeated name, a zone
+that has no area or isn't convex, a file with no zones and a second `--zones` are refused.
+
+    $ tmp/main demo/2.svg --zones demo/venue.txt --budget 600 --max-step 1500 -o tmp/show.html
+    frame 1 (demo/2.svg): cut path #wave on line 4, to keep out of crowd
+    frame 1 (demo/2.svg): cut circle #ring-1 on line 6, to keep out of balcony, camera
+    1 frame, 1 with sacrifices
+
+- No lit move touches a zone. Ends aren't joined across one, and a curve that skirts one keeps the
+  detail that it needs to stay out. The dark beam may cross a zone, or rest in it.
+- Strokes are cut before the frame is fitted, whatever their importance, and each piece that's left
+  is a stroke. Nothing is cut that's more than 8 units from every zone.
+- The list says "removed" if nothing of a shape is left. It names each zone that the shape touches,
+  and may name one that it misses by 8 units or less.
+- The preview shades each zone in every frame, with a dashed edge and its name.
 
 ## Drawing for it
 
@@ -75,6 +109,8 @@ Proved, for any strokes and settings, to within rounding to whole units. A frame
 - No frame has more points than its budget, and a padded frame has exactly that many.
 - Consecutive points are never farther apart than `--max-step`. That holds between any two frames
   too, since each starts and ends dark in the middle of the field.
+- No lit move in a frame's points touches a zone, and this one is exact, rounding included. It
+  covers cutting, joining, ordering, coarsening, dropping and padding.
 - The beam is dark between unconnected strokes. Every lit move is on a straight line between two
   vertices of one kept stroke, or of a chain of kept strokes whose ends touch.
 - The beam takes no shortcuts, such as across the mouth of a U. Every lit move is on a straight line
@@ -83,7 +119,7 @@ Proved, for any strokes and settings, to within rounding to whole units. A frame
   tolerance of a line that's lit from end to end in its color.
 - Each stroke is either kept or dropped, and no kept stroke is less important than a dropped one.
 - Each dropped stroke has its own line in the frame's list of sacrifices, in the order in which they
-  were dropped. So does coarsening, and each shape that reading the SVG left out.
+  were dropped. So does coarsening, and each shape that reading the SVG left out or noted as cut.
 - A frame that fits drops nothing, and gets the finest tolerance at which it fits.
 - A frame that drops strokes has exactly the points that you'd get by deleting those strokes
   yourself. If you delete all but the last one listed, the drawing still doesn't fit.
@@ -100,12 +136,15 @@ Where those proofs stop:
 - A drawing "fits" if its points are within the budget at `--tolerance`, at twice that, and so on up
   to `--max-tolerance`. They're counted with the joins, order, chords, steps and repeats that
   laserize chooses. Other choices might take fewer, and that these are thrifty is only tested.
-- They start from strokes, in which a curve is already a run of short edges.
+- They start from strokes, in which a curve is already a run of short edges. All but the one about
+  zones start from the pieces that cutting has left.
 - They're about runs that finish. It isn't proved that laserize never crashes or hangs, and its
   indexes and arithmetic are checked as it runs.
 
 Only tested:
-- Reading SVG into strokes, and the command line into settings.
+- Reading SVG into strokes, and the command line and the zone file into settings.
+- That cutting takes nothing that's more than 8 units from every zone, that its pieces lie on the
+  stroke, and that the right shapes and zones are named.
 - That the beam repeats points at sharp corners, at ends and after jumps, and nowhere else.
 - That nothing is lit in a wrong color.
 - That equally important strokes otherwise go shortest figure first.
