@@ -1,7 +1,7 @@
 # Notes
 
 ## Open questions
-None.
+- Should a flip with `--zones` keep the same points and the same list? The ticket for `--flip-x` and `--flip-y` asks that of every flip, and doesn't mention zones. But a zone is a place in the room, given as in the saved points. Changing only the signs could put light in it, against rule 12, and leave a gap where there's no zone, against rule 13. So zones stay where they are, and it's the flipped picture that's cut, joined and coarsened around them. Its points and its list can differ from the unflipped ones, but only where a zone is in the way of one picture and not of the other. A designer who wants no differences can add each zone's mirror image to the file.
 
 ## Rules that must always hold
 1. No frame has more points than its budget.
@@ -17,8 +17,10 @@ None.
 11. A stroke that fits alone is never dropped while an equally important one that's too long is kept, nor listed before it.
 12. No lit move ever touches a zone, whatever the settings.
 13. Everything drawn on the page more than 8 units from every zone is still traced, within the frame's tolerance, or is listed as dropped or left out.
+14. A flipped picture is the drawing's mirror image, at the same size and in the same colors.
+15. A flip changes only the signs of a frame's points, and nothing in its list of sacrifices, unless a zone is in the way of one picture and not of the other.
 
-Zones cut strokes before a frame is fitted, so rules 4 to 11 are about the pieces that are left.
+Zones cut strokes before a frame is fitted, so rules 4 to 11 and 14 are about the pieces that are left. A flip never moves a zone, so rules 12 and 13 are about the picture as it's saved.
 
 ## Other rules
 - A stroke is one unbroken stretch of a shape. Each subpath is its own, and so is each piece that the page's edge or a zone cuts off, but a closed shape that loses one stretch stays one piece. The list calls those "part 2 of" the shape, counting only the pieces that are left.
