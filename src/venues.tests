@@ -25,11 +25,12 @@ pub fn Patch.zone(self, name: Str, scale: Int = 1, middle: Position = geometry.h
   }
 }
 
+pub fn outline(zone: Zone) -> List<Position> { positions(zone.corners.map(at => (at.x, at.y))) }
+
 // It's 0 just if the line touches the zone.
 pub fn distance(zone: Zone, from: Position, to: Position) -> F64 {
-  edges = List.filled_by(zone.corners.size, i => {
-    (zone.corners[i], zone.corners[(i + 1) % zone.corners.size])
-  })
+  corners = outline(zone)
+  edges = List.filled_by(corners.size, i => (corners[i], corners[(i + 1) % corners.size]))
 
   hands = edges.map(((a, b)) => hand(a, b, from))
   if not hands.has(1) or not hands.has(-1) { return 0.0 }

@@ -1,12 +1,13 @@
 import ./samples { positions }
+import ./venues { outline }
 
 test "a file gives its zones in order, without its comments and blank lines" {
   lines = ["# Town hall", "crowd -32768,-32768 32767,-12000", "", " \t", " Cam_2-b\t0,0  9,0 0,9 "]
   found = parse(each("", "\u{feff}") + lines.join(each("\n", "\r\n")))
   expect found.map(zone => zone.name) == ["crowd", "Cam_2-b"]
-  expect found[0].corners
+  expect outline(found[0])
     == positions([(-32768, -32768), (32767, -32768), (32767, -12000), (-32768, -12000)])
-  expect found[1].corners == positions([(0, 0), (9, 0), (0, 9)])
+  expect outline(found[1]) == positions([(0, 0), (9, 0), (0, 9)])
 }
 
 test "a mistake is refused with its line" {

@@ -1,4 +1,5 @@
 // The places that light must never reach, and whether a line keeps out of them.
+import ./flipping { Flip }
 import ./geometry { Position }
 import ./stepping { is_on_line }
 
@@ -15,9 +16,14 @@ pub type Zone {
   claim every corner in @corners { is_inside(corner, @bounds) }
 
 // The rectangle around a zone, which settles most questions quickly.
-type Bounds { low: Position, high: Position }
+type Bounds { low: Corner, high: Corner }
 
-pub type Corners = List<Position> where it.size >= 3
+// A zone may reach -32768, so its mirror image may reach a unit outside the field.
+pub data Corner { x: Reach, y: Reach }
+pub type Reach = Int where -32768 <= it <= 32768
+
+pub type Corners = List<Corner> where it.size >= 3
+pub type Outline = List<Position> where it.size >= 3
 
 pub table Flaw | words: Str {
   no_area      | "has no area"
@@ -59,8 +65,10 @@ pub spec fn is_apart(a: Position, b: Position, zone: Zone, margin: Int) -> Bool 
   }
 }
 
-spec fn has_behind(side: Side, corners: [Position]) -> Bool {
-  every corner in corners { lead(corner, side, 0) <= 0 }
+spec fn has_behind(side: Side, corners: [Corner]) -> Bool {
+  every corner in corners {
+    side.outward.x * corner.x + side.outward.y * corner.y <= side.top
+  }
 }
 
 spec fn lead(at: Position, side: Side, margin: Int) -> Int {
@@ -68,7 +76,7 @@ spec fn lead(at: Position, side: Side, margin: Int) -> Int {
   x * at.x + y * at.y - side.top - margin * (x.abs() + y.abs())
 }
 
-spec fn is_inside(at: Position, bounds: Bounds) -> Bool {
+spec fn is_inside(at: Corner, bounds: Bounds) -> Bool {
   bounds.low.x <= at.x <= bounds.high.x and bounds.low.y <= at.y <= bounds.high.y
 }
 
@@ -115,11 +123,14 @@ spec fn leads_after(steps: Int, count: Int, at_start: Int, at_end: Int) -> Bool 
   (count - steps) * at_start + steps * at_end > 0
 }
 
-// The corners go round it, either way.
-pub fn Zone.polygon(name: Str, corners: Corners) -> Zone {
-  claim if succeeds { result.corners == corners }
+// The outline goes round it, either way.
+pub fn Zone.polygon(name: Str, outline: Outline) -> Zone {
+  claim if succeeds {
+    result.corners == outline.map(at => Corner { x: at.x, y: at.y })
+  }
 
-  directions = copy axes[..] + outward_directions(corners)
+  corners: Corners = outline.map(at => Corner { x: at.x, y: at.y })
+  directions = copy axes[..] + outward_directions(outline)
   sides = directions.map(outward => Side.facing(outward, corners))
   Zone { name, corners, sides, bounds: Bounds.around(corners) }
 }
@@ -127,6 +138,12 @@ pub fn Zone.polygon(name: Str, corners: Corners) -> Zone {
 pub fn Zone.rectangle(name: Str, corner: Position, opposite: Position) -> Zone {
   (beside, above) = (Position { ..corner, x: opposite.x }, Position { ..corner, y: opposite.y })
   Zone.polygon(name, [corner, beside, opposite, above])
+}
+
+pub fn Zone.flipped(self, flip: Flip) -> Zone {
+  corners = @corners.map(corner => corner.flipped(flip))
+  sides = @sides.map(side => Side { ..side, outward: side.outward.flipped(flip) })
+  Zone { name: @name, corners, sides, bounds: @bounds.flipped(flip) }
 }
 
 // Whether the beam can be lit from one position to the other.
@@ -173,11 +190,19 @@ fn Bounds.around(corners: Corners) -> Bounds {
 
   var low = corners[0], high = corners[0]
   for at in corners {
-    low = Position { x: min(low.x, at.x), y: min(low.y, at.y) }
-    high = Position { x: max(high.x, at.x), y: max(high.y, at.y) }
+    low = Corner { x: min(low.x, at.x), y: min(low.y, at.y) }
+    high = Corner { x: max(high.x, at.x), y: max(high.y, at.y) }
   }
 
   Bounds { low, high }
+}
+
+fn Bounds.flipped(self, flip: Flip) -> Bounds {
+  (a, b) = (@low.flipped(flip), @high.flipped(flip))
+  Bounds {
+    low: Corner { x: min(a.x, b.x), y: min(a.y, b.y) },
+    high: Corner { x: max(a.x, b.x), y: max(a.y, b.y) },
+  }
 }
 
 fn Bounds.are_missed_by(self, from: Position, to: Position, margin: Margin) -> Bool {
@@ -190,8 +215,8 @@ fn Bounds.are_missed_by(self, from: Position, to: Position, margin: Margin) -> B
 fn Side.facing(outward: Direction, corners: Corners) -> Side {
   claim has_behind(result, corners) and result.outward == outward
 
-  var top = outward.height_of(corners[0])
-  for corner in corners { top = max(top, outward.height_of(corner)) }
+  var top = outward.height_of(corners[0].x, corners[0].y)
+  for corner in corners { top = max(top, outward.height_of(corner.x, corner.y)) }
   Side { outward, top }
 }
 
@@ -203,11 +228,11 @@ fn Side.keeps_off(self, from: Position, to: Position, margin: Margin) -> Bool {
 fn Side.room_at(self, at: Position, margin: Margin) -> Int {
   claim result == lead(at, self, margin)
 
-  @outward.height_of(at) - @top - margin * (@outward.x.abs() + @outward.y.abs())
+  @outward.height_of(at.x, at.y) - @top - margin * (@outward.x.abs() + @outward.y.abs())
 }
 
 // Returns a direction for each straight side. Fails unless the corners go once round a convex area.
-fn outward_directions(corners: Corners) -> List<Direction> {
+fn outward_directions(corners: Outline) -> List<Direction> {
   edges = List
     .filled_by(corners.size, i => {
       Direction.between(corners[i], corners[(i + 1) % corners.size])
@@ -227,6 +252,12 @@ fn outward_directions(corners: Corners) -> List<Direction> {
   turns.map(((edge, _)) => if lefts > 0 { edge.right() } else { edge.left() })
 }
 
+fn Corner.flipped(self, flip: Flip) -> Corner { Corner { x: flip.of_x(@x), y: flip.of_y(@y) } }
+
+fn Direction.flipped(self, flip: Flip) -> Direction {
+  Direction { x: flip.of_x(@x), y: flip.of_y(@y) }
+}
+
 fn Direction.between(from: Position, to: Position) -> Direction {
   Direction { x: to.x - from.x, y: to.y - from.y }
 }
@@ -235,4 +266,4 @@ fn Direction.left(self) -> Direction { Direction { x: -@y, y: @x } }
 fn Direction.right(self) -> Direction { Direction { x: @y, y: -@x } }
 fn Direction.dot(self, other: Direction) -> Int { @x * other.x + @y * other.y }
 fn Direction.cross(self, other: Direction) -> Int { @x * other.y - @y * other.x }
-fn Direction.height_of(self, at: Position) -> Height { @x * at.x + @y * at.y }
+fn Direction.height_of(self, x: Reach, y: Reach) -> Height { @x * x + @y * y }

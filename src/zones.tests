@@ -64,3 +64,28 @@ test "a line misses a zone just if it keeps its distance" (
     }
   }
 }
+
+test "a flipped zone stops the flipped lines that it stopped, as far along" (
+  patch: Patch,
+  ends: [(Offset, Offset); 2],
+  flip: Flip,
+) {
+  scale = each(1, 7, 1092)
+  zone = patch.zone("zone", scale) else return
+  mirrored = zone.flipped(flip)
+  expect mirrored.flipped(flip) == zone
+
+  line = positions(ends.map(((x, y)) => (scale * x, scale * y)))
+  (from, to) = (flip.of(line[0]), flip.of(line[1]))
+  for margin in 0..=2 {
+    expect mirrored.is_missed_by(from, to, margin) == zone.is_missed_by(line[0], line[1], margin)
+    expect mirrored.steps_before(from, to, 999, margin)
+      == zone.steps_before(line[0], line[1], 999, margin)
+  }
+}
+
+test "a zone that reaches -32768 keeps its exact shape when it's flipped" {
+  sliver = Zone.polygon("sliver", positions([(-32768, -32768), (-32767, -32768), (-32768, 0)]))
+  expect sliver.flipped(Flip { x: true, y: true }).corners.map(at => (at.x, at.y))
+    == [(32768, 32768), (32767, 32768), (32768, 0)]
+}
