@@ -7,6 +7,7 @@ import io
 import printf
 import system
 import ./fitting
+import ./flipping { Flip }
 import ./formats { Format }
 import ./options { Options }
 import ./planning { Settings, stays_out }
@@ -36,19 +37,22 @@ fn read_zones(given: Options) -> List<Zone> {
   venue
 }
 
-fn convert(file: cli.File, settings: Settings, pads: Bool) -> Converted {
+fn convert(file: cli.File, settings: Settings, flip: Flip, pads: Bool) -> Converted {
   claim if succeeds { result.frame.projector == settings.projector }
   claim if succeeds and pads { result.frame.points.size == settings.projector.budget }
   claim if succeeds { stays_out(result.frame.points, settings.projector.zones) }
 
+  // The frame is flipped last, so that only its signs change. Zones are places in the room, so
+  // until then it keeps out of their mirror images, which the flip puts back where they belong.
+  mirrored = Settings { ..settings, projector: settings.projector.flipped(flip) }
   text = io.read_text(file.path())
-  found = document.read(text, settings.projector.zones) catch problem {
+  found = document.read(text, mirrored.projector.zones) catch problem {
     fail BadDrawing { message: "{file.text()}:{problem.line}: {problem.message}" }
   }
 
-  fitted = fitting.fit(found.strokes, settings)
+  fitted = fitting.fit(found.strokes, mirrored)
   losses = sacrifices.list(found.omissions, found.cuts, fitted)
-  var frame = fitted.plan.frame
+  var frame = fitted.plan.frame.flipped(flip)
   if pads { frame.pad() }
   Converted { frame, losses }
 }
@@ -61,7 +65,7 @@ fn save_show(given: Options, format: Format) -> List<Text> {
   io.save_or_print(given.out.path(), add => {
     add(format.opening())
     for batch in given.frames.chunks(batch_size) {
-      for converted in cores.map(batch, file => convert(file, settings, pads)) {
+      for converted in cores.map(batch, file => convert(file, settings, given.flip(), pads)) {
         title = "frame {index + 1} ({given.frames[index].text()})"
         add(format.section(converted.frame, u16(index), u16(count), title, converted.losses))
         for loss in converted.losses { report.push("{title}: {loss}") }

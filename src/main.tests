@@ -387,16 +387,19 @@ const town_hall = """
   balcony 12000,9000 32767,15000 32767,22000 12000,14000
   """
 
-// One unit of these pages is one of the field's. Their shapes have a line each, from line 2 on.
+// One unit of this page is one of the field's. The shapes have a line each, from line 2 on.
+fn write_field(name: Str, shapes: [Text]) {
+  write_file(
+    name,
+    "<svg viewBox='-32767 -32767 65534 65534' stroke='red'>\n{shapes.join("\n")}</svg>",
+  )
+}
+
 // Returns what's printed, once it's checked that no lit move in the saved show touches a zone.
 fn kept_out(venue: Str, options: Str, first: [Text], second: [Text] = []) -> Text {
   write_file("venue.txt", venue)
-  for (name, shapes) in [("a.svg", first), ("b.svg", second)] {
-    write_file(
-      name,
-      "<svg viewBox='-32767 -32767 65534 65534' stroke='red'>\n{shapes.join("\n")}</svg>",
-    )
-  }
+  write_field("a.svg", first)
+  write_field("b.svg", second)
 
   frames = if second.is_empty() { "a.svg" } else { "a.svg b.svg" }
   result = run_command("{frames} --zones venue.txt {options} -o show.csv")
@@ -569,5 +572,116 @@ test "a preview shows each zone and its name in every frame, under the light" wi
       expect backdrop.contains(">crowd</text>") and backdrop.contains(">balcony</text>")
       expect picture.contains("Shaded zones get no light: crowd, balcony")
     }
+  })
+}
+
+const ell = "<path id='ell' d='M1000 -2000H9000V-5000'/>"
+
+// Each way to flip, with what it multiplies x and y by.
+const flips: List<(Text, Int, Int)> = [
+  ("--flip-x", -1, 1),
+  ("--flip-y", 1, -1),
+  ("--flip-y --flip-x", -1, -1),
+  ("--flip-x --flip-x", -1, 1),
+  ("--flip-y --flip-y", 1, -1),
+]
+
+// Returns what's printed, once it's checked that each flip prints the same and only changes signs.
+fn same_when_flipped(arguments: Str) -> Text {
+  plain = run_command("{arguments} -o plain.csv")
+  expect plain.exit_code == 0
+  rows = (read_file("plain.csv") else panic("it was saved")).lines().map(row => copy row)
+
+  for (switches, across, up) in flips {
+    var expected = "{rows[0]}\n"
+    for row in rows[1..] {
+      [frame, x, y, lit, red, green, blue] =
+        row.split(',').filter_map(cell => cell.to_int()) else panic("it's a point")
+      expected.add("{frame},{across * x},{up * y},{lit},{red},{green},{blue}\n")
+    }
+
+    expect run_command("{switches} {arguments} -o flipped.csv") == plain
+    expect read_file("flipped.csv") == expected
+  }
+
+  plain.stdout
+}
+
+test "a flipped L is lit through its mirrored corners, in each kind of file" with scenarios {
+  with_tool(() => {
+    write_field("a.svg", [ell])
+    (switches, across, up) = flips[each(0..3)]
+    for format in ["csv", "ild", "html"] {
+      expect run_command("a.svg {switches} --budget 100 --max-step 1500 -o show.{format}")
+        == CommandResult { stdout: "1 frame, 0 with sacrifices\n" }
+    }
+
+    rows = read_file("show.csv") else panic("it was saved")
+    records = read_file_bytes("show.ild") else panic("it was saved")
+    page = read_file("show.html") else panic("it was saved")
+    for (x, y) in [(1000, 2000), (9000, 2000), (9000, 5000)].map(((x, y)) => (across * x, up * y)) {
+      expect rows.contains("\n1,{x},{y},1,255,0,0\n")
+      expect records[32..].chunks(8).any(record => {
+        record == concat([u16.wrap(x).be_bytes(), u16.wrap(y).be_bytes(), [0, 0, 0, 255]])
+      })
+
+      expect page.contains("M{x},{-y}z")  // A page's y grows downward.
+    }
+
+    // Nothing turns the picture as a whole, which would turn its words too.
+    expect not page.contains("transform") and not page.contains("-0")
+  })
+}
+
+test "a flip changes no frame's sacrifices, and only the signs of its points" with scenarios {
+  with_tool(() => {
+    write_field("a.svg", [ell])
+    write_field("b.svg", [
+      path("logo", 1, "M1000 -2000H9000V-5000"),
+      "<path id='spark' stroke='lime' d='M-30000 25000h2000'/>",
+      "<text id='title'>Hello</text>",
+    ])
+
+    write_field("c.svg", [])
+    expect same_when_flipped("a.svg b.svg c.svg --budget 60 --max-step 1500") == """
+      frame 2 (b.svg): left out text #title on line 4: it has to be converted to paths
+      frame 2 (b.svg): dropped path #spark on line 3, of importance 0
+      3 frames, 1 with sacrifices
+
+      """
+  })
+}
+
+test "a flipped curve is coarsened to the same points" with scenarios {
+  with_tool(() => {
+    write_field("a.svg", ["<circle id='sun' cx='7000' cy='-4000' r='12000'/>"])
+    expect same_when_flipped("a.svg --budget 40 --max-step 20000 --no-padding") == """
+      frame 1 (a.svg): coarsened curves by up to 128 units
+      1 frame, 1 with sacrifices
+
+      """
+  })
+}
+
+test "a line that runs off the page can be flipped" with scenarios {
+  with_tool(() => {
+    write_file(
+      "a.svg",
+      "<svg viewBox='0 0 200 100' stroke='blue'><path d='M-50 20H100V50H250'/></svg>",
+    )
+
+    write_frame("b.svg", ["<path d='M-9e9 -9e9L9e9 9e9'/>"])
+    expect same_when_flipped("a.svg b.svg --budget 200 --max-step 1500")
+      == "2 frames, 0 with sacrifices\n"
+  })
+}
+
+test "the flips are in the help, and take no value" with scenarios {
+  with_tool(() => {
+    switch = each("--flip-x", "--flip-y")
+    expect run_command("--help").stdout.contains("  {switch}  ")
+    result = run_command("tick.svg {switch}=yes {limits} -o old.ild")
+    expect result.exit_code == 2 and result.stdout == "" and result.stderr.contains(switch)
+    expect read_file("old.ild") == "old"
   })
 }

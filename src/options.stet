@@ -1,6 +1,7 @@
 // The command line.
 import cli
 import ./coarsening { Detail, Tolerance }
+import ./flipping { Flip }
 import ./ilda
 import ./joining { Gap }
 import ./planning { Settings }
@@ -24,6 +25,8 @@ pub data Options {
   corner_dwell: Dwell = projector.default_dwell,  // lit repeats at a sharp corner or a line's end
   jump_dwell: Dwell = projector.default_dwell,  // dark repeats after a jump
   no_padding: Bool,  // don't fill frames up to the budget with dark points
+  flip_x: Bool,  // swap left and right, as for a rear screen (zones stay where they are)
+  flip_y: Bool,  // swap top and bottom (give both for a projector that hangs upside down)
 } where tolerance <= max_tolerance, "--tolerance is above --max-tolerance"
 
 pub Options is cli.Cli {
@@ -34,6 +37,8 @@ pub type Frames = List<cli.File> where 1 <= it.size <= ilda.max_frames
 
 // Any other option takes its last value, but here that would silently lose the first file's zones.
 pub type ZoneFiles = List<cli.File> where it.size <= 1, "can only be given once"
+
+pub fn Options.flip(self) -> Flip { Flip { x: @flip_x, y: @flip_y } }
 
 pub fn Options.settings(self, venue: [Zone]) -> Settings {
   Settings {

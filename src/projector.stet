@@ -1,4 +1,5 @@
 // What a projector can do, where it mustn't shine, and how much its mirrors need to settle.
+import ./flipping { Flip }
 import ./stepping { StepLimit }
 import ./zones { Zone }
 
@@ -17,6 +18,10 @@ pub data Projector {
   corner_dwell: Dwell = default_dwell,  // lit repeats at a sharp corner, and at a figure's end
   jump_dwell: Dwell = default_dwell,    // dark repeats before the beam comes on
   zones: List<Zone> = [],
+}
+
+pub fn Projector.flipped(self, flip: Flip) -> Projector {
+  Projector { ..self, zones: @zones.map(zone => zone.flipped(flip)) }
 }
 
 pub fn Projector.is_sharp(self, turn_degrees: F64) -> Bool { turn_degrees >= F64(@corner_angle) }

@@ -1,6 +1,7 @@
 // Turns figures into the points that a projector follows. Only this module can make a Frame.
 import colors { Color }
 import ./drawing { Figure }
+import ./flipping { Flip }
 import ./geometry { Position, home, is_within }
 import ./joining { Gap }
 import ./projector { Dwell, Projector }
@@ -189,6 +190,14 @@ pub fn Frame.pad(edit self) {
   claim every i in old @points.size..@points.size { @points[i] == at_rest }
 
   @points.grow_to(@projector.budget, at_rest)
+}
+
+// Mirrors the points, along with the zones that they keep out of.
+pub fn Frame.flipped(self, flip: Flip) -> Frame {
+  Frame {
+    points: @points.map(point => Point { ..point, at: flip.of(point.at) }),
+    projector: @projector.flipped(flip),
+  }
 }
 
 // What holds of a frame's points while they're being traced.
