@@ -685,3 +685,76 @@ test "the flips are in the help, and take no value" with scenarios {
     expect read_file("old.ild") == "old"
   })
 }
+
+test "a picture that's flipped into a zone is cut, and one flipped out is whole" with scenarios {
+  with_tool(() => {
+    shapes = [path("star", 0, "M-20000 -20000h3000"), path("spark", 0, "M0 20000h3000")]
+    expect kept_out(town_hall, "--flip-y --budget 300 --max-step 1500", shapes) == """
+      frame 1 (a.svg): removed path #star on line 2, to keep out of crowd
+      1 frame, 1 with sacrifices
+
+      """
+    rows = read_file("show.csv") else panic("it was saved")
+    expect rows.contains("\n1,0,20000,1,") and rows.contains("\n1,3000,20000,1,")
+
+    rails = [path("left", 0, "M-9000 -11000H-15000"), path("right", 0, "M9000 -11000H15000")]
+    expect kept_out(town_hall, "--flip-x --budget 300 --max-step 1500", rails) == """
+      frame 1 (a.svg): cut path #left on line 2, to keep out of balcony
+      1 frame, 1 with sacrifices
+
+      """
+  })
+}
+
+test "a flipped picture isn't joined or coarsened across a zone" with scenarios {
+  with_tool(() => {
+    dashes = [path("left", 0, "M1000 -9000H8500"), path("right", 0, "M9500 -9000H15000")]
+    options = "--flip-x --flip-y --budget 500 --max-step 3000"
+    expect kept_out("pole -9050,-32768 -8950,0", "{options} --join-gap 1500", dashes)
+      == "1 frame, 0 with sacrifices\n"
+
+    ring = "<circle cx='9000' cy='-9000' r='5000'/>"
+    coarse = "--tolerance 2000 --max-tolerance 2000"
+    expect kept_out("camera -12500,-12500 -5500,-5500", "{options} {coarse}", [ring])
+      == "1 frame, 0 with sacrifices\n"
+  })
+}
+
+test "a flipped picture keeps out of a zone at the field's very edge" with scenarios {
+  with_tool(() => {
+    wall = "wall -32768,-32768 -32767,-32768 -32768,32767"
+    expect kept_out(wall, "--flip-x --budget 300 --max-step 1500", [path("beam", 0, "M0 0H40000")])
+      == """
+        frame 1 (a.svg): cut path #beam on line 2, to keep out of wall
+        1 frame, 1 with sacrifices
+
+        """
+  })
+}
+
+test "zones that miss both pictures, or cut them alike, change only signs" with scenarios {
+  with_tool(() => {
+    write_file("venue.txt", "band -32768,-3000 32767,3000\ncamera 20000,20000 21000,22000")
+    write_field("a.svg", [ell, "<circle id='sun' cx='7000' cy='-4000' r='12000'/>"])
+    expect same_when_flipped("a.svg --zones venue.txt --budget 300 --max-step 1500") == """
+      frame 1 (a.svg): cut path #ell on line 2, to keep out of band
+      frame 1 (a.svg): cut circle #sun on line 3, to keep out of band
+      1 frame, 1 with sacrifices
+
+      """
+  })
+}
+
+test "a flipped preview shows the zones and their names where they are" with scenarios {
+  with_tool(() => {
+    write_file("venue.txt", town_hall)
+    backdrops = ["", "--flip-x", "--flip-y"].map(switch => {
+      expect run_command("tick.svg --zones venue.txt {limits} -o show.html {switch}").exit_code == 0
+      page = read_file("show.html") else panic("it was saved")
+      copy page.cut_text("<path").0
+    })
+
+    expect backdrops[0].contains(">balcony</text>")
+    expect backdrops.all(backdrop => backdrop == backdrops[0])
+  })
+}

@@ -6,10 +6,10 @@ import random
 import subprocess
 
 
-def convert(shapes, budget, frames=1, zones=()):
+def convert(shapes, budget, frames=1, zones=(), switches=()):
     with open("a", "w") as file:
         file.write(f'<svg viewBox="0 0 1000 1000" stroke="red">{"".join(shapes)}</svg>')
-    limits = ["--budget", str(budget), "--max-step", "1000"]
+    limits = ["--budget", str(budget), "--max-step", "1000", *switches]
     if zones:
         with open("venue", "w") as file:
             file.writelines(f"zone-{i} {corners}\n" for i, corners in enumerate(zones))
@@ -47,3 +47,5 @@ spots = [(x, y) for x in [-24000, -8000, 8000, 24000] for y in [-20000, 0, 20000
 venue = ["-1,-32768 1,32767"] + [f"{x - 4000},{y} {x},{y + 5000} {x + 4000},{y}" for x, y in spots]
 for drawing in [rays, curves]:
     convert(drawing, budget=65535, zones=venue)
+
+convert(scattered, budget=65535, zones=venue, switches=["--flip-x", "--flip-y"])

@@ -9,6 +9,8 @@ import subprocess
 
 REACH = 32767
 ROUNDING = 3
+UNFLIPPED = ("", "1")
+FLIPS = [("--flip-x", "-1 1"), ("--flip-y", "1 -1"), ("--flip-x --flip-y", "-1")]
 
 
 def cross(a, b):
@@ -110,10 +112,17 @@ def check_frame(points, shapes, zones, report, fine):
                 assert any(distance_to_line(at, a, b) <= tolerance + ROUNDING for a, b in own)
 
 
-def check_show(zones, drawings, budget, step, fine, gap):
+def check_show(zones, drawings, flip, budget, step, fine, gap):
+    """Each file has its shapes' mirror image, so the flip has to bring them back to the zones."""
+    switches, scale = flip
     names = [f"{index}.svg" for index in range(len(drawings))]
+    for name, shapes in zip(names, drawings):
+        with open(name, "w") as file:
+            body = f'<g transform="scale({scale})">{"".join(shape.svg for shape in shapes)}</g>'
+            file.write(f'<svg viewBox="{-REACH} {-REACH} {2 * REACH} {2 * REACH}">{body}</svg>')
+
     options = f"--budget {budget} --max-step {step} --tolerance {fine} --max-tolerance 2000"
-    options += f" --join-gap {gap} --zones venue.txt -o show.csv"
+    options += f" --join-gap {gap} --zones venue.txt {switches} -o show.csv"
     command = [os.environ["PROGRAM"], *names, *options.split()]
     report = subprocess.check_output(command, text=True).splitlines()
 
@@ -130,15 +139,12 @@ def check_show(zones, drawings, budget, step, fine, gap):
 
 
 random.seed(1)
-for _ in range(10):
+for turn in range(10):
     zones = [Zone(f"z{number}") for number in range(random.randint(1, 6))]
     drawings = [[Shape(number, zones) for number in range(6)] for _ in range(8)]
     with open("venue.txt", "w") as file:
         file.write("\n".join(zone.line() for zone in zones))
-    for index, shapes in enumerate(drawings):
-        with open(f"{index}.svg", "w") as file:
-            body = "".join(shape.svg for shape in shapes)
-            file.write(f'<svg viewBox="{-REACH} {-REACH} {2 * REACH} {2 * REACH}">{body}</svg>')
 
     for settings in [(2000, 47, 1, 0), (200, 700, 16, 16), (300, 100_000, 2000, 3000)]:
-        check_show(zones, drawings, *settings)
+        for flip in [UNFLIPPED, FLIPS[turn % len(FLIPS)]]:
+            check_show(zones, drawings, flip, *settings)
