@@ -4,6 +4,11 @@ import ./geometry { Position }
 // `x` swaps left and right, and `y` swaps top and bottom.
 pub data Flip { x: Bool = false, y: Bool = false }
 
+pub spec fn is_image_of(image: Position, at: Position, flip: Flip) -> Bool {
+  image.x == (if flip.x { -1 } else { 1 }) * at.x
+    and image.y == (if flip.y { -1 } else { 1 }) * at.y
+}
+
 pub fn Flip.of_x(self, x: Int) -> Int {
   if @x { -x } else { x }
 }

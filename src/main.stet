@@ -11,6 +11,7 @@ import ./flipping { Flip }
 import ./formats { Format }
 import ./options { Options }
 import ./planning { Settings, stays_out }
+import ./projector
 import ./sacrifices
 import ./svg/document
 import ./tracing { Frame }
@@ -53,6 +54,10 @@ fn convert(file: cli.File, settings: Settings, flip: Flip, pads: Bool) -> Conver
   fitted = fitting.fit(found.strokes, mirrored)
   losses = sacrifices.list(found.omissions, found.cuts, fitted)
   var frame = fitted.plan.frame.flipped(flip)
+  proof projector.flips_back(settings.projector, flip)
+  proof planning.mirror_image_stays_out(
+    frame.points, fitted.plan.frame.points, settings.projector, flip,
+  )
   if pads { frame.pad() }
   Converted { frame, losses }
 }

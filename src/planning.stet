@@ -4,12 +4,15 @@ import ./coarsening { Detail, Tolerance, hugs, is_outline_of, outlines_of }
 import ./drawing {
   Figure, Stroke, Vertex, are_clear, holds_stroke, is_clear_figure, is_same_shape, vertex_of,
 }
+import ./flipping { Flip }
 import ./geometry { Position, is_near }
 import ./joining { Gap, are_connected, follows_strokes, is_connected }
 import ./ordering
 import ./projector { Projector }
 import ./stepping { is_on_line }
-import ./tracing { Frame, Point, draws, is_along, is_lit_only_along, lights, points_needed }
+import ./tracing {
+  Frame, Point, draws, is_along, is_lit_only_along, is_mirror_image, lights, points_needed,
+}
 import ./zones { Zone, is_apart, is_clear }
 
 part proofs/planning

@@ -25,3 +25,11 @@ pub fn Projector.flipped(self, flip: Flip) -> Projector {
 }
 
 pub fn Projector.is_sharp(self, turn_degrees: F64) -> Bool { turn_degrees >= F64(@corner_angle) }
+
+pub proof fn flips_back(projector: Projector, flip: Flip) {
+  claim projector.flipped(flip).flipped(flip) == projector
+
+  prove every zone in projector.zones { zone.flipped(flip).flipped(flip) == zone } by {
+    zones.zone_flips_back(zone, flip)
+  }
+}

@@ -1,7 +1,7 @@
 // Turns figures into the points that a projector follows. Only this module can make a Frame.
 import colors { Color }
 import ./drawing { Figure }
-import ./flipping { Flip }
+import ./flipping { Flip, is_image_of }
 import ./geometry { Position, home, is_within }
 import ./joining { Gap }
 import ./projector { Dwell, Projector }
@@ -76,6 +76,13 @@ pub spec fn draws_edge(points: [Point], figure: Figure, end: Int) -> Bool {
   0 <= end < figure.size
     and ((end > 0 and figure[end - 1].at == figure[end].at)
       or lights(points, figure[max(end - 1, 0)].at, figure[end].at, figure[end].color))
+}
+
+// Whether the points are the same ones, in the same order and colors, but for the flip's signs.
+pub spec fn is_mirror_image(image: [Point], points: [Point], flip: Flip) -> Bool {
+  image.size == points.size and every i in 0..points.size {
+    image[i].beam == points[i].beam and is_image_of(image[i].at, points[i].at, flip)
+  }
 }
 
 // The limit also holds from one frame to the next, and when a frame repeats.
@@ -194,6 +201,9 @@ pub fn Frame.pad(edit self) {
 
 // Mirrors the points, along with the zones that they keep out of.
 pub fn Frame.flipped(self, flip: Flip) -> Frame {
+  claim is_mirror_image(result.points, @points, flip)
+  claim result.projector == @projector.flipped(flip)
+
   Frame {
     points: @points.map(point => Point { ..point, at: flip.of(point.at) }),
     projector: @projector.flipped(flip),

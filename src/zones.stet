@@ -1,5 +1,5 @@
 // The places that light must never reach, and whether a line keeps out of them.
-import ./flipping { Flip }
+import ./flipping { Flip, is_image_of }
 import ./geometry { Position }
 import ./stepping { is_on_line }
 

@@ -317,3 +317,31 @@ proof fn move_along_clear_figures_keeps_out(
     zones.rounded_move_keeps_out(a, b, figure[max(end - 1, 0)].at, figure[end].at, venue)
   }
 }
+
+// Points that keep out of the zones' mirror images keep out of the zones once they're flipped.
+pub proof fn mirror_image_stays_out(
+  image: [Point],
+  points: [Point],
+  projector: Projector,
+  flip: Flip,
+) {
+  require is_mirror_image(image, points, flip), stays_out(points, projector.flipped(flip).zones)
+  claim stays_out(image, projector.zones)
+
+  prove every i in 1..points.size {
+    every k in 0..projector.zones.size {
+      if points[i].beam is not none {
+        is_apart(image[i - 1].at, image[i].at, projector.zones[k], 0)
+      }
+    }
+  } by {
+    zones.images_are_apart(
+      image[i - 1].at,
+      image[i].at,
+      points[i - 1].at,
+      points[i].at,
+      projector.zones[k],
+      flip,
+    )
+  }
+}

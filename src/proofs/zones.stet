@@ -142,3 +142,33 @@ pub proof fn steps_count_from_either_end(
     }
   }
 }
+
+pub proof fn zone_flips_back(zone: Zone, flip: Flip) {
+  claim zone.flipped(flip).flipped(flip) == zone
+
+  prove is_inside(zone.corners[0], zone.bounds)
+}
+
+// The mirror image of the side that parts a move from a zone parts their mirror images.
+pub proof fn images_are_apart(
+  image_a: Position,
+  image_b: Position,
+  a: Position,
+  b: Position,
+  zone: Zone,
+  flip: Flip,
+) {
+  require is_image_of(image_a, a, flip), is_image_of(image_b, b, flip)
+  require is_apart(a, b, zone.flipped(flip), 0)
+  claim is_apart(image_a, image_b, zone, 0)
+
+  prove every side: Side {
+    if has_behind(side, zone.flipped(flip).corners)
+        and lead(a, side, 0) > 0
+        and lead(b, side, 0) > 0 {
+      is_apart(image_a, image_b, zone, 0)
+    }
+  } by {
+    side_parts(Side { ..side, outward: side.outward.flipped(flip) }, image_a, image_b, zone, 0)
+  }
+}
