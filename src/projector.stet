@@ -29,7 +29,5 @@ pub fn Projector.is_sharp(self, turn_degrees: F64) -> Bool { turn_degrees >= F64
 pub proof fn flips_back(projector: Projector, flip: Flip) {
   claim projector.flipped(flip).flipped(flip) == projector
 
-  prove every zone in projector.zones { zone.flipped(flip).flipped(flip) == zone } by {
-    zones.zone_flips_back(zone, flip)
-  }
+  prove every zone in projector.zones { zone.flipped(flip).flipped(flip) == zone }
 }

@@ -143,12 +143,6 @@ pub proof fn steps_count_from_either_end(
   }
 }
 
-pub proof fn zone_flips_back(zone: Zone, flip: Flip) {
-  claim zone.flipped(flip).flipped(flip) == zone
-
-  prove is_inside(zone.corners[0], zone.bounds)
-}
-
 // The mirror image of the side that parts a move from a zone parts their mirror images.
 pub proof fn images_are_apart(
   image_a: Position,
