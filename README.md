@@ -23,6 +23,10 @@ Build it with `stet build`, which writes tmp/main.
 - `-o` saves an `.ild` file (ILDA format 5), a `.csv` file with a row for each point, or an `.html`
   page that shows each frame's points, dark jumps and sacrifices.
 - `--zones` names the places that light must never reach, as described below.
+- `--flip-x` swaps left and right, as for a rear screen, so a point at x,y is saved at -x,y.
+  `--flip-y` swaps top and bottom, so it's saved at x,-y. Together they turn the picture half round,
+  for a projector that hangs upside down. Only the signs change, in every frame and kind of file,
+  so a show needs no new tuning, unless zones are in its way.
 - `--help` lists the settings for tolerances, joins and dwells.
 
 The list names a shape by its `id` and line. One with no `id` also gets the column of its `<`,
@@ -63,6 +67,9 @@ that has no area or isn't convex, a file with no zones and a second `--zones` ar
 - The list says "removed" if nothing of a shape is left. It names each zone that the shape touches,
   and may name one that it misses by 8 units or less.
 - The preview shades each zone in every frame, with a dashed edge and its name.
+- **A flip doesn't move the zones,** so measure them with the projector mounted as it will be on the
+  night. It's the flipped picture that's kept out of them. Where a zone is in the way of only one
+  of the two pictures, flipping can change the points and the sacrifices, so read the list again.
 
 ## Drawing for it
 
@@ -110,7 +117,9 @@ Proved, for any strokes and settings, to within rounding to whole units. A frame
 - Consecutive points are never farther apart than `--max-step`. That holds between any two frames
   too, since each starts and ends dark in the middle of the field.
 - No lit move in a frame's points touches a zone, and this one is exact, rounding included. It
-  covers cutting, joining, ordering, coarsening, dropping and padding.
+  covers cutting, joining, ordering, coarsening, dropping, flipping and padding, and it's about the
+  zones as they were given.
+- Flipping a fitted frame changes just the signs asked for, and keeps its points' order and colors.
 - The beam is dark between unconnected strokes. Every lit move is on a straight line between two
   vertices of one kept stroke, or of a chain of kept strokes whose ends touch.
 - The beam takes no shortcuts, such as across the mouth of a U. Every lit move is on a straight line
@@ -138,6 +147,8 @@ Where those proofs stop:
   laserize chooses. Other choices might take fewer, and that these are thrifty is only tested.
 - They start from strokes, in which a curve is already a run of short edges. All but the one about
   zones start from the pieces that cutting has left.
+- With a flip, those about strokes and fitting are about the frame before its signs are changed,
+  which is fitted among the zones' mirror images.
 - They're about runs that finish. It isn't proved that laserize never crashes or hangs, and its
   indexes and arithmetic are checked as it runs.
 
@@ -147,6 +158,8 @@ Only tested:
   stroke, and that the right shapes and zones are named.
 - That the beam repeats points at sharp corners, at ends and after jumps, and nowhere else.
 - That nothing is lit in a wrong color.
+- That a whole run with a flip gives the same list and, but for the signs, the same points as one
+  without, if no zone is in the way of just one of them.
 - That equally important strokes otherwise go shortest figure first.
 - That touching strokes do get joined, and that ordering shortens dark travel. It isn't always the
   shortest possible.
