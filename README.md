@@ -110,58 +110,63 @@ since the file can't tell whether it shows. A `switch` is left out and listed, w
 
 ## What's proved, and what's tested
 
-Proved, for any strokes and settings, to within rounding to whole units. A frame's tolerance is
-`--tolerance`, or the distance that's listed if its curves were coarsened, which is never more than
-`--max-tolerance`.
-- No frame has more points than its budget, and a padded frame has exactly that many.
+The proofs start once a drawing has been read as strokes, and hold for any strokes and settings.
+- A *stroke* is one unbroken line, or each piece of it that the page's edge and the zones leave.
+  Its curves are already runs of short edges.
+- A *lit move* is the straight line to a lit point from the point before.
+- A drawing *fits* if its points are within the budget at `--tolerance`, or at twice that, and so on
+  up to `--max-tolerance`.
+- A *frame's tolerance* is `--tolerance`, or the distance that's listed if its curves were
+  coarsened. It's never more than `--max-tolerance`.
+
+Proved exactly, about the points:
+- No frame has more points than its budget, and a padded frame has just that many.
 - Consecutive points are never farther apart than `--max-step`. That holds between any two frames
   too, since each starts and ends dark in the middle of the field.
-- No lit move in a frame's points touches a zone, and this one is exact, rounding included. It
-  covers cutting, joining, ordering, coarsening, dropping, flipping and padding, and it's about the
-  zones as they were given.
-- Flipping a fitted frame changes just the signs asked for, and keeps its points' order and colors.
-- The beam is dark between unconnected strokes. Every lit move is on a straight line between two
-  vertices of one kept stroke, or of a chain of kept strokes whose ends touch.
-- The beam takes no shortcuts, such as across the mouth of a U. Every lit move is on a straight line
-  that stays within the frame's tolerance of a path along kept strokes and the gaps that join them.
-- Every kept stroke is drawn. Each of its edges, or the dot that it is, lies within the frame's
-  tolerance of a line that's lit from end to end in its color.
+- No lit move touches a zone that was read from the zone file, with or without a flip.
+- Flipping a frame's points changes just the signs asked for, and keeps their order and colors.
+- A frame's ILDA section holds its number of points, their positions and colors, and which of them
+  are dark.
+
+Proved about the picture, to within rounding to whole units:
+- The beam is dark between unconnected strokes. Every lit move runs between places on one kept
+  stroke, or on a chain of kept strokes whose ends are within `--join-gap`.
+- The beam takes no shortcuts, such as across the mouth of a U. Every lit move stays within the
+  frame's tolerance of the kept strokes and the gaps that join them.
+- All of every kept stroke is drawn, in its color, within the frame's tolerance.
+
+Proved about sacrifices:
 - Each stroke is either kept or dropped, and no kept stroke is less important than a dropped one.
-- Each dropped stroke has its own line in the frame's list of sacrifices, in the order in which they
-  were dropped. So does coarsening, and each shape that reading the SVG left out or noted as cut.
-- A frame that fits drops nothing, and gets the finest tolerance at which it fits.
+- Each dropped stroke has its own line in the list, in the order in which they were dropped.
+  Coarsening has a line too, and so does each shape that was found to be left out or cut.
+- A frame that fits drops nothing, and gets the finest of those tolerances at which it fits.
 - A frame that drops strokes has exactly the points that you'd get by deleting those strokes
   yourself. If you delete all but the last one listed, the drawing still doesn't fit.
 - For each of a frame's 20 highest importances, if the strokes of that importance and above fit by
-  themselves, none of them is dropped. If they fit without those of that importance that are too
-  long, none of the rest is dropped.
+  themselves, none of them is dropped. If they fit once that importance loses its strokes that are
+  too long, none of the rest is dropped.
 - A frame that has strokes goes dark only if each of its most important strokes is too long.
 - A stroke that fits alone is never dropped while an equally important one that's too long is kept,
   nor listed before it.
-- A frame's ILDA section holds exactly its number of points, their positions and colors, and which
-  of them are dark.
 
 Where those proofs stop:
-- A drawing "fits" if its points are within the budget at `--tolerance`, at twice that, and so on up
-  to `--max-tolerance`. They're counted with the joins, order, chords, steps and repeats that
-  laserize chooses. Other choices might take fewer, and that these are thrifty is only tested.
-- They start from strokes, in which a curve is already a run of short edges. All but the one about
-  zones start from the pieces that cutting has left.
-- With a flip, those about strokes and fitting are about the frame before its signs are changed,
-  which is fitted among the zones' mirror images.
+- Whether a drawing fits depends on how laserize joins, orders and traces it. Another way might take
+  fewer points, and that its way is thrifty is only tested.
+- The proofs about the picture and about sacrifices are of a frame before it's flipped.
 - They're about runs that finish. It isn't proved that laserize never crashes or hangs, and its
   indexes and arithmetic are checked as it runs.
 
 Only tested:
-- Reading SVG into strokes, and the command line and the zone file into settings.
+- Reading SVG into strokes, which includes finding what's hidden, left out or refused.
+- Reading the command line and the zone file, and passing on the settings and zones.
 - That cutting takes nothing that's more than 8 units from every zone, that its pieces lie on the
-  stroke, and that the right shapes and zones are named.
+  line that was drawn, and that the right shapes and zones are named.
 - That the beam repeats points at sharp corners, at ends and after jumps, and nowhere else.
 - That nothing is lit in a wrong color.
-- That a whole run with a flip gives the same list and, but for the signs, the same points as one
-  without, if no zone is in the way of just one of them.
-- That equally important strokes otherwise go shortest figure first.
+- That a run with a flip gives the mirrored points and the same list as a run without, unless a zone
+  is in the way of just one of them.
+- That equally important strokes go shortest figure first, after those that are too long.
 - That touching strokes do get joined, and that ordering shortens dark travel. It isn't always the
   shortest possible.
 - Passing each frame and its sacrifices on to the file and the screen, and the list's wording.
-- The rest of the ILDA headers, CSV, the preview's markup, and saving the file.
+- The rest of the ILDA file, CSV, the preview's markup, and saving the file.
