@@ -758,3 +758,30 @@ test "a flipped preview shows the zones and their names where they are" with sce
     expect backdrops.all(backdrop => backdrop == backdrops[0])
   })
 }
+
+// Runs one frame, on a page that's 100 square.
+fn run_on_page(shapes: [Text], options: Str = "", budget: Int = 600) -> CommandResult {
+  write_frame("a.svg", shapes)
+  run_command("a.svg --budget {budget} --max-step 1500 {options} -o show.csv")
+}
+
+test "a zone isn't lost in a comment that ends in a lone carriage return" with scenarios {
+  with_tool(() => {
+    beam = path("beam", 0, "M60 50h30")
+    write_file(
+      "venue.txt",
+      "# hall\rb 19000,-100 21000,100\n# stage\u{2028}c 10000,-100 11000,100\nd 5,5 9,9\n",
+    )
+    expect run_on_page([beam], "--zones venue.txt").stdout == """
+      frame 1 (a.svg): cut path #beam on line 2, to keep out of b, c
+      1 frame, 1 with sacrifices
+
+      """
+
+    write_file("venue.txt", "# hall\r\nb 19000,-100 21000,100\rc 5,5\n")
+    expect run_on_page([beam], "--zones venue.txt") == CommandResult {
+      exit_code: 2,
+      stderr: "laserize: venue.txt:3: c needs two corners or more\n",
+    }
+  })
+}
