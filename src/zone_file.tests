@@ -38,3 +38,37 @@ test "a corner is two whole numbers in the field" {
     message: "a corner is X,Y in whole numbers from -32768 to 32767, not {word}",
   }
 }
+
+table Ending          | text: Str {
+  line_feed           | "\n"
+  carriage_return     | "\r"
+  both                | "\r\n"
+  vertical_tab        | "\u{b}"
+  form_feed           | "\u{c}"
+  next_line           | "\u{85}"
+  line_separator      | "\u{2028}"
+  paragraph_separator | "\u{2029}"
+}
+
+type Entry = zone | comment | blank
+
+test "each zone is read and each line is counted, however the lines end" (
+  lines: List<(Entry, Ending)>,
+) {
+  var text = each("", "\u{feff}"), names = List<Text>()
+  for index, (entry, ending) in lines {
+    match entry {
+      :zone => {
+        names.push("z{index}")
+        text.add("z{index} 0,0 9,9")
+      }
+      :comment => text.add("# Å… old 0,0 9,9")  // These letters share bytes with U+0085 and U+2028.
+      :blank => if text.ends_with("\r") and ending is :line_feed { text.add(" ") }
+    }
+
+    text.add(ending.text)
+  }
+
+  expect parse(text).map(zone => zone.name) == names
+  expect parse(text + "desk 0,0") fails Mistake { line, .. } and line == lines.size + 1
+}
