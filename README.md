@@ -54,6 +54,8 @@ the saved points, so y is up. Two are a rectangle's opposite corners, and three 
 convex polygon, either way. A zone includes its edge. Zones may overlap, so make an L out of two.
 Blank lines, and those that begin with `#`, are skipped. Any other line, a repeated name, a zone
 that has no area or isn't convex, a file with no zones and a second `--zones` are refused.
+A line, even a comment, ends at a line feed, a carriage return or the two together, and at a
+vertical tab, a form feed, U+0085, U+2028 or U+2029.
 
     $ tmp/main demo/2.svg --zones demo/venue.txt --budget 600 --max-step 1500 -o tmp/show.html
     frame 1 (demo/2.svg): cut path #wave on line 4, to keep out of crowd

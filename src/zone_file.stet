@@ -7,10 +7,14 @@ pub data Mistake { line: Int, message: Text }
 
 type BadZone { message: Text }
 
+// An editor may show any of these as a new line, so a comment mustn't run on past one. The pair
+// comes first, so that it counts once.
+const line_endings: List<Text> = ["\r\n", "\r", "\u{b}", "\u{c}", "\u{85}", "\u{2028}", "\u{2029}"]
+
 // Returns the zones in the file's order.
 pub fn parse(text: Str) -> List<Zone> {
   var found = List<Zone>(), names = Set<Text>()
-  for index, line in text.lines() {
+  for index, line in lines_of(text) {
     if line.starts_with("#") { continue }
     words = line.words().list()
     name = words.first() else continue
@@ -27,6 +31,11 @@ pub fn parse(text: Str) -> List<Zone> {
   }
 
   found
+}
+
+fn lines_of(take text: Text) -> List<Text> {
+  for ending in line_endings { text = text.replace(ending, "\n") }
+  text.lines().map(line => copy line)
 }
 
 fn parse_zone(name: Str, words: [Str]) -> Zone {
