@@ -785,3 +785,21 @@ test "a zone isn't lost in a comment that ends in a lone carriage return" with s
     }
   })
 }
+
+test "a shape that a variable or a sum could hide or show is refused" with scenarios {
+  with_tool(() => {
+    for (group, declaration) in [
+      ("style='--w:0'", "stroke-width:var(--w)"),
+      ("style='--show:none'", "display:var(--show)"),
+      ("", "stroke-width:calc(2px - 2px)"),
+      ("visibility='hidden' style='--v:visible'", "visibility:var(--v)"),
+    ] {
+      shapes = ["<g {group}>", "<path d='M10 10h20' style='{declaration}'/>", "</g>"]
+      result = run_on_page(shapes)
+      expect result.exit_code == 1 and read_file("show.csv") is none
+      expect result.stderr.starts_with(
+        "laserize: a.svg:3: <path>: {declaration.replace(":", ": ")}"
+      )
+    }
+  })
+}
