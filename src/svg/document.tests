@@ -1,3 +1,4 @@
+import arrays
 import ../samples { positions, stroke }
 import ../venues { box }
 import ./elements { Problem }
@@ -485,4 +486,70 @@ test "a condition is refused even if a zone removes the stroke" {
     "<svg viewBox='-9 -9 18 18' systemLanguage='fr'><path stroke='red' d='M0 0v-1'/></svg>",
     hall(),
   ) fails Problem { .. }
+}
+
+table Property | css: Str       | on: Str   | off: Str {
+  display      | "display"      | "inline"  | "none"
+  visibility   | "visibility"   | "visible" | "hidden"
+  width        | "stroke-width" | "2px"     | "0"
+}
+
+type Value = on | off | inherit | function
+type Spelling = attribute | declaration | important
+data Rule { property: Property, value: Value, spelling: Spelling }
+type Rules = List<Rule> where it.size <= 3
+
+// `function` gives what to write in a function's place.
+fn written(rules: [Rule], function: fn(Property) -> Text) -> Text {
+  var attributes = Map<Text, Text>(), style = ""
+  for Rule { property, value, spelling } in rules {
+    word: Text = match value {
+      :on => property.on
+      :off => property.off
+      :inherit => "inherit"
+      :function => function(property)
+    }
+
+    match spelling {
+      :attribute => attributes[property.css] = word
+      :declaration => style.add("{property.css}:{word};")
+      :important => style.add("{property.css}:{word} !important;")
+    }
+  }
+
+  "{attributes.map((name, word) => "{name}='{word}' ").join("")}style='{style}'"
+}
+
+// The rules are the page's, a group's, and those of what's in the group.
+fn styled(content: Content, rules: [Rules; 3], function: fn(Property) -> Text) -> Drawing {
+  [page, group, own] = arrays.map(rules, each => written(each, function))
+  inside = content.source.replace("?", own)
+  read("<svg viewBox='0 0 99 99' stroke='red' {page}><g {group}>\n{inside}</g></svg>")
+}
+
+test "a function is refused just if its value could change what's traced" (rules: [Rules; 3]) {
+  content = each(Content.line, :dot, :linked, :off_page, :unstroked, :defined, :text)
+  function = each("var(--a)", "CALC(2px - 2px)", "env(a, none)")
+  shown = styled(content, rules, property => property.on)
+  if shown.strokes == styled(content, rules, property => property.off).strokes {
+    expect styled(content, rules, _ => function) == shown
+  } else {
+    expect styled(content, rules, _ => function) fails Problem { message, .. }
+      and message.contains(function.lower_ascii())
+  }
+}
+
+test "a function isn't overridden by a value that CSS passes over" {
+  (name, junk) = (each(Property.all).css, each("null", "", "-1", "revert-layer"))
+  attributes = each(
+    "{name}='var(--a)' style='{name}:{junk}'",
+    "style='{name}:var(--a);{name}:{junk}'",
+    "style='{name}:{junk}!important;{name}:var(--a)'",
+  )
+  expect with_attributes(attributes, each("svg", "g", "line")) fails Problem { .. }
+}
+
+test "a function is refused on its own line, even if a zone removes the stroke" {
+  source = "\n<g {each(Property.all).css}='var(--a)'>\n<line x2='3'/></g>"
+  expect on_page(source, [box((-9, -9), (9, 9))]) fails Problem { line: 2, .. }
 }
