@@ -41,6 +41,7 @@ Zones cut strokes before a frame is fitted, so rules 4 to 11 and 14 are about th
 - Markers are listed once for each `path`, `line`, `polyline` or `polygon` that isn't hidden, even if it's unlit or off the page, and before anything else about that shape. An attribute named `marker` counts as the shorthand, and the three others outrank it.
 - A column counts Unicode characters, so a tab is one, and a byte-order mark isn't counted. A refusal gives only the line.
 - `systemLanguage` and `requiredExtensions` are refused, whatever their values, just where the element or something inside it gives a stroke, even one that a zone removes. That includes the outermost `svg`.
+- A function in `display`, `visibility` or `stroke-width` is taken to show its shapes. If one of them then gives a stroke, even one that a zone removes, the refusal names the line that has the function. Text and unlit shapes are just listed, and a function that a valid plain value overrides is harmless.
 - A nested `svg` and a `foreignObject` are left out and listed, as text is.
 - A stroke is cut where it comes within 2 units of a zone, along both axes, and that zone is named. A piece that this leaves with no length goes too, so that it isn't a bright dot.
 - For cutting, a stroke is closed if its ends round to the same point or to neighboring ones.

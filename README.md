@@ -100,6 +100,9 @@ is no transform, and text with `rotate` is listed like any text.
 A shape or group with `systemLanguage` or `requiredExtensions` is refused if it would be traced,
 since the file can't tell whether it shows. A `switch` is left out and listed, with all that it has.
 
+A `display`, `visibility` or `stroke-width` that uses `var()`, `calc()` or any other function is
+refused too, wherever it could decide whether a shape is traced.
+
 ## Limits
 
 - A corner is a turn of at least `--corner-angle` in the beam's path. One that coarsening has made

@@ -151,7 +151,10 @@ fn add_children(edit found: Drawing, parent: Element, outer: Context, page: Page
       omit(edit found, name_of(element), :not_a_shape)
     }
 
-    if strokes_and_cuts(found) > count_before { refuse_conditions(element) }
+    if strokes_and_cuts(found) > count_before {
+      refuse_conditions(element)
+      if shape is not none and context.style.doubt() is some(problem) { fail problem }
+    }
   }
 }
 

@@ -523,7 +523,7 @@ fn written(rules: [Rule], function: fn(Property) -> Text) -> Text {
 // The rules are the page's, a group's, and those of what's in the group.
 fn styled(content: Content, rules: [Rules; 3], function: fn(Property) -> Text) -> Drawing {
   [page, group, own] = arrays.map(rules, each => written(each, function))
-  inside = content.source.replace("?", own)
+  inside = content.source.replace("?", "{own}\n")  // A name mustn't depend on their length.
   read("<svg viewBox='0 0 99 99' stroke='red' {page}><g {group}>\n{inside}</g></svg>")
 }
 

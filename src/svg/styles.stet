@@ -1,7 +1,7 @@
 // The properties that say whether an element's outline is drawn, and in what color.
 import colors { Color }
 import html/css_syntax
-import ./elements { Element }
+import ./elements { Element, Problem }
 import ./values { Invalid }
 
 // Ignoring one of these would put light where the drawing has none.
@@ -12,6 +12,12 @@ const refused_properties: List<Text> = [
 
 // The shorthand `marker` sets all three.
 const marker_properties: List<Text> = ["marker-start", "marker-mid", "marker-end"]
+
+// Any value but `none` is taken to show a shape, but only these are trusted to override a function.
+const display_words: List<Text> = [
+  "none", "inline", "block", "inline-block", "contents", "flow", "flow-root", "flex", "inline-flex",
+  "grid", "inline-grid", "list-item", "run-in", "table", "inline-table",
+]
 
 const unit_letters = ascii_set_where(letter => letter is 'a'..='z' | '%')
 
@@ -27,7 +33,15 @@ pub data Style {
   has_mid_marker: Bool = false,
   has_end_marker: Bool = false,
   importance: Int = 0,
+
+  // Set where a function such as var() decides the property. The shape is then taken to show, so
+  // that it's refused just if it would be traced.
+  display_doubt: Problem? = none,
+  visibility_doubt: Problem? = none,
+  width_doubt: Problem? = none,
 }
+
+data Declaration { property: Text, value: Text, is_important: Bool }
 
 // Returns the style of a child element, or none if it and all inside it are switched off.
 pub fn Style.of_child(self, element: Element) -> Style? {
@@ -42,8 +56,15 @@ pub fn Style.of_child(self, element: Element) -> Style? {
       "color" => style.current_color = value
       "stroke-opacity" => style.stroke_opacity = parse_opacity(value)
       "opacity" => style.opacity *= parse_opacity(value)
-      "visibility" => style.is_visible = is_shown(value) else @is_visible
-      "stroke-width" => style.has_width = is_above_zero(value) else @has_width
+      "display" => style.display_doubt = doubt_of(name, value, element) else @display_doubt
+      "visibility" => if has_function(value) or is_shown(value) is not none {
+        style.is_visible = is_shown(value) else true
+        style.visibility_doubt = doubt_of(name, value, element)
+      }
+      "stroke-width" => if has_function(value) or is_above_zero(value) is not none {
+        style.has_width = is_above_zero(value) else true
+        style.width_doubt = doubt_of(name, value, element)
+      }
       "stroke-linecap" => style.shows_dots = value is "round" | "square"
       "marker-start" => style.has_start_marker = is_marker(value) else @has_start_marker
       "marker-mid" => style.has_mid_marker = is_marker(value) else @has_mid_marker
@@ -72,6 +93,16 @@ pub fn Style.beam(self) -> Color? {
 }
 
 pub fn Style.has_markers(self) -> Bool { @has_start_marker or @has_mid_marker or @has_end_marker }
+
+// Why a shape with this style can't be traced, if it can't be told whether it shows.
+pub fn Style.doubt(self) -> Problem? { @display_doubt else @visibility_doubt else @width_doubt }
+
+fn doubt_of(property: Str, value: Str, element: Element) -> Problem? {
+  if not has_function(value) { return none }
+  element.problem("{property}: {value} isn't supported, so give it a plain value")
+}
+
+fn has_function(value: Str) -> Bool { value.has('(') and css_syntax.strip_comments(value).has('(') }
 
 fn is_refused(property: Str, value: Str, element: Element) -> Bool {
   is_harmless = value == "none"
@@ -103,18 +134,33 @@ fn properties_of(element: Element) -> Map<Text, Text> {
     if not is_geometry(name, element) { properties[name] = parse_value(value).0 }
   }
 
-  var important = Set<Text>()
-  declarations = css_syntax.strip_comments(element.attribute("style") else "")
-  for declaration in css_syntax.split_outside(declarations, ";") {
-    (written_name, some(written_value)) = declaration.cut(':') else continue
-    (value, is_important) = parse_value(written_value)
-    for name in longhands_of(normalized(written_name)) {
-      if is_important { important.add(name) }
-      if is_important or not important.has(name) { properties[name] = value }
+  style = css_syntax.strip_comments(element.attribute("style") else "")
+  declarations = css_syntax.split_outside(style, ";").filter_map(text => parse_declaration(text))
+  for Declaration { property, value, .. } in declarations.sorted_by(each => each.is_important) {
+    for name in longhands_of(property) {
+      is_function = properties.get(name) is some(earlier) and has_function(earlier)
+      if not is_function or overrides_function(name, value) { properties[name] = value }
     }
   }
 
   properties
+}
+
+fn parse_declaration(text: Str) -> Declaration? {
+  (name, some(written_value)) = text.cut(':') else return none
+  (value, is_important) = parse_value(written_value)
+  Declaration { property: normalized(name), value, is_important }
+}
+
+// CSS passes over a value that's invalid, and a function before it then still decides what shows.
+fn overrides_function(property: Str, value: Str) -> Bool {
+  if has_function(value) or value is "inherit" | "unset" | "initial" | "revert" { return true }
+  match property {
+    "display" => not value.is_empty() and value.words().all(word => display_words.has(word))
+    "visibility" => is_shown(value) is not none
+    "stroke-width" => is_above_zero(value) is not none
+    else => true
+  }
 }
 
 fn longhands_of(property: Str) -> List<Text> {

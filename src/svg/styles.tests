@@ -44,7 +44,7 @@ test "what would hide or move a line is refused" {
 }
 
 test "what isn't a width leaves the group's in force" {
-  width = "stroke-width='{each("null", "-1", "", "calc(1px)")}'"
+  width = "stroke-width='{each("null", "-1", "")}'"
   expect nested("", width)?.has_width == true
   expect nested("stroke-width='0%'", width)?.has_width == false
 }
