@@ -803,3 +803,24 @@ test "a shape that a variable or a sum could hide or show is refused" with scena
     }
   })
 }
+
+test "a very flat curve is lit where it's drawn" with scenarios {
+  with_tool(() => {
+    write_file("venue.txt", "above -32768,13200 32767,32767\ntip 19600,-13140 19700,-13060\n")
+    bow = path("bow", 0, "M20 30 A3e17 3e17 0 0 1 80 70")
+    expect run_on_page([bow], "--zones venue.txt").stdout == """
+      frame 1 (a.svg): cut path #bow on line 2, to keep out of tip
+      1 frame, 1 with sacrifices
+
+      """
+    expect converted([bow], 600) == converted([path("bow", 0, "M20 30 L80 70")], 600)
+
+    write_file("venue.txt", "middle -20,-20 20,20\n")
+    rim = "<circle id='rim' cx='-89950' cy='400050' r='410000'/>"
+    expect run_on_page([rim], "--zones venue.txt").stdout == """
+      frame 1 (a.svg): cut circle #rim on line 2, to keep out of middle
+      1 frame, 1 with sacrifices
+
+      """
+  })
+}
