@@ -20,6 +20,7 @@
 14. A flipped picture is the drawing's mirror image, at the same size and in the same colors.
 15. A flip changes only the signs of a frame's points, and nothing in its list of sacrifices, unless a zone is in the way of one picture and not of the other.
 16. Every zone in the zone file is kept dark, or the file is refused.
+17. A traced curve stays within the frame's tolerance, however large its radius.
 
 Zones cut strokes before a frame is fitted, so rules 4 to 11 and 14 are about the pieces that are left. A flip never moves a zone, so rules 12 and 13 are about the picture as it's saved.
 

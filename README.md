@@ -111,6 +111,13 @@ refused too, wherever it could decide whether a shape is traced.
   On a page 100 wide, a square with `rx="0.1"` may get repeats where one with `rx="0.05"` gets none.
 - Fills hide nothing, so a line under a black cover is lit. Filters are ignored.
 - Only a frame's 20 highest importances are sure to lose nothing to lesser strokes, as said above.
+- Numbers count to about 15 digits, so a drawing is refused, with exit code 1, where that's too few
+  to place a curve. An arc of any radius is traced within the tolerance, apart from these:
+  - A shape that reaches more than 10^13 units, or 150 million pages, from the middle of the page,
+    and an arc, circle or ellipse that transforms or the `viewBox` bring in from that far.
+  - An arc in a path whose ends don't fix its place to half a unit. That takes nearly a half turn at
+    a radius above 100 pages, or an ellipse that's millions of times as long as it's wide. But ends
+    that are a diameter apart, to 15 digits, make an exact half turn, which is traced.
 - A file that isn't UTF-8 is refused, with exit code 2.
 
 ## What's proved, and what's tested

@@ -1,7 +1,17 @@
 // Outlines made of cubic Bézier curves, which every SVG shape is turned into.
-import math { pi, tau }
+import math { pi }
 import vectors { vec2 }
 import ./transforms { Transform, Vector, rotation, scaling }
+import ./values { Invalid }
+
+// Past this many of the field's units, floats are too coarse to say where a line enters the page.
+pub const max_magnitude = 1e13
+
+// The farthest that an arc's curves may be from it, in the field's units.
+const max_error = 0.5
+
+// An arc that needs more than this reaches well past `max_magnitude`.
+const max_curves = 1024
 
 pub data Cubic { from: Vector, first: Vector, second: Vector, to: Vector }
 
@@ -39,44 +49,96 @@ pub fn Cubic.halves(self) -> (Cubic, Cubic) {
   )
 }
 
-pub fn Arc.curves(self, from: Vector) -> Subpath {
+// `to_field` says how large the arc will be, and so how finely it has to be followed.
+pub fn Arc.curves(self, from: Vector, to_field: Transform) -> Subpath {
   if from == @to { return [] }
   if @radii.x == 0.0 or @radii.y == 0.0 { return [line(from, @to)] }
 
   // The work is done where the ellipse is a circle, and the chord's middle is the origin.
-  (wide, tall) = (@radii.x.abs(), @radii.y.abs())
-  to_circle = scaling(1.0 / wide, 1.0 / tall).after(rotation(-@tilt_degrees))
+  longer = @radii.max_abs_component()
+  (shares, tilt) = (@radii.abs() / longer, @tilt_degrees.floor_mod(180.0))
   to_page = Transform { origin: from.mix(@to, 0.5) }
-    .after(rotation(@tilt_degrees))
-    .after(scaling(wide, tall))
-  start = to_circle.apply((from - @to) * 0.5)
+    .after(rotation(tilt))
+    .after(scaling(shares.x, shares.y))
+  start = rotation(-tilt).apply((from - @to) * 0.5).over(shares)
+  (half_chord, scale) = (start.x.hypot(start.y), scale_of(to_field.after(to_page)))
 
-  // Radii that are too small to span the chord grow until they do.
-  radius = max(start.length(), 1.0)
-  offset = max(1.0 / start.length_squared() - 1.0, 0.0).sqrt()
-  center = vec2(start.y, -start.x) * (if @is_large == @is_clockwise { -offset } else { offset })
+  // Rounding may have changed the chord by this much. Across a thin ellipse that counts for more,
+  // unless the chord is exactly along an axis.
+  is_aligned = tilt == 0.0 and (from.x == @to.x or from.y == @to.y)
+  share = if is_aligned {
+    (from - @to).length() / 2.0 / half_chord
+  } else {
+    min(shares.x, shares.y)
+  }
 
-  small_angle = 2.0 * (start.length() / radius).asin()
-  angle = if @is_large { tau - small_angle } else { small_angle }
-  around(center, start - center, if @is_clockwise { angle } else { -angle })
-    .map(curve => curve.transformed(to_page))
+  doubt = 4.0 * F64.epsilon() * (from.length() + @to.length()) / share
+
+  // Radii that are too small to span the chord grow until they do. If they only just span it, the
+  // least change in the chord moves the center a long way.
+  is_half_turn = longer <= half_chord + doubt
+  radius = if is_half_turn { half_chord } else { longer }
+  small_angle = (half_chord / radius).asin()
+  if not doubt * scale * (if is_half_turn { 1.0 } else { small_angle.tan() }) <= max_error {
+    fail Invalid { message: "an arc's numbers are too large to say where it goes" }
+  }
+
+  half_angle = if @is_large { pi - small_angle } else { small_angle }
+  along = start / half_chord
+  outward = along.perpendicular() * (if @is_clockwise { 1.0 } else { -1.0 })
+  to_chord = to_page.after(Transform { x_axis: along, y_axis: outward })
+  bow(radius, half_angle, scale).map(curve => curve.transformed(to_chord))
 }
 
-// The arc that `spoke`'s tip sweeps as it turns about `center`. Each curve covers at most 45
-// degrees, which is true to 5 parts in a million.
-pub fn around(center: Vector, spoke: Vector, radians: F64) -> Subpath {
-  eighths = radians.abs() / (pi / 4.0) - 1e-6  // Rounding shouldn't cost an extra curve.
-  count = eighths.ceil().to_int_clamped(1, 8)
+// An arc above a chord on the x axis, from right to left. It's measured from the chord's middle,
+// since a flat arc's center can be too far away for a float to place it.
+fn bow(radius: F64, half_angle: F64, scale: F64) -> Subpath {
+  count = curve_count(2.0 * half_angle, radius * half_angle * 2.0 * scale)
+  step = 2.0 * half_angle / F64(count)
+  joints = List.filled_by(count + 1, index => {
+    angle = half_angle - step * F64(index)
+    rise = radius * ((half_angle + angle) / 2.0).sin() * ((half_angle - angle) / 2.0).sin() * 2.0
+    (vec2(radius * angle.sin(), rise), vec2(-angle.cos(), angle.sin()) * (radius * handle_of(step)))
+  })
+
+  List.filled_by(count, index => {
+    ((from, leaving), (to, arriving)) = (joints[index], joints[index + 1])
+    Cubic { from, first: from + leaving, second: to - arriving, to }
+  })
+}
+
+// The arc that the tip of `spoke`, of length 1, sweeps as it turns about the origin.
+pub fn around(spoke: Vector, radians: F64, to_field: Transform) -> Subpath {
+  count = curve_count(radians, radians * scale_of(to_field))
   step = radians / F64(count)
-  handle = 4.0 / 3.0 * (step / 4.0).tan()
   List.filled_by(count, index => {
     from = rotation((step * F64(index)).to_degrees()).apply(spoke)
     to = rotation((step * F64(index + 1)).to_degrees()).apply(spoke)
     Cubic {
-      from: center + from,
-      first: center + from + vec2(-from.y, from.x) * handle,
-      second: center + to - vec2(-to.y, to.x) * handle,
-      to: center + to,
+      from,
+      first: from + from.perpendicular() * handle_of(step),
+      second: to - to.perpendicular() * handle_of(step),
+      to,
     }
   })
 }
+
+// How far a control point is from its end of an arc, as a share of the radius.
+fn handle_of(radians: F64) -> F64 { 4.0 / 3.0 * (radians / 4.0).tan() }
+
+// How many curves an arc needs, if it's this long in the field. Each covers at most 45 degrees, and
+// its error falls with the sixth power of its angle.
+fn curve_count(radians: F64, length: F64) -> Int {
+  eighths = radians / (pi / 4.0) - 1e-6  // Rounding shouldn't cost an extra curve.
+  error_of_one = 1.82e-5 * length * radians.powi(5)
+  count = max(max(eighths, (error_of_one / max_error).pow(1.0 / 6.0)), 1.0)
+  count.ceil().to_int(1, max_curves) else fail too_far()
+}
+
+// Fails if the map only gets an arc to the page by taking one huge number from another.
+fn scale_of(to_field: Transform) -> F64 {
+  if not to_field.longest_move <= max_magnitude { fail too_far() }
+  to_field.stretch()
+}
+
+pub fn too_far() -> Invalid { Invalid { message: "it reaches too far off the page" } }

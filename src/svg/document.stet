@@ -87,7 +87,7 @@ fn page_of(root: Element) -> Page {
   }
 
   // Viewers disagree on what this does.
-  if transforms.parse(root.attribute("transform") else "") != Transform {} {
+  if transforms.parse(root.attribute("transform") else "")?.changes_nothing() != true {
     fail Invalid { message: "its own transform isn't supported, so put that on a group" }
   }
 
@@ -178,7 +178,7 @@ fn add_shape(
   if color == colors.rgb(0, 0, 0) { return omit(edit found, name_of(element), :black) }
   if not style.has_width { return omit(edit found, name_of(element), :no_width) }
 
-  on_page = shapes.outline(shape, element, page.size).flat_map(subpath => {
+  on_page = shapes.outline(shape, element, page.size, context.to_field).flat_map(subpath => {
     flattening.flatten(subpath.map(curve => curve.transformed(context.to_field)), page.reach)
   })
 

@@ -1,15 +1,11 @@
 // Turns curves into short lines in the projector's field, and cuts off what's outside the page.
 import ../drawing { Polyline }
 import ../geometry { Coordinate, Position }
-import ./curves { Cubic, Subpath }
+import ./curves { Cubic, Subpath, max_magnitude }
 import ./transforms { Vector }
-import ./values { Invalid }
 
 // The farthest that a line may be from its curve, before rounding.
 const flatness = 1.0
-
-// Past this, floats are too coarse to say where a line enters the page.
-const max_magnitude = 1e13
 
 // Keeps a line that's drawn on the very edge of the page, and still rounds to a place inside it.
 const margin = 0.25
@@ -21,7 +17,7 @@ pub fn flatten(subpath: Subpath, reach: Vector) -> List<Polyline> {
   var places: List<Vector> = [first.from]
   for curve in subpath {
     if not curve.controls().all(control => control.length() <= max_magnitude) {
-      fail Invalid { message: "it reaches too far off the page" }
+      fail curves.too_far()
     }
 
     subdivide(curve, reach, edit places)

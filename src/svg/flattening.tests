@@ -1,5 +1,6 @@
 import vectors { vec2 }
 import ./path_data
+import ./values { Invalid }
 
 fn lines_of(path: Str, reach: F64 = 100.0) -> List<Polyline> {
   flatten(path_data.parse(path)[0], vec2(reach, reach))

@@ -2,10 +2,11 @@
 import scan { Scanner }
 import vectors { Vec2, vec2 }
 import ./curves { Arc, Cubic, Subpath }
-import ./transforms { Vector }
+import ./transforms { Transform, Vector }
 import ./values { Invalid, read_number }
 
 type Pen {
+  to_field: Transform,
   at: Vector = Vec2 { x: 0.0, y: 0.0 },
   start: Vector = Vec2 { x: 0.0, y: 0.0 },
   handle: Handle = :absent,
@@ -16,8 +17,9 @@ type Pen {
 // The previous command's last control point, which S and T mirror.
 type Handle = absent | cubic(Vector) | quadratic(Vector)
 
-pub fn parse(text: Str) -> List<Subpath> {
-  var input = scan.new(text), pen = Pen {}
+// The curves are in the path's own units. `to_field` only says how finely to follow an arc.
+pub fn parse(text: Str, to_field: Transform = Transform {}) -> List<Subpath> {
+  var input = scan.new(text), pen = Pen { to_field }
   if input.skip_to_token() is not none | some('M' | 'm') {
     fail Invalid { message: "a path has to start with M" }
   }
@@ -59,7 +61,7 @@ fn Pen.obey(edit self, command: Char, origin: Vector, edit input: Scanner) {
     }
     'a' => {
       arc = read_arc(origin, edit input)
-      @current.append(arc.curves(@at))
+      @current.append(arc.curves(@at, @to_field))
       @at = arc.to
     }
     'z' => {

@@ -4,29 +4,30 @@ import vectors { vec2 }
 import ./curves { Cubic, Subpath }
 import ./elements { Element }
 import ./path_data
-import ./transforms { Vector, scaling, translation }
+import ./transforms { Transform, Vector, scaling, translation }
 import ./values { Invalid }
 
 pub type Shape = path | line | polyline | polygon | rect | circle | ellipse
 
 pub fn Shape.takes_markers(self) -> Bool { self is :path | :line | :polyline | :polygon }
 
-// Percentages are of `page`, which is the page's width and height.
-pub fn outline(shape: Shape, element: Element, page: Vector) -> List<Subpath> {
+// Percentages are of `page`, which is the page's width and height. The curves are in the shape's
+// own units, and `to_field` only says how finely to follow an arc.
+pub fn outline(shape: Shape, element: Element, page: Vector, to_field: Transform) -> List<Subpath> {
   match shape {
-    :path => path_data.parse(element.attribute("d") else "")
+    :path => path_data.parse(element.attribute("d") else "", to_field)
     :line => [[curves.line(place(element, "x1", "y1", page), place(element, "x2", "y2", page))]]
     :polyline => [through(listed_places(element))]
     :polygon => {
       places = listed_places(element)
       [through(places + places.first_items(1))]
     }
-    :rect => [rectangle(element, page)]
+    :rect => [rectangle(element, page, to_field)]
     :circle => {
       radius = size(element, "r", (page.length_squared() / 2.0).sqrt()) else 0.0
-      [ellipse(place(element, "cx", "cy", page), vec2(radius, radius))]
+      [ellipse(place(element, "cx", "cy", page), vec2(radius, radius), to_field)]
     }
-    :ellipse => [ellipse(place(element, "cx", "cy", page), radii_of(element, page))]
+    :ellipse => [ellipse(place(element, "cx", "cy", page), radii_of(element, page), to_field)]
   }
 }
 
@@ -62,15 +63,16 @@ fn through(places: [Vector]) -> Subpath {
 fn ellipse(
   center: Vector,
   radii: Vector,
+  to_field: Transform,
   spoke: Vector = vec2(1.0, 0.0),
   radians: F64 = tau,
 ) -> Subpath {
   if radii.x == 0.0 or radii.y == 0.0 { return [] }
   to_page = translation(center.x, center.y).after(scaling(radii.x, radii.y))
-  curves.around(vec2(0.0, 0.0), spoke, radians).map(curve => curve.transformed(to_page))
+  curves.around(spoke, radians, to_field.after(to_page)).map(curve => curve.transformed(to_page))
 }
 
-fn rectangle(element: Element, page: Vector) -> Subpath {
+fn rectangle(element: Element, page: Vector, to_field: Transform) -> Subpath {
   half =
     vec2(size(element, "width", page.x) else 0.0, size(element, "height", page.y) else 0.0) * 0.5
   if half.x == 0.0 or half.y == 0.0 { return [] }
@@ -86,7 +88,7 @@ fn rectangle(element: Element, page: Vector) -> Subpath {
 
   arcs = List.filled_by(4, i => {
     previous_side = corners[i].mix(corners[(i + 3) % 4], 0.5)
-    ellipse(center + (half - radii).times(corners[i]), radii, previous_side, pi / 2.0)
+    ellipse(center + (half - radii).times(corners[i]), radii, to_field, previous_side, pi / 2.0)
   })
 
   var whole = List<Cubic>()

@@ -2,7 +2,8 @@ import ./flattening
 
 fn outline_of(source: Str) -> List<Subpath> {
   element = elements.parse(source)
-  outline(Shape.from_name(element.name) else panic("it's a shape"), element, vec2(200.0, 100.0))
+  shape = Shape.from_name(element.name) else panic("it's a shape")
+  outline(shape, element, vec2(200.0, 100.0), Transform {})
 }
 
 test "each shape is the path that SVG says it is" {

@@ -10,6 +10,7 @@ pub data Transform {
   x_axis: Vector = Vec2 { x: 1.0, y: 0.0 },
   y_axis: Vector = Vec2 { x: 0.0, y: 1.0 },
   origin: Vector = Vec2 { x: 0.0, y: 0.0 },
+  longest_move: F64 = 0.0,  // of those added to `origin`, which is only as precise as that was
 }
 
 pub fn translation(x: F64, y: F64) -> Transform { Transform { origin: vec2(x, y) } }
@@ -31,12 +32,19 @@ pub fn Transform.apply_to_direction(self, direction: Vector) -> Vector {
 
 // Returns the map that applies `inner` first, and then this one.
 pub fn Transform.after(self, inner: Transform) -> Transform {
+  move = (@x_axis * inner.origin.x).length().hypot((@y_axis * inner.origin.y).length())
   Transform {
     x_axis: @apply_to_direction(inner.x_axis),
     y_axis: @apply_to_direction(inner.y_axis),
     origin: @apply(inner.origin),
+    longest_move: max(max(@longest_move, move), inner.longest_move * @stretch()),
   }
 }
+
+// No length grows by more than this factor.
+pub fn Transform.stretch(self) -> F64 { @x_axis.length().hypot(@y_axis.length()) }
+
+pub fn Transform.changes_nothing(self) -> Bool { self == Transform { longest_move: @longest_move } }
 
 fn Transform.has_area(self) -> Bool { @x_axis.x * @y_axis.y != @x_axis.y * @y_axis.x }
 
