@@ -824,3 +824,30 @@ test "a very flat curve is lit where it's drawn" with scenarios {
       """
   })
 }
+
+// Returns the id of each shape that's dropped from a page of this size.
+fn dropped_from(size: Str, shapes: Str, budget: Int) -> Text {
+  write_file("a.svg", "<svg viewBox='0 0 {size}' stroke='red'>{shapes}</svg>")
+  listed = run_command("a.svg --budget {budget} --max-step 1500 -o show.ild").stdout
+  listed.words().filter(word => word.starts_with("#")).join(" ")
+}
+
+fn square(id: Str, x: Int, y: Int, side: Int) -> Text {
+  "<rect id='{id}' x='{x}' y='{y}' width='{side}' height='{side}'/>"
+}
+
+test "equal squares don't flicker in turn as they move or spin" with scenarios {
+  with_tool(() => {
+    for x in 1001..=1003 {
+      expect dropped_from("1920 1080", square("a", 800, 500, 60) + square("b", x, 500, 60), 50)
+        == "#a"
+    }
+
+    places = [("a", 200, 300), ("b", 650, 250), ("c", 700, 600), ("d", 330, 720)]
+    squares = places.map(((id, x, y)) => square(id, x, y, 64)).join("")
+    for degrees in [3, 15, 45] {
+      spun = "<g transform='rotate({degrees} 512 512)'>{squares}</g>"
+      expect dropped_from("1024 1024", spun, 144) == "#a"
+    }
+  })
+}
