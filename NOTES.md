@@ -30,7 +30,8 @@ Zones cut strokes before a frame is fitted, so rules 4 to 11 and 14 are about th
 - What's hidden or off the page isn't a stroke, and isn't listed. A shape is hidden too if a transform flattens it, as `scale(0)` and `scale(1 0)` do. But text, and a shape whose stroke is missing, black, transparent or of no width, is listed even off the page.
 - Strokes are connected if their ends are within `--join-gap`, whatever their colors, and the beam stays lit across that gap. But they aren't if the gap comes within a unit of a zone, and the next nearest end is tried. Strokes that only cross, or meet in a T, aren't joined.
 - A line of no length is a dot if it has a round or square cap, and is otherwise left out. A dot is never joined.
-- Touching strokes of equal importance count as one figure, and are dropped from one end of it. Lengths are compared by powers of two, and then the earlier in the file goes first, so that like figures don't flicker in turn.
+- Touching strokes of equal importance count as one figure, and are dropped from one end of it. Lengths are taken before rounding, and compared by powers of two, and then the earlier in the file goes first, so that like figures don't flicker in turn. Where a power of two would part lengths that are within 1%, the division moves up by as much as a tenth.
+- Where strokes branch, each chain that the beam makes of them is a figure. But if another such web has as many strokes, and is within 1% of its length, they're taken for copies, and each is one figure.
 - Strokes that are too long are ordered among themselves by the figures that all of their equals make. The rest are ordered by the figures that they make without those.
 - A stroke that's smaller than the tolerance may merge into its neighbor's line if they have the same color. Otherwise it's lit in its own.
 - The tolerance doubles, for the whole frame, until the frame fits. After strokes are dropped, it starts again from the finest.

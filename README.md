@@ -79,7 +79,8 @@ It traces the `stroke` of paths and basic shapes, through groups and transforms.
 or a group, give it a whole number as in `data-importance="2"`. Higher is more important, and the
 default is 0. A stroke is *too long* if a drawing of it alone doesn't fit, even when coarsened.
 Among equals, those that are too long are dropped first, and then shorter figures, going by their
-rough lengths.
+rough lengths. Copies of one figure go in the file's order, wherever they lie and however they're
+turned.
 
 If the strokes of some importance and above fit by themselves, less important ones never get one of
 them dropped, and nor do strokes of that importance that are too long. In a frame with more than 20
@@ -111,6 +112,12 @@ refused too, wherever it could decide whether a shape is traced.
   On a page 100 wide, a square with `rx="0.1"` may get repeats where one with `rx="0.05"` gets none.
 - Fills hide nothing, so a line under a black cover is lit. Filters are ignored.
 - Only a frame's 20 highest importances are sure to lose nothing to lesser strokes, as said above.
+- Lengths are rough. A figure always goes before one that's 2.2 times as long, give or take 2 units,
+  but those that are nearer in length may go in the file's order.
+- Copies count as copies only while they're whole and joined alike. That ends if the page's edge or a
+  zone cuts one, if one is too long or touches another figure, or if rounding joins a gap of almost
+  exactly `--join-gap` in just one of them. Where an editor has rounded their points, they have to be
+  within 1% in length, and even so, ten or more figures of nearly that length can part them.
 - Numbers count to about 15 digits, so a drawing is refused, with exit code 1, where that's too few
   to place a curve. An arc of any radius is traced within the tolerance, apart from these:
   - A shape that reaches more than 10^13 units, or 150 million pages, from the middle of the page,
@@ -177,7 +184,8 @@ Only tested:
 - That nothing is lit in a wrong color.
 - That a run with a flip gives the mirrored points and the same list as a run without, unless a zone
   is in the way of just one of them.
-- That equally important strokes go shortest figure first, after those that are too long.
+- That equally important strokes go shortest figure first, after those that are too long, and copies
+  in the file's order.
 - That touching strokes do get joined, and that ordering shortens dark travel. It isn't always the
   shortest possible.
 - Passing each frame and its sacrifices on to the file and the screen, and the list's wording.

@@ -72,7 +72,8 @@ pub fn strokes_of(doodles: [Doodle], gap: Int, color_count: Int = 256) -> List<S
     pen = line[line.size - 1]
     if doodle.is_backward { line.reverse() }
     color = colors.rgb(255, 0, u8(index % color_count))
-    strokes.push(Stroke { name: "{index}", importance: doodle.importance, color, line })
+    length = drawing.length_of(line)
+    strokes.push(Stroke { name: "{index}", importance: doodle.importance, color, line, length })
   }
 
   strokes

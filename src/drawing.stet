@@ -1,5 +1,6 @@
 // What a designer drew, in the projector's coordinates.
 import colors { Color }
+import vectors { Vec2, vec2 }
 import ./geometry { Position }
 import ./zones { Zone, is_clear }
 
@@ -27,17 +28,26 @@ pub table Reason | words: Str {
 // A curve arrives here as many short lines. A single position is a dot.
 pub type Polyline = List<Position> where it.size > 0
 
+// In thousandths of a unit. It's measured before a line's positions are rounded, since rounding
+// changes it by an amount that depends on where the line lies and how it's turned.
+pub type Length = Int
+
 // One unbroken line of one color.
-pub data Stroke { name: Text, importance: Int, color: Color, line: Polyline }
+pub data Stroke { name: Text, importance: Int, color: Color, line: Polyline, length: Length }
 
 pub fn Stroke.first(self) -> Position { @line[0] }
 pub fn Stroke.last(self) -> Position { @line[@line.size - 1] }
 pub fn Stroke.is_dot(self) -> Bool { @line.all(at => at == @line[0]) }
 
-pub fn Stroke.length(self) -> F64 {
+pub fn length_through(places: [Vec2<F64>]) -> Length {
   var total = 0.0
-  for i in 1..@line.size { total += @line[i - 1].distance(@line[i]) }
-  total
+  for i in 1..places.size { total += (places[i] - places[i - 1]).length() }
+  (1000.0 * total).round().to_int() else panic("the places are in the field")
+}
+
+// For a line that's only known as rounded.
+pub fn length_of(line: Polyline) -> Length {
+  length_through(line.map(at => vec2(F64(at.x), F64(at.y))))
 }
 
 pub data Vertex { at: Position, color: Color }

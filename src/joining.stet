@@ -181,6 +181,37 @@ pub fn chains(strokes: [Stroke], gap: Gap, venue: [Zone]) -> List<Chain> {
   found
 }
 
+// Groups the indexes of the strokes that touch end to end, however they branch.
+pub fn webs(strokes: [Stroke], gap: Gap, venue: [Zone]) -> List<List<Int>> {
+  var free = Ends.of(strokes.map(stroke => (stroke.first(), stroke.last())))
+  var found = List<List<Int>>()
+  for index, stroke in strokes {
+    if not stroke.is_dot() { continue }
+    free.remove(index)
+    found.push([index])
+  }
+
+  for first in 0..strokes.size {
+    if not free.has(first) { continue }
+    free.remove(first)
+    var web: List<Int> = [first], done = 0
+    while done < web.size {
+      for tip in [strokes[web[done]].first(), strokes[web[done]].last()] {
+        while free.nearest(tip, within: gap, venue: venue) is some(end) {
+          free.remove(end.line)
+          web.push(end.line)
+        }
+      }
+
+      done += 1
+    }
+
+    found.push(web)
+  }
+
+  found
+}
+
 fn extended(
   take chain: Chain,
   strokes: [Stroke],

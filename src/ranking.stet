@@ -1,7 +1,8 @@
 // Decides which of a frame's strokes are minor.
-import ./drawing { Stroke }
+import ./drawing { Length, Stroke }
 import ./joining
 import ./planning { Settings }
+import ./sizes
 
 // A stroke is dropped only after those of lower tiers, so among equals, what's too long goes first.
 pub data Tier { importance: Int, fits_alone: Bool }
@@ -70,18 +71,39 @@ pub fn minor_first(strokes: [Stroke], tiers: [Tier], settings: Settings) -> List
 // Sets the tie break of each of the strokes at these indexes, as if no others were drawn.
 fn break_ties(edit ties: [TieBreak], members: [Int], strokes: [Stroke], settings: Settings) {
   drawn = members.map(index => strokes[index])
-  for figure, chain in joining.chains(drawn, settings.gap, settings.projector.zones) {
-    size_class = size_class_of(chain.sum(link => drawn[link.stroke].length()))
-    for place_in_figure, link in chain {
-      ties[members[link.stroke]] = TieBreak { size_class, figure, place_in_figure }
+  figures = figures_of(drawn, settings)
+  classes = sizes.classes(figures.map(figure => length_of(figure, drawn)))
+  for figure, size_class in classes {
+    for place_in_figure, index in figures[figure] {
+      ties[members[index]] = TieBreak { size_class, figure, place_in_figure }
     }
   }
 }
 
-// Lengths are only compared by powers of two. Otherwise rounding would pick a different one of
-// several like figures in each frame, and they'd flicker.
-fn size_class_of(length: F64) -> Int {
-  (length + 1.0).log2().to_int() else panic("a length is finite")
+// Returns the indexes of each figure's strokes. Each chain is a figure, unless it's part of a web
+// that has a copy. Copies may be chained differently at their branches, so they're ranked whole.
+fn figures_of(strokes: [Stroke], settings: Settings) -> List<List<Int>> {
+  (gap, venue) = (settings.gap, settings.projector.zones)
+  var webs = joining.webs(strokes, gap, venue).map(web => (web, length_of(web, strokes)))
+  webs.sort_by(((web, length)) => (web.size, length))
+
+  // A figure is known by one of its strokes.
+  var figure_of = List.filled_by(strokes.size, index => index)
+  for i in 1..webs.size {
+    ((web, shorter), (other, longer)) = (webs[i - 1], webs[i])
+    if web.size != other.size or not sizes.are_alike(shorter, longer) { continue }
+    for whole in [web, other] {
+      for index in whole { figure_of[index] = whole[0] }
+    }
+  }
+
+  joining.chains(strokes, gap, venue)
+    .group_by(chain => figure_of[chain[0].stroke])
+    .map((_, chains) => chains.flat_map(chain => chain.map(link => Int(link.stroke))))
+}
+
+fn length_of(indexes: [Int], strokes: [Stroke]) -> Length {
+  indexes.sum(index => strokes[index].length)
 }
 
 // Returns each importance that a stroke has, once, from the lowest up.

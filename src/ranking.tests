@@ -92,7 +92,7 @@ fn copies_in_order(strokes: [Stroke]) -> List<Int> {
 // The size at which the whole motif is this long.
 fn size_for(motif: Motif, length: F64) -> F64 {
   strokes = copies(motif, [2000.0], [Pose { x: 0, y: 0, turn: 0 }])
-  2000.0 * length / strokes.sum(drawn => drawn.length())
+  2000.0 * length / (F64(strokes.sum(drawn => drawn.length)) / 1000.0)
 }
 
 test "copies go in the file's order, wherever they lie and however they're turned" (

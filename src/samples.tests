@@ -40,7 +40,8 @@ pub fn stroke(
   importance: Int = 0,
   color: Color = red,
 ) -> Stroke {
-  Stroke { name, importance, color, line: positions(pairs) }
+  line = positions(pairs)
+  Stroke { name, importance, color, line, length: drawing.length_of(line) }
 }
 
 // A stroke to generate. Its grid is so coarse that ends often touch and ranks often tie.

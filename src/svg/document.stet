@@ -5,7 +5,7 @@ import ../cutting
 import ../drawing { Cut, Drawing, Omission, Polyline, Reason, Stroke, are_clear }
 import ../zones { Zone }
 import ./elements { Element, Location }
-import ./flattening
+import ./flattening { Piece }
 import ./shapes { Shape }
 import ./styles { Style }
 import ./transforms { Transform, Vector, scaling, translation }
@@ -183,25 +183,32 @@ fn add_shape(
   })
 
   touched = venue.filter_map(zone => {
-    is_touched = on_page.any(line => shows(line, style) and cutting.touches(line, zone))
+    is_touched =
+      on_page.any(piece => shows(piece.line, style) and cutting.touches(piece.line, zone))
     if is_touched { copy zone.name } else { none }
   })
 
-  lines =
-    on_page.flat_map(line => if shows(line, style) { cutting.cut(line, venue) } else { [line] })
+  pieces =
+    on_page.flat_map(piece => if shows(piece.line, style) { cut(piece, venue) } else { [piece] })
   if not touched.is_empty() {
-    is_removed = not lines.any(line => shows(line, style))
+    is_removed = not pieces.any(piece => shows(piece.line, style))
     found.cuts.push(Cut { name: name_of(element), zones: touched, is_removed })
   }
 
-  for index, line in lines {
-    name = if lines.size > 1 { "part {index + 1} of {name_of(element)}" } else { name_of(element) }
+  for index, Piece { line, length } in pieces {
+    name = if pieces.size > 1 { "part {index + 1} of {name_of(element)}" } else { name_of(element) }
     if shows(line, style) {
-      found.strokes.push(Stroke { name, importance: style.importance, color, line })
+      found.strokes.push(Stroke { name, importance: style.importance, color, line, length })
     } else {
       omit(edit found, name, :no_length)
     }
   }
+}
+
+fn cut(piece: Piece, venue: [Zone]) -> List<Piece> {
+  cutting.cut(piece.line, venue).map(line => {
+    Piece { line, length: if line == piece.line { piece.length } else { drawing.length_of(line) } }
+  })
 }
 
 fn shows(line: Polyline, style: Style) -> Bool { line.size > 1 or style.shows_dots }

@@ -1,5 +1,5 @@
 // Turns curves into short lines in the projector's field, and cuts off what's outside the page.
-import ../drawing { Polyline }
+import ../drawing { Length, Polyline }
 import ../geometry { Coordinate, Position }
 import ./curves { Cubic, Subpath, max_magnitude }
 import ./transforms { Vector }
@@ -10,9 +10,11 @@ const flatness = 1.0
 // Keeps a line that's drawn on the very edge of the page, and still rounds to a place inside it.
 const margin = 0.25
 
-// The page reaches `reach` from the origin along each axis. Returns a polyline for each stretch of
+pub data Piece { line: Polyline, length: Length }
+
+// The page reaches `reach` from the origin along each axis. Returns a piece for each stretch of
 // the subpath that's on the page.
-pub fn flatten(subpath: Subpath, reach: Vector) -> List<Polyline> {
+pub fn flatten(subpath: Subpath, reach: Vector) -> List<Piece> {
   [first, ..] = subpath else return []
   var places: List<Vector> = [first.from]
   for curve in subpath {
@@ -33,7 +35,7 @@ pub fn flatten(subpath: Subpath, reach: Vector) -> List<Polyline> {
   }
 
   // A line that only grazes the page mustn't turn into a bright dot.
-  stretches.map(stretch => rounded(stretch)).filter(line => line.size > 1)
+  stretches.map(stretch => rounded(stretch)).filter(piece => piece.line.size > 1)
 }
 
 fn subdivide(curve: Cubic, reach: Vector, edit places: List<Vector>) {
@@ -92,10 +94,10 @@ fn span_inside(from: F64, to: F64, edge: F64) -> (F64, F64)? {
   ((from.clamp(-edge, edge) - from) / (to - from), (to.clamp(-edge, edge) - from) / (to - from))
 }
 
-fn rounded(places: [Vector]) -> Polyline {
+fn rounded(places: [Vector]) -> Piece {
   var line = places.map(place => Position { x: coordinate(place.x), y: coordinate(place.y) })
   line.dedup()
-  line
+  Piece { line, length: drawing.length_through(places) }
 }
 
 fn coordinate(number: F64) -> Coordinate {

@@ -3,7 +3,7 @@ import ./path_data
 import ./values { Invalid }
 
 fn lines_of(path: Str, reach: F64 = 100.0) -> List<Polyline> {
-  flatten(path_data.parse(path)[0], vec2(reach, reach))
+  flatten(path_data.parse(path)[0], vec2(reach, reach)).map(piece => piece.line)
 }
 
 fn flattened(path: Str) -> Text {
