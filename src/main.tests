@@ -1,4 +1,5 @@
 // These tests run the real main on a simulated machine.
+import math { tau }
 import server/scenarios {
   CommandResult, check_all_or_nothing, check_concurrent, read_file, read_file_bytes, run_command,
   write_file,
@@ -848,6 +849,45 @@ test "equal squares don't flicker in turn as they move or spin" with scenarios {
     for degrees in [3, 15, 45] {
       spun = "<g transform='rotate({degrees} 512 512)'>{squares}</g>"
       expect dropped_from("1024 1024", spun, 144) == "#a"
+    }
+  })
+}
+
+fn polyline(id: Str, count: Int, place: fn(F64) -> (F64, F64)) -> Text {
+  points = List.filled_by(count + 1, i => place(F64(i) / F64(count))).map(((x, y)) => "{x},{y}")
+  "<polyline id='{id}' points='{points.join(" ")}'/>"
+}
+
+test "a finely rippled line or ring is coarsened, and not dropped" with scenarios {
+  set_time_limit(120s)
+  with_tool(() => {
+    line = path("line", 0, "M10 50 q.25 .4 .5 0" + " t.5 0".repeat(159))
+    ring = polyline("ring", 4096, share => {
+      radius = 30.0 + 0.25 * (300.0 * tau * share).sin()
+      (50.0 + radius * (tau * share).cos(), 50.0 + radius * (tau * share).sin())
+    })
+
+    for (shape, budget) in [(line, 600), (line, 81), (ring, 600), (ring, 132)] {
+      listed = run_on_page([shape], budget: budget).stdout
+      expect listed.starts_with("frame 1 (a.svg): coarsened curves") and listed.lines().size == 2
+    }
+  })
+}
+
+test "a wave is kept even if the budget allows just one chord" with scenarios {
+  with_tool(() => {
+    wave = polyline("wave", 400, share => {
+      (4000.0 * share - 2000.0, (100.0 * (20.0 * tau * share).sin()).round())
+    })
+
+    write_field("a.svg", [wave])
+    for limit in [512, 100] {
+      options = "--budget 12 --max-step 20000 --max-tolerance {limit}"
+      expect run_command("a.svg {options} -o show.csv").stdout == """
+        frame 1 (a.svg): coarsened curves by up to 100 units
+        1 frame, 1 with sacrifices
+
+        """
     }
   })
 }
