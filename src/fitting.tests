@@ -1,8 +1,10 @@
 import colors { Color }
+import ./coarsening { Detail }
 import ./cutting
 import ./doodles { Doodles, Rig }
 import ./geometry { Position }
-import ./projector { Budget }
+import ./projector { Budget, Projector }
+import ./ripples { Course, Ripples }
 import ./samples { Few, Sketch, blue, circle, stroke, strokes_of, with_budget }
 import ./venues { Patches }
 
@@ -261,4 +263,52 @@ test "no lit move touches a zone, however doodles are joined, coarsened and drop
     expect covers(moves, fitted.kept.flat_map(drawn => edges_of(drawn)), straying + 2.2)
     settings.projector.budget = max(fitted.plan.frame.points.size * 9 / 10, 1)
   }
+}
+
+// What the ripples' course takes in chords of 4,700 units, with a point more for each chord and
+// room for `spare` ripples to be left as they are. Such a chord is within both limits for any of
+// them.
+fn room_for(ripples: Ripples, spare: Int, max_step: Int, coarse: Int) -> Settings {
+  projector = Projector { budget: 65535, max_step }
+  var settings = Settings { projector, gap: 16, detail: Detail { fine: 16, coarse } }
+  chords = samples.rounded((ripples.course.length / 4700.0).ceil())
+  course = List.filled_by(chords + 1, i => {
+    ripples.course.place(F64(i) / F64(chords), 0.0, ripples.heading)
+  })
+
+  plain = plan([stroke(course)], settings) else panic("it's short")
+  ripple = 8 + (ripples.spacing + 4 * ripples.height) / max_step
+  settings.projector.budget = plain.frame.points.size + chords + spare * ripple
+  settings
+}
+
+test "ripples that the limits allow to be smoothed cost no stroke" (ripples: Ripples) {
+  (max_step, coarse) = each((1500, 512), (200, 512), (100_000, 512), (1500, 65535))
+
+  // A chord can't start or end on a tall ripple's crest, so more of those may be left.
+  count = samples.rounded(ripples.course.length) / ripples.spacing
+  spare = if ripples.height <= 200 { 3 } else { 3 + count / 2 }
+  expect fit([stroke(ripples.pairs())], room_for(ripples, spare, max_step, coarse)).dropped
+    .is_empty()
+}
+
+test "tall ripples are smoothed from their middle, even if they start on a crest" {
+  (course, spacing, quarter) = (each(Course.all), each(150, 700), each(4, 25))
+  ripples = Ripples {
+    course,
+    wave: :sine,
+    height: 340,
+    spacing,
+    quarter,
+    start: quarter,
+    heading: 0,
+  }
+
+  expect fit([stroke(ripples.pairs())], room_for(ripples, 3, 1500, 512)).dropped.is_empty()
+}
+
+test "the search for a start doesn't fall into step with the ripples" {
+  (course, quarter, start) = each((Course.half_ring, 3, 1), (Course.line, 4, 2))
+  ripples = Ripples { course, wave: :sine, height: 338, spacing: 150, quarter, start, heading: 0 }
+  expect fit([stroke(ripples.pairs())], room_for(ripples, 3, 200, 512)).dropped.is_empty()
 }
