@@ -8,7 +8,7 @@
 2. The beam is always dark between unconnected strokes.
 3. Consecutive points are never farther apart than the projector's limit, even from one frame to the next, or when a frame repeats.
 4. A stroke is dropped only after every less important stroke in its frame has gone.
-5. A frame that fits loses nothing, and curves are coarsened before any stroke is dropped.
+5. A frame that fits loses nothing, and curves are coarsened and ripples smoothed before any stroke is dropped.
 6. Every stroke is either drawn or in the list of sacrifices.
 7. A frame that drops strokes has exactly the points that the drawing gives with those strokes deleted.
 8. With all of them deleted but the last one listed, the drawing still doesn't fit.
@@ -35,6 +35,7 @@ Zones cut strokes before a frame is fitted, so rules 4 to 11 and 14 are about th
 - Strokes that are too long are ordered among themselves by the figures that all of their equals make. The rest are ordered by the figures that they make without those.
 - A stroke that's smaller than the tolerance may merge into its neighbor's line if they have the same color. Otherwise it's lit in its own.
 - The tolerance doubles, for the whole frame, until the frame fits. After strokes are dropped, it starts again from the finest.
+- If no tolerance is enough, but `--max-tolerance` is with ripples smoothed, the tolerance doubles again from the finest, with them smoothed. That's listed as coarsening. A ripple is where a line turns from side to side at least three times along a chord, and doesn't slip back by more than a quarter of it.
 - Beyond `--tolerance`, a curve is never cut by more than a tenth of the chord, so a circle keeps about eight sides.
 - Less important strokes go even before one that's too long, so a frame can be dark though they would have fitted. The list of sacrifices says that it's dark.
 - If an edge no longer than `--join-gap` lies between two longer ones, the turn across it can count as a corner too.

@@ -2,8 +2,8 @@
 
 Turns an animation, drawn as one SVG file for each frame, into the points that a laser projector
 traces. It joins touching strokes, orders them to shorten dark travel, and repeats points at sharp
-corners. When a frame is over its budget, it coarsens curves, then drops minor strokes, and tells
-you what it gave up.
+corners. When a frame is over its budget, it coarsens curves, then smooths ripples, then drops minor
+strokes, and tells you what it gave up.
 
 ## Running it
 
@@ -110,6 +110,10 @@ refused too, wherever it could decide whether a shape is traced.
   gentler than that isn't repeated.
 - A rounded or beveled corner is judged by the turns that the beam makes there, however small it is.
   On a page 100 wide, a square with `rx="0.1"` may get repeats where one with `rx="0.05"` gets none.
+- Ripples are smoothed by chords between the line's own vertices, which stray by no more than
+  `--max-tolerance` or a tenth of their length. Where a chord from crest to crest would stray more,
+  it needs vertices near the ripples' middle, and the search for those may miss some. So ripples
+  that are near either limit may be left in places. Hatching isn't smoothed.
 - Fills hide nothing, so a line under a black cover is lit. Filters are ignored.
 - Only a frame's 20 highest importances are sure to lose nothing to lesser strokes, as said above.
 - Lengths are rough. A figure always goes before one that's 2.2 times as long, give or take 2 units,
@@ -134,7 +138,8 @@ The proofs start once a drawing has been read as strokes, and hold for any strok
   Its curves are already runs of short edges.
 - A *lit move* is the straight line to a lit point from the point before.
 - A drawing *fits* if its points are within the budget at `--tolerance`, or at twice that, and so on
-  up to `--max-tolerance`.
+  up to `--max-tolerance`. Failing that, it fits if they are at `--max-tolerance` once its ripples
+  are smoothed.
 - A *frame's tolerance* is `--tolerance`, or the distance that's listed if its curves were
   coarsened. It's never more than `--max-tolerance`.
 
@@ -158,7 +163,8 @@ Proved about sacrifices:
 - Each stroke is either kept or dropped, and no kept stroke is less important than a dropped one.
 - Each dropped stroke has its own line in the list, in the order in which they were dropped.
   Coarsening has a line too, and so does each shape that was found to be left out or cut.
-- A frame that fits drops nothing, and gets the finest of those tolerances at which it fits.
+- A frame that fits drops nothing, and gets the finest of those tolerances at which it fits. Its
+  ripples are only smoothed if it needs that, and it then gets the finest at which it fits that way.
 - A frame that drops strokes has exactly the points that you'd get by deleting those strokes
   yourself. If you delete all but the last one listed, the drawing still doesn't fit.
 - For each of a frame's 20 highest importances, if the strokes of that importance and above fit by
@@ -176,10 +182,12 @@ Where those proofs stop:
   indexes and arithmetic are checked as it runs.
 
 Only tested:
-- Reading SVG into strokes, which includes finding what's hidden, left out or refused.
+- Reading SVG into strokes, which includes finding what's hidden, left out or refused, and
+  following arcs of any size.
 - Reading the command line and the zone file, and passing on the settings and zones.
 - That cutting takes nothing that's more than 8 units from every zone, that its pieces lie on the
   line that was drawn, and that the right shapes and zones are named.
+- That ripples are found and smoothed, and that no chord cuts deeper than a tenth of its length.
 - That the beam repeats points at sharp corners, at ends and after jumps, and nowhere else.
 - That nothing is lit in a wrong color.
 - That a run with a flip gives the mirrored points and the same list as a run without, unless a zone

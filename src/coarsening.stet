@@ -3,6 +3,7 @@ import colors { Color }
 import ./drawing { Figure, Vertex, has_no_repeats, is_clear_figure, is_part_of }
 import ./geometry { Position, is_near }
 import ./projector { Projector }
+import ./smoothing { Shortcut }
 import ./zones { is_clear }
 
 part proofs/coarsening
@@ -22,8 +23,14 @@ const full_step_share = 0.95
 // bound, each vertex of a tight scribble would search all the rest.
 const patience = 64
 
-// A chord may always stray by `fine`, and by `coarse` if it keeps the curve's shape.
-pub data Detail { fine: Tolerance, coarse: Tolerance } where fine <= coarse
+// A chord may always stray by `fine`, and by `coarse` if it keeps the curve's shape. `smooths` asks
+// for a slower search too, for long chords across ripples.
+pub data Detail { fine: Tolerance, coarse: Tolerance, smooths: Bool = false } where fine <= coarse
+
+// How far a chord of this length may stray.
+pub fn Detail.leeway(self, length: F64) -> F64 {
+  (max_bulge * length).clamp(F64(@fine), F64(@coarse))
+}
 
 // Whether each of the outline's chords keeps within `limit` of a run of the figure, and each of the
 // figure's edges is within `limit` of a chord of its color.
@@ -82,13 +89,15 @@ pub spec fn is_beside_chord(
 pub spec fn outline_of(figure: Figure, detail: Detail, projector: Projector) -> Figure {
   claim has_no_repeats(result)
 
-  [figure[0]] + stops_after(figure, 0, figure[0].color, detail, projector)
+  shortcuts = shortcuts_of(figure, detail, projector)
+  [figure[0]] + stops_after(figure, 0, figure[0].color, shortcuts, detail, projector)
 }
 
 pub spec fn stops_after(
   figure: Figure,
   start: Int,
   beam: Color,
+  shortcuts: [Shortcut],
   detail: Detail,
   projector: Projector,
 ) -> [Vertex] {
@@ -96,10 +105,14 @@ pub spec fn stops_after(
   claim result.size <= max(figure.size - 1 - start, 0)
   claim if 0 <= start < figure.size { has_no_repeats([figure[start]] + result) }
 
+  if shortcuts.size > Size.max_items() { return [] }  // Only a spec's list can be that long.
   if start < 0 or start >= figure.size - 1 { return [] }
-  end = start + next_stop(figure[start..], beam, detail, projector)
-  if figure[end].at == figure[start].at { return stops_after(figure, end, beam, detail, projector) }
-  [figure[end]] + stops_after(figure, end, figure[end].color, detail, projector)
+  end = start + next_stop(figure[start..], start, beam, shortcuts, detail, projector)
+  if figure[end].at == figure[start].at {
+    return stops_after(figure, end, beam, shortcuts, detail, projector)
+  }
+
+  [figure[end]] + stops_after(figure, end, figure[end].color, shortcuts, detail, projector)
 }
 
 pub spec fn outlines_of(figures: [Figure], detail: Detail, projector: Projector) -> [Figure] {
@@ -181,9 +194,11 @@ fn coarsen(figure: Figure, detail: Detail, projector: Projector, edit room: Int)
     }
   }
 
+  shortcuts = shortcuts_of(figure, detail, projector)
   var kept: List<Vertex> = [figure[0]], start = 0, worst = 0.0
   while start < figure.size - 1 {
-    invariant kept + stops_after(figure, start, kept[kept.size - 1].color, detail, projector)
+    invariant kept
+        + stops_after(figure, start, kept[kept.size - 1].color, shortcuts, detail, projector)
       == unhurried
     invariant room == old room - (kept.size - 1) and room >= 0
     invariant if is_clear_figure(figure, projector.zones) { is_clear_figure(kept, projector.zones) }
@@ -192,7 +207,8 @@ fn coarsen(figure: Figure, detail: Detail, projector: Projector, edit room: Int)
     }
 
     spec before = kept
-    end = start + next_stop(figure[start..], kept[kept.size - 1].color, detail, projector)
+    end = start
+      + next_stop(figure[start..], start, kept[kept.size - 1].color, shortcuts, detail, projector)
     if figure[end].at != figure[start].at {
       room -= 1
       if room < 0 { return none }
@@ -212,9 +228,20 @@ fn coarsen(figure: Figure, detail: Detail, projector: Projector, edit room: Int)
   (kept, worst)
 }
 
+fn shortcuts_of(figure: Figure, detail: Detail, projector: Projector) -> List<Shortcut> {
+  if detail.smooths { smoothing.shortcuts(figure, detail, projector) } else { [] }
+}
+
 // A chord of no length isn't traced, so it can only stand for a tiny loop if the beam is there
 // already in the loop's color. Otherwise the loop would never be lit.
-fn next_stop(ahead: [Vertex], beam: Color, detail: Detail, projector: Projector) -> Int {
+fn next_stop(
+  ahead: [Vertex],
+  start: Size,
+  beam: Color,
+  shortcuts: [Shortcut],
+  detail: Detail,
+  projector: Projector,
+) -> Int {
   proved require ahead.size >= 2
   claim never panics
   claim terminates
@@ -222,7 +249,7 @@ fn next_stop(ahead: [Vertex], beam: Color, detail: Detail, projector: Projector)
   claim result == 1 or is_clear(ahead[0].at, ahead[result].at, projector.zones)
   claim result == 1 or ahead[result].at != ahead[0].at or ahead[result].color == beam
 
-  end = chord_end(ahead, detail, projector)
+  end = heed_shortcuts(ahead, start, shortcuts, detail, projector)
   if ahead[end].at == ahead[0].at and ahead[end].color != beam { 1 } else { end }
 }
 
@@ -230,6 +257,33 @@ spec fn is_fair_chord(ahead: [Vertex], end: Int, detail: Detail) -> Bool {
   1 <= end < ahead.size
     and (every i in 1..end + 1 { ahead[i].color == ahead[1].color })
     and (end == 1 or straying(ahead[..end + 1]) <= F64(detail.coarse))
+}
+
+// Takes the shortcut that starts here, or else a chord that doesn't pass the next one's start.
+// `ahead` is the figure from `start` on.
+fn heed_shortcuts(
+  ahead: [Vertex],
+  start: Size,
+  shortcuts: [Shortcut],
+  detail: Detail,
+  projector: Projector,
+) -> Int {
+  proved require ahead.size >= 2
+  claim is_fair_chord(ahead, result, detail)
+  claim result == 1 or is_clear(ahead[0].at, ahead[result].at, projector.zones)
+
+  // The search isn't proved, so it only proposes a chord.
+  if shortcuts.get(shortcuts.partition_point(each => each.from < start)) is some(next) {
+    (from, to) = (next.from - start, next.to - start)
+    if 0 < from < ahead.size { return chord_end(ahead[..from + 1], detail, projector) }
+    if 0 < to < ahead.size {
+      run = ahead[..to + 1]
+      is_close = keeps_shape(run, straying(run), detail)
+      if is_close and has_one_color(run) and keeps_out(run, projector) { return to }
+    }
+  }
+
+  chord_end(ahead, detail, projector)
 }
 
 // Returns the index of the vertex to go to from the first.
@@ -279,8 +333,7 @@ fn saves_points(from: Position, farther: Position, nearer: Position, projector: 
 fn has_one_color(run: [Vertex]) -> Bool { run[1..].all(vertex => vertex.color == run[1].color) }
 
 fn keeps_shape(run: [Vertex], distance: F64, detail: Detail) -> Bool {
-  length = run[0].at.distance(run[run.size - 1].at)
-  distance <= (max_bulge * length).clamp(F64(detail.fine), F64(detail.coarse))
+  distance <= detail.leeway(run[0].at.distance(run[run.size - 1].at))
 }
 
 fn keeps_out(run: [Vertex], projector: Projector) -> Bool {

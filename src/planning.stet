@@ -19,6 +19,10 @@ part proofs/planning
 
 pub data Settings { projector: Projector, gap: Gap, detail: Detail }
 
+fn Settings.smoothing(self) -> Settings {
+  Settings { ..self, detail: Detail { ..@detail, smooths: true } }
+}
+
 // `coarsened_by` is how far curves were moved, or none if the finest detail fitted.
 pub data Plan { frame: Frame, coarsened_by: F64? }
 
@@ -98,6 +102,7 @@ pub spec fn shows(points: [Point], a: Position, b: Position, color: Color, limit
 // `finest`, twice that and so on, and last `coarsest`.
 pub spec fn tolerances(finest: Tolerance, coarsest: Tolerance) -> [Tolerance] {
   decreases coarsest - finest
+  claim result.has(coarsest)
 
   if finest >= coarsest { return [coarsest] }
   [finest] + tolerances(min(2 * finest, coarsest), coarsest)
@@ -106,7 +111,7 @@ pub spec fn tolerances(finest: Tolerance, coarsest: Tolerance) -> [Tolerance] {
 // The points that the figures take at one tolerance, counted to the end whatever the budget.
 pub spec fn points_at(tolerance: Tolerance, figures: [Figure], settings: Settings) -> Int {
   opaque
-  detail = Detail { fine: settings.detail.fine, coarse: max(tolerance, settings.detail.fine) }
+  detail = Detail { ..settings.detail, coarse: max(tolerance, settings.detail.fine) }
   points_needed(outlines_of(figures, detail, settings.projector), settings.projector, settings.gap)
 }
 
@@ -115,7 +120,7 @@ pub spec fn fits_at(tolerance: Tolerance, figures: [Figure], settings: Settings)
 }
 
 pub spec fn is_finest_plan(outcome: Plan?, figures: [Figure], settings: Settings) -> Bool {
-  Detail { fine, coarse } = settings.detail
+  Detail { fine, coarse, .. } = settings.detail
   finest = tolerances(fine, coarse).first_where(tried => fits_at(tried, figures, settings))
     else return outcome is none
   outcome is some(found)
@@ -123,7 +128,15 @@ pub spec fn is_finest_plan(outcome: Plan?, figures: [Figure], settings: Settings
     and (found.coarsened_by is none) == (finest == fine)
 }
 
-// Doubles the tolerance until the strokes fit. Returns none if they don't at the coarsest.
+// Whether the figures fit at no tolerance as they are, but do at the coarsest once they're
+// smoothed.
+pub spec fn needs_smoothing(figures: [Figure], settings: Settings) -> Bool {
+  is_finest_plan(none, figures, settings)
+    and fits_at(settings.detail.coarse, figures, settings.smoothing())
+}
+
+// Coarsens the strokes until they fit, and smooths their ripples too if that isn't enough. Returns
+// none if they still don't fit.
 pub fn plan(strokes: [Stroke], settings: Settings) -> Plan? {
   claim if result is some(found) { found.frame.projector == settings.projector }
   claim if result is some(found) { is_dark_between(found.frame.points, strokes, settings.gap) }
@@ -136,7 +149,11 @@ pub fn plan(strokes: [Stroke], settings: Settings) -> Plan? {
   claim if ordering.order(
     joining.join(strokes, settings.gap, settings.projector.zones)
   ) returns tour {
-    is_finest_plan(result, tour, settings)
+    is_finest_plan(
+      result,
+      tour,
+      if needs_smoothing(tour, settings) { settings.smoothing() } else { settings },
+    )
   }
 
   claim if strokes.is_empty() { result is not none }
@@ -145,9 +162,12 @@ pub fn plan(strokes: [Stroke], settings: Settings) -> Plan? {
   joined = joining.join(strokes, settings.gap, settings.projector.zones)
   if joined.size > tracing.max_figures(settings.projector) {
     prove every figures: List<Figure>, tried: Tolerance {
-      if figures.size == joined.size { not fits_at(tried, figures, settings) }
+      if figures.size == joined.size {
+        not fits_at(tried, figures, settings) and not fits_at(tried, figures, settings.smoothing())
+      }
     } by {
       too_many_never_fit(tried, figures, settings)
+      too_many_never_fit(tried, figures, settings.smoothing())
     }
 
     return none
@@ -157,7 +177,28 @@ pub fn plan(strokes: [Stroke], settings: Settings) -> Plan? {
   proof ordering_keeps_the_strokes(joined, figures, strokes, settings.gap)
   proof ordering_keeps_figures_clear(joined, figures, settings.projector.zones)
 
-  Detail { fine, coarse } = settings.detail
+  if finest_plan(figures, settings) is some(found) { return found }
+  if not has_room_at(settings.detail.coarse, figures, settings.smoothing()) { return none }
+  finest_plan(figures, settings.smoothing())
+}
+
+// Doubles the tolerance until the figures fit. Returns none if they don't at the coarsest.
+fn finest_plan(figures: [Figure], settings: Settings) -> Plan? {
+  claim is_finest_plan(result, figures, settings)
+  claim if result is some(found) { found.frame.projector == settings.projector }
+  claim every strokes: List<Stroke> {
+    if result is some(found) and are_figures_of(figures, strokes, settings.gap) {
+      is_dark_between(found.frame.points, strokes, settings.gap)
+        and is_faithful(found, strokes, settings)
+    }
+  }
+
+  spec venue = settings.projector.zones
+  claim if result is some(found) and (every figure in figures { is_clear_figure(figure, venue) }) {
+    stays_out(found.frame.points, venue)
+  }
+
+  Detail { fine, coarse, .. } = settings.detail
   var tolerance = fine
   loop {
     invariant tolerances(fine, coarse).first_where(tried => fits_at(tried, figures, settings))
@@ -175,7 +216,7 @@ pub fn fits(strokes: [Stroke], settings: Settings) -> Bool {
   claim if plan(strokes, settings) returns outcome { result == (outcome is not none) }
 
   figures = ordering.order(joining.join(strokes, settings.gap, settings.projector.zones))
-  Detail { fine, coarse } = settings.detail
+  Detail { fine, coarse, .. } = settings.detail
   var tolerance = fine
   loop {
     invariant tolerances(fine, coarse).first_where(tried => fits_at(tried, figures, settings))
@@ -183,7 +224,7 @@ pub fn fits(strokes: [Stroke], settings: Settings) -> Bool {
 
     prove tolerances(tolerance, coarse).first() == tolerance
     if has_room_at(tolerance, figures, settings) { return true }
-    if tolerance == coarse { return false }
+    if tolerance == coarse { return has_room_at(coarse, figures, settings.smoothing()) }
     tolerance = min(2 * tolerance, coarse)
   }
 }
@@ -192,7 +233,7 @@ fn has_room_at(tolerance: Tolerance, figures: [Figure], settings: Settings) -> B
   proved require settings.detail.fine <= tolerance
   claim result == fits_at(tolerance, figures, settings)
 
-  detail = Detail { fine: settings.detail.fine, coarse: tolerance }
+  detail = Detail { ..settings.detail, coarse: tolerance }
   proof too_many_never_fit(tolerance, figures, settings)
   (outlines, _) = coarsening.coarsen_all(figures, detail, settings.projector) else return false
   tracing.count_points(outlines, settings.projector, settings.gap) <= settings.projector.budget
@@ -219,7 +260,7 @@ fn plan_at(tolerance: Tolerance, figures: [Figure], settings: Settings) -> Plan?
     stays_out(found.frame.points, venue)
   }
 
-  detail = Detail { fine: settings.detail.fine, coarse: tolerance }
+  detail = Detail { ..settings.detail, coarse: tolerance }
   proof too_many_never_fit(tolerance, figures, settings)
   (outlines, moved) = try coarsening.coarsen_all(figures, detail, settings.projector)
   frame = try tracing.trace(outlines, settings.projector, settings.gap)

@@ -46,12 +46,16 @@ fn covers(lines: [(Position, Position)], others: [(Position, Position)]) -> Bool
 }
 
 // Traces the strokes at each tolerance in turn, with a budget that nothing is given up on for.
-fn frames_by_tolerance(strokes: [Stroke], roomy: Settings) -> List<List<Point>> {
-  Detail { fine, coarse } = roomy.detail
+fn frames_by_tolerance(
+  strokes: [Stroke],
+  roomy: Settings,
+  smooths: Bool = false,
+) -> List<List<Point>> {
+  Detail { fine, coarse, .. } = roomy.detail
   figures = ordering.order(joining.join(strokes, roomy.gap, roomy.projector.zones))
   doubled = List.filled_by(16, times => Int(fine) << times).filter(tolerance => tolerance < coarse)
   (doubled + [Int(coarse)]).map(tolerance => {
-    detail = Detail { fine, coarse: tolerance }
+    detail = Detail { fine, coarse: tolerance, smooths }
     (outlines, _) =
       coarsening.coarsen_all(figures, detail, roomy.projector) else panic("doodles are small")
     tracing.trace(outlines, roomy.projector, roomy.gap)?.points else panic("doodles are small")
@@ -64,9 +68,16 @@ test "curves get the finest tolerance that fits, even if it only just does" (
 ) {
   strokes = doodles.strokes_of(drawing, rig.gap, color_count: each(1, 256))
   var settings = rig.settings()
-  frames = frames_by_tolerance(strokes, settings)
-  for budget in Set.of(frames.flat_map(points => [points.size, max(points.size - 1, 1)])) {
+  plain = frames_by_tolerance(strokes, settings)
+  smoothed = frames_by_tolerance(strokes, settings, smooths: true)
+  for budget in Set.of((plain + smoothed).flat_map(points => [
+    points.size,
+    max(points.size - 1, 1),
+  ])) {
     settings.projector.budget = budget
+    smooths =
+      plain.all(points => points.size > budget) and smoothed[smoothed.size - 1].size <= budget
+    frames = if smooths { smoothed } else { plain }
     found = plan(strokes, settings)
     finest = frames.find_where(points => points.size <= budget)
     expect found?.frame.points == finest.map(index => frames[index])
