@@ -1,7 +1,7 @@
 # Notes
 
 ## Open questions
-- Should a flip with `--zones` keep the same points and the same list? The ticket for `--flip-x` and `--flip-y` asks that of every flip, and doesn't mention zones. But a zone is a place in the room, given as in the saved points. Changing only the signs could put light in it, against rule 12, and leave a gap where there's no zone, against rule 13. So zones stay where they are, and it's the flipped picture that's cut, joined and coarsened around them. Its points and its list can differ from the unflipped ones, but only where a zone is in the way of one picture and not of the other. A designer who wants no differences can add each zone's mirror image to the file.
+None.
 
 ## Rules that must always hold
 1. No frame has more points than its budget.
@@ -22,7 +22,7 @@
 16. Every zone in the zone file is kept dark, or the file is refused.
 17. A traced curve stays within the frame's tolerance, however large its radius.
 
-Zones cut strokes before a frame is fitted, so rules 4 to 11 and 14 are about the pieces that are left. A flip never moves a zone, so rules 12 and 13 are about the picture as it's saved.
+Zones cut strokes before a frame is fitted, so rules 4 to 11 and 14 are about the pieces that are left. A flip never moves a zone, and keeping out of zones outranks changing only the signs, so rules 12 and 13 are about the picture as it's saved.
 
 ## Other rules
 - A stroke is one unbroken stretch of a shape. Each subpath is its own, and so is each piece that the page's edge or a zone cuts off, but a closed shape that loses one stretch stays one piece. The list calls those "part 2 of" the shape, counting only the pieces that are left.
