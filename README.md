@@ -118,10 +118,11 @@ refused too, wherever it could decide whether a shape is traced.
 - Only a frame's 20 highest importances are sure to lose nothing to lesser strokes, as said above.
 - Lengths are rough. A figure always goes before one that's 2.2 times as long, give or take 2 units,
   but those that are nearer in length may go in the file's order.
-- Copies count as copies only while they're whole and joined alike. That ends if the page's edge or a
-  zone cuts one, if one is too long or touches another figure, or if rounding joins a gap of almost
-  exactly `--join-gap` in just one of them. Where an editor has rounded their points, they have to be
-  within 1% in length, and even so, ten or more figures of nearly that length can part them.
+- Copies count as copies only while they're whole and joined alike. That ends if the page's edge or
+  a zone cuts one, if one is too long or touches another figure, or if rounding joins a gap of
+  almost exactly `--join-gap` in just one of them. Where an editor has rounded their points, they
+  have to be within 1% in length, and even so, ten or more figures of nearly that length can part
+  them.
 - Numbers count to about 15 digits, so a drawing is refused, with exit code 1, where that's too few
   to place a curve. An arc of any radius is traced within the tolerance, apart from these:
   - A shape that reaches more than 10^13 units, or 150 million pages, from the middle of the page,

@@ -167,7 +167,6 @@ pub fn plan(strokes: [Stroke], settings: Settings) -> Plan? {
       }
     } by {
       too_many_never_fit(tried, figures, settings)
-      too_many_never_fit(tried, figures, settings.smoothing())
     }
 
     return none

@@ -62,7 +62,7 @@ test "each zone is read and each line is counted, however the lines end" (
         names.push("z{index}")
         text.add("z{index} 0,0 9,9")
       }
-      :comment => text.add("# Å… old 0,0 9,9")  // These letters share bytes with U+0085 and U+2028.
+      :comment => text.add("# Å… old 0,0 9,9")  // These share bytes with U+0085 and U+2028.
       :blank => if text.ends_with("\r") and ending is :line_feed { text.add(" ") }
     }
 

@@ -9,7 +9,8 @@ import subprocess
 def convert(places, max_tolerance):
     points = " ".join(f"{at.real:.4f},{at.imag:.4f}" for at in places)
     with open("a", "w") as file:
-        file.write(f'<svg viewBox="-500 -500 1000 1000"><polyline stroke="red" points="{points}"/></svg>')
+        file.write('<svg viewBox="-500 -500 1000 1000" stroke="red">')
+        file.write(f'<polyline points="{points}"/></svg>')
     limits = ["--budget", "20000", "--max-step", "1000", "--max-tolerance", str(max_tolerance)]
     command = [os.environ["PROGRAM"], "a", *limits, "-o", "show.ild"]
     return subprocess.check_output(command, text=True, timeout=60)
