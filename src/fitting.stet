@@ -111,6 +111,11 @@ pub fn fit(strokes: [Stroke], settings: Settings) -> Fit {
   prove identical(dropped, ranked[..enough].map(index => strokes[index]))
   prove is_permutation(dropped + kept, strokes)
   prove dropped.size == enough
+  prove every stays in kept { strokes.has(stays) }
+  prove if are_clear(strokes, settings.projector.zones) {
+    are_clear(kept, settings.projector.zones)
+  }
+
   proof lower_tiers_go_first(dropped, kept, strokes, tiers, ranked, settings)
   Fit { plan: rest, kept, dropped }
 }
