@@ -1,4 +1,3 @@
-import arrays
 import math { pi }
 import ../doodles { Heading }
 import ../geometry
@@ -525,7 +524,8 @@ fn written(rules: [Rule], function: fn(Property) -> Text) -> Text {
 
 // The rules are the page's, a group's, and those of what's in the group.
 fn styled(content: Content, rules: [Rules; 3], function: fn(Property) -> Text) -> Drawing {
-  [page, group, own] = arrays.map(rules, each => written(each, function))
+  (page, group) = (written(rules[0], function), written(rules[1], function))
+  own = written(rules[2], function)
   inside = content.source.replace("?", "{own}\n")  // A name mustn't depend on their length.
   read("<svg viewBox='0 0 99 99' stroke='red' {page}><g {group}>\n{inside}</g></svg>")
 }
