@@ -116,8 +116,8 @@ refused too, wherever it could decide whether a shape is traced.
   that are near either limit may be left in places. Hatching isn't smoothed.
 - Fills hide nothing, so a line under a black cover is lit. Filters are ignored.
 - Only a frame's 20 highest importances are sure to lose nothing to lesser strokes, as said above.
-- Lengths are rough. A figure always goes before one that's 2.2 times as long, give or take 2 units,
-  but those that are nearer in length may go in the file's order.
+- Lengths are rough. Among equals that fit alone, a figure goes before one that's 2.2 times as long,
+  give or take 2 units, but those that are nearer in length may go in the file's order.
 - Copies count as copies only while they're whole and joined alike. That ends if the page's edge or
   a zone cuts one, if one is too long or touches another figure, or if rounding joins a gap of
   almost exactly `--join-gap` in just one of them. Where an editor has rounded their points, they
