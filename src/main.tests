@@ -4,6 +4,7 @@ import server/scenarios {
   CommandResult, check_all_or_nothing, check_concurrent, read_file, read_file_bytes, run_command,
   write_file,
 }
+import ./command/runs { Row, Show, field, path, refusal_of, roomy, saved_by, show_of, write_frame }
 import ./geometry { Position }
 import ./venues
 
@@ -120,10 +121,6 @@ const spark = "<path id='spark' d='M5 5h5'/>"
 const cube_edges = "M30 40h30 M60 40v30 M60 70h-30 M30 70v-30 M40 30h30 M70 30v30 M70 60h-30 "
   + "M40 60v-30 M30 40l10-10 M60 40l10-10 M60 70l10-10 M30 70l10-10"
 
-fn path(id: Str, importance: Int, edges: Str) -> Text {
-  "<path id='{id}' data-importance='{importance}' d='{edges}'/>"
-}
-
 // Each side of each cell is a stroke, and the level ones come first.
 fn grid_edges(cells: Int) -> Text {
   var level = "", upright = ""
@@ -137,40 +134,28 @@ fn grid_edges(cells: Int) -> Text {
   level + upright
 }
 
-// The shapes have a line each, from line 2 on.
-fn write_frame(name: Str, shapes: [Text]) {
-  write_file(name, "<svg viewBox='0 0 100 100' stroke='red'>\n{shapes.join("\n")}\n</svg>")
-}
-
-// Returns what's printed and what's saved for one frame.
-fn converted(shapes: [Text], budget: Int, max_step: Int = 1500) -> (Text, List<u8>) {
-  write_frame("a.svg", shapes)
-  result = run_command("a.svg --budget {budget} --max-step {max_step} -o show.ild")
-  expect result.exit_code == 0
-  (result.stdout, read_file_bytes("show.ild") else panic("it was saved"))
-}
-
 test "a wireframe that fits loses no edge to a spark" with scenarios {
   with_tool(() => {
     for (edges, budget) in [(cube_edges, 230), (grid_edges(2), 110), (grid_edges(4), 340)] {
       wireframe = path("wireframe", 1, edges)
-      (report, alone) = converted([wireframe], budget)
-      expect report == "1 frame, 0 with sacrifices\n"
+      options = "--budget {budget} --max-step 1500"
+      alone = show_of([wireframe], options, format: "ild")
+      expect alone.list == "1 frame, 0 with sacrifices\n"
 
-      (losses, show) = converted([wireframe, spark], budget)
-      expect losses == """
+      show = show_of([wireframe, spark], options, format: "ild")
+      expect show.list == """
         frame 1 (a.svg): dropped path #spark on line 3, of importance 0
         1 frame, 1 with sacrifices
 
         """
-      expect show == alone
+      expect show.bytes == alone.bytes
     }
   })
 }
 
 test "a cube loses no edge to a spark that's as important" with scenarios {
   with_tool(() => {
-    expect converted([spark, path("cube", 0, cube_edges)], 229).0 == """
+    expect show_of([spark, path("cube", 0, cube_edges)], "--budget 229 --max-step 1500").list == """
       frame 1 (a.svg): dropped path #spark on line 2, of importance 0
       1 frame, 1 with sacrifices
 
@@ -181,7 +166,7 @@ test "a cube loses no edge to a spark that's as important" with scenarios {
 test "a cube loses no edge when two lower importances have to go" with scenarios {
   with_tool(() => {
     stage = [path("horizon", 1, "M5 90h90"), path("cube", 2, cube_edges), spark]
-    expect converted(stage, 240).0 == """
+    expect show_of(stage, "--budget 240 --max-step 1500").list == """
       frame 1 (a.svg): dropped path #spark on line 4, of importance 0
       frame 1 (a.svg): dropped path #horizon on line 2, of importance 1
       1 frame, 1 with sacrifices
@@ -213,20 +198,22 @@ fn major(shape: Str) -> Text { "<g data-importance='1'>{shape}</g>" }
 
 test "a border that can't fit doesn't take its equals with it" with scenarios {
   with_tool(() => {
-    (losses, show) = converted([border, logo, near_spark], 500, max_step: 600)
-    expect losses == """
+    options = "--budget 500 --max-step 600"
+    show = show_of([border, logo, near_spark], options, format: "ild")
+    expect show.list == """
       frame 1 (a.svg): dropped rect #border on line 2, of importance 0
       1 frame, 1 with sacrifices
 
       """
-    expect show == converted([logo, near_spark], 500, max_step: 600).1
+    expect show.bytes == show_of([logo, near_spark], options, format: "ild").bytes
   })
 }
 
 test "strokes that are too long go after lesser ones, and the shorter first" with scenarios {
   with_tool(() => {
     wave = path("wave", 1, "M5 50l10-45 10 90 10-90 10 90 10-90 10 90 10-90 10 90 10-45")
-    expect converted([wave, major(border), major(logo), near_spark], 500, max_step: 600).0 == """
+    shapes = [wave, major(border), major(logo), near_spark]
+    expect show_of(shapes, "--budget 500 --max-step 600").list == """
       frame 1 (a.svg): dropped path #spark on line 5, of importance 0
       frame 1 (a.svg): dropped rect #border on line 3, of importance 1
       frame 1 (a.svg): dropped path #wave on line 2, of importance 1
@@ -239,7 +226,7 @@ test "strokes that are too long go after lesser ones, and the shorter first" wit
 test "once the border has gone, the rest go shortest first" with scenarios {
   with_tool(() => {
     box = "<rect id='box' x='20' y='20' width='60' height='60'/>"
-    expect converted([near_spark, box, border], 380, max_step: 600).0 == """
+    expect show_of([near_spark, box, border], "--budget 380 --max-step 600").list == """
       frame 1 (a.svg): dropped rect #border on line 4, of importance 0
       frame 1 (a.svg): dropped path #spark on line 2, of importance 0
       1 frame, 1 with sacrifices
@@ -268,29 +255,28 @@ test "a long stroke that fits, or is more important, still outlasts the rest" wi
 
 test "arrowheads are listed once for each shape, and its line is still traced" with scenarios {
   with_tool(() => {
-    (losses, show) = converted(
-      [
-        "<defs><marker id='tip' orient='auto'><path d='M-5 -3L0 0L-5 3'/></marker></defs>",
-        "<path id='arrow' d='M40 40h20' marker-start='url(#tip)' marker-end='url(#tip)'/>",
-        "<text id='title'>GO</text>",
-        "<g style='marker-end:url(#tip)'>",
-        "<line id='pointer' x1='40' y1='50' x2='60' y2='50'/>",
-        "<path id='plain' d='M40 60h20' style='marker:none'/>",
-        "<path id='unseen' d='M40 70h20' display='none'/>",
-        "</g>",
-      ],
-      500,
-      max_step: 600,
-    )
+    shapes: List<Text> = [
+      "<defs><marker id='tip' orient='auto'><path d='M-5 -3L0 0L-5 3'/></marker></defs>",
+      "<path id='arrow' d='M40 40h20' marker-start='url(#tip)' marker-end='url(#tip)'/>",
+      "<text id='title'>GO</text>",
+      "<g style='marker-end:url(#tip)'>",
+      "<line id='pointer' x1='40' y1='50' x2='60' y2='50'/>",
+      "<path id='plain' d='M40 60h20' style='marker:none'/>",
+      "<path id='unseen' d='M40 70h20' display='none'/>",
+      "</g>",
+    ]
 
-    expect losses == """
+    options = "--budget 500 --max-step 600"
+    show = show_of(shapes, options, format: "ild")
+    expect show.list == """
       frame 1 (a.svg): left out the markers of path #arrow on line 3: they have to be converted to paths
       frame 1 (a.svg): left out text #title on line 4: it has to be converted to paths
       frame 1 (a.svg): left out the markers of line #pointer on line 6: they have to be converted to paths
       1 frame, 1 with sacrifices
 
       """
-    expect show == converted(["<path d='M40 40h20 M40 50h20 M40 60h20'/>"], 500, max_step: 600).1
+    expect show.bytes
+      == show_of(["<path d='M40 40h20 M40 50h20 M40 60h20'/>"], options, format: "ild").bytes
   })
 }
 
@@ -332,37 +318,29 @@ test "a group that's only shown in one language is refused" with scenarios {
 
 test "zero dashes, no transform and turned letters don't stop the show" with scenarios {
   with_tool(() => {
-    (losses, show) = converted(
-      [
-        "<path id='solid' d='M40 40h20' stroke-dasharray='0'/>",
-        "<path id='still' d='M40 50h20' transform='none'/>",
-        "<text id='title' rotate='5'>GO</text>",
-      ],
-      500,
-      max_step: 600,
-    )
+    shapes: List<Text> = [
+      "<path id='solid' d='M40 40h20' stroke-dasharray='0'/>",
+      "<path id='still' d='M40 50h20' transform='none'/>",
+      "<text id='title' rotate='5'>GO</text>",
+    ]
 
-    expect losses == """
+    options = "--budget 500 --max-step 600"
+    show = show_of(shapes, options, format: "ild")
+    expect show.list == """
       frame 1 (a.svg): left out text #title on line 4: it has to be converted to paths
       1 frame, 1 with sacrifices
 
       """
-    expect show == converted(["<path d='M40 40h20 M40 50h20'/>"], 500, max_step: 600).1
+    expect show.bytes == show_of(["<path d='M40 40h20 M40 50h20'/>"], options, format: "ild").bytes
   })
 }
 
 // Returns x for each point from the first lit one to the last, with a dark one's in parentheses.
 fn traced_across(edges: Str, options: Str) -> Text {
-  write_file(
-    "a.svg",
-    "<svg viewBox='-32767 -32767 65534 65534'><path stroke='red' d='{edges}'/></svg>",
-  )
-  expect run_command("a.svg --budget 99 --max-step 9000 {options} -o a.csv").exit_code == 0
-  saved = read_file("a.csv") else panic("it was saved")
-  rows = saved.lines()[1..].map(row => row.split(',').list())
-  first = rows.find_where(row => row[3] == "1") else panic("it fits")
-  last = rows.find_last_where(row => row[3] == "1") else panic("it fits")
-  rows[first..last + 1].map(row => if row[3] == "1" { "{row[1]}" } else { "({row[1]})" }).join(" ")
+  rows = show_of([path("line", 0, edges)], "--budget 99 --max-step 9000 {options}", field).rows()
+  first = rows.find_where(row => row.is_lit) else panic("it fits")
+  last = rows.find_last_where(row => row.is_lit) else panic("it fits")
+  rows[first..last + 1].map(row => if row.is_lit { "{row.at.x}" } else { "({row.at.x})" }).join(" ")
 }
 
 test "each setting on the command line reaches the points" with scenarios {
@@ -388,34 +366,17 @@ const town_hall = """
   balcony 12000,9000 32767,15000 32767,22000 12000,14000
   """
 
-// One unit of this page is one of the field's. The shapes have a line each, from line 2 on.
-fn write_field(name: Str, shapes: [Text]) {
-  write_file(
-    name,
-    "<svg viewBox='-32767 -32767 65534 65534' stroke='red'>\n{shapes.join("\n")}</svg>",
-  )
-}
-
-// Returns what's printed, once it's checked that no lit move in the saved show touches a zone.
-fn kept_out(venue: Str, options: Str, first: [Text], second: [Text] = []) -> Text {
+// Returns the show of shapes on the field, once it's checked that no lit move touches a zone.
+fn kept_out(venue: Str, options: Str, shapes: [Text]) -> Show {
   write_file("venue.txt", venue)
-  write_field("a.svg", first)
-  write_field("b.svg", second)
-
-  frames = if second.is_empty() { "a.svg" } else { "a.svg b.svg" }
-  result = run_command("{frames} --zones venue.txt {options} -o show.csv")
-  expect result.exit_code == 0
-
-  saved = read_file("show.csv") else panic("it was saved")
+  show = show_of(shapes, "{options} --zones venue.txt", field)
   var from = geometry.home
-  for row in saved.lines()[1..] {
-    [_, x, y, lit, ..] = row.split(',').filter_map(cell => cell.to_int()) else panic("it's a point")
-    to = Position { x, y }
-    expect lit == 0 or zone_file.parse(venue).all(zone => venues.distance(zone, from, to) > 0.0)
-    from = to
+  for Row { at, is_lit, .. } in show.rows() {
+    expect not is_lit or zone_file.parse(venue).all(zone => venues.distance(zone, from, at) > 0.0)
+    from = at
   }
 
-  result.stdout
+  show
 }
 
 test "shapes that zones cut or remove are listed, however important they are" with scenarios {
@@ -427,7 +388,7 @@ test "shapes that zones cut or remove are listed, however important they are" wi
       "<text id='title'>Hello</text>",
     ]
 
-    expect kept_out(town_hall, "--budget 1000 --max-step 1500", shapes) == """
+    expect kept_out(town_hall, "--budget 1000 --max-step 1500", shapes).list == """
       frame 1 (a.svg): left out text #title on line 5: it has to be converted to paths
       frame 1 (a.svg): cut circle #sun on line 2, to keep out of crowd, balcony
       frame 1 (a.svg): removed path #spark on line 3, to keep out of crowd
@@ -455,7 +416,7 @@ test "zones have y upward, include their edges, and may overlap" with scenarios 
       path("pair", 0, "M0 20000h900 M0 0h900"),
     ]
 
-    expect kept_out(venue, "--budget 1000 --max-step 1500", shapes) == """
+    expect kept_out(venue, "--budget 1000 --max-step 1500", shapes).list == """
       frame 1 (a.svg): removed path #on-the-edge on line 4, to keep out of crowd
       frame 1 (a.svg): removed path #rail on line 5, to keep out of balcony
       frame 1 (a.svg): removed path #covered-twice on line 7, to keep out of desk, crowd
@@ -469,7 +430,8 @@ test "zones have y upward, include their edges, and may overlap" with scenarios 
 test "what's cut away costs no points" with scenarios {
   with_tool(() => {
     shapes = [path("beam", 1, "M0 0V30000H20000"), path("spark", 0, "M-3000 -2000h2000")]
-    expect kept_out("crowd -32768,-32768 32767,-5000", "--budget 60 --max-step 1000", shapes) == """
+    venue = "crowd -32768,-32768 32767,-5000"
+    expect kept_out(venue, "--budget 60 --max-step 1000", shapes).list == """
       frame 1 (a.svg): cut path #beam on line 2, to keep out of crowd
       1 frame, 1 with sacrifices
 
@@ -481,7 +443,8 @@ test "pieces are dropped as strokes, and a closed shape that's cut once is one" 
   with_tool(() => {
     wire = path("wire", 0, "M-6000 -3000H20000")
     box = "<rect id='box' x='-12000' y='-4000' width='24000' height='16000'/>"
-    expect kept_out("pole -1000,1000 1000,32767", "--budget 62 --max-step 1000", [wire], [box])
+    write_frame("b.svg", [box], field)
+    expect kept_out("pole -1000,1000 1000,32767", "b.svg --budget 62 --max-step 1000", [wire]).list
       == """
         frame 1 (a.svg): cut path #wire on line 2, to keep out of pole
         frame 1 (a.svg): dropped part 1 of path #wire on line 2, of importance 0
@@ -498,7 +461,7 @@ test "ends aren't joined across a zone, even to save a stroke" with scenarios {
   with_tool(() => {
     shapes = [path("left", 0, "M-5000 0H-500"), path("right", 1, "M500 0H5000")]
     options = "--budget 60 --max-step 1000 --join-gap 1500 --jump-dwell 20"
-    expect kept_out("mic_stand -50,-32768 50,4000", options, shapes) == """
+    expect kept_out("mic_stand -50,-32768 50,4000", options, shapes).list == """
       frame 1 (a.svg): dropped path #left on line 2, of importance 0
       1 frame, 1 with sacrifices
 
@@ -509,8 +472,9 @@ test "ends aren't joined across a zone, even to save a stroke" with scenarios {
 test "a coarse ring stays out of a camera, and one inside it leaves a dark frame" with scenarios {
   with_tool(() => {
     (around, inside) = ("<circle id='ring' r='5000'/>", "<circle id='ring' r='3000'/>")
-    options = "--budget 500 --max-step 3000 --tolerance 2000 --max-tolerance 2000"
-    expect kept_out("camera-1 -3500,-3500 3500,3500", options, [around], [inside]) == """
+    write_frame("b.svg", [inside], field)
+    options = "b.svg --budget 500 --max-step 3000 --tolerance 2000 --max-tolerance 2000"
+    expect kept_out("camera-1 -3500,-3500 3500,3500", options, [around]).list == """
       frame 2 (b.svg): removed circle #ring on line 2, to keep out of camera-1
       frame 2 (b.svg): nothing is left, so the frame is dark
       2 frames, 1 with sacrifices
@@ -589,28 +553,21 @@ const flips: List<(Text, Int, Int)> = [
 
 // Returns what's printed, once it's checked that each flip prints the same and only changes signs.
 fn same_when_flipped(arguments: Str) -> Text {
-  plain = run_command("{arguments} -o plain.csv")
-  expect plain.exit_code == 0
-  rows = (read_file("plain.csv") else panic("it was saved")).lines().map(row => copy row)
-
+  plain = saved_by(arguments)
   for (switches, across, up) in flips {
-    var expected = "{rows[0]}\n"
-    for row in rows[1..] {
-      [frame, x, y, lit, red, green, blue] =
-        row.split(',').filter_map(cell => cell.to_int()) else panic("it's a point")
-      expected.add("{frame},{across * x},{up * y},{lit},{red},{green},{blue}\n")
-    }
-
-    expect run_command("{switches} {arguments} -o flipped.csv") == plain
-    expect read_file("flipped.csv") == expected
+    flipped = saved_by("{switches} {arguments}")
+    expect flipped.list == plain.list
+    expect flipped.rows() == plain.rows().map(row => {
+      Row { ..row, at: Position { x: across * row.at.x, y: up * row.at.y } }
+    })
   }
 
-  plain.stdout
+  plain.list
 }
 
 test "a flipped L is lit through its mirrored corners, in each kind of file" with scenarios {
   with_tool(() => {
-    write_field("a.svg", [ell])
+    write_frame("a.svg", [ell], field)
     (switches, across, up) = flips[each(0..3)]
     for format in ["csv", "ild", "html"] {
       expect run_command("a.svg {switches} --budget 100 --max-step 1500 -o show.{format}")
@@ -636,14 +593,15 @@ test "a flipped L is lit through its mirrored corners, in each kind of file" wit
 
 test "a flip changes no frame's sacrifices, and only the signs of its points" with scenarios {
   with_tool(() => {
-    write_field("a.svg", [ell])
-    write_field("b.svg", [
+    write_frame("a.svg", [ell], field)
+    shapes = [
       path("logo", 1, "M1000 -2000H9000V-5000"),
       "<path id='spark' stroke='lime' d='M-30000 25000h2000'/>",
       "<text id='title'>Hello</text>",
-    ])
+    ]
 
-    write_field("c.svg", [])
+    write_frame("b.svg", shapes, field)
+    write_frame("c.svg", [], field)
     expect same_when_flipped("a.svg b.svg c.svg --budget 60 --max-step 1500") == """
       frame 2 (b.svg): left out text #title on line 4: it has to be converted to paths
       frame 2 (b.svg): dropped path #spark on line 3, of importance 0
@@ -655,7 +613,7 @@ test "a flip changes no frame's sacrifices, and only the signs of its points" wi
 
 test "a flipped curve is coarsened to the same points" with scenarios {
   with_tool(() => {
-    write_field("a.svg", ["<circle id='sun' cx='7000' cy='-4000' r='12000'/>"])
+    write_frame("a.svg", ["<circle id='sun' cx='7000' cy='-4000' r='12000'/>"], field)
     expect same_when_flipped("a.svg --budget 40 --max-step 20000 --no-padding") == """
       frame 1 (a.svg): coarsened curves by up to 128 units
       1 frame, 1 with sacrifices
@@ -690,16 +648,16 @@ test "the flips are in the help, and take no value" with scenarios {
 test "a picture that's flipped into a zone is cut, and one flipped out is whole" with scenarios {
   with_tool(() => {
     shapes = [path("star", 0, "M-20000 -20000h3000"), path("spark", 0, "M0 20000h3000")]
-    expect kept_out(town_hall, "--flip-y --budget 300 --max-step 1500", shapes) == """
+    show = kept_out(town_hall, "--flip-y --budget 300 --max-step 1500", shapes)
+    expect show.list == """
       frame 1 (a.svg): removed path #star on line 2, to keep out of crowd
       1 frame, 1 with sacrifices
 
       """
-    rows = read_file("show.csv") else panic("it was saved")
-    expect rows.contains("\n1,0,20000,1,") and rows.contains("\n1,3000,20000,1,")
+    expect show.text().contains("\n1,0,20000,1,") and show.text().contains("\n1,3000,20000,1,")
 
     rails = [path("left", 0, "M-9000 -11000H-15000"), path("right", 0, "M9000 -11000H15000")]
-    expect kept_out(town_hall, "--flip-x --budget 300 --max-step 1500", rails) == """
+    expect kept_out(town_hall, "--flip-x --budget 300 --max-step 1500", rails).list == """
       frame 1 (a.svg): cut path #left on line 2, to keep out of balcony
       1 frame, 1 with sacrifices
 
@@ -711,12 +669,12 @@ test "a flipped picture isn't joined or coarsened across a zone" with scenarios 
   with_tool(() => {
     dashes = [path("left", 0, "M1000 -9000H8500"), path("right", 0, "M9500 -9000H15000")]
     options = "--flip-x --flip-y --budget 500 --max-step 3000"
-    expect kept_out("pole -9050,-32768 -8950,0", "{options} --join-gap 1500", dashes)
+    expect kept_out("pole -9050,-32768 -8950,0", "{options} --join-gap 1500", dashes).list
       == "1 frame, 0 with sacrifices\n"
 
     ring = "<circle cx='9000' cy='-9000' r='5000'/>"
     coarse = "--tolerance 2000 --max-tolerance 2000"
-    expect kept_out("camera -12500,-12500 -5500,-5500", "{options} {coarse}", [ring])
+    expect kept_out("camera -12500,-12500 -5500,-5500", "{options} {coarse}", [ring]).list
       == "1 frame, 0 with sacrifices\n"
   })
 }
@@ -724,19 +682,20 @@ test "a flipped picture isn't joined or coarsened across a zone" with scenarios 
 test "a flipped picture keeps out of a zone at the field's very edge" with scenarios {
   with_tool(() => {
     wall = "wall -32768,-32768 -32767,-32768 -32768,32767"
-    expect kept_out(wall, "--flip-x --budget 300 --max-step 1500", [path("beam", 0, "M0 0H40000")])
-      == """
-        frame 1 (a.svg): cut path #beam on line 2, to keep out of wall
-        1 frame, 1 with sacrifices
+    expect kept_out(wall, "--flip-x --budget 300 --max-step 1500", [
+      path("beam", 0, "M0 0H40000"),
+    ]).list == """
+      frame 1 (a.svg): cut path #beam on line 2, to keep out of wall
+      1 frame, 1 with sacrifices
 
-        """
+      """
   })
 }
 
 test "zones that miss both pictures, or cut them alike, change only signs" with scenarios {
   with_tool(() => {
     write_file("venue.txt", "band -32768,-3000 32767,3000\ncamera 20000,20000 21000,22000")
-    write_field("a.svg", [ell, "<circle id='sun' cx='7000' cy='-4000' r='12000'/>"])
+    write_frame("a.svg", [ell, "<circle id='sun' cx='7000' cy='-4000' r='12000'/>"], field)
     expect same_when_flipped("a.svg --zones venue.txt --budget 300 --max-step 1500") == """
       frame 1 (a.svg): cut path #ell on line 2, to keep out of band
       frame 1 (a.svg): cut circle #sun on line 3, to keep out of band
@@ -760,27 +719,22 @@ test "a flipped preview shows the zones and their names where they are" with sce
   })
 }
 
-// Runs one frame, on a page that's 100 square.
-fn run_on_page(shapes: [Text], options: Str = "", budget: Int = 600) -> CommandResult {
-  write_frame("a.svg", shapes)
-  run_command("a.svg --budget {budget} --max-step 1500 {options} -o show.csv")
-}
-
 test "a zone isn't lost in a comment that ends in a lone carriage return" with scenarios {
   with_tool(() => {
-    beam = path("beam", 0, "M60 50h30")
+    write_frame("a.svg", [path("beam", 0, "M60 50h30")])
+    arguments = "a.svg --zones venue.txt {roomy}"
     write_file(
       "venue.txt",
       "# hall\rb 19000,-100 21000,100\n# stage\u{2028}c 10000,-100 11000,100\nd 5,5 9,9\n",
     )
-    expect run_on_page([beam], "--zones venue.txt").stdout == """
+    expect saved_by(arguments).list == """
       frame 1 (a.svg): cut path #beam on line 2, to keep out of b, c
       1 frame, 1 with sacrifices
 
       """
 
     write_file("venue.txt", "# hall\r\nb 19000,-100 21000,100\rc 5,5\n")
-    expect run_on_page([beam], "--zones venue.txt") == CommandResult {
+    expect refusal_of(arguments) == CommandResult {
       exit_code: 2,
       stderr: "laserize: venue.txt:3: c needs two corners or more\n",
     }
@@ -795,9 +749,9 @@ test "a shape that a variable or a sum could hide or show is refused" with scena
       ("", "stroke-width:calc(2px - 2px)"),
       ("visibility='hidden' style='--v:visible'", "visibility:var(--v)"),
     ] {
-      shapes = ["<g {group}>", "<path d='M10 10h20' style='{declaration}'/>", "</g>"]
-      result = run_on_page(shapes)
-      expect result.exit_code == 1 and read_file("show.csv") is none
+      write_frame("a.svg", ["<g {group}>", "<path d='M10 10h20' style='{declaration}'/>", "</g>"])
+      result = refusal_of("a.svg {roomy}")
+      expect result.exit_code == 1
       expect result.stderr.starts_with(
         "laserize: a.svg:3: <path>: {declaration.replace(":", ": ")}"
       )
@@ -809,16 +763,17 @@ test "a very flat curve is lit where it's drawn" with scenarios {
   with_tool(() => {
     write_file("venue.txt", "above -32768,13200 32767,32767\ntip 19600,-13140 19700,-13060\n")
     bow = path("bow", 0, "M20 30 A3e17 3e17 0 0 1 80 70")
-    expect run_on_page([bow], "--zones venue.txt").stdout == """
+    expect show_of([bow], "--zones venue.txt {roomy}").list == """
       frame 1 (a.svg): cut path #bow on line 2, to keep out of tip
       1 frame, 1 with sacrifices
 
       """
-    expect converted([bow], 600) == converted([path("bow", 0, "M20 30 L80 70")], 600)
+    straight = path("bow", 0, "M20 30 L80 70")
+    expect show_of([bow], roomy, format: "ild") == show_of([straight], roomy, format: "ild")
 
     write_file("venue.txt", "middle -20,-20 20,20\n")
     rim = "<circle id='rim' cx='-89950' cy='400050' r='410000'/>"
-    expect run_on_page([rim], "--zones venue.txt").stdout == """
+    expect show_of([rim], "--zones venue.txt {roomy}").list == """
       frame 1 (a.svg): cut circle #rim on line 2, to keep out of middle
       1 frame, 1 with sacrifices
 
@@ -828,8 +783,7 @@ test "a very flat curve is lit where it's drawn" with scenarios {
 
 // Returns the id of each shape that's dropped from a page of this size.
 fn dropped_from(size: Str, shapes: Str, budget: Int) -> Text {
-  write_file("a.svg", "<svg viewBox='0 0 {size}' stroke='red'>{shapes}</svg>")
-  listed = run_command("a.svg --budget {budget} --max-step 1500 -o show.ild").stdout
+  listed = show_of([shapes], "--budget {budget} --max-step 1500", "0 0 {size}").list
   listed.words().filter(word => word.starts_with("#")).join(" ")
 }
 
@@ -868,7 +822,7 @@ test "a finely rippled line or ring is coarsened, and not dropped" with scenario
     })
 
     for (shape, budget) in [(line, 600), (line, 81), (ring, 600), (ring, 132)] {
-      listed = run_on_page([shape], budget: budget).stdout
+      listed = show_of([shape], "--budget {budget} --max-step 1500").list
       expect listed.starts_with("frame 1 (a.svg): coarsened curves") and listed.lines().size == 2
     }
   })
@@ -880,10 +834,9 @@ test "a wave is kept even if the budget allows just one chord" with scenarios {
       (4000.0 * share - 2000.0, (100.0 * (20.0 * tau * share).sin()).round())
     })
 
-    write_field("a.svg", [wave])
     for limit in [512, 100] {
       options = "--budget 12 --max-step 20000 --max-tolerance {limit}"
-      expect run_command("a.svg {options} -o show.csv").stdout == """
+      expect show_of([wave], options, field).list == """
         frame 1 (a.svg): coarsened curves by up to 100 units
         1 frame, 1 with sacrifices
 
