@@ -2,7 +2,7 @@
 import math { tau }
 import server/scenarios
 import ../main { with_tool }
-import ./runs { field, path, show_of }
+import ./runs { Show, field, path, show_of, write_frame }
 
 fn polyline(id: Str, count: Int, place: fn(F64) -> (F64, F64)) -> Text {
   points = List.filled_by(count + 1, i => place(F64(i) / F64(count))).map(((x, y)) => "{x},{y}")
@@ -39,5 +39,64 @@ test "a wave is kept even if the budget allows just one chord" with scenarios {
 
         """
     }
+  })
+}
+
+// The budget has room for one chord in each of the two frames.
+fn in_one_chord(first: [Text], second: [Text], options: Str = "") -> Show {
+  write_frame("b.svg", second, field)
+  show_of(first, "b.svg --budget 12 --max-step 20000 {options}", field)
+}
+
+test "a bend is straightened right up to --max-tolerance, and dropped beyond it" with scenarios {
+  with_tool(() => {
+    roofs = [100, 101].map(height => path("roof", 0, "M-2000 0L0 {-height}L2000 0"))
+    show = in_one_chord([roofs[0]], [roofs[1]], "--max-tolerance 100")
+    expect show.list == """
+      frame 1 (a.svg): coarsened curves by up to 100 units
+      frame 2 (b.svg): dropped path #roof on line 2, of importance 0
+      frame 2 (b.svg): nothing is left, so the frame is dark
+      2 frames, 2 with sacrifices
+
+      """
+    expect show.digest() == "b19d1e0b01c0b8f3"
+  })
+}
+
+// It's centered on the field, and each ripple is 200 units long.
+fn zigzag(length: Int, height: Int) -> Text {
+  points = List.filled_by(length / 50 + 1, i => {
+    "{50 * i - length / 2},{[0, height, 0, -height][i % 4]}"
+  })
+
+  "<polyline id='wave' points='{points.join(" ")}'/>"
+}
+
+test "ripples outlast a shorter equal just if they're within --max-tolerance" with scenarios {
+  with_tool(() => {
+    tick = path("tick", 0, "M-500 9000h1000")
+    show = in_one_chord([zigzag(6000, 512), tick], [zigzag(6000, 513), tick])
+    expect show.list == """
+      frame 1 (a.svg): dropped path #tick on line 3, of importance 0
+      frame 1 (a.svg): coarsened curves by up to 512 units
+      frame 2 (b.svg): dropped polyline #wave on line 2, of importance 0
+      2 frames, 2 with sacrifices
+
+      """
+    expect show.digest() == "28ea5512d6460526"
+  })
+}
+
+test "ripples are smoothed right up to a tenth of the chord, and dropped beyond it" with scenarios {
+  with_tool(() => {
+    show = in_one_chord([zigzag(4000, 400)], [zigzag(4000, 401)])
+    expect show.list == """
+      frame 1 (a.svg): coarsened curves by up to 400 units
+      frame 2 (b.svg): dropped polyline #wave on line 2, of importance 0
+      frame 2 (b.svg): nothing is left, so the frame is dark
+      2 frames, 2 with sacrifices
+
+      """
+    expect show.digest() == "b19d1e0b01c0b8f3"
   })
 }

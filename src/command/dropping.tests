@@ -140,6 +140,23 @@ test "a long stroke that fits, or is more important, still outlasts the rest" wi
   })
 }
 
+test "the pieces that the page's edge leaves are dropped as strokes" with scenarios {
+  with_tool(() => {
+    moon = "<circle id='moon' cx='0' cy='50' r='20'/>"
+    far = "<polyline id='far' points='90,40 110,45 90,50'/>"
+    show = show_of([moon, far], "--budget 1 --max-step 1500", format: "ild")
+    expect show.list == """
+      frame 1 (a.svg): dropped part 1 of polyline #far on line 3, of importance 0
+      frame 1 (a.svg): dropped part 2 of polyline #far on line 3, of importance 0
+      frame 1 (a.svg): dropped circle #moon on line 2, of importance 0
+      frame 1 (a.svg): nothing is left, so the frame is dark
+      1 frame, 1 with sacrifices
+
+      """
+    expect show.digest() == "ea0c4b10eaa0ce2f"
+  })
+}
+
 // Returns the id of each shape that's dropped from a page of this size.
 fn dropped_from(size: Str, shapes: Str, budget: Int) -> Text {
   listed = show_of([shapes], "--budget {budget} --max-step 1500", "0 0 {size}").list

@@ -3,6 +3,31 @@ import server/scenarios { CommandResult, read_file, run_command, write_file }
 import ../main { with_tool }
 import ./runs { path, refusal_of, roomy, show_of, write_frame }
 
+test "each unlit shape is listed with its reason, unless it's hidden" with scenarios {
+  with_tool(() => {
+    shapes: List<Text> = [
+      "<rect id='cover' width='20' height='20' stroke='none' fill='black'/>",
+      "<path id='ink' d='M10 30h20' stroke='#000'/>",
+      "<path id='hair' d='M10 40h20' stroke-width='0'/>",
+      "<path id='speck' d='M40 50z'/>",
+      "<path id='away' d='M200 200h5'/>",
+      "<path id='unseen' d='M10 60h20' visibility='hidden'/>",
+      "<path id='dot' d='M60 50z' stroke-linecap='round'/>",
+    ]
+
+    show = show_of(shapes, roomy)
+    expect show.list == """
+      frame 1 (a.svg): left out rect #cover on line 2: it has no stroke
+      frame 1 (a.svg): left out path #ink on line 3: its stroke is black or transparent
+      frame 1 (a.svg): left out path #hair on line 4: its stroke has no width
+      frame 1 (a.svg): left out path #speck on line 5: it has no length, and no round or square cap
+      1 frame, 1 with sacrifices
+
+      """
+    expect show.digest() == "fa633cfef1d8d37a"
+  })
+}
+
 test "arrowheads are listed once for each shape, and its line is still traced" with scenarios {
   with_tool(() => {
     shapes: List<Text> = [
@@ -103,6 +128,38 @@ test "a shape that a variable or a sum could hide or show is refused" with scena
   })
 }
 
+test "a function is harmless where plain values decide every stroke" with scenarios {
+  with_tool(() => {
+    shapes: List<Text> = [
+      "<g stroke-width='calc(1px + 1px)' visibility='var(--v)'>",
+      "<path id='plain' d='M40 50h20' stroke-width='2' visibility='visible'/>",
+      "<path id='unseen' d='M40 60h20' visibility='hidden'/>",
+      "<text id='title'>GO</text>",
+      "</g>",
+    ]
+
+    show = show_of(shapes, roomy)
+    expect show.list == """
+      frame 1 (a.svg): left out text #title on line 5: it has to be converted to paths
+      1 frame, 1 with sacrifices
+
+      """
+    expect show.digest() == "660fbed66b9e9330"
+  })
+}
+
+test "a function behind an invalid value is refused, even inside a zone" with scenarios {
+  with_tool(() => {
+    write_file("venue.txt", "crowd -32768,-32768 32767,-12000\n")
+    group = "<g stroke-width='var(--w)' style='stroke-width:null'>"
+    write_frame("a.svg", [group, path("low", 0, "M40 90h20"), "</g>"])
+    expect refusal_of("a.svg --zones venue.txt {roomy}") == CommandResult {
+      exit_code: 1,
+      stderr: "laserize: a.svg:2: <g>: stroke-width: var(--w) isn't supported, so give it a plain value\n",
+    }
+  })
+}
+
 test "a very flat curve is lit where it's drawn" with scenarios {
   with_tool(() => {
     write_file("venue.txt", "above -32768,13200 32767,32767\ntip 19600,-13140 19700,-13060\n")
@@ -122,5 +179,18 @@ test "a very flat curve is lit where it's drawn" with scenarios {
       1 frame, 1 with sacrifices
 
       """
+  })
+}
+
+test "the long way round a very flat curve is refused" with scenarios {
+  with_tool(() => {
+    write_frame("a.svg", [
+      path("line", 0, "M40 50h20"),
+      path("bow", 0, "M20 30A3e17 3e17 0 1 1 80 70"),
+    ])
+    expect refusal_of("a.svg {roomy}", "ild") == CommandResult {
+      exit_code: 1,
+      stderr: "laserize: a.svg:3: <path>: it reaches too far off the page\n",
+    }
   })
 }

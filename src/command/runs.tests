@@ -1,4 +1,6 @@
 // The tests in this folder run the real main on a simulated machine, by these helpers.
+import codec
+import sha256
 import server/scenarios { CommandResult, read_file_bytes, run_command, write_file }
 import ../geometry { Position }
 
@@ -49,6 +51,9 @@ pub fn refusal_of(arguments: Str, format: Str = "csv") -> CommandResult {
 }
 
 pub fn Show.text(self) -> Str { @bytes.utf8() else panic("it isn't an ILDA file") }
+
+// The start of the file's SHA-256, for a test that pins every byte.
+pub fn Show.digest(self) -> Text { codec.hex(sha256.sha256(@bytes)[..8]) }
 
 // The file's spelling is checked too, so shows with the same rows have the same bytes.
 pub fn Show.rows(self) -> List<Row> {
