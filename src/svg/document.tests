@@ -4,11 +4,7 @@ import ../geometry
 import ../samples { positions, stroke }
 import ../venues { box }
 import ./elements { Problem }
-
-// One unit of this page is one of the field's.
-fn on_page(body: Str, venue: [Zone] = []) -> Drawing {
-  read("<svg viewBox='-32767 -32767 65534 65534' stroke='red'>{body}</svg>", venue)
-}
+import ./sources { Spelling, Styling, on_page, spelled, with_attributes }
 
 test "groups pass on their transform, color and importance" {
   found = on_page("""
@@ -94,22 +90,21 @@ data Layer { color: Switch, width: Switch, visibility: Switch, opacity: Switch, 
 type Layers = List<Layer> where 1 <= it.size <= 4
 
 fn Layer.attributes(self) -> Text {
-  var attributes = "transform='{@warp.transform}'", style = ""
-  for (switch, name, on, off) in [
+  switches = [
     (@color, "stroke", "blue", "none"),
     (@width, "stroke-width", ".001em", "0.0px"),
     (@visibility, "visibility", "visible", "hidden"),
     (@opacity, "stroke-opacity", ".5", "0"),
-  ] {
-    match switch {
-      :inherits => {}
-      :on => attributes.add(" {name}='{on}'")
-      :off => attributes.add(" {name}='{off}'")
-      :off_in_style => style.add("{name}: {off};")
-    }
-  }
+  ]
 
-  "{attributes} style='{style}'"
+  stylings = switches.filter_map(((switch, property, on, off)) => match switch {
+    :on => Styling { property, value: on, spelling: :attribute }
+    :off => Styling { property, value: off, spelling: :attribute }
+    :off_in_style => Styling { property, value: off, spelling: :declaration }
+    :inherits => none
+  })
+
+  "transform='{@warp.transform}' {spelled(stylings)}"
 }
 
 // The innermost element that sets a property decides it.
@@ -242,33 +237,22 @@ table MarkerValue | word: Str   | has_marker: Bool? {
   revert          | "revert"    | none
 }
 
-type Origin = attribute | declaration | important
-data Marking { property: MarkerProperty, value: MarkerValue, origin: Origin }
+data Marking { property: MarkerProperty, value: MarkerValue, spelling: Spelling }
 type Markings = List<Marking> where it.size <= 4
 
-// An element can't have the same attribute twice.
-fn attributes_among(markings: [Marking]) -> List<Marking> {
-  given = markings.filter(marking => marking.origin is :attribute)
-  given.group_by(marking => marking.property).map((_, same) => same[0])
-}
-
-fn spelled(markings: [Marking]) -> Text {
-  attributes = attributes_among(markings).map(given => "{given.property.word}='{given.value.word}'")
-  declarations = markings.filter(given => given.origin is not :attribute).map(given => {
-    mark = if given.origin is :important { "!important" } else { "" }
-    "{given.property.word}:{given.value.word}{mark}"
-  })
-
-  "{attributes.join(" ")} style='{declarations.join(";")}'"
+fn attributes_of(markings: [Marking]) -> Text {
+  spelled(markings.map(given => {
+    Styling { property: given.property.word, value: given.value.word, spelling: given.spelling }
+  }))
 }
 
 // What the markings say of one of the three places. Each outranks those before it here.
 fn has_marker_at(place: Str, markings: [Marking]) -> Bool? {
-  attributes = attributes_among(markings)
+  attributes = markings.filter(given => given.spelling is :attribute)
   by_rank = attributes.filter(given => given.property is :shorthand)
     + attributes.filter(given => given.property is not :shorthand)
-    + markings.filter(given => given.origin is :declaration)
-    + markings.filter(given => given.origin is :important)
+    + markings.filter(given => given.spelling is :declaration)
+    + markings.filter(given => given.spelling is :important)
   (try by_rank.last_where(given => given.property.sets.contains(place))).value.has_marker
 }
 
@@ -278,8 +262,8 @@ test "markers are listed just if a shape has one, however it gets it" (
   own: Markings,
 ) {
   found = read(
-    "<svg viewBox='0 0 9 9' stroke='red' {spelled(page)}><g {spelled(group)}>"
-      + "<path id='a' d='M1 1h1 M2 2h1' {spelled(own)}/></g></svg>"
+    "<svg viewBox='0 0 9 9' stroke='red' {attributes_of(page)}><g {attributes_of(group)}>"
+      + "<path id='a' d='M1 1h1 M2 2h1' {attributes_of(own)}/></g></svg>"
   )
 
   has_markers = ["start", "mid", "end"].any(place => {
@@ -398,12 +382,6 @@ test "a condition is refused just if something under it would be traced" (conten
   }
 }
 
-// A page, a group, a line and some text, with these attributes on the one that has this tag.
-fn with_attributes(attributes: Str, tag: Str) -> Drawing {
-  source = "<svg viewBox='0 0 9 9' stroke='red'>\n<g>\n<line x2='3'/>\n<text>GO</text></g></svg>"
-  read(source.replace("<{tag}", "<{tag} {attributes}"))
-}
-
 table Dash | length: Str | is_zero: Bool {
   zero     | "0"         | true
   decimal  | ".00"       | true
@@ -497,29 +475,21 @@ table Property | css: Str       | on: Str   | off: Str {
 }
 
 type Value = on | off | inherit | function
-type Spelling = attribute | declaration | important
 data Rule { property: Property, value: Value, spelling: Spelling }
 type Rules = List<Rule> where it.size <= 3
 
 // `function` gives what to write in a function's place.
 fn written(rules: [Rule], function: fn(Property) -> Text) -> Text {
-  var attributes = Map<Text, Text>(), style = ""
-  for Rule { property, value, spelling } in rules {
-    word: Text = match value {
-      :on => property.on
-      :off => property.off
+  spelled(rules.map(rule => {
+    value: Text = match rule.value {
+      :on => rule.property.on
+      :off => rule.property.off
       :inherit => "inherit"
-      :function => function(property)
+      :function => function(rule.property)
     }
 
-    match spelling {
-      :attribute => attributes[property.css] = word
-      :declaration => style.add("{property.css}:{word};")
-      :important => style.add("{property.css}:{word} !important;")
-    }
-  }
-
-  "{attributes.map((name, word) => "{name}='{word}' ").join("")}style='{style}'"
+    Styling { property: rule.property.css, value, spelling: rule.spelling }
+  }))
 }
 
 // The rules are the page's, a group's, and those of what's in the group.
