@@ -8,6 +8,16 @@ pub type Spelling = attribute | declaration | important
 // One property of an element, and how it's written.
 pub data Styling { property: Text, value: Text, spelling: Spelling }
 
+pub table Warp | transform: Str                      | has_area: Bool {
+  unmoved      | ""                                  | true
+  turned       | "rotate(40)"                        | true
+  mirrored     | "scale(-1 2)"                       | true
+  shrunk       | "scale(1e-4)"                       | true
+  pinched      | "scale(0)"                          | false
+  squashed     | "rotate(30) scale(1 0) rotate(-20)" | false
+  folded       | "matrix(1 2 2 4 5 6)"               | false
+}
+
 // Returns an element's attributes. It can't have the same one twice, so it gets the last.
 pub fn spelled(stylings: [Styling]) -> Text {
   var attributes = Map<Text, Text>(), declarations = List<Text>()
