@@ -1,3 +1,4 @@
+import ./lines { Line, edges_of }
 import ./samples { positions }
 import ./stepping
 import ./venues { Offset, Patches, box }
@@ -49,14 +50,6 @@ test "a line is closed if its ends differ only by rounding" {
 
 type Route = List<(Offset, Offset)> where 1 <= it.size <= 5
 
-fn edges_of(line: Polyline) -> List<(Position, Position)> {
-  List.filled_by(line.size, end => (line[max(end - 1, 0)], line[end]))
-}
-
-fn is_beside(at: Position, edges: [(Position, Position)], reach: F64) -> Bool {
-  edges.any(((from, to)) => at.distance_squared_to_line(from, to) <= reach * reach)
-}
-
 test "the pieces keep out, add nothing, and lack only what's near a zone" (
   path: Route,
   patches: Patches,
@@ -69,23 +62,24 @@ test "the pieces keep out, add nothing, and lack only what's near a zone" (
   line.dedup()
 
   (drawn, left) = (edges_of(line), cut(line, venue).flat_map(piece => edges_of(piece)))
-  for (from, to) in left {
+  for Line { from, to, .. } in left {
     expect zones.allow(venue, from, to) and venue.all(zone => venues.distance(zone, from, to) > 1.0)
 
     // The tiny edge that closes a line may be new.
-    expect drawn.any(edge => is_beside(from, [edge], 1.0) and is_beside(to, [edge], 1.0))
+    expect drawn.any(edge => edge.passes(from, 1.0) and edge.passes(to, 1.0))
       or from.distance(to) < 2.0
   }
 
   // Flattening a curve may take the other 2 of the 8 units.
-  for (from, to) in drawn {
+  for Line { from, to, .. } in drawn {
     for at in stepping.steps(from, to, 2) {
-      expect is_beside(at, left, 2.0) or venue.any(zone => venues.distance(zone, at, at) <= 6.0)
+      expect left.any(edge => edge.passes(at, 2.0))
+        or venue.any(zone => venues.distance(zone, at, at) <= 6.0)
     }
   }
 
   for zone in venue {
-    nearest = drawn.map(((from, to)) => venues.distance(zone, from, to)).min() else panic("drawn")
+    nearest = drawn.map(edge => venues.distance(zone, edge.from, edge.to)).min() else panic("drawn")
     expect if touches(line, zone) { nearest <= 3.0 } else { nearest > 2.0 }
   }
 }

@@ -1,8 +1,8 @@
-import colors { Color }
 import ./coarsening { Detail }
 import ./cutting
 import ./doodles { Doodles, Rig }
-import ./geometry { Position }
+import ./geometry
+import ./lines { Line, covers, edges_of, lit_moves }
 import ./projector { Budget, Projector }
 import ./ripples { Course, Ripples }
 import ./samples { Few, Sketch, blue, circle, stroke, strokes_of, with_budget }
@@ -174,42 +174,12 @@ test "strokes that fit by themselves lose nothing to equals that are too long" (
   }
 }
 
-type Line { from: Position, to: Position, color: Color }
-
-fn edges_of(drawn: Stroke) -> List<Line> {
-  List.filled_by(drawn.line.size, i => {
-    Line { from: drawn.line[max(i - 1, 0)], to: drawn.line[i], color: drawn.color }
-  })
-}
-
-fn lit_moves(fitted: Fit) -> List<Line> {
-  points = fitted.plan.frame.points
-  var moves = List<Line>()
-  for i, point in points {
-    if point.beam is some(color) {
-      moves.push(Line { from: points[i - 1].at, to: point.at, color })
-    }
-  }
-
-  moves
-}
-
 // The lines from each end of a stroke to the ends that it touches, in its color.
 fn bridges(strokes: [Stroke], gap: Int) -> List<Line> {
   ends = strokes.flat_map(drawn => [(drawn.first(), drawn.color), (drawn.last(), drawn.color)])
   ends
     .flat_map(((from, color)) => ends.map(((to, _)) => Line { from, to, color }))
     .filter(line => line.from.distance(line.to) <= F64(gap))
-}
-
-// Whether the ends and the middle of each of `others` are within `reach` of a line of its color.
-fn covers(lines: [Line], others: [Line], reach: F64) -> Bool {
-  others.all(other => {
-    middle = Position { x: (other.from.x + other.to.x) / 2, y: (other.from.y + other.to.y) / 2 }
-    [other.from, middle, other.to].all(at => lines.any(line => {
-      line.color == other.color and at.distance_squared_to_line(line.from, line.to).sqrt() <= reach
-    }))
-  })
 }
 
 test "kept doodles are lit in their colors, as closely as is reported, and nothing else is" (
@@ -222,7 +192,8 @@ test "kept doodles are lit in their colors, as closely as is reported, and nothi
   // Each budget is a little too small for the frame before, which coarsens and then drops.
   for _ in 0..4 {
     fitted = fit(strokes, settings)
-    (edges, moves) = (fitted.kept.flat_map(drawn => edges_of(drawn)), lit_moves(fitted))
+    edges = fitted.kept.flat_map(drawn => edges_of(drawn.line, drawn.color))
+    moves = lit_moves(fitted.plan.frame)
     straying = fitted.plan.coarsened_by else F64(settings.detail.fine)
     expect straying <= F64(settings.detail.coarse)
 
@@ -254,13 +225,14 @@ test "no lit move touches a zone, however doodles are joined, coarsened and drop
     whole.flat_map(drawn => cutting.cut(drawn.line, venue).map(line => Stroke { ..drawn, line }))
   for _ in 0..4 {
     fitted = fit(pieces, settings)
-    moves = lit_moves(fitted)
+    moves = lit_moves(fitted.plan.frame)
     for move in moves {
       expect venue.all(zone => venues.distance(zone, move.from, move.to) > 0.0)
     }
 
     straying = fitted.plan.coarsened_by else F64(settings.detail.fine)
-    expect covers(moves, fitted.kept.flat_map(drawn => edges_of(drawn)), straying + 2.2)
+    edges = fitted.kept.flat_map(drawn => edges_of(drawn.line, drawn.color))
+    expect covers(moves, edges, straying + 2.2)
     settings.projector.budget = max(fitted.plan.frame.points.size * 9 / 10, 1)
   }
 }

@@ -1,4 +1,5 @@
 import ./doodles { Doodles, Heading, Rig }
+import ./lines { covers, edges_of, lit_moves }
 import ./samples { Sketch, circle, stroke, strokes_of, with_budget }
 
 test "curves are coarsened only as far as the budget demands" {
@@ -23,26 +24,9 @@ test "a drawing isn't given up on if it only just fits" (sketches: List<Sketch>)
 test "all of each stroke is lit in its color, and nothing else is" (sketches: List<Sketch>) {
   strokes = strokes_of(sketches)
   found = plan(strokes, with_budget(65535)) else panic("sketches are small")
-  points = found.frame.points
-  for drawn in strokes {
-    edges = List.filled_by(drawn.line.size, i => (drawn.line[max(i - 1, 0)], drawn.line[i]))
-    var moves = List<(Position, Position)>()
-    for i, point in points {
-      if point.beam == drawn.color { moves.push((points[i - 1].at, point.at)) }
-    }
-
-    expect covers(moves, edges) and covers(edges, moves)
-  }
-}
-
-// Whether the ends and the middle of each of `others` are within rounding of one of `lines`.
-fn covers(lines: [(Position, Position)], others: [(Position, Position)]) -> Bool {
-  others.all(((a, b)) => {
-    middle = Position { x: (a.x + b.x) / 2, y: (a.y + b.y) / 2 }
-    [a, middle, b].all(
-      at => lines.any(((from, to)) => at.distance_squared_to_line(from, to) <= 4.0)
-    )
-  })
+  edges = strokes.flat_map(drawn => edges_of(drawn.line, drawn.color))
+  moves = lit_moves(found.frame)
+  expect covers(moves, edges, 2.0) and covers(edges, moves, 2.0)
 }
 
 // Traces the strokes at each tolerance in turn, with a budget that nothing is given up on for.
