@@ -1,22 +1,9 @@
 #!/usr/bin/env python3
 """Runs the longest show, and drawings whose time could grow with the square of their size."""
 import math
-import os
 import random
-import subprocess
 
-
-def convert(shapes, budget, frames=1, zones=(), switches=()):
-    with open("a", "w") as file:
-        file.write(f'<svg viewBox="0 0 1000 1000" stroke="red">{"".join(shapes)}</svg>')
-    limits = ["--budget", str(budget), "--max-step", "1000", *switches]
-    if zones:
-        with open("venue", "w") as file:
-            file.writelines(f"zone-{i} {corners}\n" for i, corners in enumerate(zones))
-        limits += ["--zones", "venue"]
-    command = [os.environ["PROGRAM"], *["a"] * frames, *limits, "-o", "show.ild"]
-    subprocess.run(command, check=True, stdout=subprocess.DEVNULL, timeout=60)
-    assert os.path.getsize("show.ild") == frames * (32 + 8 * budget) + 32
+from shows import convert
 
 
 def somewhere(width):
@@ -48,4 +35,4 @@ venue = ["-1,-32768 1,32767"] + [f"{x - 4000},{y} {x},{y + 5000} {x + 4000},{y}"
 for drawing in [rays, curves]:
     convert(drawing, budget=65535, zones=venue)
 
-convert(scattered, budget=65535, zones=venue, switches=["--flip-x", "--flip-y"])
+convert(scattered, budget=65535, zones=venue, options=["--flip-x", "--flip-y"])
