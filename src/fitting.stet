@@ -1,6 +1,7 @@
 // Fits a drawing into a frame, dropping minor strokes if coarsening isn't enough.
 import ./drawing { Stroke, are_clear }
-import ./planning { Plan, Settings, is_dark_between, is_faithful, plan, stays_out }
+import ./picture { is_dark_between, stays_out }
+import ./planning { Plan, Settings, is_faithful, plan }
 import ./ranking { Tier, highest_tiers, is_order_of, is_ranking, is_too_long, tiers_of }
 
 part proofs/fitting

@@ -10,7 +10,8 @@ import ./fitting
 import ./flipping { Flip }
 import ./formats { Format }
 import ./options { Options }
-import ./planning { Settings, stays_out }
+import ./picture { stays_out }
+import ./planning { Settings }
 import ./projector
 import ./sacrifices
 import ./svg/document
@@ -55,7 +56,7 @@ fn convert(file: cli.File, settings: Settings, flip: Flip, pads: Bool) -> Conver
   losses = sacrifices.list(found.omissions, found.cuts, fitted)
   var frame = fitted.plan.frame.flipped(flip)
   proof projector.flips_back(settings.projector, flip)
-  proof planning.mirror_image_stays_out(
+  proof picture.mirror_image_stays_out(
     frame.points, fitted.plan.frame.points, settings.projector, flip,
   )
   if pads { frame.pad() }

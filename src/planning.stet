@@ -1,19 +1,11 @@
 // Draws all of a set of strokes, as finely as the budget allows.
-import colors { Color }
-import ./coarsening { Detail, Tolerance, hugs, is_outline_of, outlines_of }
-import ./drawing {
-  Figure, Stroke, Vertex, are_clear, holds_stroke, is_clear_figure, is_same_shape, vertex_of,
-}
-import ./flipping { Flip }
-import ./geometry { Position, is_near }
-import ./joining { Gap, are_connected, follows_strokes, is_connected }
+import ./coarsening { Detail, Tolerance, outlines_of }
+import ./drawing { Figure, Stroke, are_clear, is_clear_figure }
+import ./joining { Gap }
 import ./ordering
+import ./picture { are_figures_of, is_dark_between, is_drawn, keeps_to, stays_out }
 import ./projector { Projector }
-import ./stepping { is_on_line }
-import ./tracing {
-  Frame, Point, draws, is_along, is_lit_only_along, is_mirror_image, lights, points_needed,
-}
-import ./zones { Zone, is_apart, is_clear }
+import ./tracing { Frame, points_needed }
 
 part proofs/planning
 
@@ -26,29 +18,6 @@ fn Settings.smoothing(self) -> Settings {
 // `coarsened_by` is how far curves were moved, or none if the finest detail fitted.
 pub data Plan { frame: Frame, coarsened_by: F64? }
 
-// Whether every lit move is on a straight line between two connected places in the drawing.
-pub spec fn is_dark_between(points: [Point], strokes: [Stroke], gap: Int) -> Bool {
-  every i in 1..points.size {
-    if points[i].beam is not none { may_be_lit(points[i - 1].at, points[i].at, strokes, gap) }
-  }
-}
-
-pub spec fn may_be_lit(a: Position, b: Position, strokes: [Stroke], gap: Int) -> Bool {
-  opaque
-  any from: Position, to: Position {
-    are_connected(from, to, strokes, gap) and is_on_line(a, from, to) and is_on_line(b, from, to)
-  }
-}
-
-// Whether no lit move touches a zone.
-pub spec fn stays_out(points: [Point], venue: [Zone]) -> Bool {
-  every i in 1..points.size {
-    if points[i].beam is not none {
-      every zone in venue { is_apart(points[i - 1].at, points[i].at, zone, 0) }
-    }
-  }
-}
-
 // Whether the frame shows all of the strokes and nothing else, as closely as it says that it does.
 pub spec fn is_faithful(found: Plan, strokes: [Stroke], settings: Settings) -> Bool {
   opaque
@@ -58,44 +27,6 @@ pub spec fn is_faithful(found: Plan, strokes: [Stroke], settings: Settings) -> B
       keeps_to(found.frame.points, strokes, settings.gap, limit)
         and every stroke in strokes { is_drawn(stroke, found.frame.points, limit) }
     }
-  }
-}
-
-// Whether every lit move keeps within `limit` of the strokes, or of a gap between touching ends.
-pub spec fn keeps_to(points: [Point], strokes: [Stroke], gap: Int, limit: Int) -> Bool {
-  every i in 1..points.size {
-    if points[i].beam is not none {
-      is_on_chord(points[i - 1].at, points[i].at, strokes, gap, limit)
-    }
-  }
-}
-
-// A line across the mouth of a U isn't such a chord, since the path between its ends strays from
-// it.
-pub spec fn is_on_chord(a: Position, b: Position, strokes: [Stroke], gap: Int, limit: Int) -> Bool {
-  opaque
-  any path: Figure, from: Position, to: Position {
-    follows_strokes(path, strokes, gap)
-      and hugs(path, from, to, limit)
-      and is_on_line(a, from, to)
-      and is_on_line(b, from, to)
-  }
-}
-
-pub spec fn is_drawn(stroke: Stroke, points: [Point], limit: Int) -> Bool {
-  opaque
-  line = stroke.line
-  if stroke.is_dot() { return shows(points, line[0], line[0], stroke.color, limit) }
-  every i in 1..line.size {
-    line[i - 1] == line[i] or shows(points, line[i - 1], line[i], stroke.color, limit)
-  }
-}
-
-// Whether both positions, and so all between them, are near one line that's lit in this color.
-pub spec fn shows(points: [Point], a: Position, b: Position, color: Color, limit: Int) -> Bool {
-  opaque
-  any from: Position, to: Position {
-    lights(points, from, to, color) and is_near(a, from, to, limit) and is_near(b, from, to, limit)
   }
 }
 
@@ -173,8 +104,8 @@ pub fn plan(strokes: [Stroke], settings: Settings) -> Plan? {
   }
 
   figures = ordering.order(joined)
-  proof ordering_keeps_the_strokes(joined, figures, strokes, settings.gap)
-  proof ordering_keeps_figures_clear(joined, figures, settings.projector.zones)
+  proof picture.ordering_keeps_the_strokes(joined, figures, strokes, settings.gap)
+  proof picture.ordering_keeps_figures_clear(joined, figures, settings.projector.zones)
 
   if finest_plan(figures, settings) is some(found) { return found }
   if not has_room_at(settings.detail.coarse, figures, settings.smoothing()) { return none }
@@ -263,13 +194,13 @@ fn plan_at(tolerance: Tolerance, figures: [Figure], settings: Settings) -> Plan?
   proof too_many_never_fit(tolerance, figures, settings)
   (outlines, moved) = try coarsening.coarsen_all(figures, detail, settings.projector)
   frame = try tracing.trace(outlines, settings.projector, settings.gap)
-  proof clear_figures_are_lit_outside(frame.points, outlines, venue)
+  proof picture.clear_figures_are_lit_outside(frame.points, outlines, venue)
   prove every strokes: List<Stroke> {
     if are_figures_of(figures, strokes, settings.gap) {
       is_dark_between(frame.points, strokes, settings.gap)
     }
   } by {
-    only_connected_places_are_lit(frame.points, outlines, figures, strokes, settings.gap)
+    picture.only_connected_places_are_lit(frame.points, outlines, figures, strokes, settings.gap)
   }
 
   prove every strokes: List<Stroke>, limit: Tolerance {
@@ -278,8 +209,8 @@ fn plan_at(tolerance: Tolerance, figures: [Figure], settings: Settings) -> Plan?
         and every stroke in strokes { is_drawn(stroke, frame.points, limit) }
     }
   } by {
-    lit_moves_keep_to_strokes(frame.points, outlines, figures, strokes, settings.gap, limit)
-    every_stroke_is_drawn(frame.points, outlines, figures, strokes, settings.gap, limit)
+    picture.lit_moves_keep_to_strokes(frame.points, outlines, figures, strokes, settings.gap, limit)
+    picture.every_stroke_is_drawn(frame.points, outlines, figures, strokes, settings.gap, limit)
   }
 
   Plan { frame, coarsened_by: if tolerance > detail.fine { moved } else { none } }

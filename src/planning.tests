@@ -1,6 +1,8 @@
 import ./doodles { Doodles, Heading, Rig }
+import ./geometry { Position }
 import ./lines { covers, edges_of, lit_moves }
 import ./samples { Sketch, circle, stroke, strokes_of, with_budget }
+import ./tracing { Point }
 
 test "curves are coarsened only as far as the budget demands" {
   ring = [stroke(circle(1000.0))]
