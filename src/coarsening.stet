@@ -1,5 +1,6 @@
 // Saves points by replacing runs of a figure's short edges with chords.
 import colors { Color }
+import ./chords { Chord, Detail, Tolerance, hugs, straying }
 import ./drawing { Figure, Vertex, has_no_repeats, is_clear_figure, is_part_of }
 import ./geometry { Position, is_near }
 import ./projector { Projector }
@@ -8,13 +9,6 @@ import ./zones { is_clear }
 
 part proofs/coarsening
 
-// The farthest that a chord may pass from a vertex that it skips.
-pub type Tolerance = Int where 1 <= it <= 65535
-
-// Across an arc of 45 degrees, the arc bulges by a tenth of the chord. Cutting deeper would turn a
-// small circle into a square, and spend what was saved on dwelling at its corners.
-const max_bulge = 0.1
-
 // Once a chord's points are this close to a full step apart, a longer chord would lose shape and
 // save next to nothing.
 const full_step_share = 0.95
@@ -22,15 +16,6 @@ const full_step_share = 0.95
 // How many vertices to look at, beyond twice the best chord so far, for a better one. With no
 // bound, each vertex of a tight scribble would search all the rest.
 const patience = 64
-
-// A chord may always stray by `fine`, and by `coarse` if it keeps the curve's shape. `smooths` asks
-// for a slower search too, for long chords across ripples.
-pub data Detail { fine: Tolerance, coarse: Tolerance, smooths: Bool = false } where fine <= coarse
-
-// How far a chord of this length may stray.
-pub fn Detail.leeway(self, length: F64) -> F64 {
-  (max_bulge * length).clamp(F64(@fine), F64(@coarse))
-}
 
 // Whether each of the outline's chords keeps within `limit` of a run of the figure, and each of the
 // figure's edges is within `limit` of a chord of its color.
@@ -57,14 +42,6 @@ pub spec fn is_chord_of(from: Position, to: Position, figure: Figure, limit: Int
   any start in 0..figure.size {
     any end in start..figure.size { hugs(figure[start..end + 1], from, to, limit) }
   }
-}
-
-// Whether the run goes from one position to the other, and keeps near the line between them.
-pub spec fn hugs(run: [Vertex], from: Position, to: Position, limit: Int) -> Bool {
-  run.size > 0
-    and run[0].at == from
-    and run[run.size - 1].at == to
-    and every vertex in run { is_near(vertex.at, from, to, limit) }
 }
 
 pub spec fn stands_for(outline: [Vertex], from: Position, to: Vertex, limit: Int) -> Bool {
@@ -276,10 +253,8 @@ fn heed_shortcuts(
   if shortcuts.get(shortcuts.partition_point(each => each.from < start)) is some(next) {
     (from, to) = (next.from - start, next.to - start)
     if 0 < from < ahead.size { return chord_end(ahead[..from + 1], detail, projector) }
-    if 0 < to < ahead.size {
-      run = ahead[..to + 1]
-      is_close = keeps_shape(run, straying(run), detail)
-      if is_close and has_one_color(run) and keeps_out(run, projector) { return to }
+    if 0 < to < ahead.size and Chord.across(ahead[..to + 1]).is_allowed(detail, projector.zones) {
+      return to
     }
   }
 
@@ -298,20 +273,17 @@ fn chord_end(ahead: [Vertex], detail: Detail, projector: Projector) -> Int {
     end = min(end + 1 + end / 16, ahead.size - 1)
     if end > 2 * best + patience { break }
 
-    run = ahead[..end + 1]
-    distance = straying(run)
-    if distance > F64(detail.coarse) or not has_one_color(run) { break }
+    chord = Chord.across(ahead[..end + 1])
+    if chord.overreaches(detail) { break }
     is_better = saves_points(ahead[0].at, ahead[end].at, ahead[best].at, projector)
-    if is_better and keeps_shape(run, distance, detail) and keeps_out(run, projector) { best = end }
+    if is_better and chord.is_allowed(detail, projector.zones) { best = end }
   }
 
   if best == ahead.size - 1 { return best }
 
   // A chord that only just cuts a corner should stop at the corner.
   corner = last_corner(ahead, best, projector) else return best
-  to_corner = ahead[..corner + 1]
-  is_close = keeps_shape(to_corner, straying(to_corner), detail)
-  if is_close and keeps_out(to_corner, projector) { corner } else { best }
+  if Chord.across(ahead[..corner + 1]).is_allowed(detail, projector.zones) { corner } else { best }
 }
 
 fn length_in_steps(from: Position, to: Position, projector: Projector) -> F64 {
@@ -330,44 +302,10 @@ fn saves_points(from: Position, farther: Position, nearer: Position, projector: 
   long.ceil() <= short.ceil() or long * short.ceil() >= short * long.ceil()
 }
 
-fn has_one_color(run: [Vertex]) -> Bool { run[1..].all(vertex => vertex.color == run[1].color) }
-
-fn keeps_shape(run: [Vertex], distance: F64, detail: Detail) -> Bool {
-  distance <= detail.leeway(run[0].at.distance(run[run.size - 1].at))
-}
-
-fn keeps_out(run: [Vertex], projector: Projector) -> Bool {
-  zones.allow(projector.zones, run[0].at, run[run.size - 1].at)
-}
-
 fn last_corner(ahead: [Vertex], up_to: Int, projector: Projector) -> Int? {
   for index in reverse 1..up_to + 1 {
     if drawing.turn_at(ahead, index) is some(turn) and projector.is_sharp(turn) { return index }
   }
 
   none
-}
-
-// How far the run's vertices are from the chord between its ends.
-fn straying(run: [Vertex]) -> F64 {
-  require run.size >= 2
-  claim result >= 0.0 and (run.size > 2 or result == 0.0)
-  claim every limit: Tolerance {
-    if result <= F64(limit) { hugs(run, run[0].at, run[run.size - 1].at, limit) }
-  }
-
-  (from, to) = (run[0].at, run[run.size - 1].at)
-  var worst = 0.0
-  for index in 1..run.size - 1 {
-    invariant 0.0 <= worst <= 1e21 and (index > 1 or worst == 0.0)
-    invariant every limit: Tolerance {
-      if worst <= F64(limit * limit) + 0.25 {
-        every i in 1..index { is_near(run[i].at, from, to, limit) }
-      }
-    }
-
-    worst = max(worst, run[index].at.distance_squared_to_line(from, to))
-  }
-
-  worst.sqrt()
 }

@@ -1,7 +1,7 @@
 // Drawings and settings to generate, where the small distances that `samples.Sketch` lacks matter:
 // ends that only just meet or miss, strokes shorter than the tolerance, and curves.
 import colors
-import ./coarsening { Detail }
+import ./chords { Detail }
 import ./drawing { Stroke }
 import ./geometry { Position }
 import ./planning { Settings }

@@ -1,4 +1,4 @@
-import ./coarsening { Detail }
+import ./chords { Detail }
 import ./cutting
 import ./doodles { Doodles, Rig }
 import ./geometry
@@ -243,14 +243,14 @@ test "no lit move touches a zone, however doodles are joined, coarsened and drop
 fn room_for(ripples: Ripples, spare: Int, max_step: Int, coarse: Int) -> Settings {
   projector = Projector { budget: 65535, max_step }
   var settings = Settings { projector, gap: 16, detail: Detail { fine: 16, coarse } }
-  chords = samples.rounded((ripples.course.length / 4700.0).ceil())
-  course = List.filled_by(chords + 1, i => {
-    ripples.course.place(F64(i) / F64(chords), 0.0, ripples.heading)
+  sides = samples.rounded((ripples.course.length / 4700.0).ceil())
+  course = List.filled_by(sides + 1, i => {
+    ripples.course.place(F64(i) / F64(sides), 0.0, ripples.heading)
   })
 
   plain = plan([stroke(course)], settings) else panic("it's short")
   ripple = 8 + (ripples.spacing + 4 * ripples.height) / max_step
-  settings.projector.budget = plain.frame.points.size + chords + spare * ripple
+  settings.projector.budget = plain.frame.points.size + sides + spare * ripple
   settings
 }
 

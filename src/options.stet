@@ -1,6 +1,6 @@
 // The command line.
 import cli
-import ./coarsening { Detail, Tolerance }
+import ./chords { Detail, Tolerance }
 import ./flipping { Flip }
 import ./ilda
 import ./joining { Gap }

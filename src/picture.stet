@@ -1,6 +1,7 @@
 // The rules about where a frame's points put light, which planning is proved to keep.
 import colors { Color }
-import ./coarsening { Tolerance, hugs, is_outline_of }
+import ./chords { Tolerance, hugs }
+import ./coarsening { is_outline_of }
 import ./drawing { Figure, Stroke, Vertex, holds_stroke, is_clear_figure, is_same_shape, vertex_of }
 import ./flipping { Flip }
 import ./geometry { Position, is_near }

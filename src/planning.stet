@@ -1,5 +1,6 @@
 // Draws all of a set of strokes, as finely as the budget allows.
-import ./coarsening { Detail, Tolerance, outlines_of }
+import ./chords { Detail, Tolerance }
+import ./coarsening { outlines_of }
 import ./drawing { Figure, Stroke, are_clear, is_clear_figure }
 import ./joining { Gap }
 import ./ordering

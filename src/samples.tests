@@ -1,7 +1,7 @@
 // Builders that the tests share.
 import colors { Color }
 import math { tau }
-import ./coarsening { Detail }
+import ./chords { Detail }
 import ./drawing { Figure, Stroke, Vertex }
 import ./geometry { Position }
 import ./planning { Settings }

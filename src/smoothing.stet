@@ -1,7 +1,7 @@
 // Finds long chords that run along the middle of a figure's ripples. Coarsening can't get to one a
 // little at a time, since every shorter chord cuts too deep for its length.
 import vectors { Vec2, vec2 }
-import ./coarsening { Detail }
+import ./chords { Detail }
 import ./drawing { Vertex }
 import ./geometry { Position }
 import ./projector { Projector }

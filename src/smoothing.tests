@@ -1,3 +1,4 @@
+import ./coarsening
 import ./drawing { Figure }
 import ./ripples { Ripples }
 import ./samples { blue, circle, figure }
