@@ -84,7 +84,7 @@ pub spec fn stops_after(
 
   if shortcuts.size > Size.max_items() { return [] }  // Only a spec's list can be that long.
   if start < 0 or start >= figure.size - 1 { return [] }
-  end = start + next_stop(figure[start..], start, beam, shortcuts, detail, projector)
+  end = next_stop(figure, start, beam, shortcuts, detail, projector)
   if figure[end].at == figure[start].at {
     return stops_after(figure, end, beam, shortcuts, detail, projector)
   }
@@ -184,8 +184,7 @@ fn coarsen(figure: Figure, detail: Detail, projector: Projector, edit room: Int)
     }
 
     spec before = kept
-    end = start
-      + next_stop(figure[start..], start, kept[kept.size - 1].color, shortcuts, detail, projector)
+    end = next_stop(figure, start, kept[kept.size - 1].color, shortcuts, detail, projector)
     if figure[end].at != figure[start].at {
       room -= 1
       if room < 0 { return none }
@@ -209,81 +208,78 @@ fn shortcuts_of(figure: Figure, detail: Detail, projector: Projector) -> List<Sh
   if detail.smooths { smoothing.shortcuts(figure, detail, projector) } else { [] }
 }
 
-// A chord of no length isn't traced, so it can only stand for a tiny loop if the beam is there
-// already in the loop's color. Otherwise the loop would never be lit.
+// Returns the index of the vertex to go to from `start`.
 fn next_stop(
-  ahead: [Vertex],
+  figure: [Vertex],
   start: Size,
   beam: Color,
   shortcuts: [Shortcut],
   detail: Detail,
   projector: Projector,
 ) -> Int {
-  proved require ahead.size >= 2
+  proved require start < figure.size - 1
   claim never panics
   claim terminates
-  claim is_fair_chord(ahead, result, detail)
-  claim result == 1 or is_clear(ahead[0].at, ahead[result].at, projector.zones)
-  claim result == 1 or ahead[result].at != ahead[0].at or ahead[result].color == beam
+  claim is_fair_chord(figure, start, result, detail, projector)
+  claim result == start + 1 or figure[result].at != figure[start].at or figure[result].color == beam
 
-  end = heed_shortcuts(ahead, start, shortcuts, detail, projector)
-  if ahead[end].at == ahead[0].at and ahead[end].color != beam { 1 } else { end }
-}
-
-spec fn is_fair_chord(ahead: [Vertex], end: Int, detail: Detail) -> Bool {
-  1 <= end < ahead.size
-    and (every i in 1..end + 1 { ahead[i].color == ahead[1].color })
-    and (end == 1 or straying(ahead[..end + 1]) <= F64(detail.coarse))
-}
-
-// Takes the shortcut that starts here, or else a chord that doesn't pass the next one's start.
-// `ahead` is the figure from `start` on.
-fn heed_shortcuts(
-  ahead: [Vertex],
-  start: Size,
-  shortcuts: [Shortcut],
-  detail: Detail,
-  projector: Projector,
-) -> Int {
-  proved require ahead.size >= 2
-  claim is_fair_chord(ahead, result, detail)
-  claim result == 1 or is_clear(ahead[0].at, ahead[result].at, projector.zones)
-
-  // The search isn't proved, so it only proposes a chord.
-  if shortcuts.get(shortcuts.partition_point(each => each.from < start)) is some(next) {
-    (from, to) = (next.from - start, next.to - start)
-    if 0 < from < ahead.size { return chord_end(ahead[..from + 1], detail, projector) }
-    if 0 < to < ahead.size and Chord.across(ahead[..to + 1]).is_allowed(detail, projector.zones) {
-      return to
-    }
+  end = match shortcuts.get(shortcuts.partition_point(each => each.from < start)) {
+    // No chord passes the start of a shortcut.
+    some(next) if start < next.from < figure.size =>
+      chord_end(figure[..next.from + 1], start, detail, projector)
+    some(next) if may_skip(figure, start, next.to, detail, projector) => next.to
+    else => chord_end(figure, start, detail, projector)
   }
 
-  chord_end(ahead, detail, projector)
+  // A chord of no length isn't traced, so it can only stand for a tiny loop if the beam is there
+  // already in the loop's color. Otherwise the loop would never be lit.
+  if figure[end].at == figure[start].at and figure[end].color != beam { start + 1 } else { end }
 }
 
-// Returns the index of the vertex to go to from the first.
-fn chord_end(ahead: [Vertex], detail: Detail, projector: Projector) -> Int {
-  proved require ahead.size >= 2
-  claim is_fair_chord(ahead, result, detail)
-  claim result == 1 or is_clear(ahead[0].at, ahead[result].at, projector.zones)
+spec fn is_fair_chord(
+  figure: [Vertex],
+  start: Int,
+  end: Int,
+  detail: Detail,
+  projector: Projector,
+) -> Bool {
+  0 <= start < end < figure.size
+    and (every i in start + 1..end + 1 { figure[i].color == figure[start + 1].color })
+    and (end == start + 1 or straying(figure[start..end + 1]) <= F64(detail.coarse))
+    and (end == start + 1 or is_clear(figure[start].at, figure[end].at, projector.zones))
+}
+
+// `end` may be any number, since the search that proposes shortcuts isn't proved.
+fn may_skip(figure: [Vertex], start: Size, end: Int, detail: Detail, projector: Projector) -> Bool {
+  claim if result { is_fair_chord(figure, start, end, detail, projector) }
+
+  start < end < figure.size
+    and Chord.across(figure[start..end + 1]).is_allowed(detail, projector.zones)
+}
+
+// Stretches a chord from `start` a little at a time, and returns the index of its best end.
+fn chord_end(figure: [Vertex], start: Size, detail: Detail, projector: Projector) -> Int {
+  proved require start < figure.size - 1
+  claim is_fair_chord(figure, start, result, detail, projector)
 
   // Looking ahead in growing strides keeps the work in proportion to the vertices passed.
-  var best = 1, end = 1
-  while end < ahead.size - 1 and not has_full_steps(ahead[0].at, ahead[best].at, projector) {
-    end = min(end + 1 + end / 16, ahead.size - 1)
-    if end > 2 * best + patience { break }
+  from = figure[start].at
+  var best = start + 1, end = start + 1
+  while end < figure.size - 1 and not has_full_steps(from, figure[best].at, projector) {
+    end = min(end + 1 + (end - start) / 16, figure.size - 1)
+    if end - start > 2 * (best - start) + patience { break }
 
-    chord = Chord.across(ahead[..end + 1])
+    chord = Chord.across(figure[start..end + 1])
     if chord.overreaches(detail) { break }
-    is_better = saves_points(ahead[0].at, ahead[end].at, ahead[best].at, projector)
+    is_better = saves_points(from, chord.to, figure[best].at, projector)
     if is_better and chord.is_allowed(detail, projector.zones) { best = end }
   }
 
-  if best == ahead.size - 1 { return best }
+  if best == figure.size - 1 { return best }
 
   // A chord that only just cuts a corner should stop at the corner.
-  corner = last_corner(ahead, best, projector) else return best
-  if Chord.across(ahead[..corner + 1]).is_allowed(detail, projector.zones) { corner } else { best }
+  corner = last_corner(figure, start, best, projector) else return best
+  if may_skip(figure, start, corner, detail, projector) { corner } else { best }
 }
 
 fn length_in_steps(from: Position, to: Position, projector: Projector) -> F64 {
@@ -302,9 +298,9 @@ fn saves_points(from: Position, farther: Position, nearer: Position, projector: 
   long.ceil() <= short.ceil() or long * short.ceil() >= short * long.ceil()
 }
 
-fn last_corner(ahead: [Vertex], up_to: Int, projector: Projector) -> Int? {
-  for index in reverse 1..up_to + 1 {
-    if drawing.turn_at(ahead, index) is some(turn) and projector.is_sharp(turn) { return index }
+fn last_corner(figure: [Vertex], after: Size, up_to: Int, projector: Projector) -> Int? {
+  for index in reverse after + 1..up_to + 1 {
+    if drawing.turn_at(figure, index) is some(turn) and projector.is_sharp(turn) { return index }
   }
 
   none
