@@ -10,9 +10,23 @@ import ./zones { Zone }
 // A chord, by the indexes of its ends.
 pub data Shortcut { from: Size, to: Size }
 
-// After each try, the search moves on by some share of the vertices that it looked at, such as one
-// in this many. So its work stays nearly in proportion to the figure, however that's scribbled.
-const thrift = 16
+// The next five numbers trade thoroughness for time. Each makes the search move on by a share of
+// what it has looked at, so its work stays nearly in proportion to the figure, however that's
+// scribbled. No rule fixes their exact sizes, but changing one changes some frames' points.
+
+// A chord is long if at most this many vertices were looked at for each that it passes.
+const looks_per_vertex = 16
+
+// The look from a chord's end is usually about as deep as the one from its start. This allows a few
+// times that, so that only a much longer stretch, such as a straight line, is too deep.
+const onward_looks_per_vertex = 4 * looks_per_vertex
+
+// Roughly how many other starts, and other ends, are tried along a chord.
+const starts_per_chord = 16
+const ends_per_chord = 16
+
+// When a chord is refused, one end is skipped for each this many vertices that it took to tell.
+const tests_per_skipped_end = 32
 
 // From corner to corner of the field.
 const longest_chord = 92_681.0
@@ -20,9 +34,12 @@ const longest_chord = 92_681.0
 // Rounding alone can make a line waver by nearly this much.
 const least_swing = 1.5
 
+// An arc turns back only once, and an S twice.
+const least_turns = 3
+
 // Where there's no shortcut, it takes fewer starts than this to pass a chord, which costs a point.
 // So a figure that takes more for each point of the budget can't fit, and the search stops.
-const starts_per_point = 2 * thrift
+const starts_per_point = 2 * starts_per_chord
 
 // Even a single shortcut may take many tries to find.
 const spare_starts = 10_000
@@ -32,6 +49,9 @@ type Search { figure: [Vertex], limits: Limits, starts_left: Int, found: List<Sh
 
 // The vertices that might end a chord from the first, and how many were looked at to find them.
 type Prospect { ends: List<Int>, depth: Int }
+
+// What one start leads to. Its indexes count from that start.
+type Finding = rippled(end: Int) | unrippled(farthest: Int, depth: Int) | no_long_chord(depth: Int)
 
 // The directions from `low` counterclockwise to `high`.
 type Wedge { low: Vec2<F64>, high: Vec2<F64> }
@@ -51,23 +71,37 @@ fn Search.try_starts(edit self, first: Int, past: Int, range: Int) {
   while start < min(past, @figure.size - 1) and @starts_left > 0 {
     @starts_left -= 1
     ahead = @figure[start..].first_items(range)
-    Prospect { ends, depth } = prospect(ahead, @limits.detail)
-    farthest = farthest_end(ahead, ends, @limits)
-    if farthest < depth / thrift {
-      // No long chord starts here, but what's passed over may have short ones.
-      next = next_start(start, depth / 4)
-      @try_starts(start, next, range: depth / 4)
-      start = max(next, @covered())
-    } else if is_rippled(ahead[..farthest + 1]) {
-      end = start + best_end(ahead, ends, farthest, @limits)
-      @add(start, end)
-      start = end
-    } else {
-      // Among ripples, a start that's nearer their middle may do better.
-      is_among_ripples = is_rippled(ahead.first_items(3 * depth))
-      start = next_start(start, if is_among_ripples { farthest / thrift } else { farthest })
+    match look_along(ahead, @limits) {
+      :rippled(end) => {
+        @add(start, start + end)
+        start += end
+      }
+      :unrippled(farthest, depth) => {
+        // Among ripples, a start that's nearer their middle may do better. A look from a crest can
+        // end within one turn, so it takes several times its depth to tell.
+        is_among_ripples = is_rippled(ahead.first_items(least_turns * depth))
+        stride = if is_among_ripples { farthest / starts_per_chord } else { farthest }
+        start = next_start(start, stride)
+      }
+      :no_long_chord(depth) => {
+        // What's passed over may have short chords. A quarter of the depth still has room for four
+        // that only just failed to be long, and shrinks fast enough to keep the recursion shallow.
+        nearer = depth / 4
+        next = next_start(start, nearer)
+        @try_starts(start, next, range: nearer)
+        start = max(next, @covered())
+      }
     }
   }
+}
+
+// Looks for a long chord along ripples, from the first vertex.
+fn look_along(ahead: [Vertex], limits: Limits) -> Finding {
+  Prospect { ends, depth } = prospect(ahead, limits.detail)
+  farthest = farthest_end(ahead, ends, limits)
+  if farthest < depth / looks_per_vertex { return :no_long_chord(depth) }
+  if not is_rippled(ahead[..farthest + 1]) { return :unrippled(farthest, depth) }
+  :rippled(best_end(ahead, ends, farthest, limits))
 }
 
 // The end of the last shortcut.
@@ -78,15 +112,9 @@ fn Search.covered(self) -> Int { @found.last()?.to else 0 }
 fn Search.add(edit self, start: Int, end: Int) {
   behind = @figure[@covered()..end + 1].reversed()
   var backward = List<Shortcut>(), from = end
-  loop {
-    ahead = behind[end - from..]
-    Prospect { ends, depth } = prospect(ahead, @limits.detail)
-    farthest = farthest_end(ahead, ends, @limits)
-    if farthest < depth / thrift or not is_rippled(ahead[..farthest + 1]) { break }
-
-    to = from
-    from -= best_end(ahead, ends, farthest, @limits)
-    backward.push(Shortcut { from, to })
+  while look_along(behind[end - from..], @limits) is :rippled(passed) {
+    backward.push(Shortcut { from: from - passed, to: from })
+    from -= passed
   }
 
   @found.append(
@@ -105,12 +133,12 @@ fn best_end(ahead: [Vertex], ends: [Int], farthest: Int, limits: Limits) -> Int 
     onward = prospect(ahead[end..], limits.detail)
 
     // It would cost too much to look that far from each end of so short a chord.
-    if onward.depth > 4 * thrift * farthest { return end }
+    if onward.depth > onward_looks_per_vertex * farthest { return end }
     reach = end + farthest_end(ahead[end..], onward.ends, limits)
     if reach > best_reach { (best, best_reach) = (end, reach) }
 
     end = farthest_end(ahead, ends[..ends.partition_point(index => index <= end - stride)], limits)
-    stride = min(2 * stride, 1 + farthest / thrift)
+    stride = min(2 * stride, 1 + farthest / ends_per_chord)
   }
 
   best
@@ -143,7 +171,7 @@ fn prospect(ahead: [Vertex], detail: Detail) -> Prospect {
 }
 
 // Returns the last of the ends whose chord keeps the figure's shape and keeps out of the zones, or
-// 0 if it finds none.
+// 0 if it finds none. Unlike `Chord.across`, it stops at the first vertex that strays.
 fn farthest_end(ahead: [Vertex], ends: [Int], limits: Limits) -> Int {
   var last_to_try = ahead.size
   for end in reverse ends {
@@ -155,14 +183,14 @@ fn farthest_end(ahead: [Vertex], ends: [Int], limits: Limits) -> Int {
     })
 
     if stray is none and zones.allow(limits.venue, from, to) { return end }
-    last_to_try = end - 1 - (stray else end) / (2 * thrift)
+    last_to_try = end - 1 - (stray else end) / tests_per_skipped_end
   }
 
   0
 }
 
-// Whether the run swings from side to side as it goes along its chord. An arc turns back only once,
-// and an S twice. Hatching goes up and down the chord, where a coil slips back a fifth at most.
+// Whether the run swings from side to side as it goes along its chord. Hatching goes up and down
+// the chord, where a coil slips back a fifth at most.
 fn is_rippled(run: [Vertex]) -> Bool {
   chord = between(run[0].at, run[run.size - 1].at)
   along = chord.normalize_or_zero()
@@ -181,7 +209,7 @@ fn is_rippled(run: [Vertex]) -> Bool {
     }
   }
 
-  turns >= 3
+  turns >= least_turns
 }
 
 fn between(from: Position, to: Position) -> Vec2<F64> {
