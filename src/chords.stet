@@ -10,9 +10,8 @@ pub type Tolerance = Int where 1 <= it <= 65535
 // small circle into a square, and spend what was saved on dwelling at its corners.
 const max_bulge = 0.1
 
-// A chord may always stray by `fine`, and by `coarse` if it keeps the curve's shape. `smooths` asks
-// for a slower search too, for long chords across ripples.
-pub data Detail { fine: Tolerance, coarse: Tolerance, smooths: Bool = false } where fine <= coarse
+// A chord may always stray by `fine`, and by `coarse` if it keeps the curve's shape.
+pub data Detail { fine: Tolerance, coarse: Tolerance } where fine <= coarse
 
 // How far a chord of this length may stray.
 pub fn Detail.leeway(self, length: F64) -> F64 {

@@ -9,6 +9,9 @@ import ./zones { is_clear }
 
 part proofs/coarsening
 
+// The smoothing pass adds a slower search, for long chords across ripples.
+pub type Pass = plain | smoothing
+
 // Once a chord's points are this close to a full step apart, a longer chord would lose shape and
 // save next to nothing.
 const full_step_share = 0.95
@@ -63,10 +66,10 @@ pub spec fn is_beside_chord(
 }
 
 // The outline that a figure gets when there's no budget to give up at.
-pub spec fn outline_of(figure: Figure, detail: Detail, projector: Projector) -> Figure {
+pub spec fn outline_of(figure: Figure, pass: Pass, detail: Detail, projector: Projector) -> Figure {
   claim has_no_repeats(result)
 
-  shortcuts = shortcuts_of(figure, detail, projector)
+  shortcuts = shortcuts_of(figure, pass, detail, projector)
   [figure[0]] + stops_after(figure, 0, figure[0].color, shortcuts, detail, projector)
 }
 
@@ -92,8 +95,13 @@ pub spec fn stops_after(
   [figure[end]] + stops_after(figure, end, figure[end].color, shortcuts, detail, projector)
 }
 
-pub spec fn outlines_of(figures: [Figure], detail: Detail, projector: Projector) -> [Figure] {
-  figures.map(figure => outline_of(figure, detail, projector))
+pub spec fn outlines_of(
+  figures: [Figure],
+  pass: Pass,
+  detail: Detail,
+  projector: Projector,
+) -> [Figure] {
+  figures.map(figure => outline_of(figure, pass, detail, projector))
 }
 
 pub spec fn chord_count(outlines: [Figure]) -> Int { outlines.sum(outline => outline.size - 1) }
@@ -102,6 +110,7 @@ pub spec fn chord_count(outlines: [Figure]) -> Int { outlines.sum(outline => out
 // chords than the budget has points.
 pub fn coarsen_all(
   figures: [Figure],
+  pass: Pass,
   detail: Detail,
   projector: Projector,
 ) -> (List<Figure>, F64)? {
@@ -126,7 +135,7 @@ pub fn coarsen_all(
     }
   }
 
-  spec unhurried = outlines_of(figures, detail, projector)
+  spec unhurried = outlines_of(figures, pass, detail, projector)
   claim (result is none) == (chord_count(unhurried) > projector.budget)
   claim if result is some((outlines, _)) { outlines == unhurried }
   claim if figures.is_empty() { result is not none }
@@ -141,7 +150,7 @@ pub fn coarsen_all(
       prove unhurried == found + [unhurried[done]] + unhurried[done + 1..]
     }
 
-    (outline, distance) = try coarsen(figure, detail, projector, edit room)
+    (outline, distance) = try coarsen(figure, pass, detail, projector, edit room)
     found.push(outline)
     worst = max(worst, distance)
   }
@@ -151,10 +160,16 @@ pub fn coarsen_all(
 
 // Returns the figure without the vertices that can be spared, and how far it strays from those.
 // Each chord of any length takes a point from `room`. Returns none as soon as that's overspent.
-fn coarsen(figure: Figure, detail: Detail, projector: Projector, edit room: Int) -> (Figure, F64)? {
+fn coarsen(
+  figure: Figure,
+  pass: Pass,
+  detail: Detail,
+  projector: Projector,
+  edit room: Int,
+) -> (Figure, F64)? {
   proved require room >= 0
 
-  spec unhurried = outline_of(figure, detail, projector)
+  spec unhurried = outline_of(figure, pass, detail, projector)
   claim (result is none) == (unhurried.size - 1 > old room)
   claim if result is some((outline, _)) {
     outline == unhurried and room == old room - (outline.size - 1)
@@ -171,7 +186,7 @@ fn coarsen(figure: Figure, detail: Detail, projector: Projector, edit room: Int)
     }
   }
 
-  shortcuts = shortcuts_of(figure, detail, projector)
+  shortcuts = shortcuts_of(figure, pass, detail, projector)
   var kept: List<Vertex> = [figure[0]], start = 0, worst = 0.0
   while start < figure.size - 1 {
     invariant kept
@@ -204,8 +219,13 @@ fn coarsen(figure: Figure, detail: Detail, projector: Projector, edit room: Int)
   (kept, worst)
 }
 
-fn shortcuts_of(figure: Figure, detail: Detail, projector: Projector) -> List<Shortcut> {
-  if detail.smooths { smoothing.shortcuts(figure, detail, projector) } else { [] }
+fn shortcuts_of(
+  figure: Figure,
+  pass: Pass,
+  detail: Detail,
+  projector: Projector,
+) -> List<Shortcut> {
+  if pass is :smoothing { smoothing.shortcuts(figure, detail, projector) } else { [] }
 }
 
 // Returns the index of the vertex to go to from `start`.
@@ -275,7 +295,7 @@ fn chord_end(figure: [Vertex], start: Size, detail: Detail, projector: Projector
     if is_better and chord.is_allowed(detail, projector.zones) { best = end }
   }
 
-  if best == figure.size - 1 { return best }
+  if best == start + 1 or best == figure.size - 1 { return best }
 
   // A chord that only just cuts a corner should stop at the corner.
   corner = last_corner(figure, start, best, projector) else return best

@@ -4,8 +4,8 @@ import ./venues { box }
 const unhurried = Projector { budget: 65535, max_step: 100_000 }
 
 fn measured(line: Figure, coarse: Tolerance, projector: Projector = unhurried) -> (Figure, F64) {
-  (outlines, distance) =
-    coarsen_all([line], Detail { fine: 2, coarse }, projector) else panic("a sample is small")
+  (outlines, distance) = coarsen_all([line], :plain, Detail { fine: 2, coarse }, projector)
+    else panic("a sample is small")
   (outlines[0], distance)
 }
 
@@ -16,8 +16,8 @@ fn coarsened(line: Figure, coarse: Tolerance, projector: Projector = unhurried) 
 test "it gives up at more chords than points, and a joint isn't a chord" {
   corner: Figure = figure([(0, 0), (700, 0)]) + figure([(700, 0), (700, 700)], blue)
   (figures, detail) = ([corner, figure([(9, 9), (9, 9)]), corner], Detail { fine: 2, coarse: 2 })
-  expect coarsen_all(figures, detail, Projector { budget: 4, max_step: 700 }) is not none
-  expect coarsen_all(figures, detail, Projector { budget: 3, max_step: 700 }) is none
+  expect coarsen_all(figures, :plain, detail, Projector { budget: 4, max_step: 700 }) is not none
+  expect coarsen_all(figures, :plain, detail, Projector { budget: 3, max_step: 700 }) is none
 }
 
 test "a wider tolerance leaves a circle fewer sides, but never fewer than eight" {

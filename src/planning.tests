@@ -2,7 +2,6 @@ import ./doodles { Doodles, Heading, Rig }
 import ./geometry { Position }
 import ./lines { covers, edges_of, lit_moves }
 import ./samples { Sketch, circle, stroke, strokes_of, with_budget }
-import ./tracing { Point }
 
 test "curves are coarsened only as far as the budget demands" {
   ring = [stroke(circle(1000.0))]
@@ -32,18 +31,14 @@ test "all of each stroke is lit in its color, and nothing else is" (sketches: Li
 }
 
 // Traces the strokes at each tolerance in turn, with a budget that nothing is given up on for.
-fn frames_by_tolerance(
-  strokes: [Stroke],
-  roomy: Settings,
-  smooths: Bool = false,
-) -> List<List<Point>> {
-  Detail { fine, coarse, .. } = roomy.detail
+fn frames_by_tolerance(strokes: [Stroke], roomy: Settings, pass: Pass) -> List<List<Point>> {
+  Detail { fine, coarse } = roomy.detail
   figures = ordering.order(joining.join(strokes, roomy.gap, roomy.projector.zones))
   doubled = List.filled_by(16, times => Int(fine) << times).filter(tolerance => tolerance < coarse)
   (doubled + [Int(coarse)]).map(tolerance => {
-    detail = Detail { fine, coarse: tolerance, smooths }
+    detail = Detail { fine, coarse: tolerance }
     (outlines, _) =
-      coarsening.coarsen_all(figures, detail, roomy.projector) else panic("doodles are small")
+      coarsening.coarsen_all(figures, pass, detail, roomy.projector) else panic("doodles are small")
     tracing.trace(outlines, roomy.projector, roomy.gap)?.points else panic("doodles are small")
   })
 }
@@ -54,8 +49,8 @@ test "curves get the finest tolerance that fits, even if it only just does" (
 ) {
   strokes = doodles.strokes_of(drawing, rig.gap, color_count: each(1, 256))
   var settings = rig.settings()
-  plain = frames_by_tolerance(strokes, settings)
-  smoothed = frames_by_tolerance(strokes, settings, smooths: true)
+  plain = frames_by_tolerance(strokes, settings, :plain)
+  smoothed = frames_by_tolerance(strokes, settings, :smoothing)
   for budget in Set.of((plain + smoothed).flat_map(points => [
     points.size,
     max(points.size - 1, 1),
@@ -84,7 +79,7 @@ test "a curve that takes little but a point for each chord isn't given up on" (e
     jump_dwell: 0,
   }.settings()
 
-  for points in frames_by_tolerance(ring, settings) {
+  for points in frames_by_tolerance(ring, settings, :plain) {
     settings.projector.budget = points.size
     expect plan(ring, settings) is not none
   }

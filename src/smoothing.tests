@@ -5,10 +5,11 @@ import ./samples { blue, circle, figure }
 import ./venues { box }
 
 const roomy = Projector { budget: 65535, max_step: 1500 }
-const usual = Detail { fine: 16, coarse: 512, smooths: true }
+const usual = Detail { fine: 16, coarse: 512 }
 
 fn smoothed(line: Figure, detail: Detail = usual, projector: Projector = roomy) -> Figure {
-  (outlines, _) = coarsening.coarsen_all([line], detail, projector) else panic("a sample is small")
+  (outlines, _) =
+    coarsening.coarsen_all([line], :smoothing, detail, projector) else panic("a sample is small")
   outlines[0]
 }
 

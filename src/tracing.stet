@@ -313,6 +313,6 @@ fn move(edit points: List<Point>, target: Point, dwell: Dwell, limit: StepLimit)
   }
 
   positions = stepping.steps(points[points.size - 1].at, target.at, limit)
-  points.append(positions[1..].map(at => Point { at, beam: target.beam }))
+  for at in positions[1..] { points.push(Point { at, beam: target.beam }) }
   points.grow_by(dwell, target)
 }
