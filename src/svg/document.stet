@@ -141,7 +141,7 @@ fn add_children(edit found: Drawing, parent: Element, outer: Context, page: Page
     count_before = strokes_and_cuts(found)
     if role is :group {
       add_children(edit found, element, context, page, venue)
-    } else if not context.style.is_visible {
+    } else if context.style.visibility is :hidden {
       continue
     } else if shape is some(kind) {
       add_shape(edit found, kind, element, context, page, venue) catch invalid {
@@ -176,7 +176,7 @@ fn add_shape(
 
   color = style.beam() else return omit(edit found, name_of(element), :no_stroke)
   if color == colors.rgb(0, 0, 0) { return omit(edit found, name_of(element), :black) }
-  if not style.has_width { return omit(edit found, name_of(element), :no_width) }
+  if style.width is :hidden { return omit(edit found, name_of(element), :no_width) }
 
   on_page = shapes.outline(shape, element, page.size, context.to_field).flat_map(subpath => {
     flattening.flatten(subpath.map(curve => curve.transformed(context.to_field)), page.reach)

@@ -21,24 +21,23 @@ const display_words: List<Text> = [
 
 const unit_letters = ascii_set_where(letter => letter is 'a'..='z' | '%')
 
+// What one property says about whether a shape shows. Where a function such as var() decides, the
+// shape is taken to show, so that it's refused just if it would be traced.
+pub type Showing = shown | hidden | in_doubt(Problem)
+
 pub data Style {
   stroke: Text = "none",
   current_color: Text = "black",
   stroke_opacity: F64 = 1.0,
   opacity: F64 = 1.0,  // the product of this element's and its ancestors'
-  is_visible: Bool = true,
-  has_width: Bool = true,
+  display: Showing = :shown,
+  visibility: Showing = :shown,
+  width: Showing = :shown,
   shows_dots: Bool = false,  // A line of no length only shows if it has round or square caps.
   has_start_marker: Bool = false,
   has_mid_marker: Bool = false,
   has_end_marker: Bool = false,
   importance: Int = 0,
-
-  // Set where a function such as var() decides the property. The shape is then taken to show, so
-  // that it's refused just if it would be traced.
-  display_doubt: Problem? = none,
-  visibility_doubt: Problem? = none,
-  width_doubt: Problem? = none,
 }
 
 data Declaration { property: Text, value: Text, is_important: Bool }
@@ -46,9 +45,13 @@ data Declaration { property: Text, value: Text, is_important: Bool }
 // Returns the style of a child element, or none if it and all inside it are switched off.
 pub fn Style.of_child(self, element: Element) -> Style? {
   properties = properties_of(element)
-  if properties.get("display") == "none" { return none }
+  display = showing_of("display", properties.get("display") else "", element) else :shown
+  if display is :hidden { return none }
 
+  // A child's `display` can't bring back what its group's may have switched off.
   var style = copy self
+  if display is not :shown { style.display = display }
+
   for name, value in properties {
     if value is "inherit" | "unset" { continue }
     match name {
@@ -56,15 +59,8 @@ pub fn Style.of_child(self, element: Element) -> Style? {
       "color" => style.current_color = value
       "stroke-opacity" => style.stroke_opacity = parse_opacity(value)
       "opacity" => style.opacity *= parse_opacity(value)
-      "display" => style.display_doubt = doubt_of(name, value, element) else @display_doubt
-      "visibility" => if has_function(value) or is_shown(value) is not none {
-        style.is_visible = is_shown(value) else true
-        style.visibility_doubt = doubt_of(name, value, element)
-      }
-      "stroke-width" => if has_function(value) or is_above_zero(value) is not none {
-        style.has_width = is_above_zero(value) else true
-        style.width_doubt = doubt_of(name, value, element)
-      }
+      "visibility" => style.visibility = showing_of(name, value, element) else @visibility
+      "stroke-width" => style.width = showing_of(name, value, element) else @width
       "stroke-linecap" => style.shows_dots = value is "round" | "square"
       "marker-start" => style.has_start_marker = is_marker(value) else @has_start_marker
       "marker-mid" => style.has_mid_marker = is_marker(value) else @has_mid_marker
@@ -95,11 +91,30 @@ pub fn Style.beam(self) -> Color? {
 pub fn Style.has_markers(self) -> Bool { @has_start_marker or @has_mid_marker or @has_end_marker }
 
 // Why a shape with this style can't be traced, if it can't be told whether it shows.
-pub fn Style.doubt(self) -> Problem? { @display_doubt else @visibility_doubt else @width_doubt }
+pub fn Style.doubt(self) -> Problem? {
+  @display.doubt() else @visibility.doubt() else @width.doubt()
+}
 
-fn doubt_of(property: Str, value: Str, element: Element) -> Problem? {
-  if not has_function(value) { return none }
-  element.problem("{property}: {value} isn't supported, so give it a plain value")
+fn Showing.doubt(self) -> Problem? {
+  if self is :in_doubt(problem) { problem } else { none }
+}
+
+// Returns none for a value that's invalid. Other properties' values aren't checked here.
+fn showing_of(property: Str, value: Str, element: Element) -> Showing? {
+  is_shown = match property {
+    "display" => is_displayed(value)
+    "visibility" => is_visible(value)
+    "stroke-width" => is_above_zero(value)
+    else => return :shown
+  }
+
+  if has_function(value) {
+    return :in_doubt(
+      element.problem("{property}: {value} isn't supported, so give it a plain value")
+    )
+  }
+
+  if try is_shown { :shown } else { :hidden }
 }
 
 fn has_function(value: Str) -> Bool { value.has('(') and css_syntax.strip_comments(value).has('(') }
@@ -138,8 +153,9 @@ fn properties_of(element: Element) -> Map<Text, Text> {
   declarations = css_syntax.split_outside(style, ";").filter_map(text => parse_declaration(text))
   for Declaration { property, value, .. } in declarations.sorted_by(each => each.is_important) {
     for name in longhands_of(property) {
+      // CSS passes over a value that's invalid, and a function before it then still decides.
       is_function = properties.get(name) is some(earlier) and has_function(earlier)
-      if not is_function or overrides_function(name, value) { properties[name] = value }
+      if not is_function or is_valid(name, value, element) { properties[name] = value }
     }
   }
 
@@ -152,15 +168,9 @@ fn parse_declaration(text: Str) -> Declaration? {
   Declaration { property: normalized(name), value, is_important }
 }
 
-// CSS passes over a value that's invalid, and a function before it then still decides what shows.
-fn overrides_function(property: Str, value: Str) -> Bool {
-  if has_function(value) or value is "inherit" | "unset" | "initial" | "revert" { return true }
-  match property {
-    "display" => not value.is_empty() and value.words().all(word => display_words.has(word))
-    "visibility" => is_shown(value) is not none
-    "stroke-width" => is_above_zero(value) is not none
-    else => true
-  }
+fn is_valid(property: Str, value: Str, element: Element) -> Bool {
+  value is "inherit" | "unset" | "initial" | "revert"
+    or showing_of(property, value, element) is not none
 }
 
 fn longhands_of(property: Str) -> List<Text> {
@@ -178,7 +188,12 @@ fn parse_value(text: Str) -> (Text, Bool) {
 
 fn normalized(word: Str) -> Text { word.trim().lower_ascii() }
 
-table is_shown(visibility: Str) -> Bool? {
+fn is_displayed(display: Str) -> Bool? {
+  if display.is_empty() or not display.words().all(word => display_words.has(word)) { return none }
+  display != "none"
+}
+
+table is_visible(visibility: Str) -> Bool? {
   "visible" or "initial" => true
   "hidden" or "collapse" => false
   else                   => none

@@ -23,8 +23,8 @@ test "opacities multiply, but a stroke's own replaces its group's" {
 }
 
 expect nested("style='display:none' mask='url(#m)'", "display='inline'") is none
-expect nested("visibility='hidden'", "")?.is_visible == false
-expect nested("visibility='hidden'", "visibility='visible'")?.is_visible == true
+expect nested("visibility='hidden'", "")?.visibility == :hidden
+expect nested("visibility='hidden'", "visibility='visible'")?.visibility == :shown
 
 expect nested("data-importance='3'", "")?.importance == 3
 expect nested("data-importance='3'", "data-importance='-1'")?.importance == -1
@@ -45,8 +45,8 @@ test "what would hide or move a line is refused" {
 
 test "what isn't a width leaves the group's in force" {
   width = "stroke-width='{each("null", "-1", "")}'"
-  expect nested("", width)?.has_width == true
-  expect nested("stroke-width='0%'", width)?.has_width == false
+  expect nested("", width)?.width == :shown
+  expect nested("stroke-width='0%'", width)?.width == :hidden
 }
 
 table Visibility | word: Str {
@@ -75,12 +75,14 @@ test "the last important declaration wins, or else the last one, or else the att
   important = declarations.filter(((_, mark)) => mark is not :unmarked)
   winner = (declarations + important).last()?.0 else attribute
   group = if is_group_visible { "" } else { "visibility='hidden'" }
-  expect nested(group, "visibility='{attribute.word}' style='{style}'")?.is_visible
-    == match winner {
-      :visible | :initial => true
-      :hidden | :collapse => false
-      :inherit | :unset | :revert => is_group_visible
-    }
+  is_visible = match winner {
+    :visible | :initial => true
+    :hidden | :collapse => false
+    :inherit | :unset | :revert => is_group_visible
+  }
+
+  expect nested(group, "visibility='{attribute.word}' style='{style}'")?.visibility
+    == if is_visible { :shown } else { :hidden }
 }
 
 // CSS can set these in place of the attributes that shapes are read from.
