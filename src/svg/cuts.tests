@@ -46,3 +46,10 @@ test "a zone takes a dot, but nothing that's unlit, hidden or off the page" {
   short_page = "<svg viewBox='-32767 -50 65534 100'><path stroke='red' d='M-50 0V-90H50V0'/></svg>"
   expect read(short_page, [box((-10, 60), (10, 999))]) == read(short_page)
 }
+
+test "a speck keeps its number among the parts, and doesn't save a shape from being removed" {
+  found = on_page("<path id='a' d='M100 0h9 M0 -5z M50 0z'/>", hall())
+  expect found.cuts == [Cut { name: "path #a on line 1", zones: ["desk"], is_removed: true }]
+  expect found.omissions.map(left => left.name)
+    == ["part 1 of path #a on line 1", "part 2 of path #a on line 1"]
+}

@@ -1,11 +1,11 @@
 // Reads an SVG file as one frame's drawing.
-import colors
+import colors { Color }
 import vectors { vec2 }
-import ../cutting
-import ../drawing { Cut, Drawing, Omission, Polyline, Reason, Stroke, are_clear }
+import ../drawing { Cut, Drawing, Omission, Reason, Stroke, are_clear }
 import ../zones { Zone }
 import ./elements { Element, Location }
 import ./flattening { Piece }
+import ./parts { Part }
 import ./shapes { Shape }
 import ./styles { Style }
 import ./transforms { Transform, Vector, scaling, translation }
@@ -21,6 +21,8 @@ type Page { size: Vector, reach: Vector, to_field: Transform }
 
 // What an element passes on to its children.
 type Context { style: Style, to_field: Transform }
+
+type Paint = lit(Color) | unlit(Reason)
 
 type Role = group | untraceable | ignored
 
@@ -43,10 +45,10 @@ pub fn read(text: Str, venue: [Zone] = []) -> Drawing {
   page = page_of(root) catch invalid { fail root.problem(invalid.message) }
   var found = Drawing {}
   if Context { style: Style {}, to_field: page.to_field }.inside(root) is some(context) {
-    add_children(edit found, root, context, page, venue)
+    has_light = add_children(edit found, root, context, page, venue)
+    if has_light { refuse_conditions(root) }
   }
 
-  if strokes_and_cuts(found) > 0 { refuse_conditions(root) }
   found
 }
 
@@ -65,7 +67,7 @@ fn refuse_indirect_changes(element: Element) {
   for child in element.children { refuse_indirect_changes(child) }
 }
 
-// For an element that gave strokes. Where nothing is traced, it doesn't matter whether it shows.
+// For an element that has light. Where nothing is traced, it doesn't matter whether it shows.
 fn refuse_conditions(element: Element) {
   for name in ["systemLanguage", "requiredExtensions"] {
     if element.attributes.has(name) {
@@ -73,9 +75,6 @@ fn refuse_conditions(element: Element) {
     }
   }
 }
-
-// A shape that a zone removes still counts, so that what's refused doesn't depend on the venue.
-fn strokes_and_cuts(found: Drawing) -> Int { found.strokes.size + found.cuts.size }
 
 fn page_of(root: Element) -> Page {
   [left, top, width, height] = view_box(root)
@@ -130,34 +129,46 @@ fn Context.inside(self, element: Element) -> Context? {
   Context { style, to_field: @to_field.after(try own) }
 }
 
-fn add_children(edit found: Drawing, parent: Element, outer: Context, page: Page, venue: [Zone]) {
+// Returns whether any child puts light on the page. Light that a zone removes still counts, so that
+// what's refused doesn't depend on the venue.
+fn add_children(
+  edit found: Drawing,
+  parent: Element,
+  outer: Context,
+  page: Page,
+  venue: [Zone],
+) -> Bool {
   proved require are_clear(found.strokes, venue)
   claim are_clear(found.strokes, venue)
 
+  var any_has_light = false
   for element in parent.children {
     (shape, role) = (Shape.from_name(element.name), role_of(element.name))
     if shape is none and role is :ignored { continue }
     context = outer.inside(element) else continue
-    count_before = strokes_and_cuts(found)
-    if role is :group {
+    has_light = if role is :group {
       add_children(edit found, element, context, page, venue)
     } else if context.style.visibility is :hidden {
-      continue
+      false
     } else if shape is some(kind) {
       add_shape(edit found, kind, element, context, page, venue) catch invalid {
         fail element.problem(invalid.message)
       }
     } else {
       omit(edit found, name_of(element), :not_a_shape)
+      false
     }
 
-    if strokes_and_cuts(found) > count_before {
-      refuse_conditions(element)
-      if shape is not none and context.style.doubt() is some(problem) { fail problem }
-    }
+    if not has_light { continue }
+    refuse_conditions(element)
+    if shape is not none and context.style.doubt() is some(problem) { fail problem }
+    any_has_light = true
   }
+
+  any_has_light
 }
 
+// Returns whether it puts light on the page, before the zones cut it.
 fn add_shape(
   edit found: Drawing,
   shape: Shape,
@@ -165,53 +176,70 @@ fn add_shape(
   context: Context,
   page: Page,
   venue: [Zone],
-) {
+) -> Bool {
   proved require are_clear(found.strokes, venue)
   claim are_clear(found.strokes, venue)
 
-  style = context.style
-  if shape.takes_markers() and style.has_markers() {
+  if shape.takes_markers() and context.style.has_markers() {
     omit(edit found, "the markers of {name_of(element)}", :markers)
   }
 
-  color = style.beam() else return omit(edit found, name_of(element), :no_stroke)
-  if color == colors.rgb(0, 0, 0) { return omit(edit found, name_of(element), :black) }
-  if style.width is :hidden { return omit(edit found, name_of(element), :no_width) }
-
-  on_page = shapes.outline(shape, element, page.size, context.to_field).flat_map(subpath => {
-    flattening.flatten(subpath.map(curve => curve.transformed(context.to_field)), page.reach)
-  })
-
-  touched = venue.filter_map(zone => {
-    is_touched =
-      on_page.any(piece => shows(piece.line, style) and cutting.touches(piece.line, zone))
-    if is_touched { copy zone.name } else { none }
-  })
-
-  pieces =
-    on_page.flat_map(piece => if shows(piece.line, style) { cut(piece, venue) } else { [piece] })
-  if not touched.is_empty() {
-    is_removed = not pieces.any(piece => shows(piece.line, style))
-    found.cuts.push(Cut { name: name_of(element), zones: touched, is_removed })
-  }
-
-  for index, Piece { line, length } in pieces {
-    name = if pieces.size > 1 { "part {index + 1} of {name_of(element)}" } else { name_of(element) }
-    if shows(line, style) {
-      found.strokes.push(Stroke { name, importance: style.importance, color, line, length })
-    } else {
-      omit(edit found, name, :no_length)
+  match paint_of(context.style) {
+    :unlit(reason) => {
+      omit(edit found, name_of(element), reason)
+      false
+    }
+    :lit(color) => {
+      drawn = parts_on_page(shape, element, context, page)
+      left = parts.outside(drawn, venue)
+      add_cut(edit found, element, parts.zones_touching(drawn, venue), left)
+      add_parts(edit found, element, left, color, context.style.importance)
+      parts.have_light(drawn)
     }
   }
 }
 
-fn cut(piece: Piece, venue: [Zone]) -> List<Piece> {
-  cutting.cut(piece.line, venue).map(line => {
-    Piece { line, length: if line == piece.line { piece.length } else { drawing.length_of(line) } }
-  })
+fn paint_of(style: Style) -> Paint {
+  color = style.beam() else return :unlit(:no_stroke)
+  if color == colors.rgb(0, 0, 0) { return :unlit(:black) }
+  if style.width is :hidden { return :unlit(:no_width) }
+  :lit(color)
 }
 
-fn shows(line: Polyline, style: Style) -> Bool { line.size > 1 or style.shows_dots }
+fn parts_on_page(shape: Shape, element: Element, context: Context, page: Page) -> List<Part> {
+  var drawn = List<Part>()
+  for subpath in shapes.outline(shape, element, page.size, context.to_field) {
+    in_field = subpath.map(curve => curve.transformed(context.to_field))
+    for piece in flattening.flatten(in_field, page.reach) {
+      drawn.push(Part.of(piece, context.style.shows_dots))
+    }
+  }
+
+  drawn
+}
+
+fn add_cut(edit found: Drawing, element: Element, touched: [Text], left: [Part]) {
+  if touched.is_empty() { return }
+  is_removed = not parts.have_light(left)
+  found.cuts.push(Cut { name: name_of(element), zones: touched, is_removed })
+}
+
+fn add_parts(edit found: Drawing, element: Element, left: [Part], color: Color, importance: Int) {
+  claim every venue: List<Zone> {
+    if are_clear(old found.strokes, venue) and parts.keep_out(left, venue) {
+      are_clear(found.strokes, venue)
+    }
+  }
+
+  for index, part in left {
+    name = if left.size > 1 { "part {index + 1} of {name_of(element)}" } else { name_of(element) }
+    match part {
+      :lit(Piece { line, length }) =>
+        found.strokes.push(Stroke { name, importance, color, line, length })
+      :speck => omit(edit found, name, :no_length)
+    }
+  }
+}
 
 fn omit(edit found: Drawing, name: Str, reason: Reason) {
   found.omissions.push(Omission { name, reason })
