@@ -1,7 +1,7 @@
 // Outlines made of cubic Bézier curves, which every SVG shape is turned into.
 import math { pi }
 import vectors { vec2 }
-import ./transforms { Transform, Vector, rotation, scaling }
+import ./transforms { Placement, Transform, Vector, rotation, scaling }
 import ./values { Invalid }
 
 // Past this many of the field's units, floats are too coarse to say where a line enters the page.
@@ -50,7 +50,7 @@ pub fn Cubic.halves(self) -> (Cubic, Cubic) {
 }
 
 // `to_field` says how large the arc will be, and so how finely it has to be followed.
-pub fn Arc.curves(self, from: Vector, to_field: Transform) -> Subpath {
+pub fn Arc.curves(self, from: Vector, to_field: Placement) -> Subpath {
   if from == @to { return [] }
   if @radii.x == 0.0 or @radii.y == 0.0 { return [line(from, @to)] }
 
@@ -61,7 +61,7 @@ pub fn Arc.curves(self, from: Vector, to_field: Transform) -> Subpath {
     .after(rotation(tilt))
     .after(scaling(shares.x, shares.y))
   start = rotation(-tilt).apply((from - @to) * 0.5).over(shares)
-  (half_chord, scale) = (start.x.hypot(start.y), scale_of(to_field.after(to_page)))
+  (half_chord, scale) = (start.x.hypot(start.y), scale_of(to_field.after_map(to_page)))
 
   // Rounding may have changed the chord by this much. Across a thin ellipse that counts for more,
   // unless the chord is exactly along an axis.
@@ -108,7 +108,7 @@ fn bow(radius: F64, half_angle: F64, scale: F64) -> Subpath {
 }
 
 // The arc that the tip of `spoke`, of length 1, sweeps as it turns about the origin.
-pub fn around(spoke: Vector, radians: F64, to_field: Transform) -> Subpath {
+pub fn around(spoke: Vector, radians: F64, to_field: Placement) -> Subpath {
   count = curve_count(radians, radians * scale_of(to_field))
   step = radians / F64(count)
   List.filled_by(count, index => {
@@ -136,9 +136,9 @@ fn curve_count(radians: F64, length: F64) -> Int {
 }
 
 // Fails if the map only gets an arc to the page by taking one huge number from another.
-fn scale_of(to_field: Transform) -> F64 {
+fn scale_of(to_field: Placement) -> F64 {
   if not to_field.longest_move <= max_magnitude { fail too_far() }
-  to_field.stretch()
+  to_field.map.stretch()
 }
 
 pub fn too_far() -> Invalid { Invalid { message: "it reaches too far off the page" } }

@@ -7,7 +7,7 @@ test "an arc's flags choose among the four arcs between two points" (
   (from, to) = (vec2(10.0, 0.0), vec2(0.0, 10.0))
   arc = Arc { radii: vec2(10.0, 10.0), tilt_degrees: 0.0, is_large, is_clockwise, to }.curves(
     from,
-    Transform {},
+    Placement {},
   )
   center = if is_large == is_clockwise { vec2(10.0, 10.0) } else { vec2(0.0, 0.0) }
   expect is_near(arc[0].from, from) and is_near(arc[arc.size - 1].to, to)
@@ -18,7 +18,7 @@ test "an arc's flags choose among the four arcs between two points" (
 test "a tilted ellipse that's too small grows to reach the arc's end" {
   to = vec2(0.0, 20.0)
   arc = Arc { radii: vec2(2.0, 1.0), tilt_degrees: 90.0, is_large: false, is_clockwise: true, to }
-  halfway = arc.curves(vec2(0.0, -20.0), Transform {})[1].to
+  halfway = arc.curves(vec2(0.0, -20.0), Placement {})[1].to
   expect is_near(halfway, vec2(10.0, 0.0))
 }
 

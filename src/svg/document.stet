@@ -8,7 +8,7 @@ import ./flattening { Piece }
 import ./parts { Part }
 import ./shapes { Shape }
 import ./styles { Style }
-import ./transforms { Transform, Vector, scaling, translation }
+import ./transforms { Placement, Transform, Vector, scaling, translation }
 import ./values { Invalid }
 
 const field_reach = 32767.0
@@ -17,10 +17,10 @@ const field_reach = 32767.0
 const max_stretch = 0.01
 
 // The page is centered in the field, and its longer side fills it.
-type Page { size: Vector, reach: Vector, to_field: Transform }
+type Page { size: Vector, reach: Vector, to_field: Placement }
 
 // What an element passes on to its children.
-type Context { style: Style, to_field: Transform }
+type Context { style: Style, to_field: Placement }
 
 type Paint = lit(Color) | unlit(Reason)
 
@@ -86,7 +86,10 @@ fn page_of(root: Element) -> Page {
   }
 
   // Viewers disagree on what this does.
-  if transforms.parse(root.attribute("transform") else "")?.changes_nothing() != true {
+  is_unmoved = transforms.parse(root.attribute("transform") else "") is some(own)
+    and own.map == Transform {}
+    and not own.has_overflowed()
+  if not is_unmoved {
     fail Invalid { message: "its own transform isn't supported, so put that on a group" }
   }
 
@@ -95,7 +98,9 @@ fn page_of(root: Element) -> Page {
   }
 
   // SVG's y grows downward, and a projector's upward.
-  to_field = scaling(scale, -scale).after(translation(-left - width / 2.0, -top - height / 2.0))
+  to_field = Placement { map: scaling(scale, -scale) }.after_map(
+    translation(-left - width / 2.0, -top - height / 2.0)
+  )
   Page { size, reach: size * (scale / 2.0), to_field }
 }
 
@@ -209,7 +214,7 @@ fn paint_of(style: Style) -> Paint {
 fn parts_on_page(shape: Shape, element: Element, context: Context, page: Page) -> List<Part> {
   var drawn = List<Part>()
   for subpath in shapes.outline(shape, element, page.size, context.to_field) {
-    in_field = subpath.map(curve => curve.transformed(context.to_field))
+    in_field = subpath.map(curve => curve.transformed(context.to_field.map))
     for piece in flattening.flatten(in_field, page.reach) {
       drawn.push(Part.of(piece, context.style.shows_dots))
     }

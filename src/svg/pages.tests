@@ -32,6 +32,12 @@ test "a mirrored or cropped page isn't traced as if it were plain" {
   ) fails Problem { .. }
 }
 
+test "a page's own transforms may cancel out, unless they overflow on the way" {
+  page = "<svg viewBox='0 0 9 9' transform="
+  expect read("{page}'translate(1e20) translate(-1e20)'/>") == Drawing {}
+  expect read("{page}'scale(1e200 1) scale(1e-200 1)'/>") fails Problem { .. }
+}
+
 type Side = Int where 1 <= it <= 6
 
 table Framing | attribute: Str                          | keeps_proportions: Bool {

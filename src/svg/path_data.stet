@@ -2,11 +2,11 @@
 import scan { Scanner }
 import vectors { Vec2, vec2 }
 import ./curves { Arc, Cubic, Subpath }
-import ./transforms { Transform, Vector }
+import ./transforms { Placement, Vector }
 import ./values { Invalid, read_number }
 
 type Pen {
-  to_field: Transform,
+  to_field: Placement,
   at: Vector = Vec2 { x: 0.0, y: 0.0 },
   start: Vector = Vec2 { x: 0.0, y: 0.0 },
   handle: Handle = :absent,
@@ -18,7 +18,7 @@ type Pen {
 type Handle = absent | cubic(Vector) | quadratic(Vector)
 
 // The curves are in the path's own units. `to_field` only says how finely to follow an arc.
-pub fn parse(text: Str, to_field: Transform = Transform {}) -> List<Subpath> {
+pub fn parse(text: Str, to_field: Placement = Placement {}) -> List<Subpath> {
   var input = scan.new(text), pen = Pen { to_field }
   if input.skip_to_token() is not none | some('M' | 'm') {
     fail Invalid { message: "a path has to start with M" }

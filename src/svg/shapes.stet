@@ -4,7 +4,7 @@ import vectors { vec2 }
 import ./curves { Cubic, Subpath }
 import ./elements { Element }
 import ./path_data
-import ./transforms { Transform, Vector, scaling, translation }
+import ./transforms { Placement, Vector, scaling, translation }
 import ./values { Invalid }
 
 pub type Shape = path | line | polyline | polygon | rect | circle | ellipse
@@ -13,7 +13,7 @@ pub fn Shape.takes_markers(self) -> Bool { self is :path | :line | :polyline | :
 
 // Percentages are of `page`, which is the page's width and height. The curves are in the shape's
 // own units, and `to_field` only says how finely to follow an arc.
-pub fn outline(shape: Shape, element: Element, page: Vector, to_field: Transform) -> List<Subpath> {
+pub fn outline(shape: Shape, element: Element, page: Vector, to_field: Placement) -> List<Subpath> {
   match shape {
     :path => path_data.parse(element.attribute("d") else "", to_field)
     :line => [[curves.line(place(element, "x1", "y1", page), place(element, "x2", "y2", page))]]
@@ -63,16 +63,17 @@ fn through(places: [Vector]) -> Subpath {
 fn ellipse(
   center: Vector,
   radii: Vector,
-  to_field: Transform,
+  to_field: Placement,
   spoke: Vector = vec2(1.0, 0.0),
   radians: F64 = tau,
 ) -> Subpath {
   if radii.x == 0.0 or radii.y == 0.0 { return [] }
   to_page = translation(center.x, center.y).after(scaling(radii.x, radii.y))
-  curves.around(spoke, radians, to_field.after(to_page)).map(curve => curve.transformed(to_page))
+  curves.around(spoke, radians, to_field.after_map(to_page))
+    .map(curve => curve.transformed(to_page))
 }
 
-fn rectangle(element: Element, page: Vector, to_field: Transform) -> Subpath {
+fn rectangle(element: Element, page: Vector, to_field: Placement) -> Subpath {
   half =
     vec2(size(element, "width", page.x) else 0.0, size(element, "height", page.y) else 0.0) * 0.5
   if half.x == 0.0 or half.y == 0.0 { return [] }

@@ -3,7 +3,7 @@ import ./flattening
 fn outline_of(source: Str) -> List<Subpath> {
   element = elements.parse(source)
   shape = Shape.from_name(element.name) else panic("it's a shape")
-  outline(shape, element, vec2(200.0, 100.0), Transform {})
+  outline(shape, element, vec2(200.0, 100.0), Placement {})
 }
 
 test "each shape is the path that SVG says it is" {

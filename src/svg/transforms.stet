@@ -10,8 +10,11 @@ pub data Transform {
   x_axis: Vector = Vec2 { x: 1.0, y: 0.0 },
   y_axis: Vector = Vec2 { x: 0.0, y: 1.0 },
   origin: Vector = Vec2 { x: 0.0, y: 0.0 },
-  longest_move: F64 = 0.0,  // of those added to `origin`, which is only as precise as that was
 }
+
+// What a series of transforms comes to. The map's origin is a sum of moves, and is only as precise
+// as the longest of them was, even if they cancel out.
+pub data Placement { map: Transform = Transform {}, longest_move: F64 = 0.0 }
 
 pub fn translation(x: F64, y: F64) -> Transform { Transform { origin: vec2(x, y) } }
 
@@ -32,27 +35,37 @@ pub fn Transform.apply_to_direction(self, direction: Vector) -> Vector {
 
 // Returns the map that applies `inner` first, and then this one.
 pub fn Transform.after(self, inner: Transform) -> Transform {
-  move = (@x_axis * inner.origin.x).length().hypot((@y_axis * inner.origin.y).length())
   Transform {
     x_axis: @apply_to_direction(inner.x_axis),
     y_axis: @apply_to_direction(inner.y_axis),
     origin: @apply(inner.origin),
-    longest_move: max(max(@longest_move, move), inner.longest_move * @stretch()),
   }
 }
 
 // No length grows by more than this factor.
 pub fn Transform.stretch(self) -> F64 { @x_axis.length().hypot(@y_axis.length()) }
 
-pub fn Transform.changes_nothing(self) -> Bool { self == Transform { longest_move: @longest_move } }
-
 fn Transform.has_area(self) -> Bool { @x_axis.x * @y_axis.y != @x_axis.y * @y_axis.x }
+
+pub fn Placement.after(self, inner: Placement) -> Placement {
+  offset = inner.map.origin
+  move = (@map.x_axis * offset.x).length().hypot((@map.y_axis * offset.y).length())
+  Placement {
+    map: @map.after(inner.map),
+    longest_move: max(max(@longest_move, move), inner.longest_move * @map.stretch()),
+  }
+}
+
+pub fn Placement.after_map(self, map: Transform) -> Placement { @after(Placement { map }) }
+
+// Whether some step was too large even to measure.
+pub fn Placement.has_overflowed(self) -> Bool { @longest_move.is_nan() }
 
 // Reads a list such as "translate(5 5) rotate(30)". Returns none if it flattens the plane to a line
 // or a point, since SVG then shows nothing.
-pub fn parse(text: Str) -> Transform? {
-  if text.equals_no_case_ascii("none") { return Transform {} }
-  var input = scan.new(text), whole = Transform {}, has_area = true
+pub fn parse(text: Str) -> Placement? {
+  if text.equals_no_case_ascii("none") { return Placement {} }
+  var input = scan.new(text), whole = Placement {}, has_area = true
   loop {
     values.skip_separators(edit input)
     if input.is_at_end() {
@@ -66,12 +79,12 @@ pub fn parse(text: Str) -> Transform? {
     whole = whole.after(step)
 
     // Each step is tested by itself, since rounding can leave their product a sliver of area.
-    if not step.has_area() { has_area = false }
+    if not step.map.has_area() { has_area = false }
   }
 }
 
-fn named(name: Str, arguments: [F64]) -> Transform {
-  match (name, arguments) {
+fn named(name: Str, arguments: [F64]) -> Placement {
+  map = match (name, arguments) {
     ("matrix", [a, b, c, d, e, f]) => Transform {
       x_axis: vec2(a, b),
       y_axis: vec2(c, d),
@@ -82,14 +95,19 @@ fn named(name: Str, arguments: [F64]) -> Transform {
     ("scale", [factor]) => scaling(factor, factor)
     ("scale", [x, y]) => scaling(x, y)
     ("rotate", [degrees]) => rotation(degrees)
-    ("rotate", [degrees, x, y]) =>
-      translation(x, y).after(rotation(degrees)).after(translation(-x, -y))
+    ("rotate", [degrees, x, y]) => return rotation_about(x, y, degrees)
     ("skewX", [degrees]) => Transform { y_axis: vec2(degrees.to_radians().tan(), 1.0) }
     ("skewY", [degrees]) => Transform { x_axis: vec2(1.0, degrees.to_radians().tan()) }
     else => fail Invalid {
       message: "there's no transform \"{name}\" of {arguments.size.with_noun("number", "numbers")}",
     }
   }
+
+  Placement { map }
+}
+
+fn rotation_about(x: F64, y: F64, degrees: F64) -> Placement {
+  Placement { map: translation(x, y) }.after_map(rotation(degrees)).after_map(translation(-x, -y))
 }
 
 test "each transform moves a point as SVG says" {
@@ -104,7 +122,8 @@ test "each transform moves a point as SVG says" {
     ("skewY(45)", 1.0, 3.0),
     ("matrix(1 2 3 4 5 6)", 12.0, 16.0),
   ] {
-    expect parse(text) is some(map) and (map.apply(vec2(1.0, 2.0)) - vec2(x, y)).length() < 1e-9
+    expect parse(text) is some(Placement { map, .. })
+      and (map.apply(vec2(1.0, 2.0)) - vec2(x, y)).length() < 1e-9
   }
 }
 
