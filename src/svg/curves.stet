@@ -21,6 +21,18 @@ pub type Subpath = List<Cubic>
 // An elliptical arc, as a path's A command gives it.
 pub data Arc { radii: Vector, tilt_degrees: F64, is_large: Bool, is_clockwise: Bool, to: Vector }
 
+// An arc's chord, seen where its ellipse is a circle and the chord's middle is the origin.
+type Span {
+  start: Vector,
+  half_length: F64,
+  tilt_degrees: F64,
+  squeeze: Vector,  // each of the ellipse's radii, as a share of the longer
+  to_page: Transform,
+}
+
+// The circle through a chord's ends. `small_angle` is half of the shorter way round, in radians.
+type Circle { radius: F64, small_angle: F64, is_half_turn: Bool }
+
 pub fn line(from: Vector, to: Vector) -> Cubic { Cubic { from, first: from, second: to, to } }
 
 pub fn quadratic(from: Vector, control: Vector, to: Vector) -> Cubic {
@@ -54,40 +66,61 @@ pub fn Arc.curves(self, from: Vector, to_field: Placement) -> Subpath {
   if from == @to { return [] }
   if @radii.x == 0.0 or @radii.y == 0.0 { return [line(from, @to)] }
 
-  // The work is done where the ellipse is a circle, and the chord's middle is the origin.
-  longer = @radii.max_abs_component()
-  (shares, tilt) = (@radii.abs() / longer, @tilt_degrees.floor_mod(180.0))
-  to_page = Transform { origin: from.mix(@to, 0.5) }
-    .after(rotation(tilt))
-    .after(scaling(shares.x, shares.y))
-  start = rotation(-tilt).apply((from - @to) * 0.5).over(shares)
-  (half_chord, scale) = (start.x.hypot(start.y), scale_of(to_field.after_map(to_page)))
-
-  // Rounding may have changed the chord by this much. Across a thin ellipse that counts for more,
-  // unless the chord is exactly along an axis.
-  is_aligned = tilt == 0.0 and (from.x == @to.x or from.y == @to.y)
-  share = if is_aligned {
-    (from - @to).length() / 2.0 / half_chord
-  } else {
-    min(shares.x, shares.y)
-  }
-
-  doubt = 4.0 * F64.epsilon() * (from.length() + @to.length()) / share
-
-  // Radii that are too small to span the chord grow until they do. If they only just span it, the
-  // least change in the chord moves the center a long way.
-  is_half_turn = longer <= half_chord + doubt
-  radius = if is_half_turn { half_chord } else { longer }
-  small_angle = (half_chord / radius).asin()
-  if not doubt * scale * (if is_half_turn { 1.0 } else { small_angle.tan() }) <= max_error {
+  span = @span(from)
+  scale = scale_of(to_field.after_map(span.to_page))
+  chord_error = span.rounding_error(from, @to)
+  circle = span.circle(@radii.max_abs_component(), chord_error)
+  if not chord_error * scale * circle.sensitivity() <= max_error {
     fail Invalid { message: "an arc's numbers are too large to say where it goes" }
   }
 
-  half_angle = if @is_large { pi - small_angle } else { small_angle }
-  along = start / half_chord
-  outward = along.perpendicular() * (if @is_clockwise { 1.0 } else { -1.0 })
-  to_chord = to_page.after(Transform { x_axis: along, y_axis: outward })
-  bow(radius, half_angle, scale).map(curve => curve.transformed(to_chord))
+  half_angle = if @is_large { pi - circle.small_angle } else { circle.small_angle }
+  to_page = span.to_page.after(span.facing(@is_clockwise))
+  bow(circle.radius, half_angle, scale).map(curve => curve.transformed(to_page))
+}
+
+fn Arc.span(self, from: Vector) -> Span {
+  squeeze = @radii.abs() / @radii.max_abs_component()
+  tilt_degrees = @tilt_degrees.floor_mod(180.0)
+  start = rotation(-tilt_degrees).apply((from - @to) * 0.5).over(squeeze)
+  to_page = Transform { origin: from.mix(@to, 0.5) }
+    .after(rotation(tilt_degrees))
+    .after(scaling(squeeze.x, squeeze.y))
+  Span { start, half_length: start.x.hypot(start.y), tilt_degrees, squeeze, to_page }
+}
+
+// How much the rounding of the arc's ends may have changed the chord. Across a thin ellipse that
+// counts for more, unless the chord is exactly along an axis.
+fn Span.rounding_error(self, from: Vector, to: Vector) -> F64 {
+  is_aligned = @tilt_degrees == 0.0 and (from.x == to.x or from.y == to.y)
+  shrinkage = if is_aligned {
+    (from - to).length() / 2.0 / @half_length
+  } else {
+    min(@squeeze.x, @squeeze.y)
+  }
+
+  4.0 * F64.epsilon() * (from.length() + to.length()) / shrinkage
+}
+
+// A radius that's too small to span the chord grows until it does. One that spans it only to within
+// rounding makes an exact half turn too.
+fn Span.circle(self, given_radius: F64, chord_error: F64) -> Circle {
+  is_half_turn = given_radius <= @half_length + chord_error
+  radius = if is_half_turn { @half_length } else { given_radius }
+  Circle { radius, small_angle: (@half_length / radius).asin(), is_half_turn }
+}
+
+// How far the center moves for each unit that the chord changes. That's a long way if the radius
+// only just spans the chord, unless it's a half turn, whose center is the chord's middle.
+fn Circle.sensitivity(self) -> F64 {
+  if @is_half_turn { 1.0 } else { @small_angle.tan() }
+}
+
+// Turns the x axis toward the arc's start, and the y axis toward the side that it bulges on.
+fn Span.facing(self, is_clockwise: Bool) -> Transform {
+  along = @start / @half_length
+  outward = along.perpendicular() * (if is_clockwise { 1.0 } else { -1.0 })
+  Transform { x_axis: along, y_axis: outward }
 }
 
 // An arc above a chord on the x axis, from right to left. It's measured from the chord's middle,
