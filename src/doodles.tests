@@ -72,7 +72,7 @@ pub fn strokes_of(doodles: [Doodle], gap: Int, color_count: Int = 256) -> List<S
     pen = line[line.size - 1]
     if doodle.is_backward { line.reverse() }
     color = colors.rgb(255, 0, u8(index % color_count))
-    length = drawing.length_of(line)
+    length = drawing.length_as_rounded(line)
     strokes.push(Stroke { name: "{index}", importance: doodle.importance, color, line, length })
   }
 

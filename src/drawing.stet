@@ -29,7 +29,8 @@ pub table Reason | words: Str {
 pub type Polyline = List<Position> where it.size > 0
 
 // In thousandths of a unit. It's measured before a line's positions are rounded, since rounding
-// changes it by an amount that depends on where the line lies and how it's turned.
+// changes it by an amount that depends on where the line lies and how it's turned. Zones cut a
+// line after that, so the pieces that they leave are measured as rounded.
 pub type Length = Int
 
 // One unbroken line of one color.
@@ -46,7 +47,7 @@ pub fn length_through(places: [Vec2<F64>]) -> Length {
 }
 
 // For a line that's only known as rounded.
-pub fn length_of(line: Polyline) -> Length {
+pub fn length_as_rounded(line: Polyline) -> Length {
   length_through(line.map(at => vec2(F64(at.x), F64(at.y))))
 }
 

@@ -146,14 +146,7 @@ pub fn chains(strokes: [Stroke], gap: Gap, venue: [Zone]) -> List<Chain> {
   claim every index in 0..strokes.size { result.sum(chain => times_in(chain, index)) == 1 }
   claim every chain in result { chain.size == 1 or has_no_dot(chain, strokes) }
 
-  var free = Ends.of(strokes.map(stroke => (stroke.first(), stroke.last())))
-  for index, stroke in strokes {
-    invariant free.is_used.size == strokes.size
-
-    if stroke.is_dot() { free.remove(index) }
-  }
-
-  var found = List<Chain>()
+  var free = joinable_ends(strokes), found = List<Chain>()
   for stroke in 0..strokes.size {
     invariant every i in 0..strokes.size {
       if i < stroke or strokes[i].is_dot() { free.is_used[i] }
@@ -183,12 +176,9 @@ pub fn chains(strokes: [Stroke], gap: Gap, venue: [Zone]) -> List<Chain> {
 
 // Groups the indexes of the strokes that touch end to end, however they branch.
 pub fn webs(strokes: [Stroke], gap: Gap, venue: [Zone]) -> List<List<Int>> {
-  var free = Ends.of(strokes.map(stroke => (stroke.first(), stroke.last())))
-  var found = List<List<Int>>()
+  var free = joinable_ends(strokes), found = List<List<Int>>()
   for index, stroke in strokes {
-    if not stroke.is_dot() { continue }
-    free.remove(index)
-    found.push([index])
+    if stroke.is_dot() { found.push([index]) }
   }
 
   for first in 0..strokes.size {
@@ -210,6 +200,21 @@ pub fn webs(strokes: [Stroke], gap: Gap, venue: [Zone]) -> List<List<Int>> {
   }
 
   found
+}
+
+// The ends of all the strokes but dots.
+fn joinable_ends(strokes: [Stroke]) -> Ends {
+  claim result.is_used.size == strokes.size
+  claim every i in 0..strokes.size { result.is_used[i] == strokes[i].is_dot() }
+
+  var free = Ends.of(strokes.map(stroke => (stroke.first(), stroke.last())))
+  for index, stroke in strokes {
+    invariant free.is_used.size == strokes.size
+
+    if stroke.is_dot() { free.remove(index) }
+  }
+
+  free
 }
 
 fn extended(

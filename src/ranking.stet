@@ -72,7 +72,7 @@ pub fn minor_first(strokes: [Stroke], tiers: [Tier], settings: Settings) -> List
 fn break_ties(edit ties: [TieBreak], members: [Int], strokes: [Stroke], settings: Settings) {
   drawn = members.map(index => strokes[index])
   figures = figures_of(drawn, settings)
-  classes = sizes.classes(figures.map(figure => length_of(figure, drawn)))
+  classes = sizes.classes(figures.map(figure => total_length(figure, drawn)))
   for figure, size_class in classes {
     for place_in_figure, index in figures[figure] {
       ties[members[index]] = TieBreak { size_class, figure, place_in_figure }
@@ -84,7 +84,7 @@ fn break_ties(edit ties: [TieBreak], members: [Int], strokes: [Stroke], settings
 // that has a copy. Copies may be chained differently at their branches, so they're ranked whole.
 fn figures_of(strokes: [Stroke], settings: Settings) -> List<List<Int>> {
   (gap, venue) = (settings.gap, settings.projector.zones)
-  var webs = joining.webs(strokes, gap, venue).map(web => (web, length_of(web, strokes)))
+  var webs = joining.webs(strokes, gap, venue).map(web => (web, total_length(web, strokes)))
   webs.sort_by(((web, length)) => (web.size, length))
 
   // A figure is known by one of its strokes.
@@ -102,7 +102,7 @@ fn figures_of(strokes: [Stroke], settings: Settings) -> List<List<Int>> {
     .map((_, chains) => chains.flat_map(chain => chain.map(link => Int(link.stroke))))
 }
 
-fn length_of(indexes: [Int], strokes: [Stroke]) -> Length {
+fn total_length(indexes: [Int], strokes: [Stroke]) -> Length {
   indexes.sum(index => strokes[index].length)
 }
 

@@ -41,7 +41,7 @@ pub fn stroke(
   color: Color = red,
 ) -> Stroke {
   line = positions(pairs)
-  Stroke { name, importance, color, line, length: drawing.length_of(line) }
+  Stroke { name, importance, color, line, length: drawing.length_as_rounded(line) }
 }
 
 // A stroke to generate. Its grid is so coarse that ends often touch and ranks often tie.

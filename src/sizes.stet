@@ -5,7 +5,7 @@ import ./drawing { Length }
 const like_ratio = 1.01
 
 // How far above its power of two a class may start.
-const leeway = 1.1
+const max_start_ratio = 1.1
 
 pub fn are_alike(shorter: Length, longer: Length) -> Bool {
   size_of(longer) <= like_ratio * size_of(shorter)
@@ -33,7 +33,7 @@ fn class_start(sizes: [F64], power: F64) -> F64 {
   var start = power, widest = 0.0
   for i in sizes.partition_point(size => size < power)..=sizes.size {
     (below, above) = (sizes[i - 1], sizes.get(i) else F64.infinity())
-    if below >= power * leeway or widest > like_ratio { break }
+    if below >= power * max_start_ratio or widest > like_ratio { break }
     if above / below > widest { (start, widest) = (above, above / below) }
   }
 

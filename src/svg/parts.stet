@@ -38,7 +38,7 @@ fn cut(piece: Piece, venue: [Zone]) -> List<Part> {
   claim keep_out(result, venue)
 
   cutting.cut(piece.line, venue).map(line => {
-    length = if line == piece.line { piece.length } else { drawing.length_of(line) }
+    length = if line == piece.line { piece.length } else { drawing.length_as_rounded(line) }
     Part.lit(Piece { line, length })
   })
 }
