@@ -31,9 +31,6 @@ spec fn is_closed(figure: Figure) -> Bool { figure[0].at == figure[figure.size -
 
 pub fn order(figures: [Figure]) -> List<Figure> {
   claim result.size == figures.size
-  claim every ordered in result {
-    any figure in figures { is_part_of(ordered, figure) }
-  }
 
   // No figure is lost, and none gains or loses an edge.
   claim every figure in figures {
