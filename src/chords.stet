@@ -21,7 +21,7 @@ pub fn Detail.leeway(self, length: F64) -> F64 {
 // The line between a run's ends. `straying` is the farthest that the run goes from it.
 pub data Chord { from: Position, to: Position, straying: F64, has_one_color: Bool }
 
-pub fn Chord.across(run: [Vertex]) -> Chord {
+pub inline fn Chord.across(run: [Vertex]) -> Chord {
   require run.size >= 2
 
   Chord {
@@ -33,7 +33,7 @@ pub fn Chord.across(run: [Vertex]) -> Chord {
 }
 
 // Whether it keeps its run's color and shape, and keeps out of the zones.
-pub fn Chord.is_allowed(self, detail: Detail, venue: [Zone]) -> Bool {
+pub inline fn Chord.is_allowed(self, detail: Detail, venue: [Zone]) -> Bool {
   claim if result { not @overreaches(detail) and is_clear(@from, @to, venue) }
 
   @has_one_color
@@ -42,7 +42,7 @@ pub fn Chord.is_allowed(self, detail: Detail, venue: [Zone]) -> Bool {
 }
 
 // Whether it would be refused however long it was.
-pub fn Chord.overreaches(self, detail: Detail) -> Bool {
+pub inline fn Chord.overreaches(self, detail: Detail) -> Bool {
   not @has_one_color or @straying > F64(detail.coarse)
 }
 
@@ -64,7 +64,8 @@ pub fn straying(run: [Vertex]) -> F64 {
       }
     }
 
-    worst = max(worst, run[index].at.distance_squared_to_line(from, to))
+    distance_squared = run[index].at.distance_squared_to_line(from, to)
+    if distance_squared > worst { worst = distance_squared }  // `max` is slower, as it heeds NaN.
   }
 
   worst.sqrt()

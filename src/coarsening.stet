@@ -299,7 +299,7 @@ fn chord_end(figure: [Vertex], start: Size, detail: Detail, projector: Projector
 
   // A chord that only just cuts a corner should stop at the corner.
   corner = last_corner(figure, start, best, projector) else return best
-  if may_skip(figure, start, corner, detail, projector) { corner } else { best }
+  if corner < best and may_skip(figure, start, corner, detail, projector) { corner } else { best }
 }
 
 fn length_in_steps(from: Position, to: Position, projector: Projector) -> F64 {

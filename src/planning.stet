@@ -6,7 +6,7 @@ import ./joining { Gap }
 import ./ordering
 import ./picture { are_figures_of, are_outlines_of, is_dark_between, is_drawn, keeps_to, stays_out }
 import ./projector { Projector }
-import ./tracing { Frame, Point, draws, is_lit_only_along, points_needed }
+import ./tracing { Frame, Point, count_points, draws, is_lit_only_along, points_needed }
 
 part proofs/planning
 
@@ -15,9 +15,19 @@ pub data Settings { projector: Projector, gap: Gap, detail: Detail }
 // `coarsened_by` is how far curves were moved, or none if the finest detail fitted.
 pub data Plan { frame: Frame, coarsened_by: F64? }
 
-// Outlines whose points are within the budget, but haven't been traced yet. `straying` is how far
-// they are from their figures.
-type Draft { pass: Pass, tolerance: Tolerance, outlines: List<Figure>, straying: F64 }
+// How a try finds out whether its points are within the budget. Both give the same answer, but
+// counting first would only slow down a frame that's going to be traced.
+type Method = counting | tracing
+
+// A try that fitted. `straying` is how far its outlines are from their figures, and `frame` is none
+// if their points were only counted.
+type Draft {
+  pass: Pass,
+  tolerance: Tolerance,
+  outlines: List<Figure>,
+  straying: F64,
+  frame: Frame?,
+}
 
 // Coarsens the strokes until they fit, and smooths their ripples too if that isn't enough. Returns
 // none if they still don't fit.
@@ -39,12 +49,14 @@ pub fn plan(strokes: [Stroke], settings: Settings) -> Plan? {
   claim if strokes.is_empty() { result is not none }
 
   figures = try tour_of(strokes, settings)
-  var draft = try first_fit(figures, settings)
+  var draft = try first_fit(:tracing, figures, settings)
 
-  // Smoothing has only been tried at the coarsest tolerance so far.
-  if draft.pass is :smoothing { draft = try finest_fit(:smoothing, figures, settings) }
+  // Smoothing has only been counted at the coarsest tolerance so far.
+  if draft.pass is :smoothing {
+    draft = try finest_fit(:smoothing, :tracing, figures, settings)
+  }
 
-  frame = try tracing.trace(draft.outlines, settings.projector, settings.gap)
+  frame = try draft.frame
   proof traced_draft_keeps_the_rules(frame.points, draft, figures, strokes, settings)
   is_coarsened = draft.tolerance > settings.detail.fine
   Plan { frame, coarsened_by: if is_coarsened { draft.straying } else { none } }
@@ -55,7 +67,8 @@ pub fn plan(strokes: [Stroke], settings: Settings) -> Plan? {
 pub fn fits(strokes: [Stroke], settings: Settings) -> Bool {
   claim if plan(strokes, settings) returns outcome { result == (outcome is not none) }
 
-  tour_of(strokes, settings) is some(figures) and first_fit(figures, settings) is not none
+  tour_of(strokes, settings) is some(figures)
+    and first_fit(:counting, figures, settings) is not none
 }
 
 // Joins and orders the strokes. A large drawing is planned many times, so this gives up early if
@@ -93,15 +106,16 @@ fn tour_of(strokes: [Stroke], settings: Settings) -> List<Figure>? {
 }
 
 // This is what it is to fit: at any tolerance as drawn, or else at the coarsest once smoothed.
-fn first_fit(figures: [Figure], settings: Settings) -> Draft? {
-  finest_fit(:plain, figures, settings)
-    else draft_at(settings.detail.coarse, :smoothing, figures, settings)
+fn first_fit(method: Method, figures: [Figure], settings: Settings) -> Draft? {
+  finest_fit(:plain, method, figures, settings)
+    else draft_at(settings.detail.coarse, :smoothing, :counting, figures, settings)
 }
 
 // Doubles the tolerance until the figures fit. Returns none if they don't at the coarsest.
-fn finest_fit(pass: Pass, figures: [Figure], settings: Settings) -> Draft? {
+fn finest_fit(pass: Pass, method: Method, figures: [Figure], settings: Settings) -> Draft? {
   claim result?.tolerance == finest_from(settings.detail.fine, pass, figures, settings)
   claim if result is some(draft) { draft.pass == pass and is_draft_of(draft, figures, settings) }
+  claim if result is some(draft) and method is :tracing { is_traced(draft, settings) }
 
   Detail { fine, coarse } = settings.detail
   var tolerance = fine
@@ -109,26 +123,39 @@ fn finest_fit(pass: Pass, figures: [Figure], settings: Settings) -> Draft? {
     invariant finest_from(fine, pass, figures, settings)
       == finest_from(tolerance, pass, figures, settings)
 
-    if draft_at(tolerance, pass, figures, settings) is some(found) { return found }
+    if draft_at(tolerance, pass, method, figures, settings) is some(found) { return found }
     if tolerance == coarse { return none }
     tolerance = min(2 * tolerance, coarse)
   }
 }
 
 // Returns none if its points are over the budget.
-fn draft_at(tolerance: Tolerance, pass: Pass, figures: [Figure], settings: Settings) -> Draft? {
+fn draft_at(
+  tolerance: Tolerance,
+  pass: Pass,
+  method: Method,
+  figures: [Figure],
+  settings: Settings,
+) -> Draft? {
   proved require settings.detail.fine <= tolerance <= settings.detail.coarse
   claim (result is not none) == fits_at(tolerance, pass, figures, settings)
   claim if result is some(draft) {
     draft.pass == pass and draft.tolerance == tolerance and is_draft_of(draft, figures, settings)
   }
 
+  claim if result is some(draft) and method is :tracing { is_traced(draft, settings) }
+
   Settings { projector, gap, .. } = settings
   detail = Detail { ..settings.detail, coarse: tolerance }
   proof too_many_never_fit(tolerance, pass, figures, settings)
   (outlines, straying) = try coarsening.coarsen_all(figures, pass, detail, projector)
-  if tracing.count_points(outlines, projector, gap) > projector.budget { return none }
-  Draft { pass, tolerance, outlines, straying }
+  var frame: Frame? = none
+  match method {
+    :counting => if count_points(outlines, projector, gap) > projector.budget { return none }
+    :tracing => frame = try tracing.trace(outlines, projector, gap)
+  }
+
+  Draft { pass, tolerance, outlines, straying, frame }
 }
 
 // Whether the frame shows all of the strokes and nothing else, as closely as it says that it does.

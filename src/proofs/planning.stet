@@ -2,7 +2,7 @@
 part of planning
 
 spec fn is_draft_of(draft: Draft, figures: [Figure], settings: Settings) -> Bool {
-  Draft { pass, tolerance, outlines, straying } = draft
+  Draft { pass, tolerance, outlines, straying, .. } = draft
   venue = settings.projector.zones
   points_needed(outlines, settings.projector, settings.gap)
       == points_at(tolerance, pass, figures, settings)
@@ -17,6 +17,14 @@ spec fn is_draft_of(draft: Draft, figures: [Figure], settings: Settings) -> Bool
     and every limit: Tolerance {
       if straying <= F64(limit) { are_outlines_of(outlines, figures, limit) }
     }
+}
+
+spec fn is_traced(draft: Draft, settings: Settings) -> Bool {
+  draft.frame is some(frame)
+    and frame.projector == settings.projector
+    and frame.points.size == points_needed(draft.outlines, settings.projector, settings.gap)
+    and is_lit_only_along(frame.points, draft.outlines)
+    and every outline in draft.outlines { draws(frame.points, outline) }
 }
 
 proof fn traced_draft_keeps_the_rules(

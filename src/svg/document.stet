@@ -229,15 +229,22 @@ fn add_cut(edit found: Drawing, element: Element, touched: [Text], left: [Part])
   found.cuts.push(Cut { name: name_of(element), zones: touched, is_removed })
 }
 
-fn add_parts(edit found: Drawing, element: Element, left: [Part], color: Color, importance: Int) {
+fn add_parts(
+  edit found: Drawing,
+  element: Element,
+  take left: List<Part>,
+  color: Color,
+  importance: Int,
+) {
   claim every venue: List<Zone> {
-    if are_clear(old found.strokes, venue) and parts.keep_out(left, venue) {
+    if are_clear(old found.strokes, venue) and parts.keep_out(old left, venue) {
       are_clear(found.strokes, venue)
     }
   }
 
-  for index, part in left {
-    name = if left.size > 1 { "part {index + 1} of {name_of(element)}" } else { name_of(element) }
+  has_several = left.size > 1
+  for index, part in take left {
+    name = if has_several { "part {index + 1} of {name_of(element)}" } else { name_of(element) }
     match part {
       :lit(Piece { line, length }) =>
         found.strokes.push(Stroke { name, importance, color, line, length })
