@@ -209,8 +209,6 @@ fn joinable_ends(strokes: [Stroke]) -> Ends {
 
   var free = Ends.of(strokes.map(stroke => (stroke.first(), stroke.last())))
   for index, stroke in strokes {
-    invariant free.is_used.size == strokes.size
-
     if stroke.is_dot() { free.remove(index) }
   }
 

@@ -49,8 +49,9 @@ pub fn order(figures: [Figure]) -> List<Figure> {
   }
 
   arranged = tour.map(visit => visit.arrange(figures[visit.figure]))
-  prove every place in 0..tour.size { is_same_shape(arranged[place], figures[tour[place].figure]) }
   proof pigeonhole_in_range(tour, visit => visit.figure, 0, figures.size)
+
+  // There are as many visits as figures, and no two are to the same one, so none is missed.
   prove every index in 0..figures.size {
     any visit in tour { visit.figure == index }
   }

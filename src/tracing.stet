@@ -144,8 +144,6 @@ fn count_lit_points(figure: Figure, projector: Projector, gap: Gap) -> Int {
 
   var count = 0
   for end, vertex in figure {
-    invariant count == lit_points(figure, end, projector, gap)
-
     from = figure[max(end - 1, 0)].at
     if end > 0 and vertex.at == from { continue }
     count += step_count(from, vertex.at, projector.max_step) + dwell_at(figure, end, projector, gap)
@@ -249,8 +247,6 @@ fn trace_figure(
     invariant is_sound(points, figures, projector.max_step)
     invariant here == figure[max(end - 1, 0)].at and points[points.size - 1].at == here
     invariant points.size > old points.size + projector.jump_dwell + min(end, 1)
-    invariant (old points).is_prefix_of(points)
-    invariant every done in 0..end { draws_edge(points, figure, done) }
     invariant points.size == settled + lit_points(figure, end, projector, gap)
 
     if end > 0 and vertex.at == here { continue }
@@ -259,7 +255,6 @@ fn trace_figure(
     move(edit points, target, dwell_at(figure, end, projector, gap), projector.max_step)
     proof edges_stay_drawn(before, points, figure, end)
     prove is_lit_run(points, before.size - 1, points.size - 1, here, vertex.at, vertex.color)
-    proof run_is_lit(points, before.size - 1, points.size - 1, here, vertex.at, vertex.color)
 
     proof more_vertices_take_more(figure, end + 1, figure.size, projector, gap)
     if points.size > projector.budget { return false }

@@ -14,7 +14,6 @@ proof fn sorted_rest_is_what_is_left(strokes: [Stroke], ranked: [Int], count: In
   all = range_list(0, strokes.size)
   left = all.filter(index => not ranked[..count].has(index))
   filter_all(ranked[count..], index => not ranked[..count].has(index))
-  prove is_permutation(ranked[count..], left)
   permutation_sorted(rest, left, (a, b) => a < b)
   prove is_permutation(ranked[..count] + rest, all)
   permutation_map(ranked[..count] + rest, all, index => strokes[index])

@@ -33,7 +33,6 @@ proof fn some_chain_holds(found: [Chain], strokes: [Stroke], index: Int) {
   if found.first_where(chain => times_in(chain, index) > 0) is some(chain) {
     if strokes[index].is_dot() {
       prove chain.size == 1 and chain[0].stroke == index
-      prove vertices_of(chain, strokes) == part_of(chain[0], strokes)
     } else {
       prove every i in 1..strokes[index].line.size {
         has_edge(

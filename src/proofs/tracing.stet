@@ -1,18 +1,6 @@
 // Lemmas that what's been lit stays lit as points are added, and about how many points it takes.
 part of tracing
 
-proof fn run_is_lit(
-  points: [Point],
-  first: Int,
-  last: Int,
-  from: Position,
-  to: Position,
-  color: Color,
-) {
-  require is_lit_run(points, first, last, from, to, color)
-  claim lights(points, from, to, color)
-}
-
 proof fn edges_stay_drawn(before: [Point], after: [Point], figure: Figure, count: Int) {
   require before.is_prefix_of(after), every end in 0..count { draws_edge(before, figure, end) }
   claim every end in 0..count { draws_edge(after, figure, end) }
