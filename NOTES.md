@@ -21,7 +21,7 @@ Zones cut strokes before a frame is fitted, so the rules about strokes and mirro
 ### Reading a drawing
 - The page is the `viewBox`, even if `width` and `height` leave room beside it. It counts as stretched or cropped if `preserveAspectRatio` asks for that, and those two are fixed lengths whose shape is more than 1% off.
 - A stroke is one unbroken stretch of a shape. Each subpath is its own, and so is each piece that the page's edge or a zone cuts off, but a closed shape that loses one stretch stays one piece. The list calls those "part 2 of" the shape, counting only the pieces that are left.
-- What's hidden or off the page isn't a stroke, and isn't listed. A shape is hidden too if a transform flattens it, as `scale(0)` and `scale(1 0)` do. But text, and a shape whose stroke is missing, black, transparent or of no width, is listed even off the page.
+- What's hidden isn't a stroke and isn't listed, like what's off the page. A shape is hidden too if a transform flattens it, as `scale(0)` and `scale(1 0)` do. But text, and a shape whose stroke is missing, black, transparent or of no width, is listed even off the page.
 - A line of no length is a dot if it has a round or square cap, and is otherwise left out. A dot is never joined.
 - Opacity dims a color. A stroke's width is ignored if it's above 0.
 - Markers are listed once for each `path`, `line`, `polyline` or `polygon` that isn't hidden, even if it's unlit or off the page, and before anything else about that shape. An attribute named `marker` counts as the shorthand, and the three others outrank it.

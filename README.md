@@ -131,6 +131,17 @@ refused too, wherever it could decide whether a shape is traced.
     a radius above 100 pages, or an ellipse that's millions of times as long as it's wide. But ends
     that are a diameter apart, to 15 digits, make an exact half turn, which is traced.
 - A file that isn't UTF-8 is refused, with exit code 2.
+- `none` in a `style` doesn't cancel a `transform` or `d` attribute.
+- An invalid declaration, such as `display:undefined`, can light a shape that its own earlier value
+  hid.
+- An arc that ends where it starts can be lit as a whole circle, if relative moves led up to it.
+- What's set to show inside a hidden `text`, `svg`, `switch` or `use` is neither traced nor listed.
+- The last gap in a ring of strokes stays dark, even if it's within `--join-gap`.
+- What's off the page isn't listed, so a wrong `viewBox` can black out a frame without a word.
+- Scripts in attributes, such as `onload`, are ignored.
+- The exit code is 101 if the list can't be written, though the show is saved.
+- A scribble of 100,000 vertices among 20 importances, at the largest budget, can take over 20
+  seconds.
 
 ## What's proved, and what's tested
 
