@@ -20,7 +20,7 @@ Zones cut strokes before a frame is fitted, so the rules about strokes and mirro
 
 ### Reading a drawing
 - The page is the `viewBox`, even if `width` and `height` leave room beside it. It counts as stretched or cropped if `preserveAspectRatio` asks for that, and those two are fixed lengths whose shape is more than 1% off.
-- A stroke is one unbroken stretch of a shape. Each subpath is its own, and so is each piece that the page's edge or a zone cuts off, but a closed shape that loses one stretch stays one piece. The list calls those "part 2 of" the shape, counting only the pieces that are left.
+- Each subpath is a stroke of its own, and a closed one that loses one stretch to the page's edge or a zone stays one stroke. Where a shape has several, the list calls one "part 2 of" the shape, counting only the pieces that are left.
 - What's hidden isn't a stroke and isn't listed, like what's off the page. A shape is hidden too if a transform flattens it, as `scale(0)` and `scale(1 0)` do. But text, and a shape whose stroke is missing, black, transparent or of no width, is listed even off the page.
 - A line of no length is a dot if it has a round or square cap, and is otherwise left out. A dot is never joined.
 - Opacity dims a color. A stroke's width is ignored if it's above 0.
@@ -28,7 +28,7 @@ Zones cut strokes before a frame is fitted, so the rules about strokes and mirro
 - A nested `svg` and a `foreignObject` are left out and listed, as text is.
 - `systemLanguage` and `requiredExtensions` are refused, whatever their values, just where the element or something inside it gives a stroke, even one that a zone removes. That includes the outermost `svg`.
 - A function in `display`, `visibility` or `stroke-width` is taken to show its shapes. If one of them then gives a stroke, even one that a zone removes, the refusal names the line that has the function. Text and unlit shapes are just listed, and a function that a valid plain value overrides is harmless.
-- A column counts Unicode characters, so a tab is one, and a byte-order mark isn't counted. A refusal gives only the line.
+- The list names a shape by its `id` and line. One with no `id` also gets the column of its `<`, unless only blanks come before it on its line. A column counts Unicode characters, so a tab is one, and a byte-order mark isn't counted. A refusal gives only the line.
 
 ### Joining and tracing
 - Strokes are connected if their ends are within `--join-gap`, whatever their colors, and the beam stays lit across that gap. But they aren't if the gap comes within a unit of a zone, and the next nearest end is tried. Strokes that only cross, or meet in a T, aren't joined.
