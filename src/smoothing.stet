@@ -12,7 +12,7 @@ pub data Shortcut { from: Size, to: Size }
 
 // The next five numbers trade thoroughness for time. Each makes the search move on by a share of
 // what it has looked at, so its work stays nearly in proportion to the figure, however that's
-// scribbled. No rule fixes their exact sizes, but changing one changes some frames' points.
+// scribbled. No rule fixes their exact sizes, but changing one can change a frame's points.
 
 // A chord is long if at most this many vertices were looked at for each that it passes.
 const looks_per_vertex = 16
